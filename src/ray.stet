@@ -1,0 +1,145 @@
+// What one line of sight meets on its way through the part. Every line of the drawing comes from
+// comparing two rays that lie side by side: where they meet different faces, there's an edge.
+
+// Depths are whole numbers of ticks, so that faces which touch are at exactly the same depth.
+pub const ticks_per_unit = 1 << 36
+
+// The place where a ray enters or leaves the material.
+pub data Hit { depth: Int }
+
+fn Hit.is_on_same_face(self, other: Hit) -> Bool { @depth == other.depth }
+
+pub data Span { near: Hit, far: Hit }
+
+fn Span.overlaps(self, other: Span) -> Bool {
+  @near.depth < other.far.depth and other.near.depth < @far.depth
+}
+
+pub type Ray { pub readonly spans: List<Span> = [] }
+  // There's real material in each span, and real space between any two. So a ray never meets a
+  // face where two blocks touch or overlap.
+  claim every span in @spans { span.near.depth < span.far.depth }
+  claim every i in 0..@spans.size {
+    every j in i + 1..@spans.size { @spans[i].far.depth < @spans[j].near.depth }
+  }
+
+pub fn Ray.new() -> Ray { Ray {} }
+
+// Whether there's material from this depth to the next tick.
+spec fn is_solid(spans: [Span], depth: Int) -> Bool {
+  any span in spans { span.near.depth <= depth < span.far.depth }
+}
+
+pub fn Ray.add(edit self, added: Span) {
+  require added.near.depth < added.far.depth
+  claim every depth: Int {
+    is_solid(@spans, depth)
+      == (is_solid(old @spans, depth) or added.near.depth <= depth < added.far.depth)
+  }
+
+  first = @spans.find_where(span => span.far.depth >= added.near.depth) else @spans.size
+  end = @spans.find_where(span => span.near.depth > added.far.depth) else @spans.size
+  var merged = added
+  if first < end {
+    if @spans[first].near.depth < added.near.depth { merged.near = @spans[first].near }
+    if @spans[end - 1].far.depth > added.far.depth { merged.far = @spans[end - 1].far }
+  }
+
+  @spans.remove_range(first, end)
+  @spans.insert(first, merged)
+}
+
+pub fn Ray.cut(edit self, removed: Span) {
+  require removed.near.depth < removed.far.depth
+  claim every depth: Int {
+    is_solid(@spans, depth)
+      == (is_solid(old @spans, depth) and not (removed.near.depth <= depth < removed.far.depth))
+  }
+
+  if not @spans.any(span => span.overlaps(removed)) { return }
+
+  var kept = List<Span>()
+  for at, span in @spans {
+    invariant every each in kept { each.near.depth < each.far.depth }
+    invariant every i in 0..kept.size {
+      every j in i + 1..kept.size { kept[i].far.depth < kept[j].near.depth }
+    }
+
+    invariant every each in kept { at > 0 and each.far.depth <= @spans[at - 1].far.depth }
+    invariant every depth: Int {
+      is_solid(kept, depth)
+        == (is_solid(@spans[..at], depth) and not (removed.near.depth <= depth < removed.far.depth))
+    }
+
+    if not span.overlaps(removed) {
+      kept.push(span)
+      continue
+    }
+
+    if span.near.depth < removed.near.depth { kept.push(Span { ..span, far: removed.near }) }
+    if span.far.depth > removed.far.depth { kept.push(Span { ..span, near: removed.far }) }
+  }
+
+  @spans = kept
+}
+
+pub type Visibility = visible | hidden
+
+// The line to draw between two neighboring rays, if any. There's one answer for each place, so a
+// visible edge always hides the dashes of an edge that's behind it.
+pub fn edge_between(left: Ray, right: Ray) -> Visibility? {
+  claim (result == :visible) == not look_alike(left.spans, right.spans)
+  claim (result is none) == meet_same_faces(left.spans, right.spans)
+
+  if left.spans.is_empty() != right.spans.is_empty() { return :visible }
+  if left.spans.is_empty() { return none }
+  if not left.spans[0].near.is_on_same_face(right.spans[0].near) { return :visible }
+  if left.spans.size != right.spans.size { return :hidden }
+
+  for i, span in left.spans {
+    if not span.near.is_on_same_face(right.spans[i].near) { return :hidden }
+    if not span.far.is_on_same_face(right.spans[i].far) { return :hidden }
+  }
+
+  none
+}
+
+spec fn look_alike(left: [Span], right: [Span]) -> Bool {
+  if left.size == 0 or right.size == 0 { return left.size == right.size }
+  left[0].near.is_on_same_face(right[0].near)
+}
+
+spec fn meet_same_faces(left: [Span], right: [Span]) -> Bool {
+  left.size == right.size and every i in 0..left.size {
+    left[i].near.is_on_same_face(right[i].near) and left[i].far.is_on_same_face(right[i].far)
+  }
+}
+
+// However the blocks were put together, there's no line between rays that meet the same material.
+pub proof fn merged_blocks_leave_no_line(left: Ray, right: Ray) {
+  require every depth: Int { is_solid(left.spans, depth) == is_solid(right.spans, depth) }
+  claim edge_between(left, right) is none
+
+  spans_agree(left, right, min(left.spans.size, right.spans.size))
+  n = min(left.spans.size, right.spans.size)
+  if n < left.spans.size { prove is_solid(left.spans, left.spans[n].near.depth) }
+  if n < right.spans.size { prove is_solid(right.spans, right.spans[n].near.depth) }
+}
+
+proof fn spans_agree(left: Ray, right: Ray, count: Int) {
+  require every depth: Int { is_solid(left.spans, depth) == is_solid(right.spans, depth) }
+  require 0 <= count <= min(left.spans.size, right.spans.size)
+  claim every i in 0..count {
+    left.spans[i].near.depth == right.spans[i].near.depth
+      and left.spans[i].far.depth == right.spans[i].far.depth
+  }
+
+  if count > 0 {
+    spans_agree(left, right, count - 1)
+    a = left.spans[count - 1]
+    b = right.spans[count - 1]
+    prove is_solid(left.spans, a.near.depth) and is_solid(right.spans, b.near.depth)
+    prove a.near.depth == b.near.depth
+    prove not is_solid(left.spans, a.far.depth) and not is_solid(right.spans, b.far.depth)
+  }
+}
