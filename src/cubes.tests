@@ -1,0 +1,39 @@
+// A slow model of a part made of blocks: a small grid of unit cubes, each of them full or empty.
+import ./part { Block, Cuboid, Interval }
+import ./scene { View }
+
+pub const grid_size = 6
+
+// Blocks are drawn from so few places that they often touch, overlap and share faces.
+pub type Start = Int where 0 <= it <= 3
+pub type Side = Int where 1 <= it <= 3
+pub data SmallBlock { is_cut: Bool, x: (Start, Side), y: (Start, Side), z: (Start, Side) }
+
+fn interval(start_and_side: (Start, Side)) -> Interval {
+  Interval { low: start_and_side.0, high: start_and_side.0 + start_and_side.1 }
+}
+
+pub fn blocks_of(small: [SmallBlock]) -> List<Block> {
+  small.map(block => Block {
+    action: if block.is_cut { :cut } else { :add },
+    cuboid: Cuboid { x: interval(block.x), y: interval(block.y), z: interval(block.z) },
+  })
+}
+
+pub fn is_full(blocks: [Block], x: Int, y: Int, z: Int) -> Bool {
+  last = blocks.last_where(block => {
+    box = block.cuboid
+    box.x.low <= x < box.x.high and box.y.low <= y < box.y.high and box.z.low <= z < box.z.high
+  })
+
+  last is some(block) and block.action == :add
+}
+
+// The cube that's `step` cubes away from someone who looks at the grid from this side.
+pub fn is_full_from(view: View, blocks: [Block], u: Int, v: Int, step: Int) -> Bool {
+  match view {
+    :front => is_full(blocks, u, step, v)
+    :top => is_full(blocks, u, v, grid_size - 1 - step)
+    :right => is_full(blocks, grid_size - 1 - step, u, v)
+  }
+}

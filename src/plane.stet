@@ -1,0 +1,83 @@
+// Flat geometry. In a view, `u` runs to the right and `v` runs up, in the model's units.
+
+pub type Direction = horizontal | vertical
+
+pub fn Direction.other(self) -> Direction {
+  if self == :horizontal { :vertical } else { :horizontal }
+}
+
+pub data Point { u: F64, v: F64 }
+
+// The point that's `along` in this direction, and `across` in the other.
+pub fn Direction.point(self, along: F64, across: F64) -> Point {
+  if self == :horizontal { Point { u: along, v: across } } else { Point { u: across, v: along } }
+}
+
+pub fn Point.along(self, direction: Direction) -> F64 {
+  if direction == :horizontal { @u } else { @v }
+}
+
+pub fn Point.moved(self, heading: Point, distance: F64) -> Point {
+  Point { u: @u + heading.u * distance, v: @v + heading.v * distance }
+}
+
+pub fn Point.distance(self, other: Point) -> F64 { (@u - other.u).hypot(@v - other.v) }
+
+pub data Range { low: F64, high: F64 }
+
+pub fn Range.around(middle: F64, reach: F64) -> Range {
+  Range { low: middle - reach, high: middle + reach }
+}
+
+pub fn Range.middle(self) -> F64 { (@low + @high) / 2.0 }
+pub fn Range.length(self) -> F64 { @high - @low }
+pub fn Range.surrounds(self, value: F64) -> Bool { @low < value < @high }
+pub fn Range.touches(self, other: Range) -> Bool { @low <= other.high and other.low <= @high }
+
+pub fn Range.grown(self, margin: F64) -> Range {
+  Range { low: @low - margin, high: @high + margin }
+}
+
+// The fewest ranges that cover the same values, in order.
+pub fn merge_ranges(ranges: [Range]) -> List<Range> {
+  var merged = List<Range>()
+  for range in ranges.sorted_by(each => each.low) {
+    if merged.last() is some(last) and last.touches(range) {
+      merged[merged.size - 1].high = max(last.high, range.high)
+    } else {
+      merged.push(range)
+    }
+  }
+
+  merged
+}
+
+pub data Rect { u: Range, v: Range }
+
+pub fn Rect.between(a: Point, b: Point) -> Rect {
+  Rect {
+    u: Range { low: min(a.u, b.u), high: max(a.u, b.u) },
+    v: Range { low: min(a.v, b.v), high: max(a.v, b.v) },
+  }
+}
+
+pub fn Rect.along(self, direction: Direction) -> Range {
+  if direction == :horizontal { @u } else { @v }
+}
+
+pub fn Rect.surrounds(self, point: Point) -> Bool {
+  @u.surrounds(point.u) and @v.surrounds(point.v)
+}
+
+pub fn Rect.touches(self, other: Rect) -> Bool { @u.touches(other.u) and @v.touches(other.v) }
+pub fn Rect.grown(self, margin: F64) -> Rect { Rect { u: @u.grown(margin), v: @v.grown(margin) } }
+
+test "ranges that touch or nest are merged" {
+  ranges = [
+    Range.around(9.0, 1.0),
+    Range.around(2.0, 2.0),
+    Range.around(2.0, 1.0),
+    Range.around(5.0, 1.0),
+  ]
+  expect merge_ranges(ranges) == [Range { low: 0.0, high: 6.0 }, Range { low: 8.0, high: 10.0 }]
+}

@@ -1,0 +1,68 @@
+// A track is a path on the paper along which an edge might run. One number, its parameter, says
+// where a point is on it.
+import ./plane { Direction, Point, Range, Rect }
+
+// Places that are closer than this, in the model's units, count as one.
+pub const tolerance = 0.0001
+
+// A horizontal line is at v = `at`, and a vertical one at u = `at`.
+pub data Line { direction: Direction, at: F64, extent: Range }
+
+pub type Track = line(Line)
+
+pub fn Track.extent(self) -> Range {
+  match self {
+    :line(line) => line.extent
+  }
+}
+
+pub fn Track.point(self, parameter: F64) -> Point {
+  match self {
+    :line(line) => line.direction.point(parameter, line.at)
+  }
+}
+
+// A vector of length 1 that points to one side.
+pub fn Track.normal(self, _parameter: F64) -> Point {
+  match self {
+    :line(line) => line.direction.point(0.0, 1.0)
+  }
+}
+
+pub fn Track.bounds(self) -> Rect {
+  match self {
+    :line(line) => Rect.between(@point(line.extent.low), @point(line.extent.high)).grown(tolerance)
+  }
+}
+
+// The parameters at which the other track meets this one. Spare ones do no harm.
+pub fn Track.crossings(self, other: Track) -> List<F64> {
+  match (self, other) {
+    (:line(a), :line(b)) => if a.direction == b.direction { [] } else { [b.at] }
+  }
+}
+
+// Cuts the extent at the breaks, and asks what lies at the middle of each piece. Returns the runs
+// of neighboring pieces that had the same answer, apart from those where it was none.
+pub fn runs<T: Equal + Copy>(
+  extent: Range,
+  breaks: [F64],
+  point: fn(F64) -> Point,
+  classify: fn(F64) -> T?,
+) -> List<(Range, T)> {
+  var found = List<(Range, T)>(), low = extent.low
+  for high in breaks.filter(at => extent.surrounds(at)).sorted_by(at => at) + [extent.high] {
+    piece = Range { low, high }
+    if point(low).distance(point(piece.middle())) < tolerance { continue }
+
+    low = high
+    kind = classify(piece.middle()) else continue
+    if found.last() is some((last, last_kind)) and last.high == piece.low and last_kind == kind {
+      found[found.size - 1].0.high = high
+    } else {
+      found.push((piece, kind))
+    }
+  }
+
+  found
+}
