@@ -72,6 +72,18 @@ pub fn Rect.surrounds(self, point: Point) -> Bool {
 pub fn Rect.touches(self, other: Rect) -> Bool { @u.touches(other.u) and @v.touches(other.v) }
 pub fn Rect.grown(self, margin: F64) -> Rect { Rect { u: @u.grown(margin), v: @v.grown(margin) } }
 
+// The smallest rectangle that holds all the points.
+pub fn Rect.enclosing(points: [Point]) -> Rect? {
+  first = try points.first()
+  var low = first, high = first
+  for point in points {
+    low = Point { u: min(low.u, point.u), v: min(low.v, point.v) }
+    high = Point { u: max(high.u, point.u), v: max(high.v, point.v) }
+  }
+
+  Rect.between(low, high)
+}
+
 test "ranges that touch or nest are merged" {
   ranges = [
     Range.around(9.0, 1.0),
