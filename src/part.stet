@@ -6,6 +6,14 @@ pub const max_number = 1_000_000
 pub type Coordinate = Int where -max_number <= it <= max_number
 pub type Length = Int where 1 <= it <= max_number
 
+pub const nanometers_per_mm = 1_000_000
+
+pub table Unit | nanometers: Int | title: Str {
+  mm           | 1_000_000       | "MILLIMETERS"
+  inch         | 25_400_000      | "INCHES"
+  thou         | 25_400          | "0.001 INCH"
+}
+
 pub type Axis = x | y | z
 
 pub data Interval { low: Int, high: Int }
