@@ -1,0 +1,107 @@
+// Collects lines and lettering, and writes them as SVG. Everything is in millimeters of paper.
+import markup
+import ./plane { Point, Rect }
+
+// Later pens are drawn over earlier ones.
+pub table Pen | width: F64 {
+  hidden      | 0.3
+  visible     | 0.6
+  frame       | 0.7
+}
+
+// The dashes and gaps, which are stretched a little so that a line starts and ends with a dash.
+fn Pen.pattern(self) -> List<F64> {
+  match self {
+    :hidden => [2.6, 1.2]
+    :visible | :frame => []
+  }
+}
+
+pub type Anchor = start | middle | end
+
+pub table Lettering | size: F64 | weight: Str {
+  caption           | 3.8       | "bold"
+}
+
+pub type Canvas { lines: Map<Pen, List<Html>> = Map(), labels: List<Html> = [] }
+
+pub fn Canvas.new() -> Canvas { Canvas {} }
+
+pub fn Canvas.polyline(edit self, pen: Pen, points: [Point]) {
+  var length = 0.0
+  for i in 1..points.size { length += points[i - 1].distance(points[i]) }
+  @path(pen, "M{points.map(spell).join(" L")}", length)
+}
+
+pub fn Canvas.line(edit self, pen: Pen, from: Point, to: Point) { @polyline(pen, [from, to]) }
+
+pub fn Canvas.rect(edit self, pen: Pen, rect: Rect) {
+  corner = spell(Point { u: rect.u.low, v: rect.v.low })
+  outline = "M{corner} H{number(rect.u.high)} V{number(rect.v.high)} H{number(rect.u.low)} Z"
+  @path(pen, outline, 2.0 * (rect.u.length() + rect.v.length()))
+}
+
+fn Canvas.path(edit self, pen: Pen, outline: Str, length: F64) {
+  dashes = fit_dashes(pen.pattern(), length).map(number).join(" ")
+  element: Html = if dashes.is_empty() {
+    "<path d='{outline}'/>\n"
+  } else {
+    "<path d='{outline}' stroke-dasharray='{dashes}'/>\n"
+  }
+
+  @lines.get_or_insert(pen, []).push(element)
+}
+
+// Even a very short line keeps one gap, so that it can't be taken for a solid one.
+fn fit_dashes(pattern: [F64], length: F64) -> List<F64> {
+  first = pattern.first() else return []
+  period = pattern.sum()
+  repeats = max(((length - first) / period).round(), 1.0)
+  pattern.map(part => part * length / (repeats * period + first))
+}
+
+// `at` is on the baseline.
+pub fn Canvas.label(edit self, style: Lettering, at: Point, anchor: Anchor, text: Str) {
+  @labels.push("""
+    <text class="{style.name}" x="{number(at.u)}" y="{number(at.v)}" font-size="{number(style.size)}" font-weight="{style.weight}" text-anchor="{anchor.name}">{text}</text>
+
+    """)
+}
+
+pub fn Canvas.svg(self, width: Int, height: Int) -> Text {
+  var layers = List<Html>()
+  for pen in Pen.all {
+    paths = @lines.get(pen) else continue
+    cap = if pen.pattern().is_empty() { "round" } else { "butt" }
+    layers.push("""
+      <g class="{pen.name}" fill="none" stroke="black" stroke-width="{number(pen.width)}" stroke-linecap="{cap}">
+      {paths}</g>
+
+      """)
+  }
+
+  document: Html = """
+    <svg xmlns="http://www.w3.org/2000/svg" width="{width}mm" height="{height}mm" viewBox="0 0 {width} {height}">
+    <rect width="{width}" height="{height}" fill="white"/>
+    {layers}<g font-family="Helvetica, Arial, sans-serif">
+    {@labels}</g>
+    </svg>
+
+    """
+  document.xml()
+}
+
+fn number(value: F64) -> Text { value.round_to(3).without_exponent() }
+
+fn spell(point: Point) -> Text { "{number(point.u)} {number(point.v)}" }
+
+test "a dashed line starts and ends with a dash" {
+  expect fit_dashes([2.0, 1.0], 16.0).map(number) == ["1.882", "0.941"]
+  expect fit_dashes([2.0, 1.0], 1.0).map(number) == ["0.4", "0.2"]
+}
+
+test "lettering is escaped" {
+  var canvas = Canvas()
+  canvas.label(:caption, Point { u: 1.0, v: 2.0 }, :start, "<A & B>")
+  expect canvas.svg(10, 10).contains(">&lt;A &amp; B&gt;</text>")
+}

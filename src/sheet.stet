@@ -1,0 +1,41 @@
+// Puts a drawing on paper.
+import ./canvas { Canvas, Pen }
+import ./drawing { Drawing }
+import ./edges { Stroke }
+import ./layout { Layout, Paper, Placement, border }
+import ./plane { Point, Range, Rect }
+import ./reader { read_part }
+import ./scale { Scale }
+
+// Turns a part's description into an SVG file.
+pub fn draw_sheet(description: Str, paper: Paper, scale: Scale?) -> Text {
+  drawing = Drawing(read_part(description))
+  layout = Layout(drawing.bounds, :mm, paper, scale)
+  var canvas = Canvas()
+  for view, placement in layout.views {
+    draw_strokes(edit canvas, placement, drawing.views[view])
+    draw_caption(edit canvas, placement, view.name.upper_ascii())
+  }
+
+  frame = Rect {
+    u: Range { low: 0.0, high: F64(paper.width) },
+    v: Range { low: 0.0, high: F64(paper.height) },
+  }.grown(-F64(border))
+
+  canvas.rect(:frame, frame)
+  canvas.svg(paper.width, paper.height)
+}
+
+fn draw_strokes(edit canvas: Canvas, placement: Placement, strokes: [Stroke]) {
+  for stroke in strokes {
+    pen: Pen = if stroke.visibility == :visible { :visible } else { :hidden }
+    match stroke.track {
+      :line(_) => canvas.line(pen, placement.place(stroke.start()), placement.place(stroke.end()))
+    }
+  }
+}
+
+fn draw_caption(edit canvas: Canvas, placement: Placement, caption: Str) {
+  at = Point { u: placement.paper.u.middle(), v: placement.paper.v.high + 24.0 }
+  canvas.label(:caption, at, :middle, caption)
+}
