@@ -1,9 +1,11 @@
 // Collects lines and lettering, and writes them as SVG. Everything is in millimeters of paper.
 import markup
-import ./plane { Point, Rect }
+import unicode
+import ./plane { Direction, Point, Rect }
 
 // Later pens are drawn over earlier ones.
 pub table Pen | width: F64 {
+  thin        | 0.2
   hidden      | 0.3
   visible     | 0.6
   frame       | 0.7
@@ -13,7 +15,7 @@ pub table Pen | width: F64 {
 fn Pen.pattern(self) -> List<F64> {
   match self {
     :hidden => [2.6, 1.2]
-    :visible | :frame => []
+    :thin | :visible | :frame => []
   }
 }
 
@@ -21,9 +23,19 @@ pub type Anchor = start | middle | end
 
 pub table Lettering | size: F64 | weight: Str {
   caption           | 3.8       | "bold"
+  dimension         | 4.2       | "normal"
 }
 
-pub type Canvas { lines: Map<Pen, List<Html>> = Map(), labels: List<Html> = [] }
+// An estimate, since the viewer chooses the font.
+pub fn Lettering.width(self, text: Str) -> F64 { F64(unicode.display_width(text)) * @size * 0.66 }
+
+const arrow_length = 3.2
+
+pub type Canvas {
+  lines: Map<Pen, List<Html>> = Map(),
+  arrows: List<Html> = [],
+  labels: List<Html> = [],
+}
 
 pub fn Canvas.new() -> Canvas { Canvas {} }
 
@@ -60,10 +72,26 @@ fn fit_dashes(pattern: [F64], length: F64) -> List<F64> {
   pattern.map(part => part * length / (repeats * period + first))
 }
 
-// `at` is on the baseline.
-pub fn Canvas.label(edit self, style: Lettering, at: Point, anchor: Anchor, text: Str) {
+// `heading` has a length of 1, and points the way that the arrow does.
+pub fn Canvas.arrow(edit self, tip: Point, heading: Point) {
+  base = tip.moved(heading, -arrow_length)
+  side = Point { u: heading.v, v: -heading.u }
+  corners = [tip, base.moved(side, 0.6), base.moved(side, -0.6)].map(spell).join(" L")
+  @arrows.push("<path d='M{corners} Z'/>\n")
+}
+
+// `at` is on the baseline. Vertical lettering reads upward.
+pub fn Canvas.label(
+  edit self,
+  style: Lettering,
+  at: Point,
+  anchor: Anchor,
+  text: Str,
+  direction: Direction = :horizontal,
+) {
+  turn = if direction == :vertical { " rotate(-90)" } else { "" }
   @labels.push("""
-    <text class="{style.name}" x="{number(at.u)}" y="{number(at.v)}" font-size="{number(style.size)}" font-weight="{style.weight}" text-anchor="{anchor.name}">{text}</text>
+    <text class="{style.name}" transform="translate({spell(at)}){turn}" font-size="{number(style.size)}" font-weight="{style.weight}" text-anchor="{anchor.name}">{text}</text>
 
     """)
 }
@@ -83,7 +111,9 @@ pub fn Canvas.svg(self, width: Int, height: Int) -> Text {
   document: Html = """
     <svg xmlns="http://www.w3.org/2000/svg" width="{width}mm" height="{height}mm" viewBox="0 0 {width} {height}">
     <rect width="{width}" height="{height}" fill="white"/>
-    {layers}<g font-family="Helvetica, Arial, sans-serif">
+    {layers}<g class="arrows">
+    {@arrows}</g>
+    <g font-family="Helvetica, Arial, sans-serif">
     {@labels}</g>
     </svg>
 

@@ -20,7 +20,7 @@ pub fn Drawing.new(part: Part) -> Drawing {
 }
 
 fn outline(strokes: [Stroke]) -> Rect {
-  Rect.enclosing(strokes.map(stroke => stroke.start()) + strokes.map(stroke => stroke.end()))
+  Rect.enclosing(strokes.flat_map(stroke => stroke.ends()))
     else fail Mistake { line: none, message: "there's no material to draw" }
 }
 

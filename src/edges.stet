@@ -13,6 +13,7 @@ pub data Stroke { visibility: Visibility, track: Track, extent: Range }
 
 pub fn Stroke.start(self) -> Point { @track.point(@extent.low) }
 pub fn Stroke.end(self) -> Point { @track.point(@extent.high) }
+pub fn Stroke.ends(self) -> List<Point> { [@start(), @end()] }
 
 pub fn find_strokes(scene: Scene) -> List<Stroke> {
   tracks = candidate_tracks(scene.shapes)

@@ -1,5 +1,6 @@
 // Puts a drawing on paper.
 import ./canvas { Canvas, Pen }
+import ./dimensions { draw_dimensions }
 import ./drawing { Drawing }
 import ./edges { Stroke }
 import ./layout { Layout, Paper, Placement, border }
@@ -16,6 +17,8 @@ pub fn draw_sheet(description: Str, paper: Paper, scale: Scale?) -> Text {
     draw_strokes(edit canvas, placement, drawing.views[view])
     draw_caption(edit canvas, placement, view.name.upper_ascii())
   }
+
+  draw_dimensions(edit canvas, drawing, layout)
 
   frame = Rect {
     u: Range { low: 0.0, high: F64(paper.width) },

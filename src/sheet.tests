@@ -1,0 +1,40 @@
+import ./cubes { SmallBlock, blocks_of }
+import ./part { Part }
+
+// The words of each piece of lettering in this style.
+fn lettering(svg: Str, style: Str) -> List<Text> {
+  svg.lines()
+    .filter(line => line.starts_with("<text class=\"{style}\""))
+    .map(line => Text(line.trim_suffix("</text>").cut('>').1 else ""))
+}
+
+test "the dimensions are the same at every scale" {
+  part = "add 130 47 9 at -20 5 0\nadd 10 47 60 at 0 5 9\ncut 99 99 99 at 101 0 0"
+  scale = Scale.read(each("1:1", "1:3", "2:7", "1:1000"))
+  expect lettering(draw_sheet(part, each(Paper.a3, Paper.a0), scale), "dimension")
+    == ["121", "69", "47"]
+}
+
+test "huge and tiny sizes are printed in full" {
+  svg = draw_sheet("add 1000000 1 999999 at 0 0 0", each(Paper.all), none)
+  expect lettering(svg, "dimension") == ["1000000", "999999", "1"]
+}
+
+fn describe(small: [SmallBlock]) -> Text {
+  var text = ""
+  for block in blocks_of(small) {
+    (x, y, z) = (block.cuboid.x, block.cuboid.y, block.cuboid.z)
+    text.add(
+      "{block.action.name} {x.length()} {y.length()} {z.length()} at {x.low} {y.low} {z.low}\n"
+    )
+  }
+
+  text
+}
+
+test "any part's sheet prints its measurements" (small: List<SmallBlock>, paper: Paper) {
+  solid = small + [SmallBlock { is_cut: false, x: (2, 1), y: (2, 1), z: (2, 1) }]
+  bounds = Drawing(Part { blocks: blocks_of(solid) }).bounds
+  expect lettering(draw_sheet(describe(solid), paper, none), "dimension")
+    == ["{bounds.x.length()}", "{bounds.z.length()}", "{bounds.y.length()}"]
+}
