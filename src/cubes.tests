@@ -1,5 +1,5 @@
 // A slow model of a part made of blocks: a small grid of unit cubes, each of them full or empty.
-import ./part { Block, Cuboid, Interval }
+import ./part { Block, Cuboid, Drill, Face, Interval }
 import ./scene { View }
 
 pub const grid_size = 6
@@ -35,5 +35,19 @@ pub fn is_full_from(view: View, blocks: [Block], u: Int, v: Int, step: Int) -> B
     :front => is_full(blocks, u, step, v)
     :top => is_full(blocks, u, v, grid_size - 1 - step)
     :right => is_full(blocks, grid_size - 1 - step, u, v)
+  }
+}
+
+pub type Place = Int where 0 <= it <= grid_size
+pub type Bore = Int where 1 <= it <= 5
+pub data SmallDrill { diameter: Bore, face: Face, at: (Place, Place), depth: Bore? }
+
+pub fn drill_of(small: SmallDrill) -> Drill {
+  Drill {
+    line: 1,
+    diameter: small.diameter,
+    face: small.face,
+    at: (small.at.0, small.at.1),
+    depth: small.depth,
   }
 }

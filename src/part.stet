@@ -20,6 +20,11 @@ pub data Interval { low: Int, high: Int }
 
 pub fn Interval.length(self) -> Int { @high - @low }
 
+// The same interval on an axis that's reversed if the sign is negative.
+pub fn Interval.signed(self, sign: Int) -> Interval {
+  if sign < 0 { Interval { low: -@high, high: -@low } } else { self }
+}
+
 pub data Cuboid { x: Interval, y: Interval, z: Interval }
 
 pub fn Cuboid.along(self, axis: Axis) -> Interval {
@@ -34,6 +39,28 @@ pub type Action = add | cut
 
 pub data Block { action: Action, cuboid: Cuboid }
 
+// The side that a drill comes from. `heading` is 1 if it then travels up its axis, and -1 if down.
+pub table Face | axis: Axis | heading: Int {
+  top          | :z         | -1
+  bottom       | :z         | 1
+  front        | :y         | 1
+  back         | :y         | -1
+  right        | :x         | -1
+  left         | :x         | 1
+}
+
+pub data Drill {
+  line: Int,
+  diameter: Length,
+  face: Face,
+  at: (Coordinate, Coordinate),  // The center on the other two axes, in the order X, Y, Z.
+  depth: Length?,                // This is none for a hole that goes all the way through.
+}
+
+// What a drill really cuts. `extent` is on the drill's axis.
+pub data Hole { drill: Drill, extent: Interval, is_through: Bool }
+
 pub data Part {
   blocks: List<Block> = [],  // A later block overrides an earlier one where they overlap.
+  drills: List<Drill> = [],  // These come after all the blocks.
 }

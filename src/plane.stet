@@ -52,6 +52,19 @@ pub fn merge_ranges(ranges: [Range]) -> List<Range> {
   merged
 }
 
+// The ranges from each of these values to the next larger one.
+pub fn ranges_between(values: [F64]) -> List<Range> {
+  in_order = values.sorted_by(value => value)
+  var ranges = List<Range>()
+  for i in 1..in_order.size {
+    if in_order[i - 1] < in_order[i] {
+      ranges.push(Range { low: in_order[i - 1], high: in_order[i] })
+    }
+  }
+
+  ranges
+}
+
 pub data Rect { u: Range, v: Range }
 
 pub fn Rect.between(a: Point, b: Point) -> Rect {
@@ -72,6 +85,8 @@ pub fn Rect.surrounds(self, point: Point) -> Bool {
 pub fn Rect.touches(self, other: Rect) -> Bool { @u.touches(other.u) and @v.touches(other.v) }
 pub fn Rect.grown(self, margin: F64) -> Rect { Rect { u: @u.grown(margin), v: @v.grown(margin) } }
 
+pub fn Rect.middle(self) -> Point { Point { u: @u.middle(), v: @v.middle() } }
+
 // The smallest rectangle that holds all the points.
 pub fn Rect.enclosing(points: [Point]) -> Rect? {
   first = try points.first()
@@ -82,6 +97,17 @@ pub fn Rect.enclosing(points: [Point]) -> Rect? {
   }
 
   Rect.between(low, high)
+}
+
+pub data Circle { center: Point, radius: F64 }
+
+pub fn Circle.bounds(self) -> Rect { Rect.between(@center, @center).grown(@radius) }
+
+// A rectangle that only touches the rim doesn't overlap.
+pub fn Circle.overlaps(self, rect: Rect) -> Bool {
+  du = @center.u.clamp(rect.u.low, rect.u.high) - @center.u
+  dv = @center.v.clamp(rect.v.low, rect.v.high) - @center.v
+  du * du + dv * dv < @radius * @radius
 }
 
 test "ranges that touch or nest are merged" {

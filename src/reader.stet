@@ -1,5 +1,5 @@
 // Reads a part's description, which has one statement on each line.
-import ./part { Action, Block, Coordinate, Cuboid, Interval, Length, Part, max_number }
+import ./part { Action, Block, Coordinate, Cuboid, Drill, Face, Interval, Length, Part, max_number }
 
 // Something that the inventor has to put right. `line` is none if no one line is to blame.
 pub data Mistake { line: Int?, message: Text }
@@ -21,7 +21,8 @@ fn Statement.apply(self, edit part: Part) {
   match keyword {
     "add" => part.blocks.push(@block(:add, words))
     "cut" => part.blocks.push(@block(:cut, words))
-    else => fail @mistake("'{keyword}' isn't add or cut")
+    "drill" => part.drills.push(@drill(words))
+    else => fail @mistake("'{keyword}' isn't add, cut or drill")
   }
 }
 
@@ -30,6 +31,19 @@ fn Statement.block(self, action: Action, words: [Str]) -> Block {
     words else fail @mistake("expected '{action.name} WIDTH DEPTH HEIGHT at X Y Z'")
   cuboid = Cuboid { x: @interval(x, width), y: @interval(y, depth), z: @interval(z, height) }
   Block { action, cuboid }
+}
+
+fn Statement.drill(self, words: [Str]) -> Drill {
+  depth: Length? = match words {
+    [_, _, "from", _, "at", _, _, "through"] => none
+    [_, _, "from", _, "at", _, _, "depth", word] => @length(word)
+    else => fail @mistake("expected 'drill DIAMETER from SIDE at A B', then 'through' or 'depth N'")
+  }
+
+  face = Face.from_name(words[3])
+    else fail @mistake("'{words[3]}' isn't top, bottom, front, back, right or left")
+  at = (@coordinate(words[5]), @coordinate(words[6]))
+  Drill { line: @line, diameter: @length(words[1]), face, at, depth }
 }
 
 fn Statement.interval(self, start: Str, length: Str) -> Interval {

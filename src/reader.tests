@@ -22,7 +22,7 @@ test "comments, blank lines and an editor's habits are ignored" {
 test "a mistake names its line" {
   expect complaint("\nadd 1 2 at 0 0 0") == "2: expected 'add WIDTH DEPTH HEIGHT at X Y Z'"
   expect complaint("cut 1 2 3 at 0 0 0 0") == "1: expected 'cut WIDTH DEPTH HEIGHT at X Y Z'"
-  expect complaint("weld") == "1: 'weld' isn't add or cut"
+  expect complaint("weld") == "1: 'weld' isn't add, cut or drill"
 }
 
 test "a size is a positive whole number" {
@@ -35,4 +35,15 @@ test "a position is a whole number" {
   expect complaint("add 1000000 1 1 at 1000000 -1000000 0") == "accepted"
   expect complaint("add 1 1 1 at 0 0 -1000001")
     == "1: '-1000001' isn't a whole number from -1000000 to 1000000"
+}
+
+test "a hole is blind or goes through" {
+  expect read_part("drill 8 from top at 1 -2 through\ndrill 5 from left at 3 4 depth 6").drills == [
+    Drill { line: 1, diameter: 8, face: :top, at: (1, -2), depth: none },
+    Drill { line: 2, diameter: 5, face: :left, at: (3, 4), depth: 6 },
+  ]
+
+  expect complaint("drill 8 from top at 1 2").starts_with("1: expected 'drill DIAMETER")
+  expect complaint("drill 8 from above at 1 2 through").starts_with("1: 'above' isn't top,")
+  expect complaint("drill 8 from top at 1 2 depth 0").starts_with("1: '0' isn't a whole number")
 }

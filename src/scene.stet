@@ -1,6 +1,6 @@
 // The part as one view sees it: shapes with an outline on the paper and a depth behind it.
 import ./part { Axis, Block, Cuboid, Interval }
-import ./plane { Point, Range, Rect }
+import ./plane { Direction, Point, Range, Rect, ranges_between }
 import ./ray { Hit, Ray, Span, ticks_per_unit }
 
 // `sign` is 1 if depth grows along the `away` axis, and -1 if it grows against it.
@@ -18,10 +18,15 @@ pub fn View.outline(self, cuboid: Cuboid) -> Rect {
   Rect { u: range_of(cuboid.along(@across)), v: range_of(cuboid.along(@up)) }
 }
 
-fn View.depths(self, interval: Interval) -> Range {
-  range = range_of(interval)
-  if @sign > 0 { range } else { Range { low: -range.high, high: -range.low } }
+pub fn View.looking_along(axis: Axis) -> View {
+  match axis {
+    :x => :right
+    :y => :front
+    :z => :top
+  }
 }
+
+fn View.depths(self, interval: Interval) -> Range { range_of(interval.signed(@sign)) }
 
 pub type Form = added | removed
 
@@ -42,6 +47,12 @@ pub fn Scene.new(view: View, blocks: [Block]) -> Scene {
 // Leaves out the shapes that no ray inside the area could meet.
 pub fn Scene.within(self, area: Rect) -> Scene {
   Scene { shapes: @shapes.filter(shape => shape.outline.touches(area)) }
+}
+
+// The ranges from each side of a shape to the next, which divide the view into a grid.
+pub fn Scene.bands(self, direction: Direction) -> List<Range> {
+  sides = @shapes.map(shape => shape.outline.along(direction))
+  ranges_between(sides.map(range => range.low) + sides.map(range => range.high))
 }
 
 pub fn Scene.cast(self, point: Point) -> Ray {

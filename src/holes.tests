@@ -1,0 +1,81 @@
+import ./cubes { SmallBlock, SmallDrill, blocks_of, drill_of, grid_size, is_full }
+import ./reader { read_part }
+
+// Two ears, at x = 0 to 10 and 30 to 40, on a base that's 10 high.
+const clevis = "add 40 20 30 at 0 0 0\ncut 20 20 20 at 10 0 10\n"
+
+fn drilled(line: Str) -> (Int, Int, Bool) {
+  hole = drill_holes(read_part(clevis + line))[0]
+  (hole.extent.low, hole.extent.high, hole.is_through)
+}
+
+test "depth is measured from where the drill first touches" {
+  expect drilled("drill 4 from top at 20 10 depth 6") == (4, 10, false)
+  expect drilled("drill 4 from top at 12 10 depth 6") == (4, 10, false)
+  expect drilled("drill 5 from top at 12 10 depth 6") == (24, 30, false)
+  expect drilled("drill 4 from right at 10 20 depth 6") == (34, 40, false)
+}
+
+test "a hole is only as deep as the material that it cuts" {
+  expect drilled("drill 4 from left at 10 20 depth 15") == (0, 10, false)
+  expect drilled("drill 4 from left at 10 20 depth 99") == (0, 40, true)
+  expect drilled("drill 4 from bottom at 20 10 through") == (0, 10, true)
+}
+
+test "a hole that removes nothing is refused" {
+  expect drilled("drill 20 from front at 20 20 through") fails Mistake {
+    line: 3,
+    message: "this hole misses the part",
+  }
+
+  expect drilled(
+    "drill 4 from top at 20 10 through\ndrill 4 from bottom at 20 10 through"
+  ) fails Mistake { line: 4, .. }
+  expect drilled(
+    "drill 2 from top at 21 10 depth 1\ndrill 4 from top at 20 10 through"
+  ) fails Mistake { line: 3, .. }
+  expect drilled("drill 4 from top at 20 10 through\ndrill 8 from top at 20 10 depth 2")
+    == (0, 10, true)
+}
+
+// Twice the distance from a position to the nearest point of a cube's side.
+fn twice_gap(position: Int, cube: Int) -> Int {
+  2 * max(max(cube - position, position - cube - 1), 0)
+}
+
+fn cuts_layer(blocks: [Block], drill: Drill, layer: Int) -> Bool {
+  for a in 0..grid_size {
+    for b in 0..grid_size {
+      is_met =
+        twice_gap(drill.at.0, a).pow(2) + twice_gap(drill.at.1, b).pow(2) < drill.diameter.pow(2)
+      (x, y, z) = match drill.face {
+        :left | :right => (layer, a, b)
+        :front | :back => (a, layer, b)
+        :top | :bottom => (a, b, layer)
+      }
+
+      if is_met and is_full(blocks, x, y, z) { return true }
+    }
+  }
+
+  false
+}
+
+test "a hole spans the layers of cubes that its drill cuts" (
+  small: List<SmallBlock>,
+  small_drill: SmallDrill,
+) {
+  (blocks, drill) = (blocks_of(small), drill_of(small_drill))
+  var layers =
+    List.filled_by(grid_size, layer => Int(layer)).filter(layer => cuts_layer(blocks, drill, layer))
+  if drill.face is :right | :back | :top { layers.reverse() }
+  if layers.is_empty() {
+    expect drill_hole(blocks, drill) fails Mistake { .. }
+    return
+  }
+
+  cut = layers.filter(layer => (layer - layers[0]).abs() < (drill.depth else grid_size)).sorted()
+  hole = drill_hole(blocks, drill)
+  expect hole.extent == Interval { low: cut[0], high: cut[cut.size - 1] + 1 }
+  expect hole.is_through == (cut.size == layers.size)
+}
