@@ -47,6 +47,12 @@ pub fn Canvas.polyline(edit self, pen: Pen, points: [Point]) {
 
 pub fn Canvas.line(edit self, pen: Pen, from: Point, to: Point) { @polyline(pen, [from, to]) }
 
+// Runs counterclockwise, through points that are evenly spaced and at most a quarter turn apart.
+pub fn Canvas.arc(edit self, pen: Pen, radius: F64, turn: F64, points: [Point]) {
+  steps = points[1..].map(point => "A{number(radius)} {number(radius)} 0 0 0 {spell(point)}")
+  @path(pen, "M{spell(points[0])} {steps.join(" ")}", radius * turn)
+}
+
 pub fn Canvas.rect(edit self, pen: Pen, rect: Rect) {
   corner = spell(Point { u: rect.u.low, v: rect.v.low })
   outline = "M{corner} H{number(rect.u.high)} V{number(rect.v.high)} H{number(rect.u.low)} Z"

@@ -43,3 +43,13 @@ test "the bounds are those of the full cubes" (small: List<SmallBlock>) {
   expect covering(full.map(cube => cube.1)) == bounds.y
   expect covering(full.map(cube => cube.2)) == bounds.z
 }
+
+test "a hole that takes off an end is measured, and never rounded" {
+  bar = "add 40 6 5 at 0 0 0\n"
+  expect size_of(bar + "drill 4 from top at 40 3 through") == (40, 6, 5)
+  expect size_of(bar + "drill 10 from top at 40 3 through") == (36, 6, 5)
+  expect size_of(bar + "drill 8 from top at 40 3 through") fails Mistake {
+    message: "drilling leaves the part running from 0 to 37.3542 in X, so it has no whole-number size",
+    ..,
+  }
+}

@@ -1,11 +1,15 @@
 import ./cubes { SmallBlock, blocks_of, grid_size, is_full_from }
 import ./reader { read_part }
+import ./holes { drill_holes }
 import ./plane { Rect }
 import ./scene { View }
 
-fn strokes_of(text: Str, view: View) -> List<Stroke> {
-  find_strokes(Scene(view, read_part(text).blocks))
+fn scene_of(text: Str, view: View) -> Scene {
+  part = read_part(text)
+  Scene(view, part.blocks, drill_holes(part))
 }
+
+fn strokes_of(text: Str, view: View) -> List<Stroke> { find_strokes(scene_of(text, view)) }
 
 fn spell(point: Point) -> Text { "{point.u.round_to(3) + 0.0},{point.v.round_to(3) + 0.0}" }
 
@@ -33,6 +37,36 @@ test "dashes stop where a visible edge covers them" {
   notches = "add 9 9 4 at 0 0 0\ncut 3 1 2 at 0 0 2\ncut 6 1 2 at 0 8 2"
   expect drawn(notches, :front, :hidden) == ["3,2 6,2", "6,2 6,4"]
   expect drawn(notches, :front, :visible).has("0,2 3,2")
+}
+
+const cube = "add 10 10 10 at 0 0 0\n"
+
+test "a blind hole is a circle from its end, and dashed from the side" {
+  part = cube + "drill 3 from top at 5 5 depth 4"
+  expect drawn(part, :top, :visible)[4..] == ["6.5,5 6.5,5"]
+  expect drawn(part, :front, :hidden) == ["3.5,6 6.5,6", "3.5,6 3.5,10", "6.5,6 6.5,10"]
+  expect drawn(cube + "drill 3 from bottom at 5 5 depth 4", :top, :hidden) == ["6.5,5 6.5,5"]
+}
+
+test "a hole that breaks out of a side leaves a groove" {
+  part = cube + "drill 4 from top at 5 1 through"
+  expect drawn(part, :front, :visible)[2..]
+    == ["0,0 0,10", "3.268,0 3.268,10", "6.732,0 6.732,10", "10,0 10,10"]
+  expect drawn(part, :front, :hidden) == ["3,0 3,10", "7,0 7,10"]
+  expect drawn(part, :top, :visible)[..2] == ["0,0 3.268,0", "6.732,0 10,0"]
+}
+
+test "a slot's round ends run into its sides with no line" {
+  part =
+    cube + "cut 4 2 10 at 3 4 0\ndrill 2 from top at 3 5 through\ndrill 2 from top at 7 5 through"
+  expect drawn(part, :front, :hidden) == ["2,0 2,10", "8,0 8,10"]
+  expect drawn(part, :right, :hidden) == ["4,0 4,10", "6,0 6,10"]
+  expect drawn(part, :top, :visible)[6..] == ["3,6 3,4", "8,5 7,6", "7,4 8,5"]
+}
+
+test "holes that overlap side by side leave a ridge" {
+  part = cube + "drill 4 from top at 4 5 through\ndrill 4 from top at 6 5 through"
+  expect drawn(part, :front, :hidden) == ["2,0 2,10", "5,0 5,10", "8,0 8,10"]
 }
 
 // Looks along the border between two columns of cubes. Four cubes meet at each step. They make an

@@ -1,9 +1,9 @@
 // Works out where each drill starts and stops, so that a hole's note states what the model has.
 import ./part { Block, Drill, Hole, Interval, Part }
-import ./plane { Circle, Point, Range, Rect, merge_ranges }
+import ./plane { Range, Rect, merge_ranges }
 import ./ray { ticks_per_unit }
 import ./reader { Mistake }
-import ./scene { Scene, View }
+import ./scene { Scene, View, circle_of }
 
 pub fn drill_holes(part: Part) -> List<Hole> {
   holes = part.drills.map(drill => drill_hole(part.blocks, drill))
@@ -64,14 +64,6 @@ fn material_in_path(blocks: [Block], drill: Drill) -> List<Interval> {
 }
 
 fn whole(depth: F64) -> Int { depth.to_int() else panic("blocks end at whole numbers") }
-
-// The hole as it's seen from its end.
-pub fn circle_of(drill: Drill) -> Circle {
-  Circle {
-    center: Point { u: F64(drill.at.0), v: F64(drill.at.1) },
-    radius: F64(drill.diameter) / 2.0,
-  }
-}
 
 fn is_inside(inner: Hole, outer: Hole) -> Bool {
   if inner.drill.face.axis != outer.drill.face.axis { return false }

@@ -34,6 +34,11 @@ pub fn Range.length(self) -> F64 { @high - @low }
 pub fn Range.surrounds(self, value: F64) -> Bool { @low < value < @high }
 pub fn Range.touches(self, other: Range) -> Bool { @low <= other.high and other.low <= @high }
 
+// The ranges have to touch.
+pub fn Range.common(self, other: Range) -> Range {
+  Range { low: max(@low, other.low), high: min(@high, other.high) }
+}
+
 pub fn Range.grown(self, margin: F64) -> Range {
   Range { low: @low - margin, high: @high + margin }
 }
@@ -102,6 +107,34 @@ pub fn Rect.enclosing(points: [Point]) -> Rect? {
 pub data Circle { center: Point, radius: F64 }
 
 pub fn Circle.bounds(self) -> Rect { Rect.between(@center, @center).grown(@radius) }
+
+pub fn Circle.surrounds(self, point: Point) -> Bool { @center.distance(point) < @radius }
+
+// Half the length of the chord that's this far from the center.
+pub fn Circle.half_chord(self, offset: F64) -> F64? {
+  if offset.abs() > @radius { return none }
+  ((@radius - offset) * (@radius + offset)).sqrt()
+}
+
+// Where the rim meets the line that runs in this direction.
+pub fn Circle.meet_line(self, direction: Direction, at: F64) -> List<Point> {
+  reach = @half_chord(at - @center.along(direction.other())) else return []
+  middle = @center.along(direction)
+  [direction.point(middle - reach, at), direction.point(middle + reach, at)]
+}
+
+// Where the rims meet. If they only touch, the two points are the same.
+pub fn Circle.meet_circle(self, other: Circle) -> List<Point> {
+  gap = Point { u: other.center.u - @center.u, v: other.center.v - @center.v }
+  squared = gap.u * gap.u + gap.v * gap.v
+  (sum, difference) = (@radius + other.radius, @radius - other.radius)
+  if squared == 0.0 or squared > sum * sum or squared < difference * difference { return [] }
+
+  foot = @center.moved(gap, (squared + sum * difference) / (2.0 * squared))
+  reach = ((sum * sum - squared) * (squared - difference * difference)).sqrt() / (2.0 * squared)
+  side = Point { u: -gap.v, v: gap.u }
+  [foot.moved(side, reach), foot.moved(side, -reach)]
+}
 
 // A rectangle that only touches the rim doesn't overlap.
 pub fn Circle.overlaps(self, rect: Rect) -> Bool {

@@ -4,10 +4,16 @@
 // Depths are whole numbers of ticks, so that faces which touch are at exactly the same depth.
 pub const ticks_per_unit = 1 << 36
 
-// The place where a ray enters or leaves the material.
-pub data Hit { depth: Int }
+// One side of a hole that lies across the view: the half that's nearer to us, or the farther one.
+pub data Wall { is_upright: Bool, middle: Int, depth: Int, radius: Int, is_far: Bool }
 
-fn Hit.is_on_same_face(self, other: Hit) -> Bool { @depth == other.depth }
+// A surface is known by where it is, and not by the block or the hole that made it.
+pub type Surface = flat(depth: Int) | wall(Wall)
+
+// The place where a ray enters or leaves the material.
+pub data Hit { depth: Int, surface: Surface }
+
+pub fn Hit.flat(depth: Int) -> Hit { Hit { depth, surface: :flat(depth) } }
 
 pub data Span { near: Hit, far: Hit }
 
@@ -89,16 +95,16 @@ pub type Visibility = visible | hidden
 // visible edge always hides the dashes of an edge that's behind it.
 pub fn edge_between(left: Ray, right: Ray) -> Visibility? {
   claim (result == :visible) == not look_alike(left.spans, right.spans)
-  claim (result is none) == meet_same_faces(left.spans, right.spans)
+  claim (result is none) == meet_same_surfaces(left.spans, right.spans)
 
   if left.spans.is_empty() != right.spans.is_empty() { return :visible }
   if left.spans.is_empty() { return none }
-  if not left.spans[0].near.is_on_same_face(right.spans[0].near) { return :visible }
+  if left.spans[0].near.surface != right.spans[0].near.surface { return :visible }
   if left.spans.size != right.spans.size { return :hidden }
 
   for i, span in left.spans {
-    if not span.near.is_on_same_face(right.spans[i].near) { return :hidden }
-    if not span.far.is_on_same_face(right.spans[i].far) { return :hidden }
+    if span.near.surface != right.spans[i].near.surface { return :hidden }
+    if span.far.surface != right.spans[i].far.surface { return :hidden }
   }
 
   none
@@ -106,18 +112,25 @@ pub fn edge_between(left: Ray, right: Ray) -> Visibility? {
 
 spec fn look_alike(left: [Span], right: [Span]) -> Bool {
   if left.size == 0 or right.size == 0 { return left.size == right.size }
-  left[0].near.is_on_same_face(right[0].near)
+  left[0].near.surface == right[0].near.surface
 }
 
-spec fn meet_same_faces(left: [Span], right: [Span]) -> Bool {
+spec fn meet_same_surfaces(left: [Span], right: [Span]) -> Bool {
   left.size == right.size and every i in 0..left.size {
-    left[i].near.is_on_same_face(right[i].near) and left[i].far.is_on_same_face(right[i].far)
+    left[i].near.surface == right[i].near.surface and left[i].far.surface == right[i].far.surface
+  }
+}
+
+spec fn is_all_flat(spans: [Span]) -> Bool {
+  every span in spans {
+    span.near.surface == :flat(span.near.depth) and span.far.surface == :flat(span.far.depth)
   }
 }
 
 // However the blocks were put together, there's no line between rays that meet the same material.
 pub proof fn merged_blocks_leave_no_line(left: Ray, right: Ray) {
   require every depth: Int { is_solid(left.spans, depth) == is_solid(right.spans, depth) }
+  require is_all_flat(left.spans), is_all_flat(right.spans)
   claim edge_between(left, right) is none
 
   spans_agree(left, right, min(left.spans.size, right.spans.size))

@@ -1,4 +1,4 @@
-fn flat(near: Int, far: Int) -> Span { Span { near: Hit { depth: near }, far: Hit { depth: far } } }
+fn flat(near: Int, far: Int) -> Span { Span { near: Hit.flat(near), far: Hit.flat(far) } }
 
 fn through(blocks: [(Int, Int)]) -> Ray {
   var ray = Ray()

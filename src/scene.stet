@@ -1,7 +1,7 @@
 // The part as one view sees it: shapes with an outline on the paper and a depth behind it.
-import ./part { Axis, Block, Cuboid, Interval }
-import ./plane { Direction, Point, Range, Rect, ranges_between }
-import ./ray { Hit, Ray, Span, ticks_per_unit }
+import ./part { Axis, Block, Cuboid, Drill, Hole, Interval }
+import ./plane { Circle, Direction, Point, Range, Rect, ranges_between }
+import ./ray { Hit, Ray, Span, Wall, ticks_per_unit }
 
 // `sign` is 1 if depth grows along the `away` axis, and -1 if it grows against it.
 pub table View | across: Axis | up: Axis | away: Axis | sign: Int {
@@ -28,20 +28,73 @@ pub fn View.looking_along(axis: Axis) -> View {
 
 fn View.depths(self, interval: Interval) -> Range { range_of(interval.signed(@sign)) }
 
-pub type Form = added | removed
+// How far to each side of a possible edge its two rays are cast, in the model's units.
+pub const probe_offset = 0.000001
 
+// The hole as it's seen from its end.
+pub fn circle_of(drill: Drill) -> Circle {
+  Circle {
+    center: Point { u: F64(drill.at.0), v: F64(drill.at.1) },
+    radius: F64(drill.diameter) / 2.0,
+  }
+}
+
+pub type Form =
+  | added
+  | removed
+  | facing_hole  // It's seen from its end.
+  | lying_hole(Direction)
+
+// A hole is the cylinder that just fits in its outline and depths.
 pub data Shape { form: Form, outline: Rect, depths: Range }
+
+pub fn Shape.facing_circle(self) -> Circle {
+  Circle { center: @outline.middle(), radius: @outline.u.length() / 2.0 }
+}
+
+// The cross section of a hole that lies in this direction, with `u` across it and `v` in depth.
+pub fn Shape.lying_circle(self, direction: Direction) -> Circle {
+  center = Point { u: @outline.along(direction.other()).middle(), v: @depths.middle() }
+  Circle { center, radius: @depths.length() / 2.0 }
+}
+
+pub fn View.block_shape(self, block: Block) -> Shape {
+  Shape {
+    form: if block.action == :add { :added } else { :removed },
+    outline: @outline(block.cuboid),
+    depths: @depths(block.cuboid.along(@away)),
+  }
+}
+
+pub fn View.hole_shape(self, hole: Hole) -> Shape {
+  axis = hole.drill.face.axis
+  form: Form = if axis == @away {
+    :facing_hole
+  } else if axis == @across {
+    :lying_hole(:horizontal)
+  } else {
+    :lying_hole(:vertical)
+  }
+
+  outline = Rect { u: hole_range(hole, @across), v: hole_range(hole, @up) }
+  away = hole_range(hole, @away)
+  Shape { form, outline, depths: Range.around(away.middle() * F64(@sign), away.length() / 2.0) }
+}
+
+fn hole_range(hole: Hole, axis: Axis) -> Range {
+  end_view = View.looking_along(hole.drill.face.axis)
+  if axis == end_view.away { return range_of(hole.extent) }
+  circle_of(hole.drill)
+    .bounds()
+    .along(if axis == end_view.across { :horizontal } else { :vertical })
+}
 
 pub data Scene { shapes: List<Shape> }
 
-pub fn Scene.new(view: View, blocks: [Block]) -> Scene {
-  shapes = blocks.map(block => Shape {
-    form: if block.action == :add { :added } else { :removed },
-    outline: view.outline(block.cuboid),
-    depths: view.depths(block.cuboid.along(view.away)),
-  })
-
-  Scene { shapes }
+pub fn Scene.new(view: View, blocks: [Block], holes: [Hole] = []) -> Scene {
+  Scene {
+    shapes: blocks.map(block => view.block_shape(block)) + holes.map(hole => view.hole_shape(hole)),
+  }
 }
 
 // Leaves out the shapes that no ray inside the area could meet.
@@ -62,6 +115,10 @@ pub fn Scene.cast(self, point: Point) -> Ray {
     match shape.form {
       :added => ray.add(shape.flat_span())
       :removed => ray.cut(shape.flat_span())
+      :facing_hole => if shape.facing_circle().surrounds(point) { ray.cut(shape.flat_span()) }
+      :lying_hole(direction) => if shape.round_span(direction, point) is some(span) {
+        ray.cut(span)
+      }
     }
   }
 
@@ -69,9 +126,37 @@ pub fn Scene.cast(self, point: Point) -> Ray {
 }
 
 fn Shape.flat_span(self) -> Span {
-  Span { near: Hit { depth: ticks(@depths.low) }, far: Hit { depth: ticks(@depths.high) } }
+  Span { near: Hit.flat(ticks(@depths.low)), far: Hit.flat(ticks(@depths.high)) }
+}
+
+// Where the ray at this point crosses a lying hole, unless it only grazes it.
+fn Shape.round_span(self, direction: Direction, point: Point) -> Span? {
+  circle = @lying_circle(direction)
+  offset = point.along(direction.other()) - circle.center.u
+
+  // Rounding up keeps the sliver of material beside a hole that just touches a face.
+  sag = ticks(offset * offset / (circle.radius + try circle.half_chord(offset)))
+  var span = @flat_span()
+  span.near.depth += sag
+  span.far.depth -= sag
+  if span.near.depth >= span.far.depth { return none }
+
+  // Along its middle a wall is level, and runs into a flat face at that depth with no edge.
+  if offset.abs() < 2.0 * probe_offset { return span }
+
+  wall = Wall {
+    is_upright: direction == :vertical,
+    middle: ticks(circle.center.u),
+    depth: ticks(circle.center.v),
+    radius: ticks(circle.radius),
+    is_far: false,
+  }
+
+  span.near.surface = :wall(wall)
+  span.far.surface = :wall(Wall { ..wall, is_far: true })
+  span
 }
 
 pub fn ticks(depth: F64) -> Int {
-  (depth * F64(ticks_per_unit)).to_int() else panic("the reader bounds every coordinate")
+  (depth * F64(ticks_per_unit)).ceil().to_int() else panic("the reader bounds every coordinate")
 }

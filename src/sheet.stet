@@ -34,6 +34,10 @@ fn draw_strokes(edit canvas: Canvas, placement: Placement, strokes: [Stroke]) {
     pen: Pen = if stroke.visibility == :visible { :visible } else { :hidden }
     match stroke.track {
       :line(_) => canvas.line(pen, placement.place(stroke.start()), placement.place(stroke.end()))
+      :circle(circle) => {
+        points = stroke.points(4).map(point => placement.place(point))
+        canvas.arc(pen, circle.radius * placement.mm_per_unit, stroke.extent.length(), points)
+      }
     }
   }
 }

@@ -1,6 +1,7 @@
 // A track is a path on the paper along which an edge might run. One number, its parameter, says
 // where a point is on it.
-import ./plane { Direction, Point, Range, Rect }
+import math { tau }
+import ./plane { Circle, Direction, Point, Range, Rect }
 
 // Places that are closer than this, in the model's units, count as one.
 pub const tolerance = 0.0001
@@ -8,38 +9,52 @@ pub const tolerance = 0.0001
 // A horizontal line is at v = `at`, and a vertical one at u = `at`.
 pub data Line { direction: Direction, at: F64, extent: Range }
 
-pub type Track = line(Line)
+// A line's parameter is its other coordinate, and a circle's is the counterclockwise angle.
+pub type Track = line(Line) | circle(Circle)
 
 pub fn Track.extent(self) -> Range {
   match self {
     :line(line) => line.extent
+    :circle(_) => Range { low: 0.0, high: tau }
   }
 }
 
 pub fn Track.point(self, parameter: F64) -> Point {
   match self {
     :line(line) => line.direction.point(parameter, line.at)
+    :circle(circle) => circle.center.moved(@normal(parameter), circle.radius)
   }
 }
 
 // A vector of length 1 that points to one side.
-pub fn Track.normal(self, _parameter: F64) -> Point {
+pub fn Track.normal(self, parameter: F64) -> Point {
   match self {
     :line(line) => line.direction.point(0.0, 1.0)
+    :circle(_) => Point { u: parameter.cos(), v: parameter.sin() }
   }
 }
 
 pub fn Track.bounds(self) -> Rect {
-  match self {
-    :line(line) => Rect.between(@point(line.extent.low), @point(line.extent.high)).grown(tolerance)
+  exact = match self {
+    :line(line) => Rect.between(@point(line.extent.low), @point(line.extent.high))
+    :circle(circle) => circle.bounds()
   }
+
+  exact.grown(tolerance)
 }
 
 // The parameters at which the other track meets this one. Spare ones do no harm.
 pub fn Track.crossings(self, other: Track) -> List<F64> {
   match (self, other) {
     (:line(a), :line(b)) => if a.direction == b.direction { [] } else { [b.at] }
+    (:line(a), :circle(b)) => b.meet_line(a.direction, a.at).map(point => point.along(a.direction))
+    (:circle(a), :line(b)) => a.meet_line(b.direction, b.at).map(point => angle(a, point))
+    (:circle(a), :circle(b)) => a.meet_circle(b).map(point => angle(a, point))
   }
+}
+
+fn angle(circle: Circle, point: Point) -> F64 {
+  (point.v - circle.center.v).atan2(point.u - circle.center.u).floor_mod(tau)
 }
 
 // Cuts the extent at the breaks, and asks what lies at the middle of each piece. Returns the runs

@@ -1,0 +1,82 @@
+// Lists every track that an edge could follow in a view: the outline of each shape, and wherever
+// the wall of a hole meets another surface. Most turn out to have no edge on them.
+import ./plane { Direction, merge_ranges }
+import ./scene { Shape, probe_offset }
+import ./track { Line, Track }
+
+// No two of the tracks share a stretch.
+pub fn candidate_tracks(shapes: [Shape]) -> List<Track> {
+  var lines = List<Line>(), curves = List<Track>()
+  for shape in shapes {
+    match shape.form {
+      :added | :removed => lines.append(outline_lines(shape))
+      :facing_hole => curves.push_unique(:circle(shape.facing_circle()))
+      :lying_hole(direction) => {
+        lines.append(outline_lines(shape))
+        lines.push(center_line(shape, direction))  // The wall turns back here.
+        for other in shapes {
+          if other.outline.touches(shape.outline) and other.depths.touches(shape.depths) {
+            lines.append(breakout_lines(shape, direction, other))
+          }
+        }
+      }
+    }
+  }
+
+  merge_lines(lines).map(line => Track.line(line)) + curves
+}
+
+pub fn center_line(hole: Shape, direction: Direction) -> Line {
+  Line {
+    direction,
+    at: hole.outline.along(direction.other()).middle(),
+    extent: hole.outline.along(direction),
+  }
+}
+
+// Where a lying hole breaks through the other shape's near or far face, or into a parallel hole.
+fn breakout_lines(hole: Shape, direction: Direction, other: Shape) -> List<Line> {
+  circle = hole.lying_circle(direction)
+  points = match other.form {
+    :lying_hole(other_direction) if other_direction == direction =>
+      circle.meet_circle(other.lying_circle(direction))
+    :lying_hole(_) => []
+    :added | :removed | :facing_hole => circle.meet_line(:horizontal, other.depths.low)
+      + circle.meet_line(:horizontal, other.depths.high)
+  }
+
+  extent = hole.outline.along(direction).common(other.outline.along(direction))
+  points.map(point => Line { direction, at: snap(point.u), extent })
+}
+
+// Two ways of working out one line may round differently. This grid is fine enough that a line's
+// rays still pass on both sides of its edge, and halves and whole numbers lie on it.
+fn snap(position: F64) -> F64 {
+  grid = 2.0.pow((probe_offset / 2.0).log2().floor())
+  (position / grid).round() * grid
+}
+
+fn outline_lines(shape: Shape) -> List<Line> {
+  var lines = List<Line>()
+  for direction in Direction.all {
+    sides = shape.outline.along(direction.other())
+    for at in [sides.low, sides.high] {
+      lines.push(Line { direction, at, extent: shape.outline.along(direction) })
+    }
+  }
+
+  lines
+}
+
+// Joins lines that overlap, so that no stretch is on two tracks.
+pub fn merge_lines(lines: [Line]) -> List<Line> {
+  var merged = List<Line>()
+  in_order = lines.sorted_by(line => (Int(line.direction), line.at))
+  for group in in_order.chunks_by(line => (line.direction, line.at)) {
+    for extent in merge_ranges(group.map(line => line.extent)) {
+      merged.push(Line { ..group[0], extent })
+    }
+  }
+
+  merged
+}
