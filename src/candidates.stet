@@ -1,29 +1,35 @@
 // Lists every track that an edge could follow in a view: the outline of each shape, and wherever
 // the wall of a hole meets another surface. Most turn out to have no edge on them.
-import ./plane { Direction, merge_ranges }
+import ./plane { Direction, Point, merge_ranges }
 import ./scene { Shape, probe_offset }
+import ./seam { Seam }
 import ./track { Line, Track }
 
 // No two of the tracks share a stretch.
 pub fn candidate_tracks(shapes: [Shape]) -> List<Track> {
-  var lines = List<Line>(), curves = List<Track>()
+  var lines = List<Line>(), circles = List<Track>(), seams = List<Seam>()
   for shape in shapes {
     match shape.form {
       :added | :removed => lines.append(outline_lines(shape))
-      :facing_hole => curves.push_unique(:circle(shape.facing_circle()))
+      :facing_hole => circles.push_unique(:circle(shape.facing_circle()))
       :lying_hole(direction) => {
         lines.append(outline_lines(shape))
         lines.push(center_line(shape, direction))  // The wall turns back here.
         for other in shapes {
-          if other.outline.touches(shape.outline) and other.depths.touches(shape.depths) {
-            lines.append(breakout_lines(shape, direction, other))
+          if not (other.outline.touches(shape.outline) and other.depths.touches(shape.depths)) {
+            continue
+          }
+
+          lines.append(breakout_lines(shape, direction, other))
+          if direction == :vertical and other.form == :lying_hole(:horizontal) {
+            add_seams(edit seams, shape, other)
           }
         }
       }
     }
   }
 
-  merge_lines(lines).map(line => Track.line(line)) + curves
+  merge_lines(lines).map(line => Track.line(line)) + circles + seams.map(seam => Track.seam(seam))
 }
 
 pub fn center_line(hole: Shape, direction: Direction) -> Line {
@@ -47,6 +53,22 @@ fn breakout_lines(hole: Shape, direction: Direction, other: Shape) -> List<Line>
 
   extent = hole.outline.along(direction).common(other.outline.along(direction))
   points.map(point => Line { direction, at: snap(point.u), extent })
+}
+
+fn add_seams(edit seams: List<Seam>, upright: Shape, level: Shape) {
+  for (u, v) in [(1.0, 1.0), (-1.0, 1.0), (-1.0, -1.0), (1.0, -1.0)] {
+    seam = Seam {
+      center: Point { u: upright.outline.u.middle(), v: level.outline.v.middle() },
+      upright_radius: upright.depths.length() / 2.0,
+      level_radius: level.depths.length() / 2.0,
+      offset: (level.depths.middle() - upright.depths.middle()).abs(),
+      quarter: Point { u, v },
+    }
+
+    if seam.extent().length() == 0.0 or seams.any(known => known.covers(seam)) { continue }
+    seams.retain(known => not seam.covers(known))
+    seams.push(seam)
+  }
 }
 
 // Two ways of working out one line may round differently. This grid is fine enough that a line's

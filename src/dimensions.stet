@@ -36,10 +36,13 @@ fn draw_dimension(
   corners = drawing.views[view].flat_map(stroke => stroke.ends())
   measured = placement.model.along(direction)
   for end in [measured.low, measured.high] {
-    corner = corners
-        .filter(point => (point.along(direction) - end).abs() <= tolerance)
-        .min_by(point => point.along(direction.other()))
-      else panic("the bounds were measured from these corners")
+    // Of the corners at this end, it starts from the one that's nearest to the dimension line.
+    corner = corners.min_by(
+      point => (
+        ((point.along(direction) - end).abs() / tolerance).floor(),
+        point.along(direction.other()),
+      )
+    ) else panic("a part with material has corners in every view")
     start = placement.place(corner)
     canvas.line(
       :thin,

@@ -3,7 +3,7 @@
 import ./edges { Stroke, find_strokes }
 import ./holes { drill_holes }
 import ./part { Axis, Cuboid, Hole, Interval, Part }
-import ./plane { Range, Rect }
+import ./plane { Range }
 import ./reader { Mistake }
 import ./scene { Scene, View }
 import ./track { tolerance }
@@ -17,15 +17,22 @@ pub data Drawing {
 pub fn Drawing.new(part: Part) -> Drawing {
   holes = drill_holes(part)
   views = Map.of(View.all, view => (view, find_strokes(Scene(view, part.blocks, holes))))
-  front = outline(views[:front])
-  top = outline(views[:top])
-  bounds = Cuboid { x: whole(:x, front.u), y: whole(:y, top.v), z: whole(:z, front.v) }
+  bounds = Cuboid { x: measure(views, :x), y: measure(views, :y), z: measure(views, :z) }
   Drawing { bounds, holes, views }
 }
 
-fn outline(strokes: [Stroke]) -> Rect {
-  Rect.enclosing(strokes.flat_map(stroke => stroke.ends()))
+// Both views that show the axis are used, since one may see a tip as too fine a point to draw.
+fn measure(views: Map<View, List<Stroke>>, axis: Axis) -> Interval {
+  var positions = List<F64>()
+  for view, strokes in views {
+    corners = strokes.flat_map(stroke => stroke.ends())
+    if view.across == axis { positions.append(corners.map(corner => corner.u)) }
+    if view.up == axis { positions.append(corners.map(corner => corner.v)) }
+  }
+
+  (some(low), some(high)) = (positions.min_by(at => at), positions.max_by(at => at))
     else fail Mistake { line: none, message: "there's no material to draw" }
+  whole(axis, Range { low, high })
 }
 
 fn whole(axis: Axis, range: Range) -> Interval {

@@ -53,3 +53,11 @@ test "a hole that takes off an end is measured, and never rounded" {
     ..,
   }
 }
+
+test "a tip that's too fine for one view is measured in the other" {
+  holes = ["4 from bottom at 2 2", "4 from top at 4 4", "4 from back at 0 1"]
+  part = read_part("add 3 2 3 at 1 2 1\n" + holes.map(hole => "drill {hole} through\n").join(""))
+  views =
+    Map.of(View.all, view => (view, find_strokes(Scene(view, part.blocks, drill_holes(part)))))
+  expect measure(views, :z) == Interval { low: 1, high: 4 }
+}

@@ -1,9 +1,10 @@
 // Finds the lines of one view. It lists every track that an edge could follow, and cuts each where
 // others meet it. Nothing changes within a piece, so a ray on each side of its middle decides it.
 import ./candidates { candidate_tracks }
-import ./plane { Point, Range }
+import ./plane { Point, Range, Rect }
 import ./ray { Visibility, edge_between }
 import ./scene { Scene, probe_offset }
+import ./seam { spread_depths }
 import ./track { Track, runs }
 
 // The stretch of a track that's drawn in one style. No two strokes of a view share a stretch.
@@ -13,8 +14,12 @@ pub fn Stroke.start(self) -> Point { @track.point(@extent.low) }
 pub fn Stroke.end(self) -> Point { @track.point(@extent.high) }
 pub fn Stroke.ends(self) -> List<Point> { [@start(), @end()] }
 
-// Evenly spaced points from the start to the end.
+// Points from the start to the end, which are evenly spaced on a line or a circle.
 pub fn Stroke.points(self, steps: Int) -> List<Point> {
+  if @track is :seam(seam) {
+    return spread_depths(@extent, steps).map(depth => seam.point(depth))
+  }
+
   List.filled_by(steps + 1, i => @track.point(@extent.low + @extent.length() * F64(i) / F64(steps)))
 }
 
@@ -29,11 +34,40 @@ pub fn find_strokes(scene: Scene) -> List<Stroke> {
     }
 
     nearby = scene.within(bounds[i])
-    found = runs(track.extent(), breaks, at => track.point(at), at => edge_at(nearby, track, at))
+    lines = if track is :line(_) { List<Strip>() } else { strips_in(bounds[i], strokes) }
+    found = runs(
+      track.extent(),
+      breaks,
+      at => track.point(at),
+      at => {
+        visibility = try edge_at(nearby, track, at)
+
+        // Where a curve grazes a line, its rays pass both, and may only have found the line again.
+        point = track.point(at)
+        if lines.any(line => line.visibility == visibility and line.area.surrounds(point)) {
+          return none
+        }
+
+        if track is not :line(_) and nearby.is_near_crest(point) { return none }
+        visibility
+      },
+    )
+
     for (extent, visibility) in found { strokes.push(Stroke { visibility, track, extent }) }
   }
 
   strokes
+}
+
+// The paper that a straight stroke's rays enclose.
+data Strip { visibility: Visibility, area: Rect }
+
+fn strips_in(area: Rect, strokes: [Stroke]) -> List<Strip> {
+  strokes.filter_map(stroke => {
+    if stroke.track is not :line(_) { return none }
+    strip = Rect.between(stroke.start(), stroke.end()).grown(2.0 * probe_offset)
+    if strip.touches(area) { Strip { visibility: stroke.visibility, area: strip } } else { none }
+  })
 }
 
 fn edge_at(scene: Scene, track: Track, parameter: F64) -> Visibility? {

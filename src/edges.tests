@@ -69,6 +69,41 @@ test "holes that overlap side by side leave a ridge" {
   expect drawn(part, :front, :hidden) == ["2,0 2,10", "5,0 5,10", "8,0 8,10"]
 }
 
+fn seams(text: Str) -> List<Text> {
+  strokes_of(text, :front)
+    .filter(stroke => stroke.track is :seam(_))
+    .map(stroke => "{spell(stroke.start())} {spell(stroke.end())}")
+}
+
+test "equal holes that cross meet in an X, and their walls stop there" {
+  part = cube + "drill 4 from top at 5 5 through\ndrill 4 from left at 5 5 through"
+  expect seams(part) == ["7,7 5,5", "3,7 5,5", "3,3 5,5", "7,3 5,5"]
+  expect drawn(part, :front, :hidden)[..2] == ["0,3 3,3", "7,3 10,3"]
+}
+
+test "a small hole that enters a large one dips into it" {
+  part = cube + "drill 6 from top at 5 5 depth 5\ndrill 8 from left at 5 4 through"
+  expect seams(part) == ["8,8 5,6.646", "2,8 5,6.646"]
+}
+
+test "a seam that's behind another is drawn once" {
+  front = "drill 2 from top at 5 2 through\ndrill 2 from left at 2 5 through\n"
+  back = "drill 4 from top at 5 7 through\ndrill 4 from left at 7 5 through\n"
+  expect seams(cube + front + back) == seams(cube + back)
+}
+
+test "a seam stays solid where it grazes a hidden line" {
+  part =
+    "add 10 8 8 at 0 0 0\ndrill 6 from left at 7 6 through\ndrill 5 from front at 5 3 through\n"
+  strokes =
+    strokes_of(part + "drill 3 from top at 3 7 through\ndrill 1 from bottom at 7 5 depth 1", :top)
+  expect strokes.any(stroke => {
+    stroke.track is :seam(_)
+      and stroke.visibility == :visible
+      and stroke.ends().any(end => spell(end) == "7.5,7")
+  })
+}
+
 // Looks along the border between two columns of cubes. Four cubes meet at each step. They make an
 // edge unless they're all alike or form a flat face, and it's hidden once both columns are blocked.
 fn model_edge(left: fn(Int) -> Bool, right: fn(Int) -> Bool) -> Visibility? {

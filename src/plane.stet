@@ -92,18 +92,6 @@ pub fn Rect.grown(self, margin: F64) -> Rect { Rect { u: @u.grown(margin), v: @v
 
 pub fn Rect.middle(self) -> Point { Point { u: @u.middle(), v: @v.middle() } }
 
-// The smallest rectangle that holds all the points.
-pub fn Rect.enclosing(points: [Point]) -> Rect? {
-  first = try points.first()
-  var low = first, high = first
-  for point in points {
-    low = Point { u: min(low.u, point.u), v: min(low.v, point.v) }
-    high = Point { u: max(high.u, point.u), v: max(high.v, point.v) }
-  }
-
-  Rect.between(low, high)
-}
-
 pub data Circle { center: Point, radius: F64 }
 
 pub fn Circle.bounds(self) -> Rect { Rect.between(@center, @center).grown(@radius) }

@@ -31,6 +31,10 @@ fn View.depths(self, interval: Interval) -> Range { range_of(interval.signed(@si
 // How far to each side of a possible edge its two rays are cast, in the model's units.
 pub const probe_offset = 0.000001
 
+// Along its middle, or crest, a lying hole's wall is level, and runs into a flat face at that depth
+// with no edge. So it counts as flat this far to each side.
+const crest_reach = 2.0 * probe_offset
+
 // The hole as it's seen from its end.
 pub fn circle_of(drill: Drill) -> Circle {
   Circle {
@@ -125,6 +129,15 @@ pub fn Scene.cast(self, point: Point) -> Ray {
   ray
 }
 
+// Whether rays on each side of this point could straddle the start of a lying hole's crest.
+pub fn Scene.is_near_crest(self, point: Point) -> Bool {
+  @shapes.any(shape => {
+    :lying_hole(direction) = shape.form else return false
+    offset = point.along(direction.other()) - shape.lying_circle(direction).center.u
+    offset.abs() < crest_reach + probe_offset
+  })
+}
+
 fn Shape.flat_span(self) -> Span {
   Span { near: Hit.flat(ticks(@depths.low)), far: Hit.flat(ticks(@depths.high)) }
 }
@@ -141,8 +154,7 @@ fn Shape.round_span(self, direction: Direction, point: Point) -> Span? {
   span.far.depth -= sag
   if span.near.depth >= span.far.depth { return none }
 
-  // Along its middle a wall is level, and runs into a flat face at that depth with no edge.
-  if offset.abs() < 2.0 * probe_offset { return span }
+  if offset.abs() < crest_reach { return span }
 
   wall = Wall {
     is_upright: direction == :vertical,

@@ -38,6 +38,7 @@ fn draw_strokes(edit canvas: Canvas, placement: Placement, strokes: [Stroke]) {
         points = stroke.points(4).map(point => placement.place(point))
         canvas.arc(pen, circle.radius * placement.mm_per_unit, stroke.extent.length(), points)
       }
+      :seam(_) => canvas.polyline(pen, stroke.points(24).map(point => placement.place(point)))
     }
   }
 }

@@ -2,20 +2,33 @@
 // where a point is on it.
 import math { tau }
 import ./plane { Circle, Direction, Point, Range, Rect }
+import ./scene { probe_offset }
+import ./seam { Seam }
 
 // Places that are closer than this, in the model's units, count as one.
 pub const tolerance = 0.0001
 
+// A piece has to be long enough for rays at its middle to be clear of the tracks at its ends.
+const shortest_piece = 10.0 * probe_offset
+
+// Where two tracks graze, rays can't tell them apart, and find specks of an edge that's not there.
+const shortest_run = 0.005
+
 // A horizontal line is at v = `at`, and a vertical one at u = `at`.
 pub data Line { direction: Direction, at: F64, extent: Range }
 
+pub fn Line.bounds(self) -> Rect {
+  Rect.between(@direction.point(@extent.low, @at), @direction.point(@extent.high, @at))
+}
+
 // A line's parameter is its other coordinate, and a circle's is the counterclockwise angle.
-pub type Track = line(Line) | circle(Circle)
+pub type Track = line(Line) | circle(Circle) | seam(Seam)
 
 pub fn Track.extent(self) -> Range {
   match self {
     :line(line) => line.extent
     :circle(_) => Range { low: 0.0, high: tau }
+    :seam(seam) => seam.extent()
   }
 }
 
@@ -23,6 +36,7 @@ pub fn Track.point(self, parameter: F64) -> Point {
   match self {
     :line(line) => line.direction.point(parameter, line.at)
     :circle(circle) => circle.center.moved(@normal(parameter), circle.radius)
+    :seam(seam) => seam.point(parameter)
   }
 }
 
@@ -31,13 +45,15 @@ pub fn Track.normal(self, parameter: F64) -> Point {
   match self {
     :line(line) => line.direction.point(0.0, 1.0)
     :circle(_) => Point { u: parameter.cos(), v: parameter.sin() }
+    :seam(seam) => seam.normal(parameter)
   }
 }
 
 pub fn Track.bounds(self) -> Rect {
   exact = match self {
-    :line(line) => Rect.between(@point(line.extent.low), @point(line.extent.high))
+    :line(line) => line.bounds()
     :circle(circle) => circle.bounds()
+    :seam(seam) => seam.bounds()
   }
 
   exact.grown(tolerance)
@@ -50,6 +66,22 @@ pub fn Track.crossings(self, other: Track) -> List<F64> {
     (:line(a), :circle(b)) => b.meet_line(a.direction, a.at).map(point => point.along(a.direction))
     (:circle(a), :line(b)) => a.meet_line(b.direction, b.at).map(point => angle(a, point))
     (:circle(a), :circle(b)) => a.meet_circle(b).map(point => angle(a, point))
+    (:line(a), :seam(b)) => @meet_seam(b).map(point => point.along(a.direction))
+    (:circle(a), :seam(b)) => @meet_seam(b).map(point => angle(a, point))
+    (:seam(a), _) => a.meetings(point => other.side(point))
+  }
+}
+
+fn Track.meet_seam(self, seam: Seam) -> List<Point> {
+  seam.meetings(point => @side(point)).map(depth => seam.point(depth))
+}
+
+// This changes sign across the track.
+fn Track.side(self, point: Point) -> F64 {
+  match self {
+    :line(line) => point.along(line.direction.other()) - line.at
+    :circle(circle) => point.distance(circle.center) - circle.radius
+    :seam(seam) => seam.side(point)
   }
 }
 
@@ -68,7 +100,7 @@ pub fn runs<T: Equal + Copy>(
   var found = List<(Range, T)>(), low = extent.low
   for high in breaks.filter(at => extent.surrounds(at)).sorted_by(at => at) + [extent.high] {
     piece = Range { low, high }
-    if point(low).distance(point(piece.middle())) < tolerance { continue }
+    if rough_length(piece, point) < shortest_piece { continue }
 
     low = high
     kind = classify(piece.middle()) else continue
@@ -79,5 +111,10 @@ pub fn runs<T: Equal + Copy>(
     }
   }
 
-  found
+  found.filter(((run, _)) => rough_length(run, point) >= shortest_run)
+}
+
+fn rough_length(range: Range, point: fn(F64) -> Point) -> F64 {
+  middle = point(range.middle())
+  point(range.low).distance(middle) + middle.distance(point(range.high))
 }

@@ -1,0 +1,184 @@
+// Checks the edges of random parts, whose holes are crowded enough to cross, touch and break out.
+import random
+import ./cubes { is_full }
+import ./edges { Stroke, find_strokes }
+import ./holes { drill_holes }
+import ./part { Block, Cuboid, Drill, Face, Hole, Interval, Part }
+import ./plane { Point, Range }
+import ./ray { Visibility, edge_between }
+import ./scene { Scene, View, probe_offset, ticks }
+
+const size = 10
+
+fn random_interval(edit rng: random.Rng) -> Interval {
+  low = rng.below(size)
+  Interval { low, high: rng.between(low + 1, size) }
+}
+
+// A cube with some cuts and additions, and with holes that the program accepts.
+pub fn random_part(edit rng: random.Rng) -> Part {
+  side = Interval { low: 0, high: size - 2 }
+  var part = Part { blocks: [Block { action: :add, cuboid: Cuboid { x: side, y: side, z: side } }] }
+  for _ in 0..rng.below(4) {
+    cuboid = Cuboid {
+      x: random_interval(edit rng),
+      y: random_interval(edit rng),
+      z: random_interval(edit rng),
+    }
+
+    part.blocks.push(Block { action: if rng.chance(0.6) { :cut } else { :add }, cuboid })
+  }
+
+  for line in 0..rng.between(1, 6) {
+    part.drills.push(Drill {
+      line,
+      diameter: rng.between(1, 6),
+      face: Face.all[rng.below(6)],
+      at: (rng.between(1, 7), rng.between(1, 7)),
+      depth: if rng.chance(0.5) { none } else { rng.between(1, 7) },
+    })
+
+    is_accepted = (drill_holes(part).size > 0) catch _ { false }
+    if not is_accepted { _ = part.drills.pop() }
+  }
+
+  part
+}
+
+// Whether there's material at a point of the paper, this far away from the viewer.
+pub fn is_material(blocks: [Block], holes: [Hole], view: View, point: Point, depth: F64) -> Bool {
+  (x, y, z) = match view {
+    :front => (point.u, depth, point.v)
+    :top => (point.u, point.v, -depth)
+    :right => (-depth, point.u, point.v)
+  }
+
+  is_drilled = holes.any(hole => {
+    (a, b, along) = match hole.drill.face {
+      :left | :right => (y, z, x)
+      :front | :back => (x, z, y)
+      :top | :bottom => (x, y, z)
+    }
+
+    F64(hole.extent.low) < along < F64(hole.extent.high)
+      and 2.0 * (a - F64(hole.drill.at.0)).hypot(b - F64(hole.drill.at.1))
+        < F64(hole.drill.diameter)
+  })
+
+  not is_drilled and is_full(blocks, cube_at(x), cube_at(y), cube_at(z))
+}
+
+fn cube_at(position: F64) -> Int { position.floor().to_int() else panic("it's near the origin") }
+
+pub fn random_point(edit rng: random.Rng) -> Point {
+  Point { u: rng.float() * F64(size), v: rng.float() * F64(size) }
+}
+
+test "a ray has material just where the part has" (seed: Int, view: View) {
+  var rng = random.new(seed)
+  part = random_part(edit rng)
+  holes = drill_holes(part)
+  scene = Scene(view, part.blocks, holes)
+  for _ in 0..300 {
+    (point, depth) = (random_point(edit rng), rng.float() * F64(size * view.sign))
+    expect scene.cast(point).spans.any(span => span.near.depth <= ticks(depth) < span.far.depth)
+      == is_material(part.blocks, holes, view, point, depth)
+  }
+}
+
+fn passes_within(stroke: Stroke, point: Point, distance: F64) -> Bool {
+  if not stroke.track.bounds().grown(distance).surrounds(point) { return false }
+
+  // Each half is searched by itself, since a whole circle is near its start at both ends.
+  middle = stroke.extent.middle()
+  [Range { ..stroke.extent, high: middle }, Range { ..stroke.extent, low: middle }].any(
+    half => closes_in(Stroke { ..stroke, extent: half }, point, distance)
+  )
+}
+
+// Looks for a point that's near enough, by keeping only what's beside the nearest sample.
+fn closes_in(stroke: Stroke, point: Point, distance: F64) -> Bool {
+  var range = stroke.extent
+  for _ in 0..14 {
+    step = range.length() / 16.0
+    nearest = List
+        .filled_by(17, i => min(range.low + step * F64(i), range.high))
+        .min_by(at => stroke.track.point(at).distance(point))
+      else panic("there are samples")
+    if stroke.track.point(nearest).distance(point) < distance { return true }
+    range = Range.around(nearest, step).common(stroke.extent)
+  }
+
+  false
+}
+
+// Narrows down a place between two points where rays start to meet other surfaces.
+fn find_change(scene: Scene, from: Point, to: Point) -> (Point, Visibility)? {
+  var near = from, far = to
+  _ = try edge_between(scene.cast(near), scene.cast(far))
+  while near.distance(far) > probe_offset {
+    middle = Point { u: (near.u + far.u) / 2.0, v: (near.v + far.v) / 2.0 }
+    if edge_between(scene.cast(near), scene.cast(middle)) is none {
+      near = middle
+    } else {
+      far = middle
+    }
+  }
+
+  (near, try edge_between(scene.cast(near), scene.cast(far)))
+}
+
+test "wherever the surfaces change, there's a line in the right style" (seed: Int, view: View) {
+  var rng = random.new(seed)
+  part = random_part(edit rng)
+  scene = Scene(view, part.blocks, drill_holes(part))
+  strokes = find_strokes(scene)
+  for _ in 0..200 {
+    (place, visibility) =
+      find_change(scene, random_point(edit rng), random_point(edit rng)) else continue
+    if scene.is_near_crest(place) { continue }
+
+    // A hidden edge isn't drawn where it runs under a solid line.
+    if strokes.any(
+      stroke => stroke.visibility == :visible and passes_within(stroke, place, 3.0 * probe_offset)
+    ) {
+      continue
+    }
+
+    expect strokes.any(
+      stroke => stroke.visibility == visibility and passes_within(stroke, place, 0.001)
+    )
+  }
+}
+
+// The stroke's place on its track, for a point that's partway along it.
+fn partway(stroke: Stroke, share: F64) -> F64 { stroke.extent.low + share * stroke.extent.length() }
+
+test "each line is right all along its length, and is drawn once" (seed: Int, view: View) {
+  var rng = random.new(seed)
+  part = random_part(edit rng)
+  scene = Scene(view, part.blocks, drill_holes(part))
+  strokes = find_strokes(scene)
+  for i, stroke in strokes {
+    samples = [0.0731, 0.2719, 0.4637, 0.6913, 0.9241].map(share => partway(stroke, share))
+    for at in samples {
+      (point, normal) = (stroke.track.point(at), stroke.track.normal(at))
+
+      // Where one edge grazes another, the rays pass both, so they say nothing about this one.
+      if strokes.any(other => other != stroke and passes_within(other, point, 3.0 * probe_offset)) {
+        continue
+      }
+
+      left = scene.cast(point.moved(normal, -probe_offset))
+      expect edge_between(left, scene.cast(point.moved(normal, probe_offset))) == stroke.visibility
+    }
+
+    for j, other in strokes {
+      // A visible curve that runs into a hidden line at a tangent is another edge, however close.
+      is_visible_curve = stroke.track is not :line(_) and stroke.visibility == :visible
+      if is_visible_curve and other.track is :line(_) and other.visibility == :hidden { continue }
+      expect i == j
+        or not samples.all(at => passes_within(other, stroke.track.point(at), probe_offset))
+    }
+  }
+}
