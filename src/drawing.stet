@@ -6,19 +6,21 @@ import ./part { Axis, Cuboid, Hole, Interval, Part }
 import ./plane { Range }
 import ./reader { Mistake }
 import ./scene { Scene, View }
+import ./slice { Slice, choose_slice }
 import ./track { tolerance }
 
 pub data Drawing {
   bounds: Cuboid,  // The finished part's, which a cut may have made smaller than its blocks'.
   holes: List<Hole>,
   views: Map<View, List<Stroke>>,
+  slice: Slice,
 }
 
 pub fn Drawing.new(part: Part) -> Drawing {
   holes = drill_holes(part)
   views = Map.of(View.all, view => (view, find_strokes(Scene(view, part.blocks, holes))))
   bounds = Cuboid { x: measure(views, :x), y: measure(views, :y), z: measure(views, :z) }
-  Drawing { bounds, holes, views }
+  Drawing { bounds, holes, views, slice: choose_slice(part.blocks, holes, bounds) }
 }
 
 // Both views that show the axis are used, since one may see a tip as too fine a point to draw.

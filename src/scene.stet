@@ -26,7 +26,7 @@ pub fn View.looking_along(axis: Axis) -> View {
   }
 }
 
-fn View.depths(self, interval: Interval) -> Range { range_of(interval.signed(@sign)) }
+pub fn View.depths(self, interval: Interval) -> Range { range_of(interval.signed(@sign)) }
 
 // How far to each side of a possible edge its two rays are cast, in the model's units.
 pub const probe_offset = 0.000001

@@ -1,0 +1,104 @@
+import random
+import ./drawing { Drawing }
+import ./drilled_parts { is_material, random_part }
+import ./plane { Point }
+import ./reader { read_part }
+
+fn chosen(text: Str) -> (View, F64, Int) {
+  slice = Drawing(read_part(text)).slice
+  (slice.view, slice.depth * F64(slice.view.sign), slice.cavities)
+}
+
+const plate = "add 100 60 20 at 0 0 0\n"
+
+test "a part with no cavity is cut through its middle" {
+  expect chosen(plate) == (:front, 30.0, 0)
+  expect chosen(plate + "cut 10 10 10 at 0 0 10") == (:front, 30.0, 0)
+}
+
+test "the slice runs along the row with the most holes" {
+  holes = ["10 10", "80 10", "80 30", "80 50"].map(at => "drill 6 from top at {at} through\n")
+  expect chosen(plate + holes.join("")) == (:right, 80.0, 3)
+}
+
+test "a slice leaves the holes' axes if it can cut more of them that way" {
+  expect chosen(plate + "drill 10 from top at 20 20 through\ndrill 10 from top at 50 28 through")
+    == (:front, 24.0, 2)
+}
+
+test "sealed voids are found, however the blocks made them" {
+  expect chosen(plate + "cut 5 5 5 at 10 10 2\ncut 5 5 5 at 30 30 4") == (:top, 5.5, 2)
+  expect chosen(plate + "cut 50 5 8 at 10 10 2\nadd 5 5 8 at 30 10 2") == (:front, 12.5, 2)
+  expect chosen(plate + "cut 9 5 8 at 10 10 2\ncut 9 5 8 at 19 10 2") == (:front, 12.5, 1)
+}
+
+test "the slice doesn't fall in the gap between two pieces" {
+  expect chosen("add 9 2 9 at 0 0 0\nadd 9 2 9 at 0 20 0") == (:right, 4.5, 0)
+}
+
+fn flood(edit cells: Set<(Int, Int)>, u: Int, v: Int) {
+  if not cells.has((u, v)) { return }
+  _ = cells.swap_remove((u, v))
+  for (du, dv) in [(1, 0), (-1, 0), (0, 1), (0, -1)] { flood(edit cells, u + du, v + dv) }
+}
+
+// Counts a slice's cavities by looking at the middle of each unit square. It's none if the slice
+// cuts nothing. A hole that reaches into a square covers one of two opposite corners.
+fn model_cavities(blocks: [Block], holes: [Hole], view: View, depth: F64) -> Int? {
+  var hollow = Set<(Int, Int)>(), cut = Set<Int>(), is_any_solid = false
+  layers = List.filled_by(10, layer => (F64(layer) + 0.5) * F64(view.sign))
+  for u in 0..10 {
+    for v in 0..10 {
+      middle = Point { u: F64(u) + 0.5, v: F64(v) + 0.5 }
+      if not is_material(blocks, [], view, middle, depth) {
+        full = layers.filter(layer => is_material(blocks, [], view, middle, layer))
+        if full.any(layer => layer < depth) and full.any(layer => layer > depth) {
+          hollow.add((u, v))
+        }
+
+        continue
+      }
+
+      is_any_solid = true
+      corners = [(-0.499, -0.499), (0.499, 0.499)].map(((du, dv)) => Point {
+        u: middle.u + du,
+        v: middle.v + dv,
+      })
+
+      for i, hole in holes {
+        if hole.drill.face.axis == view.away { continue }
+        if corners.any(corner => not is_material(blocks, [hole], view, corner, depth)) {
+          cut.add(i)
+        }
+      }
+    }
+  }
+
+  var count = cut.size
+  while hollow.keys().first() is some((u, v)) {
+    flood(edit hollow, u, v)
+    count += 1
+  }
+
+  if is_any_solid { count } else { none }
+}
+
+test "no slice exposes more cavities than the chosen one" (seed: Int) {
+  var rng = random.new(seed)
+  part = random_part(edit rng)
+  drawing = Drawing(part) catch _ { return }  // It was drilled down to a tip, or to nothing.
+  best = drawing.slice
+  expect model_cavities(part.blocks, drawing.holes, best.view, best.depth + 1e-9) == best.cavities
+  var most = 0
+  for view in View.all {
+    extent = drawing.bounds.along(view.away)
+    for half in 2 * extent.low..2 * extent.high {
+      for nudge in [0.01, 0.49] {
+        depth = (F64(half) / 2.0 + nudge) * F64(view.sign)
+        most = max(most, model_cavities(part.blocks, drawing.holes, view, depth) else 0)
+      }
+    }
+  }
+
+  expect best.cavities == most
+}
