@@ -10,7 +10,7 @@ pub fn candidate_tracks(shapes: [Shape]) -> List<Track> {
   var lines = List<Line>(), circles = List<Track>(), seams = List<Seam>()
   for shape in shapes {
     match shape.form {
-      :added | :removed => lines.append(outline_lines(shape))
+      :added | :removed | :sliced_off => lines.append(outline_lines(shape))
       :facing_hole => circles.push_unique(:circle(shape.facing_circle()))
       :lying_hole(direction) => {
         lines.append(outline_lines(shape))
@@ -47,8 +47,9 @@ fn breakout_lines(hole: Shape, direction: Direction, other: Shape) -> List<Line>
     :lying_hole(other_direction) if other_direction == direction =>
       circle.meet_circle(other.lying_circle(direction))
     :lying_hole(_) => []
-    :added | :removed | :facing_hole => circle.meet_line(:horizontal, other.depths.low)
-      + circle.meet_line(:horizontal, other.depths.high)
+    :added | :removed | :sliced_off | :facing_hole => circle.meet_line(
+      :horizontal, other.depths.low,
+    ) + circle.meet_line(:horizontal, other.depths.high)
   }
 
   extent = hole.outline.along(direction).common(other.outline.along(direction))

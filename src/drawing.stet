@@ -6,6 +6,7 @@ import ./part { Axis, Cuboid, Hole, Interval, Part }
 import ./plane { Range }
 import ./reader { Mistake }
 import ./scene { Scene, View }
+import ./section { Section }
 import ./slice { Slice, choose_slice }
 import ./track { tolerance }
 
@@ -14,13 +15,16 @@ pub data Drawing {
   holes: List<Hole>,
   views: Map<View, List<Stroke>>,
   slice: Slice,
+  section: Section,
 }
 
 pub fn Drawing.new(part: Part) -> Drawing {
   holes = drill_holes(part)
   views = Map.of(View.all, view => (view, find_strokes(Scene(view, part.blocks, holes))))
   bounds = Cuboid { x: measure(views, :x), y: measure(views, :y), z: measure(views, :z) }
-  Drawing { bounds, holes, views, slice: choose_slice(part.blocks, holes, bounds) }
+  slice = choose_slice(part.blocks, holes, bounds)
+  section = Section(Scene(slice.view, part.blocks, holes), slice.view.outline(bounds), slice.depth)
+  Drawing { bounds, holes, views, slice, section }
 }
 
 // Both views that show the axis are used, since one may see a tip as too fine a point to draw.

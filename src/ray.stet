@@ -8,7 +8,7 @@ pub const ticks_per_unit = 1 << 36
 pub data Wall { is_upright: Bool, middle: Int, depth: Int, radius: Int, is_far: Bool }
 
 // A surface is known by where it is, and not by the block or the hole that made it.
-pub type Surface = flat(depth: Int) | wall(Wall)
+pub type Surface = flat(depth: Int) | wall(Wall) | sliced
 
 // The place where a ray enters or leaves the material.
 pub data Hit { depth: Int, surface: Surface }

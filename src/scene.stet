@@ -46,6 +46,7 @@ pub fn circle_of(drill: Drill) -> Circle {
 pub type Form =
   | added
   | removed
+  | sliced_off   // What a section takes away.
   | facing_hole  // It's seen from its end.
   | lying_hole(Direction)
 
@@ -119,6 +120,10 @@ pub fn Scene.cast(self, point: Point) -> Ray {
     match shape.form {
       :added => ray.add(shape.flat_span())
       :removed => ray.cut(shape.flat_span())
+      :sliced_off => ray.cut(Span {
+        ..shape.flat_span(),
+        far: Hit { depth: ticks(shape.depths.high), surface: :sliced },
+      })
       :facing_hole => if shape.facing_circle().surrounds(point) { ray.cut(shape.flat_span()) }
       :lying_hole(direction) => if shape.round_span(direction, point) is some(span) {
         ray.cut(span)

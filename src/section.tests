@@ -1,0 +1,38 @@
+import random
+import ./drawing { Drawing }
+import ./drilled_parts { is_material, random_part }
+import ./reader { read_part }
+
+test "a section shows a void in solid lines, and leaves it unhatched" {
+  section = Drawing(read_part("add 8 8 8 at 0 0 0\ncut 4 4 4 at 2 2 2")).section
+  expect section.strokes.size == 8
+  expect section.hatching(4.0).map(((from, to)) => "{from.u},{from.v} {to.u},{to.v}")
+    == ["6,0 8,2", "2,0 4,2", "6,4 8,6", "0,2 2,4", "4,6 6,8", "0,6 2,8"]
+}
+
+test "a face that lies in the slice is outlined, and isn't hatched" {
+  part = read_part("add 8 8 4 at 0 0 0\nadd 8 4 4 at 0 4 4")
+  outline = Rect { u: Range.around(4.0, 4.0), v: Range.around(4.0, 4.0) }
+  section = Section(Scene(:front, part.blocks), outline, 4.0)
+  expect section.strokes.size == 5
+  expect section.hatching(1.0).all(((_, to)) => to.v <= 4.0)
+}
+
+test "hatching covers the cut material, and nothing else" (seed: Int) {
+  var rng = random.new(seed)
+  part = random_part(edit rng)
+  drawing = Drawing(part) catch _ { return }  // It was drilled down to a tip, or to nothing.
+  (view, depth, outline) = (drawing.slice.view, drawing.slice.depth, drawing.section.outline)
+  span = outline.u.length() + outline.v.length()
+  lines = drawing.section.hatching(span / 20.0)
+  for _ in 0..200 {
+    rise = outline.v.low - outline.u.high + span * (F64(rng.below(20)) + 0.5) / 20.0
+    u = outline.u.low + rng.float() * outline.u.length()
+    is_hatched =
+      lines.any(((from, to)) => (from.v - from.u).is_near(rise, 1e-9) and from.u <= u <= to.u)
+    point = Point { u, v: u + rise }
+    expect is_hatched == [-1e-9, 1e-9].all(
+      nudge => is_material(part.blocks, drawing.holes, view, point, depth + nudge)
+    )
+  }
+}
