@@ -4,18 +4,20 @@ import unicode
 import ./plane { Direction, Point, Rect }
 
 // Later pens are drawn over earlier ones.
-pub table Pen | width: F64 {
-  thin        | 0.2
-  hidden      | 0.3
-  visible     | 0.6
-  frame       | 0.7
+pub table Pen   | width: F64 {
+  hatching      | 0.18
+  thin          | 0.2
+  hidden        | 0.3
+  visible       | 0.6
+  cutting_plane | 0.6
+  frame         | 0.7
 }
 
 // The dashes and gaps, which are stretched a little so that a line starts and ends with a dash.
 fn Pen.pattern(self) -> List<F64> {
   match self {
     :hidden => [2.6, 1.2]
-    :thin | :visible | :frame => []
+    :hatching | :thin | :cutting_plane | :visible | :frame => []
   }
 }
 

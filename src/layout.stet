@@ -1,7 +1,8 @@
 // Where each view goes on the sheet. Paper is measured in millimeters, with `v` running down.
 //
 // The views are in third-angle projection: the top view is above the front, and the right view is
-// beside it. A strip down the right of the sheet is kept for text.
+// beside it. The section takes the corner between them, and a strip down the right of the sheet is
+// kept for text.
 import ./part { Cuboid, Unit }
 import ./plane { Point, Range, Rect }
 import ./reader { Mistake }
@@ -37,16 +38,24 @@ pub fn Placement.place(self, point: Point) -> Point {
   }
 }
 
-pub data Layout { paper: Paper, scale: Scale, views: Map<View, Placement> }
+pub data Layout { paper: Paper, scale: Scale, views: Map<View, Placement>, section: Placement }
 
 // Uses the largest standard scale that fits, unless one is asked for.
-pub fn Layout.new(bounds: Cuboid, unit: Unit, paper: Paper, asked: Scale?) -> Layout {
+pub fn Layout.new(
+  bounds: Cuboid,
+  section_view: View,
+  unit: Unit,
+  paper: Paper,
+  asked: Scale?,
+) -> Layout {
   (width, depth, height) = (bounds.x.length(), bounds.y.length(), bounds.z.length())
+  columns = (width, max(depth, bounds.along(section_view.across).length()))
+  rows = (max(depth, bounds.along(section_view.up).length()), height)
   room_across = paper.width - 2 * border - strip_width - margins_across.total()
   room_down = paper.height - 2 * border - margins_down.total()
   demands = [
-    Demand { length: width + depth, unit, room_mm: room_across },
-    Demand { length: depth + height, unit, room_mm: room_down },
+    Demand { length: columns.0 + columns.1, unit, room_mm: room_across },
+    Demand { length: rows.0 + rows.1, unit, room_mm: room_down },
   ]
 
   largest = largest_scale(demands)
@@ -57,15 +66,16 @@ pub fn Layout.new(bounds: Cuboid, unit: Unit, paper: Paper, asked: Scale?) -> La
   }
 
   mm_per_unit = scale.mm_per_unit(unit)
-  (left, right) = spread(margins_across, room_across, (width, depth), mm_per_unit)
-  (upper, lower) = spread(margins_down, room_down, (depth, height), mm_per_unit)
+  (left, right) = spread(margins_across, room_across, columns, mm_per_unit)
+  (upper, lower) = spread(margins_down, room_down, rows, mm_per_unit)
   views = Map.of_pairs([
     (View.front, centered(View.front.outline(bounds), left, lower, mm_per_unit)),
     (View.top, centered(View.top.outline(bounds), left, upper, mm_per_unit)),
     (View.right, centered(View.right.outline(bounds), right, lower, mm_per_unit)),
   ])
 
-  Layout { paper, scale, views }
+  section = centered(section_view.outline(bounds), right, upper, mm_per_unit)
+  Layout { paper, scale, views, section }
 }
 
 // The middles of two columns or rows, with the spare room shared evenly among the margins.

@@ -7,17 +7,27 @@ import ./layout { Layout, Paper, Placement, border }
 import ./plane { Point, Range, Rect }
 import ./reader { read_part }
 import ./scale { Scale }
+import ./section_marks { draw_hatching, draw_plane_end, plane_ends }
 
 // Turns a part's description into an SVG file.
 pub fn draw_sheet(description: Str, paper: Paper, scale: Scale?) -> Text {
   drawing = Drawing(read_part(description))
-  layout = Layout(drawing.bounds, :mm, paper, scale)
+  layout = Layout(drawing.bounds, drawing.slice.view, :mm, paper, scale)
   var canvas = Canvas()
   for view, placement in layout.views {
     draw_strokes(edit canvas, placement, drawing.views[view])
-    draw_caption(edit canvas, placement, view.name.upper_ascii())
+    draw_caption(
+      edit canvas,
+      placement,
+      "{view.name.upper_ascii()} VIEW",
+      if view == :top { 18.0 } else { 25.0 },
+    )
   }
 
+  draw_strokes(edit canvas, layout.section, drawing.section.strokes)
+  draw_hatching(edit canvas, layout.section, drawing.section)
+  draw_caption(edit canvas, layout.section, "SECTION A–A", 12.0)
+  for end in plane_ends(layout, drawing.slice) { draw_plane_end(edit canvas, end) }
   draw_dimensions(edit canvas, drawing, layout)
 
   frame = Rect {
@@ -43,7 +53,7 @@ fn draw_strokes(edit canvas: Canvas, placement: Placement, strokes: [Stroke]) {
   }
 }
 
-fn draw_caption(edit canvas: Canvas, placement: Placement, caption: Str) {
-  at = Point { u: placement.paper.u.middle(), v: placement.paper.v.high + 24.0 }
+fn draw_caption(edit canvas: Canvas, placement: Placement, caption: Str, drop: F64) {
+  at = Point { u: placement.paper.u.middle(), v: placement.paper.v.high + drop }
   canvas.label(:caption, at, :middle, caption)
 }

@@ -11,13 +11,20 @@ fn lettering(svg: Str, style: Str) -> List<Text> {
 test "the dimensions are the same at every scale" {
   part = "add 130 47 9 at -20 5 0\nadd 10 47 60 at 0 5 9\ncut 99 99 99 at 101 0 0"
   scale = Scale.read(each("1:1", "1:3", "2:7", "1:1000"))
-  expect lettering(draw_sheet(part, each(Paper.a3, Paper.a0), scale), "dimension")
+  expect lettering(draw_sheet(part, each(Paper.a2, Paper.a0), scale), "dimension")
     == ["121", "69", "47"]
 }
 
 test "huge and tiny sizes are printed in full" {
   svg = draw_sheet("add 1000000 1 999999 at 0 0 0", each(Paper.all), none)
   expect lettering(svg, "dimension") == ["1000000", "999999", "1"]
+}
+
+test "the sheet has three views and a section" {
+  svg = draw_sheet("add 8 8 8 at 0 0 0\ncut 4 4 4 at 2 2 2", :a3, none)
+  expect lettering(svg, "caption")
+    == ["FRONT VIEW", "TOP VIEW", "RIGHT VIEW", "SECTION A–A", "A", "A"]
+  expect svg.contains("<g class=\"hatching\"") and svg.contains("<g class=\"hidden\"")
 }
 
 fn describe(small: [SmallBlock]) -> Text {

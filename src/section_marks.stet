@@ -1,0 +1,43 @@
+// The section's hatching, and the marks beside another view that show where it was cut.
+import ./canvas { Canvas }
+import ./layout { Layout, Placement }
+import ./plane { Direction, Point }
+import ./scene { View }
+import ./section { Section }
+import ./slice { Slice }
+
+const hatch_spacing = 3.2
+
+pub fn draw_hatching(edit canvas: Canvas, placement: Placement, section: Section) {
+  for (from, to) in section.hatching(hatch_spacing / placement.mm_per_unit) {
+    canvas.line(:hatching, placement.place(from), placement.place(to))
+  }
+}
+
+// One end of the cutting plane's line, and the way that the section looks from there, on paper.
+pub data PlaneEnd { inner: Point, outer: Point, heading: Point }
+
+// Only the ends are drawn, since a line across the view could be taken for an edge.
+pub fn plane_ends(layout: Layout, slice: Slice) -> List<PlaneEnd> {
+  (host, direction, heading) = match slice.view {
+    :front => (View.top, Direction.horizontal, Point { u: 0.0, v: -1.0 })
+    :right => (View.top, Direction.vertical, Point { u: -1.0, v: 0.0 })
+    :top => (View.front, Direction.horizontal, Point { u: 0.0, v: 1.0 })
+  }
+
+  placement = layout.views[host]
+  position = slice.depth * F64(slice.view.sign)
+  level = placement.place(direction.point(0.0, position)).along(direction.other())
+  sides = placement.paper.along(direction)
+  (near, far) = (sides.grown(4.0), sides.grown(11.0))
+  [(near.low, far.low), (near.high, far.high)].map(((inner, outer)) => {
+    PlaneEnd { inner: direction.point(inner, level), outer: direction.point(outer, level), heading }
+  })
+}
+
+pub fn draw_plane_end(edit canvas: Canvas, end: PlaneEnd) {
+  canvas.polyline(:cutting_plane, [end.inner, end.outer, end.outer.moved(end.heading, 4.0)])
+  canvas.arrow(end.outer.moved(end.heading, 7.0), end.heading)
+  letter = end.outer.moved(end.heading, 10.0)
+  canvas.label(:caption, Point { ..letter, v: letter.v + 1.4 }, :middle, "A")
+}
