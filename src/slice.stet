@@ -1,11 +1,14 @@
 // Chooses where to cut the part for its section. A slice is parallel to one of the views.
 //
 // It exposes a cavity for each hole that it cuts along its length, and for each separate opening
-// into space that has the blocks' material both in front of the slice and behind it.
+// into space that has the blocks' material both in front of the slice and behind it. Holes on one
+// axis that run into each other, as a counterbore does, are one hole.
+import ./candidates { center_line, merge_lines }
 import ./part { Block, Cuboid, Hole }
-import ./plane { Range, Rect, ranges_between }
+import ./plane { Direction, Range, Rect, ranges_between }
 import ./ray { Ray }
 import ./scene { Scene, Shape, View, ticks }
+import ./track { Line }
 
 pub data Slice {
   view: View,
@@ -90,12 +93,19 @@ fn Grid.slice(self, view: View, lying_holes: [Shape], depth: F64, middle: F64) -
     }
   }
 
+  var axes = Map<Int, List<Line>>()  // The holes that are cut, by the depth of their axes.
   for hole in lying_holes {
-    trench = trench_at(hole, depth) else continue
+    :lying_hole(direction) = hole.form else continue
+    trench = trench_at(hole, direction, depth) else continue
     if not @has_solid(cells, trench) { continue }
-    cavities += 1
     area += trench.u.length() * trench.v.length()
-    if hole.depths.middle() == depth { centered_holes += 1 }
+    axes.get_or_insert(ticks(hole.depths.middle()), []).push(center_line(hole, direction))
+  }
+
+  for axis_depth, lines in axes {
+    count = merge_lines(lines).size
+    cavities += count
+    if axis_depth == level { centered_holes = count }
   }
 
   Slice {
@@ -113,8 +123,7 @@ fn rounded(value: F64) -> Int {
 }
 
 // The rectangle that a slice opens in a lying hole.
-fn trench_at(hole: Shape, depth: F64) -> Rect? {
-  :lying_hole(direction) = hole.form else return none
+fn trench_at(hole: Shape, direction: Direction, depth: F64) -> Rect? {
   if not hole.depths.surrounds(depth) { return none }
 
   circle = hole.lying_circle(direction)

@@ -26,6 +26,11 @@ test "a slice leaves the holes' axes if it can cut more of them that way" {
     == (:front, 24.0, 2)
 }
 
+test "a counterbored hole is one cavity" {
+  bored = "drill 6 from top at 20 20 through\ndrill 12 from top at 20 20 depth 5\n"
+  expect chosen(plate + bored) == (:front, 20.0, 1)
+}
+
 test "sealed voids are found, however the blocks made them" {
   expect chosen(plate + "cut 5 5 5 at 10 10 2\ncut 5 5 5 at 30 30 4") == (:top, 5.5, 2)
   expect chosen(plate + "cut 50 5 8 at 10 10 2\nadd 5 5 8 at 30 10 2") == (:front, 12.5, 2)
@@ -40,6 +45,23 @@ fn flood(edit cells: Set<(Int, Int)>, u: Int, v: Int) {
   if not cells.has((u, v)) { return }
   _ = cells.swap_remove((u, v))
   for (du, dv) in [(1, 0), (-1, 0), (0, 1), (0, -1)] { flood(edit cells, u + du, v + dv) }
+}
+
+// A hole counts unless it starts within an earlier one on the same axis.
+fn count_joined(holes: [Hole]) -> Int {
+  var count = 0
+  in_order = holes.sorted_by(hole => hole.extent.low)
+  for i, hole in in_order {
+    is_joined = in_order[..i].any(other => {
+      other.drill.face.axis == hole.drill.face.axis
+        and other.drill.at == hole.drill.at
+        and other.extent.high >= hole.extent.low
+    })
+
+    if not is_joined { count += 1 }
+  }
+
+  count
 }
 
 // Counts a slice's cavities by looking at the middle of each unit square. It's none if the slice
@@ -74,7 +96,7 @@ fn model_cavities(blocks: [Block], holes: [Hole], view: View, depth: F64) -> Int
     }
   }
 
-  var count = cut.size
+  var count = count_joined(cut.keys().map(i => holes[i]))
   while hollow.keys().first() is some((u, v)) {
     flood(edit hollow, u, v)
     count += 1
