@@ -1,3 +1,9 @@
+title Oil manifold
+material Aluminum 6061-T6
+author A. Inventor
+date 2027-01-06
+number OM-001
+
 # A base plate with a tower on it. Their front faces merge.
 add 100 60 12 at 0 0 0
 add 56 44 36 at 22 0 12

@@ -1,5 +1,6 @@
 // Collects lines and lettering, and writes them as SVG. Everything is in millimeters of paper.
 import markup
+import math { tau }
 import unicode
 import ./plane { Direction, Point, Rect }
 
@@ -26,10 +27,16 @@ pub type Anchor = start | middle | end
 pub table Lettering | size: F64 | weight: Str {
   caption           | 3.8       | "bold"
   dimension         | 4.2       | "normal"
+  title             | 6.0       | "bold"
+  field             | 3.4       | "normal"
+  heading           | 2.1       | "normal"
 }
 
 // An estimate, since the viewer chooses the font.
-pub fn Lettering.width(self, text: Str) -> F64 { F64(unicode.display_width(text)) * @size * 0.66 }
+pub fn Lettering.width(self, text: Str) -> F64 {
+  widest = text.bytes.count(byte => byte is 'M' | 'W' | 'm' | 'w' | '@' | '%')
+  (F64(unicode.display_width(text)) * 0.7 + F64(widest) * 0.3) * @size
+}
 
 const arrow_length = 3.2
 
@@ -53,6 +60,11 @@ pub fn Canvas.line(edit self, pen: Pen, from: Point, to: Point) { @polyline(pen,
 pub fn Canvas.arc(edit self, pen: Pen, radius: F64, turn: F64, points: [Point]) {
   steps = points[1..].map(point => "A{number(radius)} {number(radius)} 0 0 0 {spell(point)}")
   @path(pen, "M{spell(points[0])} {steps.join(" ")}", radius * turn)
+}
+
+pub fn Canvas.circle(edit self, pen: Pen, center: Point, radius: F64) {
+  headings = [(1.0, 0.0), (0.0, -1.0), (-1.0, 0.0), (0.0, 1.0), (1.0, 0.0)]
+  @arc(pen, radius, tau, headings.map(((u, v)) => center.moved(Point { u, v }, radius)))
 }
 
 pub fn Canvas.rect(edit self, pen: Pen, rect: Rect) {
@@ -88,7 +100,8 @@ pub fn Canvas.arrow(edit self, tip: Point, heading: Point) {
   @arrows.push("<path d='M{corners} Z'/>\n")
 }
 
-// `at` is on the baseline. Vertical lettering reads upward.
+// `at` is on the baseline. Vertical lettering reads upward, and lettering that would be wider
+// than `room` is made smaller.
 pub fn Canvas.label(
   edit self,
   style: Lettering,
@@ -96,10 +109,12 @@ pub fn Canvas.label(
   anchor: Anchor,
   text: Str,
   direction: Direction = :horizontal,
+  room: F64 = F64.infinity(),
 ) {
+  size = style.size * min(1.0, room / style.width(text))
   turn = if direction == :vertical { " rotate(-90)" } else { "" }
   @labels.push("""
-    <text class="{style.name}" transform="translate({spell(at)}){turn}" font-size="{number(style.size)}" font-weight="{style.weight}" text-anchor="{anchor.name}">{text}</text>
+    <text class="{style.name}" transform="translate({spell(at)}){turn}" font-size="{number(size)}" font-weight="{style.weight}" text-anchor="{anchor.name}">{text}</text>
 
     """)
 }

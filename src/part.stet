@@ -60,7 +60,12 @@ pub data Drill {
 // What a drill really cuts. `extent` is on the drill's axis.
 pub data Hole { drill: Drill, extent: Interval, is_through: Bool }
 
+// What the title block can be told.
+pub type Field = title | material | author | date | number
+
 pub data Part {
+  fields: Map<Field, Text> = Map(),
+  unit: Unit = :mm,
   blocks: List<Block> = [],  // A later block overrides an earlier one where they overlap.
   drills: List<Drill> = [],  // These come after all the blocks.
 }

@@ -1,13 +1,15 @@
 // Reads a part's description, which has one statement on each line.
-import ./part { Action, Block, Coordinate, Cuboid, Drill, Face, Interval, Length, Part, max_number }
+import ./part {
+  Action, Block, Coordinate, Cuboid, Drill, Face, Field, Interval, Length, Part, Unit, max_number,
+}
 
 // Something that the inventor has to put right. `line` is none if no one line is to blame.
 pub data Mistake { line: Int?, message: Text }
 
 pub fn read_part(text: Str) -> Part {
-  var part = Part {}
+  var part = Part {}, given = Set<Text>()
   for index, line in text.trim_prefix("\u{feff}").lines() {
-    Statement { line: index + 1, text: line.trim() }.apply(edit part)
+    Statement { line: index + 1, text: line.trim() }.apply(edit part, edit given)
   }
 
   part
@@ -15,15 +17,45 @@ pub fn read_part(text: Str) -> Part {
 
 type Statement { line: Int, text: Str }
 
-fn Statement.apply(self, edit part: Part) {
+// `given` holds the keywords so far that may only be used once.
+fn Statement.apply(self, edit part: Part, edit given: Set<Text>) {
   words = @text.cut('#').0.words().list()
   keyword = words.first() else return
   match keyword {
     "add" => part.blocks.push(@block(:add, words))
     "cut" => part.blocks.push(@block(:cut, words))
     "drill" => part.drills.push(@drill(words))
-    else => fail @mistake("'{keyword}' isn't add, cut or drill")
+    else => {
+      if given.has(keyword) { fail @mistake("'{keyword}' was given already") }
+      given.add(keyword)
+      if keyword == "units" {
+        part.unit = @unit(words)
+      } else {
+        part.fields[@field(keyword)] = @lettering(keyword)
+      }
+    }
   }
+}
+
+fn Statement.unit(self, words: [Str]) -> Unit {
+  if words is [_, name] and Unit.from_name(name) is some(unit) { return unit }
+  fail @mistake("expected 'units mm', 'units inch' or 'units thou'")
+}
+
+fn Statement.field(self, keyword: Str) -> Field {
+  Field.from_name(keyword) else fail @mistake(
+    "'{keyword}' isn't add, cut, drill, units, title, material, author, date or number"
+  )
+}
+
+// This is the rest of the line. It has no comment, so that a title can be "Bracket #2".
+fn Statement.lettering(self, keyword: Str) -> Text {
+  words = @text.trim_prefix(keyword).words().list().join(" ")
+  if words.char_list().any(c => c.is_unsafe_to_print() or Int(c) is 0xfffe | 0xffff) {
+    fail @mistake("the {keyword} has a character that can't be printed")
+  }
+
+  words
 }
 
 fn Statement.block(self, action: Action, words: [Str]) -> Block {

@@ -22,7 +22,8 @@ test "comments, blank lines and an editor's habits are ignored" {
 test "a mistake names its line" {
   expect complaint("\nadd 1 2 at 0 0 0") == "2: expected 'add WIDTH DEPTH HEIGHT at X Y Z'"
   expect complaint("cut 1 2 3 at 0 0 0 0") == "1: expected 'cut WIDTH DEPTH HEIGHT at X Y Z'"
-  expect complaint("weld") == "1: 'weld' isn't add, cut or drill"
+  expect complaint("weld")
+    == "1: 'weld' isn't add, cut, drill, units, title, material, author, date or number"
 }
 
 test "a size is a positive whole number" {
@@ -46,4 +47,15 @@ test "a hole is blind or goes through" {
   expect complaint("drill 8 from top at 1 2").starts_with("1: expected 'drill DIAMETER")
   expect complaint("drill 8 from above at 1 2 through").starts_with("1: 'above' isn't top,")
   expect complaint("drill 8 from top at 1 2 depth 0").starts_with("1: '0' isn't a whole number")
+}
+
+test "the title block's fields are the rest of their lines" {
+  part = read_part("title  Bracket #2\tleft\nunits thou # fine work\nauthor Zoë")
+  expect part.fields
+    == Map.of_pairs([(Field.title, Text("Bracket #2 left")), (Field.author, Text("Zoë"))])
+  expect part.unit == :thou
+  expect complaint("units mm\nunits inch") == "2: 'units' was given already"
+  expect complaint("units feet") == "1: expected 'units mm', 'units inch' or 'units thou'"
+  expect complaint(each("title a\u{1}", "title \u{ffff}"))
+    == "1: the title has a character that can't be printed"
 }

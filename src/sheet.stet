@@ -3,16 +3,18 @@ import ./canvas { Canvas, Pen }
 import ./dimensions { draw_dimensions }
 import ./drawing { Drawing }
 import ./edges { Stroke }
-import ./layout { Layout, Paper, Placement, border }
-import ./plane { Point, Range, Rect }
+import ./layout { Layout, Paper, Placement }
+import ./plane { Point }
 import ./reader { read_part }
 import ./scale { Scale }
 import ./section_marks { draw_hatching, draw_plane_end, plane_ends }
+import ./title_block { draw_frame, draw_title_block }
 
 // Turns a part's description into an SVG file.
 pub fn draw_sheet(description: Str, paper: Paper, scale: Scale?) -> Text {
-  drawing = Drawing(read_part(description))
-  layout = Layout(drawing.bounds, drawing.slice.view, :mm, paper, scale)
+  part = read_part(description)
+  drawing = Drawing(part)
+  layout = Layout(drawing.bounds, drawing.slice.view, part.unit, paper, scale)
   var canvas = Canvas()
   for view, placement in layout.views {
     draw_strokes(edit canvas, placement, drawing.views[view])
@@ -30,12 +32,8 @@ pub fn draw_sheet(description: Str, paper: Paper, scale: Scale?) -> Text {
   for end in plane_ends(layout, drawing.slice) { draw_plane_end(edit canvas, end) }
   draw_dimensions(edit canvas, drawing, layout)
 
-  frame = Rect {
-    u: Range { low: 0.0, high: F64(paper.width) },
-    v: Range { low: 0.0, high: F64(paper.height) },
-  }.grown(-F64(border))
-
-  canvas.rect(:frame, frame)
+  draw_title_block(edit canvas, part, layout)
+  draw_frame(edit canvas, paper.width, paper.height)
   canvas.svg(paper.width, paper.height)
 }
 

@@ -27,6 +27,15 @@ test "the sheet has three views and a section" {
   expect svg.contains("<g class=\"hatching\"") and svg.contains("<g class=\"hidden\"")
 }
 
+test "the title block states the part's details and the scale" {
+  details =
+    "title Nuts & <bolts>\nmaterial Brass\nauthor Ada\ndate 2027-01-06\nnumber 7\nunits inch\n"
+  svg = draw_sheet(details + "add 8 4 2 at 0 0 0", :a3, none)
+  expect lettering(svg, "title") == ["Nuts &amp; &lt;bolts&gt;"]
+  expect lettering(svg, "field") == ["Brass", "Ada", "2027-01-06", "7", "A3", "1:2", "INCHES"]
+  expect lettering(svg, "dimension") == ["8", "2", "4"]
+}
+
 fn describe(small: [SmallBlock]) -> Text {
   var text = ""
   for block in blocks_of(small) {
