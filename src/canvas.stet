@@ -8,6 +8,7 @@ import ./plane { Direction, Point, Rect }
 pub table Pen   | width: F64 {
   hatching      | 0.18
   thin          | 0.2
+  center        | 0.2
   hidden        | 0.3
   visible       | 0.6
   cutting_plane | 0.6
@@ -17,6 +18,7 @@ pub table Pen   | width: F64 {
 // The dashes and gaps, which are stretched a little so that a line starts and ends with a dash.
 fn Pen.pattern(self) -> List<F64> {
   match self {
+    :center => [6.0, 1.0, 1.0, 1.0]
     :hidden => [2.6, 1.2]
     :hatching | :thin | :cutting_plane | :visible | :frame => []
   }

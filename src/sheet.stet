@@ -1,5 +1,6 @@
 // Puts a drawing on paper.
 import ./canvas { Canvas, Pen }
+import ./center_lines { draw_center_lines }
 import ./dimensions { draw_dimensions }
 import ./drawing { Drawing }
 import ./edges { Stroke }
@@ -18,6 +19,8 @@ pub fn draw_sheet(description: Str, paper: Paper, scale: Scale?) -> Text {
   var canvas = Canvas()
   for view, placement in layout.views {
     draw_strokes(edit canvas, placement, drawing.views[view])
+    holes = drawing.holes.map(hole => view.hole_shape(hole))
+    draw_center_lines(edit canvas, placement, holes, drawing.views[view])
     draw_caption(
       edit canvas,
       placement,
@@ -26,15 +29,24 @@ pub fn draw_sheet(description: Str, paper: Paper, scale: Scale?) -> Text {
     )
   }
 
-  draw_strokes(edit canvas, layout.section, drawing.section.strokes)
-  draw_hatching(edit canvas, layout.section, drawing.section)
-  draw_caption(edit canvas, layout.section, "SECTION A–A", 12.0)
-  for end in plane_ends(layout, drawing.slice) { draw_plane_end(edit canvas, end) }
+  draw_section(edit canvas, drawing, layout)
   draw_dimensions(edit canvas, drawing, layout)
 
   draw_title_block(edit canvas, part, layout)
   draw_frame(edit canvas, paper.width, paper.height)
   canvas.svg(paper.width, paper.height)
+}
+
+fn draw_section(edit canvas: Canvas, drawing: Drawing, layout: Layout) {
+  (slice, section) = (drawing.slice, drawing.section)
+  draw_strokes(edit canvas, layout.section, section.strokes)
+  draw_hatching(edit canvas, layout.section, section)
+  holes = drawing.holes
+    .map(hole => slice.view.hole_shape(hole))
+    .filter(hole => hole.depths.surrounds(slice.depth))
+  draw_center_lines(edit canvas, layout.section, holes, section.strokes)
+  draw_caption(edit canvas, layout.section, "SECTION A–A", 12.0)
+  for end in plane_ends(layout, slice) { draw_plane_end(edit canvas, end) }
 }
 
 fn draw_strokes(edit canvas: Canvas, placement: Placement, strokes: [Stroke]) {
