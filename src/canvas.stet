@@ -31,6 +31,8 @@ pub table Lettering | size: F64 | weight: Str {
   dimension         | 4.2       | "normal"
   title             | 6.0       | "bold"
   field             | 3.4       | "normal"
+  note              | 3.4       | "bold"
+  position          | 3.2       | "normal"
   heading           | 2.1       | "normal"
 }
 

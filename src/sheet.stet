@@ -4,7 +4,8 @@ import ./center_lines { draw_center_lines }
 import ./dimensions { draw_dimensions }
 import ./drawing { Drawing }
 import ./edges { Stroke }
-import ./layout { Layout, Paper, Placement }
+import ./hole_notes { draw_note_column, note_columns }
+import ./layout { Layout, Paper, Placement, border, strip_width }
 import ./plane { Point }
 import ./reader { read_part }
 import ./scale { Scale }
@@ -32,9 +33,16 @@ pub fn draw_sheet(description: Str, paper: Paper, scale: Scale?) -> Text {
   draw_section(edit canvas, drawing, layout)
   draw_dimensions(edit canvas, drawing, layout)
 
-  draw_title_block(edit canvas, part, layout)
-  draw_frame(edit canvas, paper.width, paper.height)
-  canvas.svg(paper.width, paper.height)
+  // Rather than lose a note or shrink the views, the sheet gets longer for each extra column.
+  columns = note_columns(drawing.holes, drawing.bounds, paper)
+  for i, rows in columns {
+    draw_note_column(edit canvas, rows, F64(paper.width - border + (i - 1) * strip_width))
+  }
+
+  width = paper.width + max(columns.size - 1, 0) * strip_width
+  draw_title_block(edit canvas, part, layout, width)
+  draw_frame(edit canvas, width, paper.height)
+  canvas.svg(width, paper.height)
 }
 
 fn draw_section(edit canvas: Canvas, drawing: Drawing, layout: Layout) {

@@ -36,6 +36,19 @@ test "the title block states the part's details and the scale" {
   expect lettering(svg, "dimension") == ["8", "2", "4"]
 }
 
+test "the hole notes are the same at every scale" {
+  part = "add 50 30 20 at 5 5 5\ndrill 7 from top at 15 25 depth 11"
+  svg = draw_sheet(part, :a3, Scale.read(each("2:1", "1:1", "3:7", "1:50")))
+  expect lettering(svg, "note") == ["Ø7 DEEP 11, FROM TOP"]
+  expect lettering(svg, "position") == ["H1", "10", "20", "20"]
+}
+
+test "the sheet gets longer if the notes need another column" {
+  drills = List.filled_by(25, i => "drill 2 from top at {3 * i + 2} 5 through\n")
+  svg = draw_sheet("add 80 10 5 at 0 0 0\n" + drills.join(""), :a4, none)
+  expect svg.contains("width=\"387mm\"") and lettering(svg, "field").has("A4 LONG")
+}
+
 fn describe(small: [SmallBlock]) -> Text {
   var text = ""
   for block in blocks_of(small) {

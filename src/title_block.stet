@@ -14,19 +14,21 @@ pub fn draw_frame(edit canvas: Canvas, width: Int, height: Int) {
 }
 
 // A field that the description doesn't give is left blank, to be filled in by hand.
-pub fn draw_title_block(edit canvas: Canvas, part: Part, layout: Layout) {
-  corner = Point { u: F64(layout.paper.width - border), v: F64(layout.paper.height - border) }
+pub fn draw_title_block(edit canvas: Canvas, part: Part, layout: Layout, sheet_width: Int) {
+  corner = Point { u: F64(sheet_width - border), v: F64(layout.paper.height - border) }
   block =
     Rect.between(corner, Point { u: corner.u - F64(strip_width), v: corner.v - title_block_height })
   canvas.rect(:frame, block)
 
+  sheet =
+    layout.paper.name.upper_ascii() + (if sheet_width > layout.paper.width { " LONG" } else { "" })
   title = Rect { ..block, v: Range { ..block.v, high: block.v.low + title_height } }
   draw_cell(edit canvas, title, "TITLE", given(part, :title), :title)
   draw_cell(edit canvas, cell(block, 0, 0, 3), "MATERIAL", given(part, :material), :field)
   draw_cell(edit canvas, cell(block, 1, 0, 2), "DRAWN BY", given(part, :author), :field)
   draw_cell(edit canvas, cell(block, 1, 2, 1), "DATE", given(part, :date), :field)
   draw_cell(edit canvas, cell(block, 2, 0, 2), "DRAWING NO.", given(part, :number), :field)
-  draw_cell(edit canvas, cell(block, 2, 2, 1), "SHEET", layout.paper.name.upper_ascii(), :field)
+  draw_cell(edit canvas, cell(block, 2, 2, 1), "SHEET", sheet, :field)
   draw_cell(edit canvas, cell(block, 3, 0, 1), "SCALE", "{layout.scale}", :field)
   draw_cell(edit canvas, cell(block, 3, 1, 1), "UNITS", part.unit.title, :field)
 

@@ -1,0 +1,127 @@
+// The list that tells the shop what to drill and where.
+import ./canvas { Canvas }
+import ./layout { Paper, border, strip_width }
+import ./part { Axis, Cuboid, Drill, Hole }
+import ./plane { Point, Rect }
+import ./title_block { title_block_height }
+
+// Holes on one axis look like one place from its end, so they share a tag.
+pub data Site { axis: Axis, at: (Int, Int) }
+
+pub fn site_of(drill: Drill) -> Site {
+  Site { axis: drill.face.axis, at: (drill.at.0, drill.at.1) }
+}
+
+pub fn tag_sites(holes: [Hole]) -> Map<Site, Text> {
+  var tags = Map<Site, Text>()
+  for hole in holes {
+    _ = tags.get_or_insert(site_of(hole.drill), "H{tags.size + 1}")
+  }
+
+  tags
+}
+
+// The center of the hole's mouth, from the left, the front and the bottom of the finished part.
+fn mouth(hole: Hole, bounds: Cuboid) -> (Int, Int, Int) {
+  (a, b) = hole.drill.at
+  entry = if hole.drill.face.heading > 0 { hole.extent.low } else { hole.extent.high }
+  (x, y, z): (Int, Int, Int) = match hole.drill.face.axis {
+    :x => (entry, a, b)
+    :y => (a, entry, b)
+    :z => (a, b, entry)
+  }
+
+  (x - bounds.x.low, y - bounds.y.low, z - bounds.z.low)
+}
+
+fn instruction(hole: Hole) -> Text {
+  depth = if hole.is_through { "THRU" } else { "DEEP {hole.extent.length()}" }
+  "Ø{hole.drill.diameter} {depth}, FROM {hole.drill.face.name.upper_ascii()}"
+}
+
+pub type Row = note(Text) | position(tag: Text, mouth: (Int, Int, Int))
+
+const row_height = 5.6
+const header_height = 20.0
+
+// One note for each kind of hole, with the positions below it. A long list has several columns.
+pub fn note_columns(holes: [Hole], bounds: Cuboid, paper: Paper) -> List<List<Row>> {
+  room = F64(paper.height - 2 * border) - title_block_height - header_height - 2.0
+  capacity = (room / row_height).floor().to_int() else panic("paper has a size")
+  tags = tag_sites(holes)
+  var columns = List<List<Row>>(), column = List<Row>()
+  for text, group in holes.group_by(instruction) {
+    note = if group.size > 1 { "{group.size}× {text}" } else { text }
+    for i, hole in group {
+      // A note is never left at the foot of a column without a position.
+      if column.size + (if i == 0 { 2 } else { 1 }) > capacity {
+        columns.push(replace(edit column, []))
+      }
+
+      if i == 0 {
+        column.push(:note(note))
+      } else if column.is_empty() {
+        column.push(:note("{note} (CONT.)"))
+      }
+
+      column.push(:position(tags[site_of(hole.drill)], mouth(hole, bounds)))
+    }
+  }
+
+  if not column.is_empty() { columns.push(column) }
+  columns
+}
+
+pub fn draw_note_column(edit canvas: Canvas, rows: [Row], left: F64) {
+  (top, width) = (F64(border), F64(strip_width))
+  bottom = top + header_height + row_height * F64(rows.size)
+  canvas.rect(:frame, Rect.between(Point { u: left, v: top }, Point { u: left + width, v: bottom }))
+  canvas.label(:caption, Point { u: left + 2.0, v: top + 6.0 }, :start, "HOLE NOTES")
+  canvas.label(
+    :heading,
+    Point { u: left + 2.0, v: top + 10.0 },
+    :start,
+    "POSITIONS ARE TO THE CENTER OF EACH HOLE'S MOUTH.",
+  )
+  canvas.label(
+    :heading,
+    Point { u: left + 2.0, v: top + 13.0 },
+    :start,
+    "DEPTHS ARE FROM THE MOUTH TO A FLAT BOTTOM.",
+  )
+  for i, heading in ["X FROM LEFT", "Y FROM FRONT", "Z FROM BOTTOM"] {
+    canvas.label(
+      :heading,
+      Point { u: left + figure_end(i), v: top + header_height - 1.6 },
+      :end,
+      heading,
+    )
+  }
+
+  for i, row in rows {
+    draw_row(edit canvas, row, Point { u: left, v: top + header_height + row_height * F64(i) })
+  }
+}
+
+fn draw_row(edit canvas: Canvas, row: Row, corner: Point) {
+  (width, baseline) = (F64(strip_width), corner.v + 4.1)
+  match row {
+    :note(text) => {
+      canvas.line(:thin, corner, Point { ..corner, u: corner.u + width })
+      canvas.label(:note, Point { u: corner.u + 2.0, v: baseline }, :start, text, room: width - 4.0)
+    }
+    :position(tag, (x, y, z)) => {
+      canvas.label(:position, Point { u: corner.u + 5.0, v: baseline }, :start, tag)
+      for i, figure in [x, y, z] {
+        canvas.label(
+          :position,
+          Point { u: corner.u + figure_end(i), v: baseline },
+          :end,
+          "{figure}",
+        )
+      }
+    }
+  }
+}
+
+fn figure_end(column: Int) -> F64 { 41.0 + 23.0 * F64(column) }
