@@ -88,6 +88,12 @@ pub fn Rect.surrounds(self, point: Point) -> Bool {
 }
 
 pub fn Rect.touches(self, other: Rect) -> Bool { @u.touches(other.u) and @v.touches(other.v) }
+
+// The rectangles have to touch.
+pub fn Rect.common(self, other: Rect) -> Rect {
+  Rect { u: @u.common(other.u), v: @v.common(other.v) }
+}
+
 pub fn Rect.grown(self, margin: F64) -> Rect { Rect { u: @u.grown(margin), v: @v.grown(margin) } }
 
 pub fn Rect.middle(self) -> Point { Point { u: @u.middle(), v: @v.middle() } }

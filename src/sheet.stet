@@ -5,6 +5,7 @@ import ./dimensions { draw_dimensions }
 import ./drawing { Drawing }
 import ./edges { Stroke }
 import ./hole_notes { draw_note_column, note_columns }
+import ./hole_tags { draw_tag, place_tags }
 import ./layout { Layout, Paper, Placement, border, strip_width }
 import ./plane { Point }
 import ./reader { read_part }
@@ -22,6 +23,7 @@ pub fn draw_sheet(description: Str, paper: Paper, scale: Scale?) -> Text {
     draw_strokes(edit canvas, placement, drawing.views[view])
     holes = drawing.holes.map(hole => view.hole_shape(hole))
     draw_center_lines(edit canvas, placement, holes, drawing.views[view])
+    for tag in place_tags(drawing, layout, view) { draw_tag(edit canvas, tag) }
     draw_caption(
       edit canvas,
       placement,

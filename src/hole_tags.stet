@@ -1,0 +1,121 @@
+// Labels each hole, in the view that looks along it, with the tag that its notes use.
+import ./canvas { Canvas, Lettering }
+import ./drawing { Drawing }
+import ./edges { Stroke }
+import ./hole_notes { site_of, tag_sites }
+import ./layout { Layout, Placement }
+import ./plane { Circle, Point, Range, Rect }
+import ./scene { View, circle_of }
+import ./section_marks { plane_ends }
+
+// On paper. The leader points at the hole's center, and stops at its rim.
+pub data Tag { text: Text, tip: Point, heading: Point, tail: Point, area: Rect }
+
+// Diagonal, so that a leader isn't taken for an edge. Earlier ones are preferred.
+const leader_degrees = [
+  45.0, 135.0, 315.0, 225.0, 25.0, 155.0, 335.0, 205.0, 65.0, 115.0, 295.0, 245.0,
+]
+
+const leader_lengths = [5.0, 8.0, 12.0, 17.0]
+const reach_outside_view = 9.0  // The dimensions' figures begin beyond this.
+
+pub fn place_tags(drawing: Drawing, layout: Layout, view: View) -> List<Tag> {
+  placement = layout.views[view]
+  texts = tag_sites(drawing.holes)
+  edges = drawing.views[view].flat_map(stroke => footprint(stroke, placement))
+  rims = drawing.views[view].filter(stroke => stroke.track is :circle(_))
+  var taken = plane_ends(layout, drawing.slice)
+    .map(end => Rect.between(end.inner, end.outer.moved(end.heading, 12.0)).grown(2.0))
+  var tags = List<Tag>()
+  for site, holes in drawing.holes.group_by(hole => site_of(hole.drill)) {
+    if site.axis != view.away { continue }
+    widest = holes.max_by(hole => hole.drill.diameter) else panic("a group has a hole")
+    circle = circle_of(widest.drill)
+    on_paper = Circle {
+      center: placement.place(circle.center),
+      radius: circle.radius * placement.mm_per_unit,
+    }
+
+    vicinity = on_paper.bounds().grown(40.0)
+    surroundings = Surroundings {
+      room: placement.paper.grown(reach_outside_view),
+      edges: edges.filter(edge => edge.touches(vicinity)),
+      taken: taken.filter(area => area.touches(vicinity)),
+      rim: rims.filter(stroke => stroke.track == :circle(circle)).map(stroke => stroke.extent),
+    }
+
+    tag = best_tag(texts[site], on_paper, surroundings)
+    taken.push(tag.area)
+    tags.push(tag)
+  }
+
+  tags
+}
+
+// Small rectangles that cover a stroke on the paper.
+fn footprint(stroke: Stroke, placement: Placement) -> List<Rect> {
+  steps = if stroke.track is :line(_) { 1 } else { 12 }
+  points = stroke.points(steps).map(point => placement.place(point))
+  List.filled_by(steps, i => Rect.between(points[i], points[i + 1]))
+}
+
+data Surroundings {
+  room: Rect,
+  edges: List<Rect>,
+  taken: List<Rect>,  // Other lettering and marks.
+  rim: List<Range>,   // The angles at which the hole's rim is drawn.
+}
+
+fn best_tag(text: Str, hole: Circle, around: Surroundings) -> Tag {
+  var choices = List<(F64, Tag)>()
+  for length in leader_lengths {
+    for degrees in leader_degrees {
+      angle = degrees.to_radians()
+      tag = tag_at(text, hole, angle, length)
+      misses_rim = not around.rim.any(range => range.surrounds(angle))
+      choices.push((length + around.clutter(tag) + (if misses_rim { 200.0 } else { 0.0 }), tag))
+    }
+  }
+
+  (choices.min_by(choice => choice.0) else panic("there are choices")).1
+}
+
+fn tag_at(text: Str, hole: Circle, angle: F64, length: F64) -> Tag {
+  outward = Point { u: angle.cos(), v: -angle.sin() }
+  tail = hole.center.moved(outward, hole.radius + length)
+  reach = Lettering.tag.width(text) / 2.0 + 0.4
+  area = Rect {
+    u: Range.around(tail.u + reach.copysign(outward.u), reach),
+    v: Range.around(tail.v, 2.0),
+  }
+
+  Tag {
+    text,
+    tip: hole.center.moved(outward, hole.radius),
+    heading: Point { u: -outward.u, v: -outward.v },
+    tail,
+    area,
+  }
+}
+
+// How bad a place is, as the millimeters of leader that it would be worth to avoid it.
+fn Surroundings.clutter(self, tag: Tag) -> F64 {
+  leader = Rect.between(tag.tip.moved(tag.heading, -1.5), tag.tail)
+  is_inside = @room.touches(tag.area) and @room.common(tag.area) == tag.area
+  100.0 * F64(@taken.count(area => area.touches(tag.area)))
+    + 20.0 * F64(@taken.count(area => area.touches(leader)))
+    + 15.0 * F64(@edges.count(edge => edge.touches(tag.area)))
+    + 1.0 * F64(@edges.count(edge => edge.touches(leader)))
+    + (if is_inside { 0.0 } else { 60.0 })
+}
+
+pub fn draw_tag(edit canvas: Canvas, tag: Tag) {
+  canvas.line(:thin, tag.tip, tag.tail)
+  canvas.arrow(tag.tip, tag.heading)
+  canvas.label(
+    :tag,
+    Point { u: tag.area.u.middle(), v: tag.area.v.middle() + 1.1 },
+    :middle,
+    tag.text,
+  )
+}
