@@ -27,7 +27,7 @@ test "the paper and the scale can be chosen" with scenarios {
     expect run_command("plate --paper a4 --scale 1:2").stdout
       == draw_sheet(plate, :a4, Scale { paper: 1, model: 2 })
     expect run_command("plate --scale 9:1")
-      == refusal(1, "the views don't fit on A3 at 9:1, but do at 1:1")
+      == refusal(1, "the views don't fit on A3 at 9:1, but do at 3:2")
     expect run_command("plate --scale big").exit_code == 2
   })
 }

@@ -48,7 +48,7 @@ fn list_standard_scales() -> List<Scale> {
   }
 
   ratios.reversed().map(model => Scale { paper: 1, model })
-    + [Scale { paper: 1, model: 1 }]
+    + [Scale { paper: 2, model: 3 }, Scale { paper: 1, model: 1 }, Scale { paper: 3, model: 2 }]
     + ratios.map(paper => Scale { paper, model: 1 })
 }
 
@@ -62,7 +62,8 @@ pub fn largest_scale(demands: [Demand]) -> Scale {
 
 test "the largest standard scale that fits is chosen" {
   expect "{largest_scale([Demand { length: 100, unit: :mm, room_mm: 200 }])}" == "2:1"
-  expect "{largest_scale([Demand { length: 100, unit: :mm, room_mm: 199 }])}" == "1:1"
+  expect "{largest_scale([Demand { length: 100, unit: :mm, room_mm: 199 }])}" == "3:2"
+  expect "{largest_scale([Demand { length: 100, unit: :mm, room_mm: 149 }])}" == "1:1"
   expect "{largest_scale([Demand { length: 100, unit: :inch, room_mm: 254 }])}" == "1:10"
   expect "{largest_scale([Demand { length: 1000, unit: :thou, room_mm: 127 }])}" == "5:1"
 }
