@@ -1,9 +1,10 @@
 // Checks the edges of random parts, whose holes are crowded enough to cross, touch and break out.
 import random
+import ./candidates { candidate_tracks }
 import ./cubes { is_full }
 import ./edges { Stroke, find_strokes }
 import ./holes { drill_holes }
-import ./part { Block, Cuboid, Drill, Face, Hole, Interval, Part }
+import ./part { Axis, Block, Cuboid, Drill, Face, Hole, Interval, Part }
 import ./plane { Point, Range }
 import ./ray { Visibility, edge_between }
 import ./scene { Scene, View, probe_offset, ticks }
@@ -128,6 +129,15 @@ fn find_change(scene: Scene, from: Point, to: Point) -> (Point, Visibility)? {
   (near, try edge_between(scene.cast(near), scene.cast(far)))
 }
 
+// A hole's wall counts as flat along its middle, which is a change of surface but not an edge.
+fn is_on_crest(scene: Scene, point: Point) -> Bool {
+  scene.shapes.any(shape => {
+    :lying_hole(direction) = shape.form else return false
+    (point.along(direction.other()) - shape.lying_circle(direction).center.u).abs()
+      < 3.0 * probe_offset
+  })
+}
+
 test "wherever the surfaces change, there's a line in the right style" (seed: Int, view: View) {
   var rng = random.new(seed)
   part = random_part(edit rng)
@@ -136,7 +146,7 @@ test "wherever the surfaces change, there's a line in the right style" (seed: In
   for _ in 0..200 {
     (place, visibility) =
       find_change(scene, random_point(edit rng), random_point(edit rng)) else continue
-    if scene.is_near_crest(place) { continue }
+    if is_on_crest(scene, place) { continue }
 
     // A hidden edge isn't drawn where it runs under a solid line.
     if strokes.any(
@@ -159,18 +169,24 @@ test "each line is right all along its length, and is drawn once" (seed: Int, vi
   part = random_part(edit rng)
   scene = Scene(view, part.blocks, drill_holes(part))
   strokes = find_strokes(scene)
+  tracks = candidate_tracks(scene.shapes)
+    .map(track => Stroke { visibility: :visible, track, extent: track.extent() })
   for i, stroke in strokes {
     samples = [0.0731, 0.2719, 0.4637, 0.6913, 0.9241].map(share => partway(stroke, share))
     for at in samples {
       (point, normal) = (stroke.track.point(at), stroke.track.normal(at))
 
-      // Where one edge grazes another, the rays pass both, so they say nothing about this one.
-      if strokes.any(other => other != stroke and passes_within(other, point, 3.0 * probe_offset)) {
+      // Where another track grazes the place that's examined, a piece is drawn for both. They part
+      // at worst as the fourth power of the distance, so they're up to 35 times as far apart.
+      if tracks.any(
+        other => other.track != stroke.track and passes_within(other, point, 35.0 * probe_offset)
+      ) {
         continue
       }
 
-      left = scene.cast(point.moved(normal, -probe_offset))
-      expect edge_between(left, scene.cast(point.moved(normal, probe_offset))) == stroke.visibility
+      left = scene.cast(point.moved(normal, -probe_offset), stroke.track is :line(_))
+      right = scene.cast(point.moved(normal, probe_offset), stroke.track is :line(_))
+      expect edge_between(left, right) == stroke.visibility
     }
 
     for j, other in strokes {
@@ -181,4 +197,52 @@ test "each line is right all along its length, and is drawn once" (seed: Int, vi
         or not samples.all(at => passes_within(other, stroke.track.point(at), probe_offset))
     }
   }
+}
+
+fn enlarged(part: Part, factor: Int, shift: Int) -> Part {
+  blocks = part.blocks.map(block => {
+    [x, y, z] = Axis.all.map(axis => {
+      side = block.cuboid.along(axis)
+      Interval { low: side.low * factor + shift, high: side.high * factor + shift }
+    }) else panic("there are three axes")
+
+    Block { ..block, cuboid: Cuboid { x, y, z } }
+  })
+
+  drills = part.drills.map(drill => Drill {
+    ..drill,
+    diameter: drill.diameter * factor,
+    at: (drill.at.0 * factor + shift, drill.at.1 * factor + shift),
+    depth: if drill.depth is some(depth) { depth * factor } else { none },
+  })
+
+  Part { blocks, drills }
+}
+
+// Whether each of `strokes`, once it's moved, lies along others that are at least as solid.
+fn is_covered(strokes: [Stroke], move: fn(F64) -> F64, others: [Stroke], distance: F64) -> Bool {
+  strokes.all(stroke => [0.1, 0.5, 0.9].all(share => {
+    point = stroke.track.point(partway(stroke, share))
+    moved = Point { u: move(point.u), v: move(point.v) }
+    others.any(
+      other => (other.visibility == :visible or stroke.visibility == :hidden)
+        and passes_within(other, moved, distance)
+    )
+  }))
+}
+
+// Rounding is coarsest for the largest numbers.
+test "a part that's huge or far from the origin has the same lines" (
+  seed: Int,
+  view: View,
+  is_huge: Bool,
+) {
+  var rng = random.new(seed)
+  part = random_part(edit rng)
+  (factor, shift) = if is_huge { (100_000, 0) } else { (1, 999_990) }
+  moved = enlarged(part, factor, shift)
+  before = find_strokes(Scene(view, part.blocks, drill_holes(part)))
+  after = find_strokes(Scene(view, moved.blocks, drill_holes(moved)))
+  expect is_covered(before, at => at * F64(factor) + F64(shift), after, 0.005 * F64(factor))
+  expect is_covered(after, at => (at - F64(shift)) / F64(factor), before, 0.005)
 }

@@ -1,5 +1,5 @@
 // Finds the lines of one view. It lists every track that an edge could follow, and cuts each where
-// others meet it. Nothing changes within a piece, so a ray on each side of its middle decides it.
+// others meet it. Nothing changes within a piece, so a ray on each side of it decides it.
 import ./candidates { candidate_tracks }
 import ./plane { Point, Range, Rect }
 import ./ray { Visibility, edge_between }
@@ -41,15 +41,7 @@ pub fn find_strokes(scene: Scene) -> List<Stroke> {
       at => track.point(at),
       at => {
         visibility = try edge_at(nearby, track, at)
-
-        // Where a curve grazes a line, its rays pass both, and may only have found the line again.
-        point = track.point(at)
-        if lines.any(line => line.visibility == visibility and line.area.surrounds(point)) {
-          return none
-        }
-
-        if track is not :line(_) and nearby.is_near_crest(point) { return none }
-        visibility
+        if lines.any(line => line.shows(visibility, track.point(at))) { none } else { visibility }
       },
     )
 
@@ -62,6 +54,11 @@ pub fn find_strokes(scene: Scene) -> List<Stroke> {
 // The paper that a straight stroke's rays enclose.
 data Strip { visibility: Visibility, area: Rect }
 
+// Where a curve grazes a line, its rays pass both, and may only have found the line again.
+fn Strip.shows(self, visibility: Visibility, point: Point) -> Bool {
+  @visibility == visibility and @area.surrounds(point)
+}
+
 fn strips_in(area: Rect, strokes: [Stroke]) -> List<Strip> {
   strokes.filter_map(stroke => {
     if stroke.track is not :line(_) { return none }
@@ -73,8 +70,9 @@ fn strips_in(area: Rect, strokes: [Stroke]) -> List<Strip> {
 fn edge_at(scene: Scene, track: Track, parameter: F64) -> Visibility? {
   point = track.point(parameter)
   normal = track.normal(parameter)
+  is_straight = track is :line(_)
   edge_between(
-    scene.cast(point.moved(normal, -probe_offset)),
-    scene.cast(point.moved(normal, probe_offset)),
+    scene.cast(point.moved(normal, -probe_offset), is_straight),
+    scene.cast(point.moved(normal, probe_offset), is_straight),
   )
 }

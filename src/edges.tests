@@ -104,6 +104,27 @@ test "a seam stays solid where it grazes a hidden line" {
   })
 }
 
+test "the web between two holes that just touch has an edge where it's cut off" {
+  part = """
+    add 800000 800000 800000 at 0 0 0
+    drill 500000 from top at 600000 500000 through
+    drill 500000 from top at 200000 200000 depth 300000
+    drill 200000 from right at 400000 700000 depth 400000
+    """
+  expect drawn(part, :front, :hidden).has("400000,613397.46 400000,786602.54")
+}
+
+test "a seam that only touches a hole's rim isn't drawn" {
+  part = """
+    add 8 8 8 at 0 0 0
+    drill 4 from top at 7 4 depth 7
+    drill 3 from front at 7 5 through
+    drill 3 from left at 4 4 through
+    """
+  expect strokes_of(part, :top)
+    .all(stroke => stroke.track is not :seam(_) or stroke.visibility == :hidden)
+}
+
 // Looks along the border between two columns of cubes. Four cubes meet at each step. They make an
 // edge unless they're all alike or form a flat face, and it's hidden once both columns are blocked.
 fn model_edge(left: fn(Int) -> Bool, right: fn(Int) -> Bool) -> Visibility? {

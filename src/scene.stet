@@ -113,7 +113,8 @@ pub fn Scene.bands(self, direction: Direction) -> List<Range> {
   ranges_between(sides.map(range => range.low) + sides.map(range => range.high))
 }
 
-pub fn Scene.cast(self, point: Point) -> Ray {
+// Only a straight track can run along a crest, so the rays beside a curve don't flatten them.
+pub fn Scene.cast(self, point: Point, flattens_crests: Bool = true) -> Ray {
   var ray = Ray()
   for shape in @shapes {
     if not shape.outline.surrounds(point) { continue }
@@ -125,7 +126,8 @@ pub fn Scene.cast(self, point: Point) -> Ray {
         far: Hit { depth: ticks(shape.depths.high), surface: :sliced },
       })
       :facing_hole => if shape.facing_circle().surrounds(point) { ray.cut(shape.flat_span()) }
-      :lying_hole(direction) => if shape.round_span(direction, point) is some(span) {
+      :lying_hole(direction) => if shape.round_span(direction, point, flattens_crests)
+          is some(span) {
         ray.cut(span)
       }
     }
@@ -134,32 +136,26 @@ pub fn Scene.cast(self, point: Point) -> Ray {
   ray
 }
 
-// Whether rays on each side of this point could straddle the start of a lying hole's crest.
-pub fn Scene.is_near_crest(self, point: Point) -> Bool {
-  @shapes.any(shape => {
-    :lying_hole(direction) = shape.form else return false
-    offset = point.along(direction.other()) - shape.lying_circle(direction).center.u
-    offset.abs() < crest_reach + probe_offset
-  })
-}
-
 fn Shape.flat_span(self) -> Span {
   Span { near: Hit.flat(ticks(@depths.low)), far: Hit.flat(ticks(@depths.high)) }
 }
 
+// A lying hole is taken to be smaller by a little more than any rounding error, so that the sliver
+// of material between it and a face or a hole that it just touches is always there.
+const sliver_ticks = 16
+
 // Where the ray at this point crosses a lying hole, unless it only grazes it.
-fn Shape.round_span(self, direction: Direction, point: Point) -> Span? {
+fn Shape.round_span(self, direction: Direction, point: Point, flattens_crest: Bool) -> Span? {
   circle = @lying_circle(direction)
   offset = point.along(direction.other()) - circle.center.u
 
-  // Rounding up keeps the sliver of material beside a hole that just touches a face.
-  sag = ticks(offset * offset / (circle.radius + try circle.half_chord(offset)))
+  sag = ticks(offset * offset / (circle.radius + try circle.half_chord(offset))) + sliver_ticks
   var span = @flat_span()
   span.near.depth += sag
   span.far.depth -= sag
   if span.near.depth >= span.far.depth { return none }
 
-  if offset.abs() < crest_reach { return span }
+  if flattens_crest and offset.abs() < crest_reach { return span }
 
   wall = Wall {
     is_upright: direction == :vertical,
@@ -175,5 +171,5 @@ fn Shape.round_span(self, direction: Direction, point: Point) -> Span? {
 }
 
 pub fn ticks(depth: F64) -> Int {
-  (depth * F64(ticks_per_unit)).ceil().to_int() else panic("the reader bounds every coordinate")
+  (depth * F64(ticks_per_unit)).to_int() else panic("the reader bounds every coordinate")
 }

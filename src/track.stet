@@ -8,8 +8,11 @@ import ./seam { Seam }
 // Places that are closer than this, in the model's units, count as one.
 pub const tolerance = 0.0001
 
-// A piece has to be long enough for rays at its middle to be clear of the tracks at its ends.
+// A piece has to be long enough for its rays to be clear of the tracks at its ends.
 const shortest_piece = 10.0 * probe_offset
+
+// How far along a piece it's examined. In a symmetrical part, two curves may touch at its middle.
+const probe_share = 0.4142
 
 // Where two tracks graze, rays can't tell them apart, and find specks of an edge that's not there.
 const shortest_run = 0.005
@@ -89,7 +92,7 @@ fn angle(circle: Circle, point: Point) -> F64 {
   (point.v - circle.center.v).atan2(point.u - circle.center.u).floor_mod(tau)
 }
 
-// Cuts the extent at the breaks, and asks what lies at the middle of each piece. Returns the runs
+// Cuts the extent at the breaks, and asks what lies partway along each piece. Returns the runs
 // of neighboring pieces that had the same answer, apart from those where it was none.
 pub fn runs<T: Equal + Copy>(
   extent: Range,
@@ -103,7 +106,7 @@ pub fn runs<T: Equal + Copy>(
     if rough_length(piece, point) < shortest_piece { continue }
 
     low = high
-    kind = classify(piece.middle()) else continue
+    kind = classify(piece.low + probe_share * piece.length()) else continue
     if found.last() is some((last, last_kind)) and last.high == piece.low and last_kind == kind {
       found[found.size - 1].0.high = high
     } else {
