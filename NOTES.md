@@ -16,3 +16,20 @@
 5. The three views line up, and fit on the sheet at the scale that the title block states.
 6. No slice exposes more cavities than the one that's drawn, and only cut material is hatched.
 7. A mistake in my description is reported, and never turned into a drawing.
+
+## Other rules
+- The views are in third-angle projection. The section is at the same scale, with no hidden lines.
+- Each hole that a slice cuts along its length is one cavity, and a counterbore counts with its hole.
+  Each separate opening between the blocks is one more, whether cuts or added blocks made it.
+- Of slices with as many cavities, the one along the most holes' axes wins, then the one that opens
+  the most area, then the one nearest the middle. A part with no cavity still gets a section.
+- No line is drawn where a hole's wall runs smoothly into a flat face, as at the end of a slot.
+- A hole's note gives what the drill really cuts: THRU if it leaves no material beyond it, and
+  otherwise the depth to the last material that it cut. Depth is measured before any other hole.
+- Hole positions are printed from the finished part's left, front and bottom, not from 0 0 0.
+- A hole that misses the part, or lies wholly inside another hole, is refused.
+- A part with no material is refused. One that's in separate pieces is drawn as it is.
+- `units` and each title block field may be given once. A field that isn't given is left blank.
+- If the hole notes overflow, the sheet gets 90 mm longer for each extra column, and is marked LONG.
+- Hole tags keep clear of lines and of each other where there's room. Dense holes need larger paper.
+- A failed run leaves the output file as it was, and the output may not be the description's file.

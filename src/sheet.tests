@@ -67,3 +67,29 @@ test "any part's sheet prints its measurements" (small: List<SmallBlock>, paper:
   expect lettering(draw_sheet(describe(solid), paper, none), "dimension")
     == ["{bounds.x.length()}", "{bounds.z.length()}", "{bounds.y.length()}"]
 }
+
+fn paths(svg: Str, pen: Str) -> List<Text> {
+  layer = (svg.cut_text("<g class=\"{pen}\"").1 else return []).cut_text("</g>").0
+  layer.lines().filter_map(line => Text((try line.strip_prefix("<path d='")).cut('\'').0))
+}
+
+// On paper, the part's bottom is at 197.333 mm, and its left is at 90 mm and its front at 227 mm.
+test "the file has the views' lines, in their places and styles" {
+  part = "add 20 10 10 at 0 0 0\nadd 20 10 10 at 20 0 0\ncut 10 4 5 at 15 3 5"
+  svg = draw_sheet(part, :a3, Scale { paper: 1, model: 1 })
+  expect paths(svg, "visible")[..4] == [
+    "M90 197.333 L130 197.333",
+    "M90 187.333 L130 187.333",
+    "M90 197.333 L90 187.333",
+    "M130 197.333 L130 187.333",
+  ]
+  expect paths(svg, "visible").size == 4 + 8 + 4 + 7  // Front, top, right and section.
+  expect paths(svg, "hidden") == [
+    "M105 192.333 L115 192.333",
+    "M105 192.333 L105 187.333",
+    "M115 192.333 L115 187.333",
+    "M230 192.333 L234 192.333",
+    "M230 192.333 L230 187.333",
+    "M234 192.333 L234 187.333",
+  ]
+}
