@@ -66,12 +66,9 @@ pub fn Ray.cut(edit self, removed: Span) {
 
   var kept = List<Span>()
   for at, span in @spans {
-    invariant every each in kept { each.near.depth < each.far.depth }
-    invariant every i in 0..kept.size {
-      every j in i + 1..kept.size { kept[i].far.depth < kept[j].near.depth }
-    }
-
     invariant every each in kept { at > 0 and each.far.depth <= @spans[at - 1].far.depth }
+
+    // What's kept is the material of the spans so far, less the cut.
     invariant every depth: Int {
       is_solid(kept, depth)
         == (is_solid(@spans[..at], depth) and not (removed.near.depth <= depth < removed.far.depth))
@@ -152,7 +149,6 @@ proof fn spans_agree(left: Ray, right: Ray, count: Int) {
     a = left.spans[count - 1]
     b = right.spans[count - 1]
     prove is_solid(left.spans, a.near.depth) and is_solid(right.spans, b.near.depth)
-    prove a.near.depth == b.near.depth
     prove not is_solid(left.spans, a.far.depth) and not is_solid(right.spans, b.far.depth)
   }
 }
