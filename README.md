@@ -47,8 +47,8 @@ Lines are found by comparing two lines of sight, one on each side of a possible 
   however the blocks were arranged.
 - Between two lines of sight, the line is solid exactly when their nearest surfaces differ, and
   there's none exactly when all their surfaces agree. Otherwise it's dashed.
-- Of the slices that were considered, none has a higher count of cavities than the chosen one.
-  Listing the slices and counting their cavities is only tested.
+- Of the slices that are in the running, none has a higher count of cavities than the chosen one.
+  Listing the slices, counting their cavities and passing over empty ones are only tested.
 - The automatic scale fits the lengths that it's given into the room that it's given. Working out
   those lengths and that room is only tested.
 

@@ -7,7 +7,7 @@ import ./plane { Range }
 import ./reader { Mistake }
 import ./scene { Scene, View }
 import ./section { Section }
-import ./slice { Slice, choose_slice }
+import ./slice { Slice, choose_section }
 import ./track { tolerance }
 
 pub data Drawing {
@@ -22,8 +22,7 @@ pub fn Drawing.new(part: Part) -> Drawing {
   holes = drill_holes(part)
   views = Map.of(View.all, view => (view, find_strokes(Scene(view, part.blocks, holes))))
   bounds = Cuboid { x: measure(views, :x), y: measure(views, :y), z: measure(views, :z) }
-  slice = choose_slice(part.blocks, holes, bounds)
-  section = Section(Scene(slice.view, part.blocks, holes), slice.view.outline(bounds), slice.depth)
+  (slice, section) = choose_section(part.blocks, holes, bounds)
   Drawing { bounds, holes, views, slice, section }
 }
 

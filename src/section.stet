@@ -50,6 +50,11 @@ pub fn Section.hatching(self, spacing: F64) -> List<(Point, Point)> {
   lines
 }
 
+// Whether the slice meets enough material for fine hatching to find.
+pub fn Section.cuts_material(self) -> Bool {
+  not @hatching((@outline.u.length() + @outline.v.length()) / 100.0).is_empty()
+}
+
 fn on_diagonal(u: F64, rise: F64) -> Point { Point { u, v: u + rise } }
 
 fn Section.is_cut(self, point: Point) -> Bool {

@@ -8,6 +8,7 @@ import ./part { Block, Cuboid, Hole }
 import ./plane { Direction, Range, Rect, ranges_between }
 import ./ray { Ray }
 import ./scene { Scene, Shape, View, ticks }
+import ./section { Section }
 import ./track { Line }
 
 pub data Slice {
@@ -19,10 +20,18 @@ pub data Slice {
   quarters_from_middle: Int,
 }
 
-pub fn choose_slice(blocks: [Block], holes: [Hole], bounds: Cuboid) -> Slice {
+pub fn choose_section(blocks: [Block], holes: [Hole], bounds: Cuboid) -> (Slice, Section) {
   // The first of equals wins, and an upright section is the more usual.
   views: List<View> = [:front, :right, :top]
-  best_slice(views.flat_map(view => slices_for(view, blocks, holes, bounds)))
+  var slices = views.flat_map(view => slices_for(view, blocks, holes, bounds))
+
+  // Wide holes may have left nothing to cut where the blocks had material.
+  loop {
+    best = best_slice(slices)
+    section = Section(Scene(best.view, blocks, holes), best.view.outline(bounds), best.depth)
+    if slices.size == 1 or section.cuts_material() { return (best, section) }
+    slices.retain(slice => slice != best)
+  }
 }
 
 fn best_slice(slices: [Slice]) -> Slice {
@@ -42,8 +51,8 @@ fn Slice.merit(self) -> (Int, Int, Int, Int) {
   (@cavities, @centered_holes, @open_area, -@quarters_from_middle)
 }
 
-// Lists a slice for each stretch of depth in which nothing starts or ends, and one through the
-// middle of each hole and of the part. Those that would cut no material are left out.
+// Lists slices in each stretch of depth in which nothing starts or ends, and through the middle of
+// each hole and of the part. Those that would cut no block are left out.
 fn slices_for(view: View, blocks: [Block], holes: [Hole], bounds: Cuboid) -> List<Slice> {
   scene = Scene(view, blocks)
   grid = Grid(scene)
@@ -51,10 +60,20 @@ fn slices_for(view: View, blocks: [Block], holes: [Hole], bounds: Cuboid) -> Lis
   whole = view.depths(bounds.along(view.away))
   stretches = (scene.shapes + lying).map(shape => shape.depths) + [whole]
   faces = stretches.map(range => range.low) + stretches.map(range => range.high)
-  var depths = (ranges_between(faces) + lying.map(hole => hole.depths) + [whole])
-    .map(range => range.middle())
-    .filter(depth => whole.surrounds(depth))
-    .sorted_by(depth => depth)
+  var depths = (lying.map(hole => hole.depths) + [whole]).map(range => range.middle())
+  for stretch in ranges_between(faces) {
+    depths.push(stretch.middle())
+
+    // A hole's width changes through a stretch, and with it what the hole meets and what it leaves.
+    if lying.any(hole => hole.depths.surrounds(stretch.middle())) {
+      for share in [0.001, 0.25, 0.75, 0.999] {
+        depths.push(stretch.low + share * stretch.length())
+      }
+    }
+  }
+
+  depths.retain(depth => whole.surrounds(depth))
+  depths.sort_by(depth => depth)
   depths.dedup()
   depths.filter_map(depth => grid.slice(view, lying, depth, whole.middle()))
 }

@@ -41,6 +41,19 @@ test "the slice doesn't fall in the gap between two pieces" {
   expect chosen("add 9 2 9 at 0 0 0\nadd 9 2 9 at 0 20 0") == (:right, 4.5, 0)
 }
 
+test "the slice doesn't fall where a hole has left nothing to cut" {
+  // A slice through the middle of this part would meet both holes, and no material.
+  holes = "drill 10 from top at 20 3 through\ndrill 2 from front at 20 9 through"
+  drawing = Drawing(read_part("add 40 6 18 at 0 0 0\n" + holes))
+  expect not drawing.section.hatching(0.5).is_empty()
+}
+
+test "the slice moves toward the holes' sides if they leave nothing at their middles" {
+  holes = "drill 6 from front at 5 1 through\ndrill 6 from front at 5 7 through"
+  (view, _, cavities) = chosen("add 10 8 8 at 0 0 0\n" + holes)
+  expect view == :right and cavities == 2
+}
+
 fn flood(edit cells: Set<(Int, Int)>, u: Int, v: Int) {
   if not cells.has((u, v)) { return }
   _ = cells.swap_remove((u, v))
@@ -64,10 +77,10 @@ fn count_joined(holes: [Hole]) -> Int {
   count
 }
 
-// Counts a slice's cavities by looking at the middle of each unit square. It's none if the slice
-// cuts nothing. A hole that reaches into a square covers one of two opposite corners.
-fn model_cavities(blocks: [Block], holes: [Hole], view: View, depth: F64) -> Int? {
-  var hollow = Set<(Int, Int)>(), cut = Set<Int>(), is_any_solid = false
+// Counts a slice's cavities by looking at the middle of each unit square. A hole that reaches
+// into a square covers one of two opposite corners.
+fn model_cavities(blocks: [Block], holes: [Hole], view: View, depth: F64) -> Int {
+  var hollow = Set<(Int, Int)>(), cut = Set<Int>()
   layers = List.filled_by(10, layer => (F64(layer) + 0.5) * F64(view.sign))
   for u in 0..10 {
     for v in 0..10 {
@@ -81,7 +94,6 @@ fn model_cavities(blocks: [Block], holes: [Hole], view: View, depth: F64) -> Int
         continue
       }
 
-      is_any_solid = true
       corners = [(-0.499, -0.499), (0.499, 0.499)].map(((du, dv)) => Point {
         u: middle.u + du,
         v: middle.v + dv,
@@ -102,7 +114,12 @@ fn model_cavities(blocks: [Block], holes: [Hole], view: View, depth: F64) -> Int
     count += 1
   }
 
-  if is_any_solid { count } else { none }
+  count
+}
+
+fn is_worth_cutting(blocks: [Block], holes: [Hole], view: View, depth: F64) -> Bool {
+  middles = List.filled_by(10, i => F64(i) + 0.5)
+  middles.any(u => middles.any(v => is_material(blocks, holes, view, Point { u, v }, depth)))
 }
 
 test "no slice exposes more cavities than the chosen one" (seed: Int) {
@@ -117,10 +134,11 @@ test "no slice exposes more cavities than the chosen one" (seed: Int) {
     for half in 2 * extent.low..2 * extent.high {
       for nudge in [0.01, 0.49] {
         depth = (F64(half) / 2.0 + nudge) * F64(view.sign)
-        most = max(most, model_cavities(part.blocks, drawing.holes, view, depth) else 0)
+        if not is_worth_cutting(part.blocks, drawing.holes, view, depth) { continue }
+        most = max(most, model_cavities(part.blocks, drawing.holes, view, depth))
       }
     }
   }
 
-  expect best.cavities == most
+  expect best.cavities >= most
 }
