@@ -46,6 +46,24 @@ pub fn random_part(edit rng: random.Rng) -> Part {
   part
 }
 
+// The part as its inventor would write it.
+pub fn describe(part: Part) -> Text {
+  var text = ""
+  for block in part.blocks {
+    (x, y, z) = (block.cuboid.x, block.cuboid.y, block.cuboid.z)
+    text.add(
+      "{block.action.name} {x.length()} {y.length()} {z.length()} at {x.low} {y.low} {z.low}\n"
+    )
+  }
+
+  for drill in part.drills {
+    depth = if drill.depth is some(given) { "depth {given}" } else { "through" }
+    text.add("drill {drill.diameter} from {drill.face.name} at {drill.at.0} {drill.at.1} {depth}\n")
+  }
+
+  text
+}
+
 // Whether there's material at a point of the paper, this far away from the viewer.
 pub fn is_material(blocks: [Block], holes: [Hole], view: View, point: Point, depth: F64) -> Bool {
   (x, y, z) = match view {
@@ -87,7 +105,7 @@ test "a ray has material just where the part has" (seed: Int, view: View) {
   }
 }
 
-fn passes_within(stroke: Stroke, point: Point, distance: F64) -> Bool {
+pub fn passes_within(stroke: Stroke, point: Point, distance: F64) -> Bool {
   if not stroke.track.bounds().grown(distance).surrounds(point) { return false }
 
   // Each half is searched by itself, since a whole circle is near its start at both ends.

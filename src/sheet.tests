@@ -1,4 +1,5 @@
 import ./cubes { SmallBlock, blocks_of }
+import ./drilled_parts { describe }
 import ./part { Part }
 
 // The words of each piece of lettering in this style.
@@ -49,22 +50,11 @@ test "the sheet gets longer if the notes need another column" {
   expect svg.contains("width=\"387mm\"") and lettering(svg, "field").has("A4 LONG")
 }
 
-fn describe(small: [SmallBlock]) -> Text {
-  var text = ""
-  for block in blocks_of(small) {
-    (x, y, z) = (block.cuboid.x, block.cuboid.y, block.cuboid.z)
-    text.add(
-      "{block.action.name} {x.length()} {y.length()} {z.length()} at {x.low} {y.low} {z.low}\n"
-    )
-  }
-
-  text
-}
-
 test "any part's sheet prints its measurements" (small: List<SmallBlock>, paper: Paper) {
   solid = small + [SmallBlock { is_cut: false, x: (2, 1), y: (2, 1), z: (2, 1) }]
-  bounds = Drawing(Part { blocks: blocks_of(solid) }).bounds
-  expect lettering(draw_sheet(describe(solid), paper, none), "dimension")
+  part = Part { blocks: blocks_of(solid) }
+  bounds = Drawing(part).bounds
+  expect lettering(draw_sheet(describe(part), paper, none), "dimension")
     == ["{bounds.x.length()}", "{bounds.z.length()}", "{bounds.y.length()}"]
 }
 

@@ -1,0 +1,153 @@
+// Reads a sheet's SVG back as a viewer would, by the SVG standard and not by the code that wrote
+// it.
+import math { pi, tau }
+import ./plane { Point }
+
+// A path as it's inked, in millimeters of paper. An arc has become a run of close points.
+pub data Ink { layer: Text, width: F64, points: List<Point>, dashes: List<F64> }
+
+pub data Label { style: Text, at: Point, is_upright: Bool, text: Text }
+
+pub data Printout { width: F64, height: F64, inks: List<Ink>, labels: List<Label> }
+
+pub fn Printout.new(svg: Str) -> Printout {
+  lines = svg.lines()
+  size = numbers(attribute(lines[0], "viewBox"))
+  expect size[..2] == [0.0, 0.0]
+  expect attribute(lines[0], "width") == "{size[2]}mm"
+  expect attribute(lines[0], "height") == "{size[3]}mm"
+
+  var printout = Printout { width: size[2], height: size[3], inks: [], labels: [] }, group = ""
+  for line in lines {
+    if line.starts_with("<g ") { group = line }
+    if line.starts_with("<path ") { printout.inks.push(read_ink(group, line)) }
+    if line.starts_with("<text ") { printout.labels.push(read_label(line)) }
+  }
+
+  printout
+}
+
+pub fn Printout.layer(self, name: Str) -> List<Ink> { @inks.filter(ink => ink.layer == name) }
+
+pub fn Printout.lettering(self, style: Str) -> List<Label> {
+  @labels.filter(label => label.style == style)
+}
+
+pub fn Ink.length(self) -> F64 {
+  List.filled_by(@points.size - 1, i => @points[i].distance(@points[i + 1])).sum()
+}
+
+pub fn Ink.distance(self, point: Point) -> F64 {
+  var nearest = F64.infinity()
+  for i in 1..@points.size {
+    nearest = min(nearest, distance_to_segment(point, @points[i - 1], @points[i]))
+  }
+
+  nearest
+}
+
+fn distance_to_segment(point: Point, from: Point, to: Point) -> F64 {
+  if from == to { return point.distance(from) }
+  step = Point { u: to.u - from.u, v: to.v - from.v }
+  share = ((point.u - from.u) * step.u + (point.v - from.v) * step.v) / from.distance(to).powi(2)
+  point.distance(from.moved(step, share.clamp(0.0, 1.0)))
+}
+
+// This is empty if the element doesn't have it.
+fn attribute(element: Str, name: Str) -> Text {
+  rest = element.cut_text(" {name}=").1 else return ""
+  rest[1..].cut_text(rest[..1]).0
+}
+
+fn numbers(text: Str) -> List<F64> {
+  text.words().map(word => word.to_float() else panic("'{word}' isn't a number"))
+}
+
+fn read_label(element: Str) -> Label {
+  (place, turn) = attribute(element, "transform").trim_prefix("translate(").cut(')')
+  expect turn == "" or turn == " rotate(-90)"
+  expect numbers(attribute(element, "font-size"))[0] > 0.0
+  Label {
+    style: attribute(element, "class"),
+    at: last_point(numbers(place)),
+    is_upright: turn != "",
+    text: element.trim_suffix("</text>").cut('>').1 else panic("the tag isn't closed"),
+  }
+}
+
+fn read_ink(group: Str, element: Str) -> Ink {
+  layer = attribute(group, "class")
+  if layer != "arrows" {
+    expect attribute(group, "stroke") == "black" and attribute(group, "fill") == "none"
+  }
+
+  // A round cap would reach into the gaps between dashes.
+  dashes = numbers(attribute(element, "stroke-dasharray"))
+  expect dashes.is_empty() or attribute(group, "stroke-linecap") == "butt"
+  width = attribute(group, "stroke-width").to_float() else 0.0
+  Ink { layer, width, points: follow(attribute(element, "d")), dashes }
+}
+
+fn last_point(values: [F64]) -> Point {
+  Point { u: values[values.size - 2], v: values[values.size - 1] }
+}
+
+fn follow(outline: Str) -> List<Point> {
+  commands = outline.bytes.filter(byte => byte.is_letter())
+  arguments = outline.split_in(ascii_set_where(byte => byte.is_letter()))[1..].map(numbers)
+  expect commands[0] == 'M'
+  var points: List<Point> = [last_point(arguments[0])]
+  for i in 1..commands.size {
+    (from, values) = (points[points.size - 1], arguments[i])
+    match commands[i] {
+      'L' => points.push(last_point(values))
+      'H' => points.push(Point { ..from, u: values[0] })
+      'V' => points.push(Point { ..from, v: values[0] })
+      'Z' => points.push(points[0])
+      'A' => points.append(follow_arc(from, values))
+      else => panic("the path has an unknown command")
+    }
+  }
+
+  points
+}
+
+const arc_steps = 16
+
+// The values are two radii, a rotation, the flags for a large and a clockwise arc, and the end.
+fn follow_arc(from: Point, values: [F64]) -> List<Point> {
+  expect values.size == 7 and values[0] == values[1]
+  (is_large, is_clockwise, to) = (values[3] == 1.0, values[4] == 1.0, last_point(values))
+  chord = from.distance(to)
+  if chord == 0.0 { return [to] }
+
+  radius = max(values[0], chord / 2.0)
+  side = if is_large == is_clockwise { -1.0 } else { 1.0 }
+  center = Point { u: (from.u + to.u) / 2.0, v: (from.v + to.v) / 2.0 }.moved(
+    Point { u: (from.v - to.v) / chord, v: (to.u - from.u) / chord },
+    side * (radius.powi(2) - (chord / 2.0).powi(2)).sqrt(),
+  )
+
+  short_turn = 2.0 * (chord / 2.0 / radius).asin()
+  turn = if is_large { tau - short_turn } else { short_turn }
+  start = (from.v - center.v).atan2(from.u - center.u)
+  step = (if is_clockwise { turn } else { -turn }) / F64(arc_steps)
+  List.filled_by(arc_steps, i => {
+    angle = start + step * F64(i + 1)
+    center.moved(Point { u: angle.cos(), v: angle.sin() }, radius)
+  })
+}
+
+// On paper `v` runs down, so from the right of a circle, clockwise leads to its bottom.
+test "an arc's flags choose its center and its way round" {
+  (flags, expected) = each(
+    ("0 1", Point { u: (pi / 4.0).cos(), v: (pi / 4.0).sin() }),
+    ("0 0", Point { u: 1.0 - (pi / 4.0).cos(), v: 1.0 - (pi / 4.0).sin() }),
+    ("1 0", Point { u: -(pi / 4.0).cos(), v: -(pi / 4.0).sin() }),
+    ("1 1", Point { u: 1.0 + (pi / 4.0).cos(), v: 1.0 + (pi / 4.0).sin() }),
+  )
+
+  points = follow("M1 0 A1 1 0 {flags} 0 1")
+  expect points[arc_steps / 2].distance(expected) < 1e-9
+  expect points[arc_steps].distance(Point { u: 0.0, v: 1.0 }) < 1e-9
+}
