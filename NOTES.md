@@ -33,4 +33,6 @@
 - `units` and each title block field may be given once. A field that isn't given is left blank.
 - If the hole notes overflow, the sheet gets 90 mm longer for each extra column, and is marked LONG.
 - Hole tags keep clear of lines and of each other where there's room. Dense holes need larger paper.
+- Center lines stop 9 mm outside their view. A tag points at a part of its hole's rim that's drawn,
+  and a hole that has left no rim has a note but no tag.
 - A failed run leaves the output file as it was, and the output may not be the description's file.

@@ -2,8 +2,8 @@
 import ./candidates { center_line, merge_lines }
 import ./canvas { Canvas }
 import ./edges { Stroke }
-import ./layout { Placement }
-import ./plane { Direction, Range }
+import ./layout { Placement, reach_outside_view }
+import ./plane { Direction, Range, Rect }
 import ./scene { Shape }
 import ./track { Line, runs }
 
@@ -16,11 +16,19 @@ pub fn draw_center_lines(
   holes: [Shape],
   strokes: [Stroke],
 ) {
-  for line in center_lines(holes, strokes, overshoot_mm / placement.mm_per_unit) {
+  room = placement.model.grown(reach_outside_view / placement.mm_per_unit)
+  for whole in center_lines(holes, strokes, overshoot_mm / placement.mm_per_unit) {
+    line = clipped(whole, room) else continue
     from = placement.place(line.direction.point(line.extent.low, line.at))
     to = placement.place(line.direction.point(line.extent.high, line.at))
     canvas.line(if from.distance(to) < shortest_chain_mm { :thin } else { :center }, from, to)
   }
+}
+
+// A hole that breaks out of a side may reach across another view, or off the sheet.
+fn clipped(line: Line, room: Rect) -> Line? {
+  if not room.touches(line.bounds()) { return none }
+  Line { ..line, extent: line.extent.common(room.along(line.direction)) }
 }
 
 // A center line gives way to an edge, since it would fill the gaps of a dashed one.

@@ -31,19 +31,54 @@ pub fn random_part(edit rng: random.Rng) -> Part {
   }
 
   for line in 0..rng.between(1, 6) {
-    part.drills.push(Drill {
+    add_if_accepted(edit part, Drill {
       line,
       diameter: rng.between(1, 6),
       face: Face.all[rng.below(6)],
       at: (rng.between(1, 7), rng.between(1, 7)),
       depth: if rng.chance(0.5) { none } else { rng.between(1, 7) },
     })
-
-    is_accepted = (drill_holes(part).size > 0) catch _ { false }
-    if not is_accepted { _ = part.drills.pop() }
   }
 
   part
+}
+
+// A few small blocks, with holes that are wide enough to take off their corners and ends.
+pub fn nibbled_part(edit rng: random.Rng) -> Part {
+  var part = Part {}
+  for i in 0..rng.between(1, 3) {
+    cuboid = Cuboid {
+      x: random_interval(edit rng),
+      y: random_interval(edit rng),
+      z: random_interval(edit rng),
+    }
+
+    part.blocks.push(Block { action: if i == 2 { :cut } else { :add }, cuboid })
+  }
+
+  for line in 0..rng.between(1, 6) {
+    add_if_accepted(edit part, Drill {
+      line,
+      diameter: rng.between(1, 12),
+      face: Face.all[rng.below(6)],
+      at: (rng.between(-1, size + 1), rng.between(-1, size + 1)),
+      depth: if rng.chance(0.5) { none } else { rng.between(1, 7) },
+    })
+  }
+
+  part
+}
+
+// Either kind of part.
+pub fn part_from(seed: Int) -> Part {
+  var rng = random.new(seed)
+  if rng.chance(0.5) { random_part(edit rng) } else { nibbled_part(edit rng) }
+}
+
+fn add_if_accepted(edit part: Part, drill: Drill) {
+  part.drills.push(drill)
+  is_accepted = (drill_holes(part).size > 0) catch _ { false }
+  if not is_accepted { _ = part.drills.pop() }
 }
 
 // The part as its inventor would write it.

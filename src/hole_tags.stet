@@ -3,7 +3,7 @@ import ./canvas { Canvas, Lettering }
 import ./drawing { Drawing }
 import ./edges { Stroke }
 import ./hole_notes { site_of, tag_sites }
-import ./layout { Layout, Placement }
+import ./layout { Layout, Placement, reach_outside_view }
 import ./plane { Circle, Point, Range, Rect }
 import ./scene { View, circle_of }
 import ./section_marks { plane_ends }
@@ -17,7 +17,6 @@ const leader_degrees = [
 ]
 
 const leader_lengths = [5.0, 8.0, 12.0, 17.0]
-const reach_outside_view = 9.0  // The dimensions' figures begin beyond this.
 
 pub fn place_tags(drawing: Drawing, layout: Layout, view: View) -> List<Tag> {
   placement = layout.views[view]
@@ -29,8 +28,12 @@ pub fn place_tags(drawing: Drawing, layout: Layout, view: View) -> List<Tag> {
   var tags = List<Tag>()
   for site, holes in drawing.holes.group_by(hole => site_of(hole.drill)) {
     if site.axis != view.away { continue }
-    widest = holes.max_by(hole => hole.drill.diameter) else panic("a group has a hole")
-    circle = circle_of(widest.drill)
+
+    // A hole that has left no rim, as when it took off a whole piece, has nothing to point at.
+    drawn = holes
+      .map(hole => circle_of(hole.drill))
+      .filter(each => rims.any(stroke => stroke.track == :circle(each)))
+    circle = drawn.max_by(each => each.radius) else continue
     on_paper = Circle {
       center: placement.place(circle.center),
       radius: circle.radius * placement.mm_per_unit,
@@ -69,15 +72,20 @@ data Surroundings {
 fn best_tag(text: Str, hole: Circle, around: Surroundings) -> Tag {
   var choices = List<(F64, Tag)>()
   for length in leader_lengths {
-    for degrees in leader_degrees {
-      angle = degrees.to_radians()
+    for angle in leader_angles(around.rim) {
       tag = tag_at(text, hole, angle, length)
-      misses_rim = not around.rim.any(range => range.surrounds(angle))
-      choices.push((length + around.clutter(tag) + (if misses_rim { 200.0 } else { 0.0 }), tag))
+      choices.push((length + around.clutter(tag), tag))
     }
   }
 
   (choices.min_by(choice => choice.0) else panic("there are choices")).1
+}
+
+// The rest of a rim is in the air, and for a shallow groove, it may be far off the sheet.
+fn leader_angles(rim: [Range]) -> List<F64> {
+  usual = leader_degrees.map(degrees => degrees.to_radians())
+  on_rim = usual.filter(angle => rim.any(range => range.surrounds(angle)))
+  if on_rim.is_empty() { rim.map(range => range.middle()) } else { on_rim }
 }
 
 fn tag_at(text: Str, hole: Circle, angle: F64, length: F64) -> Tag {

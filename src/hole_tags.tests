@@ -30,3 +30,7 @@ test "a leader points at the part of a rim that's there" {
   (tags, top) = tags_of("drill 20 from top at 100 60 through", :top)
   expect top.paper.surrounds(tags[0].tip)
 }
+
+test "a hole that took off a whole piece has no rim to tag" {
+  expect tags_of("add 2 2 2 at 900 0 0\ndrill 9 from top at 901 1 through", :top).0.is_empty()
+}

@@ -38,6 +38,9 @@ pub fn Placement.place(self, point: Point) -> Point {
   }
 }
 
+// How far outside a view its own marks may go. The dimensions' figures begin beyond this.
+pub const reach_outside_view = 9.0
+
 pub data Layout { paper: Paper, scale: Scale, views: Map<View, Placement>, section: Placement }
 
 // Uses the largest standard scale that fits, unless one is asked for.

@@ -1,7 +1,6 @@
 // Checks the lines of the SVG file itself, which is all that the shop gets.
-import random
 import ./drawing { Drawing }
-import ./drilled_parts { describe, passes_within, random_part }
+import ./drilled_parts { describe, part_from, passes_within }
 import ./edges { Stroke }
 import ./layout { Layout, Paper }
 import ./part { Part }
@@ -88,8 +87,7 @@ fn stated_scale(printout: Printout) -> F64 {
 
 // This is none if the part was drilled down to a tip, or to nothing.
 pub fn random_sample(seed: Int, paper: Paper) -> Sample? {
-  var rng = random.new(seed)
-  part = random_part(edit rng)
+  part = part_from(seed)
   _ = Drawing(part) catch _ { return none }
   Sample(describe(part), paper)
 }

@@ -1,0 +1,155 @@
+// Checks what the SVG file has besides edges and figures: hatching, marks, captions and the frame.
+import ./drilled_parts { is_material }
+import ./layout { Paper }
+import ./part { Axis, Hole }
+import ./plane { Point, Range, Rect }
+import ./printed_lines { Picture, Sample, fitting, random_sample }
+import ./scene { View }
+
+fn Sample.is_cut(self, on_paper: Point) -> Bool {
+  point = @section.to_model(on_paper)
+  [-1e-9, 1e-9].all(
+    nudge => is_material(
+      @part.blocks,
+      @drawing.holes,
+      @section.view,
+      point,
+      @drawing.slice.depth + nudge,
+    )
+  )
+}
+
+fn expect_hatching(sample: Sample) {
+  (inks, paper) = (sample.printout.layer("hatching"), sample.section.paper)
+  expect not inks.is_empty()
+  for ink in inks {
+    [from, to] = ink.points else panic("hatching is straight")
+    expect sample.section.holds(ink) and ink.dashes.is_empty()
+    expect (from.u + from.v).is_near(to.u + to.v, 0.003)
+
+    // Along its whole diagonal, there's ink just where there's cut material.
+    in_line =
+      inks.filter(other => (other.points[0].u + other.points[0].v).is_near(from.u + from.v, 0.01))
+    for step in 0..12 {
+      u = paper.u.low + paper.u.length() * (F64(step) + 0.4142) / 12.0
+      point = Point { u, v: from.u + from.v - u }
+      is_cut = sample.is_cut(point)
+
+      // The program leaves out what's shorter than 0.005 of a unit, and the file rounds the rest.
+      (along, across) = (0.005 * sample.section.mm_per_unit, 0.002)
+      nearby = [(along, -along), (-along, along), (across, across), (-across, -across)]
+      if nearby.any(
+        ((du, dv)) => sample.is_cut(point.moved(Point { u: du, v: dv }, 1.0)) != is_cut
+      ) {
+        continue
+      }
+
+      expect in_line.any(other => other.distance(point) < 0.003) == is_cut
+    }
+  }
+}
+
+test "the hatching is on the section's cut material" { expect_hatching(Sample(fitting, :a4)) }
+
+test "any part's hatching is on the section's cut material" (seed: Int) {
+  expect_hatching(random_sample(seed, :a4) else return)
+}
+
+test "the hatching covers a solid section, about 3 mm apart at any scale" {
+  sample = Sample("add {each("6 4 3", "6000 4000 3000")} at 0 0 0", :a3)
+  paper = sample.section.paper
+  diagonals = sample.printout.layer("hatching").map(ink => ink.points[0].u + ink.points[0].v)
+  corners = [paper.u.low + paper.v.low, paper.u.high + paper.v.high]
+  in_order = (diagonals + corners).sorted_by(at => at)
+  for i in 1..in_order.size { expect 1.5 < in_order[i] - in_order[i - 1] < 3.5 }
+}
+
+// Where a point of the paper is on one of the two axes that the picture shows.
+fn Picture.position(self, axis: Axis, on_paper: Point) -> F64 {
+  point = @to_model(on_paper)
+  if axis == @view.across { point.u } else { point.v }
+}
+
+test "the cutting plane's marks are level with the slice, and look its way" (seed: Int) {
+  sample = random_sample(seed, :a3) else return
+  slice = sample.drawing.slice
+  marks = sample.printout.layer("cutting_plane")
+  expect marks.size == 2
+  host = sample.views.first_where(picture => {
+    marks.all(mark => picture.paper.grown(5.0).surrounds(mark.points[0]))
+  }) else panic("the marks aren't beside one view")
+
+  expect host.view != slice.view
+  for mark in marks {
+    depths = mark.points.map(point => host.position(slice.view.away, point) * F64(slice.view.sign))
+    expect depths[..2].all(depth => depth.is_near(slice.depth, 0.001)) and depths[2] > depths[1]
+    expect sample.printout.layer("arrows").any(arrow => {
+      arrow.points[0].distance(mark.points[2]) < 4.0
+        and host.position(slice.view.away, arrow.points[0]) * F64(slice.view.sign) > depths[2]
+    })
+  }
+}
+
+// A point on the hole's axis, partway along it.
+fn axis_point(hole: Hole, axis: Axis) -> F64 {
+  if axis == hole.drill.face.axis { return F64(hole.extent.low) + 0.4142 }
+  is_first = Axis.all.first_where(other => other != hole.drill.face.axis) == axis
+  F64(if is_first { hole.drill.at.0 } else { hole.drill.at.1 })
+}
+
+test "each hole's axis is marked in each view, by a chain line or an edge" (seed: Int) {
+  sample = random_sample(seed, :a3) else return
+  chains = sample.printout.layer("center")
+  lines = chains
+    + sample.printout.layer("visible")
+    + sample.printout.layer("hidden")
+    + sample.printout.layer("thin")
+  expect chains.all(ink => ink.dashes.size == 4)
+  for picture in sample.views {
+    for hole in sample.drawing.holes {
+      (u, v) = (axis_point(hole, picture.view.across), axis_point(hole, picture.view.up))
+      point = picture.to_paper(Point { u, v })
+      if not picture.paper.grown(8.0).surrounds(point) { continue }
+      expect lines.any(ink => ink.distance(point) < 0.002)
+    }
+  }
+}
+
+fn expect_tidy_sheet(sample: Sample) {
+  printout = sample.printout
+  frame = Rect {
+    u: Range { low: 10.0, high: printout.width - 10.0 },
+    v: Range { low: 10.0, high: printout.height - 10.0 },
+  }
+
+  expect printout.layer("frame").any(ink => Rect.between(ink.points[0], ink.points[2]) == frame)
+  expect printout.labels.all(label => frame.surrounds(label.at))
+  for ink in printout.inks {
+    expect ink.points.all(point => frame.grown(0.001).surrounds(point))
+  }
+
+  pictures = sample.views + [sample.section]
+  for ink in printout.layer("center") {
+    expect pictures.any(
+      picture => ink.points.all(point => picture.paper.grown(9.001).surrounds(point))
+    )
+  }
+
+  for picture in pictures {
+    [caption] = printout.lettering("caption").filter(label => label.text == picture.caption)
+      else panic("{picture.caption} isn't captioned once")
+    expect caption.at.u.is_near(picture.paper.u.middle(), 0.001)
+    expect 5.0 < caption.at.v - picture.paper.v.high < 26.0
+  }
+}
+
+test "each caption is under its view, and all is inside the frame" (seed: Int, paper: Paper) {
+  expect_tidy_sheet(random_sample(seed, paper) else return)
+}
+
+test "a shallow groove's center lines and tag stay with its view" {
+  sample = Sample("add 100 60 20 at 0 0 0\ndrill 400 from top at 50 255 through", :a3)
+  expect_tidy_sheet(sample)
+  tip = sample.views[Int(View.top)].to_paper(Point { u: 50.0, v: 55.0 })
+  expect sample.printout.layer("arrows").any(arrow => arrow.points[0].distance(tip) < 0.001)
+}
