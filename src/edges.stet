@@ -2,8 +2,8 @@
 // others meet it. Nothing changes within a piece, so a ray on each side of it decides it.
 import ./candidates { candidate_tracks }
 import ./plane { Point, Range, Rect }
-import ./ray { Visibility, edge_between }
-import ./scene { Scene, probe_offset }
+import ./ray { Visibility, edge_between, merged_blocks_leave_no_line, first_span_is_solid }
+import ./scene { Scene, has_material, meets_only_flats, probe_offset }
 import ./seam { spread_depths }
 import ./track { Track, runs }
 
@@ -70,9 +70,39 @@ fn strips_in(area: Rect, strokes: [Stroke]) -> List<Strip> {
 fn edge_at(scene: Scene, track: Track, parameter: F64) -> Visibility? {
   point = track.point(parameter)
   normal = track.normal(parameter)
-  is_straight = track is :line(_)
-  edge_between(
-    scene.cast(point.moved(normal, -probe_offset), is_straight),
-    scene.cast(point.moved(normal, probe_offset), is_straight),
-  )
+  (left, right) = (point.moved(normal, -probe_offset), point.moved(normal, probe_offset))
+  edge_across(scene, left, right, track is :line(_))
+}
+
+// The line to draw between two points of the paper that lie side by side.
+fn edge_across(scene: Scene, left: Point, right: Point, is_straight: Bool) -> Visibility? {
+  // However the blocks were put together, there's a line just where the material changes.
+  claim if meets_only_flats(scene.shapes, left) and meets_only_flats(scene.shapes, right) {
+    (result is none) == every depth: Int {
+      has_material(scene.shapes, left, depth) == has_material(scene.shapes, right, depth)
+    }
+  }
+
+  // A flat face has no solid line on it, whatever lies behind it, and a step always has one.
+  claim if meets_only_flats(scene.shapes, left) and meets_only_flats(scene.shapes, right) {
+    every a: Int {
+      every b: Int {
+        if is_nearest(scene, left, a) and is_nearest(scene, right, b) {
+          (result == :visible) == (a != b)
+        }
+      }
+    }
+  }
+
+  (left_ray, right_ray) = (scene.cast(left, is_straight), scene.cast(right, is_straight))
+  proof merged_blocks_leave_no_line(left_ray, right_ray)
+  proof first_span_is_solid(left_ray)
+  proof first_span_is_solid(right_ray)
+  edge_between(left_ray, right_ray)
+}
+
+spec fn is_nearest(scene: Scene, point: Point, first: Int) -> Bool {
+  has_material(scene.shapes, point, first) and every depth: Int {
+    if depth < first { not has_material(scene.shapes, point, depth) }
+  }
 }

@@ -32,7 +32,7 @@ pub type Ray { pub readonly spans: List<Span> = [] }
 pub fn Ray.new() -> Ray { Ray {} }
 
 // Whether there's material from this depth to the next tick.
-spec fn is_solid(spans: [Span], depth: Int) -> Bool {
+pub spec fn is_solid(spans: [Span], depth: Int) -> Bool {
   any span in spans { span.near.depth <= depth < span.far.depth }
 }
 
@@ -42,6 +42,8 @@ pub fn Ray.add(edit self, added: Span) {
     is_solid(@spans, depth)
       == (is_solid(old @spans, depth) or added.near.depth <= depth < added.far.depth)
   }
+
+  claim if is_all_flat(old @spans) and is_flat(added) { is_all_flat(@spans) }
 
   first = @spans.find_where(span => span.far.depth >= added.near.depth) else @spans.size
   end = @spans.find_where(span => span.near.depth > added.far.depth) else @spans.size
@@ -62,11 +64,14 @@ pub fn Ray.cut(edit self, removed: Span) {
       == (is_solid(old @spans, depth) and not (removed.near.depth <= depth < removed.far.depth))
   }
 
+  claim if is_all_flat(old @spans) and is_flat(removed) { is_all_flat(@spans) }
+
   if not @spans.any(span => span.overlaps(removed)) { return }
 
   var kept = List<Span>()
   for at, span in @spans {
     invariant every each in kept { at > 0 and each.far.depth <= @spans[at - 1].far.depth }
+    invariant if is_all_flat(@spans) and is_flat(removed) { is_all_flat(kept) }
 
     // What's kept is the material of the spans so far, less the cut.
     invariant every depth: Int {
@@ -118,22 +123,39 @@ spec fn meet_same_surfaces(left: [Span], right: [Span]) -> Bool {
   }
 }
 
-spec fn is_all_flat(spans: [Span]) -> Bool {
-  every span in spans {
-    span.near.surface == :flat(span.near.depth) and span.far.surface == :flat(span.far.depth)
+pub spec fn is_flat(span: Span) -> Bool {
+  span.near.surface == :flat(span.near.depth) and span.far.surface == :flat(span.far.depth)
+}
+
+pub spec fn is_all_flat(spans: [Span]) -> Bool {
+  every span in spans { is_flat(span) }
+}
+
+// However the blocks were put together, there's no line between rays that meet the same material,
+// and there is one between any others.
+pub proof fn merged_blocks_leave_no_line(left: Ray, right: Ray) {
+  claim if is_all_flat(left.spans) and is_all_flat(right.spans) {
+    (edge_between(left, right) is none) == have_same_material(left, right)
+  }
+
+  if have_same_material(left, right) {
+    n = min(left.spans.size, right.spans.size)
+    spans_agree(left, right, n)
+    if n < left.spans.size { prove is_solid(left.spans, left.spans[n].near.depth) }
+    if n < right.spans.size { prove is_solid(right.spans, right.spans[n].near.depth) }
   }
 }
 
-// However the blocks were put together, there's no line between rays that meet the same material.
-pub proof fn merged_blocks_leave_no_line(left: Ray, right: Ray) {
-  require every depth: Int { is_solid(left.spans, depth) == is_solid(right.spans, depth) }
-  require is_all_flat(left.spans), is_all_flat(right.spans)
-  claim edge_between(left, right) is none
+pub spec fn have_same_material(left: Ray, right: Ray) -> Bool {
+  every depth: Int { is_solid(left.spans, depth) == is_solid(right.spans, depth) }
+}
 
-  spans_agree(left, right, min(left.spans.size, right.spans.size))
-  n = min(left.spans.size, right.spans.size)
-  if n < left.spans.size { prove is_solid(left.spans, left.spans[n].near.depth) }
-  if n < right.spans.size { prove is_solid(right.spans, right.spans[n].near.depth) }
+// A ray's nearest material is where its first span starts.
+pub proof fn first_span_is_solid(ray: Ray) {
+  claim if ray.spans.size > 0 { is_solid(ray.spans, ray.spans[0].near.depth) }
+  claim every depth: Int {
+    if is_solid(ray.spans, depth) { ray.spans.size > 0 and ray.spans[0].near.depth <= depth }
+  }
 }
 
 proof fn spans_agree(left: Ray, right: Ray, count: Int) {

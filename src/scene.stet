@@ -1,7 +1,7 @@
 // The part as one view sees it: shapes with an outline on the paper and a depth behind it.
 import ./part { Axis, Block, Cuboid, Drill, Hole, Interval }
 import ./plane { Circle, Direction, Point, Range, Rect, ranges_between }
-import ./ray { Hit, Ray, Span, Wall, ticks_per_unit }
+import ./ray { Hit, Ray, Span, Wall, is_all_flat, is_solid, ticks_per_unit }
 
 // `sign` is 1 if depth grows along the `away` axis, and -1 if it grows against it.
 pub table View | across: Axis | up: Axis | away: Axis | sign: Int {
@@ -97,6 +97,10 @@ fn hole_range(hole: Hole, axis: Axis) -> Range {
 pub data Scene { shapes: List<Shape> }
 
 pub fn Scene.new(view: View, blocks: [Block], holes: [Hole] = []) -> Scene {
+  claim if holes.is_empty() {
+    every shape in result.shapes { shape.form is :added | :removed }
+  }
+
   Scene {
     shapes: blocks.map(block => view.block_shape(block)) + holes.map(hole => view.hole_shape(hole)),
   }
@@ -115,8 +119,22 @@ pub fn Scene.bands(self, direction: Direction) -> List<Range> {
 
 // Only a straight track can run along a crest, so the rays beside a curve don't flatten them.
 pub fn Scene.cast(self, point: Point, flattens_crests: Bool = true) -> Ray {
+  claim if meets_only_flats(@shapes, point) { is_all_flat(result.spans) }
+  claim if meets_only_flats(@shapes, point) {
+    every depth: Int {
+      is_solid(result.spans, depth) == has_material(@shapes, point, depth)
+    }
+  }
+
   var ray = Ray()
-  for shape in @shapes {
+  for at, shape in @shapes {
+    invariant if meets_only_flats(@shapes, point) { is_all_flat(ray.spans) }
+    invariant if meets_only_flats(@shapes, point) {
+      every depth: Int {
+        is_solid(ray.spans, depth) == has_material(@shapes[..at], point, depth)
+      }
+    }
+
     if not shape.outline.surrounds(point) { continue }
     match shape.form {
       :added => ray.add(shape.flat_span())
@@ -134,6 +152,26 @@ pub fn Scene.cast(self, point: Point, flattens_crests: Bool = true) -> Ray {
   }
 
   ray
+}
+
+// Whether the line of sight stays clear of the slice and of the holes that lie across it.
+pub spec fn meets_only_flats(shapes: [Shape], point: Point) -> Bool {
+  every shape in shapes {
+    shape.form is :added | :removed | :facing_hole or not shape.outline.surrounds(point)
+  }
+}
+
+// The last shape that reaches a place decides it. This leaves out lying holes.
+pub spec fn has_material(shapes: [Shape], point: Point, depth: Int) -> Bool {
+  last = shapes.last() else return false
+  is_reached = last.outline.surrounds(point)
+    and (last.form != :facing_hole or last.facing_circle().surrounds(point))
+    and ticks(last.depths.low) <= depth < ticks(last.depths.high)
+  if is_reached {
+    last.form == :added
+  } else {
+    has_material(shapes[..shapes.size - 1], point, depth)
+  }
 }
 
 fn Shape.flat_span(self) -> Span {
