@@ -1,12 +1,78 @@
 // Works out where each drill starts and stops, so that a hole's note states what the model has.
-import ./part { Block, Drill, Hole, Interval, Part }
-import ./plane { Range, Rect, merge_ranges }
-import ./ray { ticks_per_unit }
+import ./part { Block, Cuboid, Drill, Hole, Interval, Part }
 import ./reader { Mistake }
-import ./scene { Scene, View, circle_of }
+import ./solid { Cube, Solid, contains, has_volume, is_full }
 
 pub fn drill_holes(part: Part) -> List<Hole> {
-  holes = part.drills.map(drill => drill_hole(part.blocks, drill))
+  claim if succeeds { are_drilled(part, result) }
+
+  solid = Solid(part.blocks)
+  var holes = List<Hole>()
+  for at, drill in part.drills {
+    invariant holes.size == at
+    invariant every i in 0..at {
+      holes[i].drill == part.drills[i] and is_true_to(part.blocks, holes[i])
+    }
+
+    holes.push(drill_hole(solid, drill))
+  }
+
+  refuse_idle_holes(holes)
+  holes
+}
+
+// Each drill has made one hole.
+pub spec fn are_drilled(part: Part, holes: [Hole]) -> Bool {
+  holes.size == part.drills.size and every i in 0..holes.size {
+    holes[i].drill == part.drills[i] and is_true_to(part.blocks, holes[i])
+  }
+}
+
+// The hole runs from the first layer of cubes that its drill cuts to the last one within the depth
+// that was asked for, and it goes through just if the drill would cut nothing more.
+spec fn is_true_to(blocks: [Block], hole: Hole) -> Bool {
+  is_forward = hole.drill.face.heading > 0
+  first = if is_forward { hole.extent.low } else { -hole.extent.high }
+  end = first + hole.extent.high - hole.extent.low
+  cuts_layer(blocks, hole.drill, first)
+    and cuts_layer(blocks, hole.drill, end - 1)
+    and every layer: Int {
+      if cuts_layer(blocks, hole.drill, layer) {
+        first <= layer
+          and (layer < end)
+            == (hole.drill.depth is none or layer - first < (hole.drill.depth else 0))
+      }
+    }
+    and hole.is_through == every layer: Int {
+      if cuts_layer(blocks, hole.drill, layer) { layer < end }
+    }
+}
+
+// Layers are numbered in the direction that the drill travels.
+spec fn cuts_layer(blocks: [Block], drill: Drill, layer: Int) -> Bool {
+  any cube: Cube { is_full(blocks, cube) and meets(drill, cube, layer) }
+}
+
+spec fn meets(drill: Drill, cube: Cube, layer: Int) -> Bool {
+  (a, b, along) = match drill.face {
+    :left | :right => (cube.y, cube.z, cube.x)
+    :front | :back => (cube.x, cube.z, cube.y)
+    :top | :bottom => (cube.x, cube.y, cube.z)
+  }
+
+  layer == (if drill.face is :left | :front | :bottom { along } else { -along - 1 })
+    and is_within(cube_gap(drill.at.0, a), cube_gap(drill.at.1, b), drill.diameter)
+}
+
+spec fn cube_gap(center: Int, side: Int) -> Int {
+  if center <= side { side - center } else { center - side - 1 }
+}
+
+spec fn is_within(a: Int, b: Int, diameter: Int) -> Bool {
+  4 * (a * a + b * b) < diameter * diameter
+}
+
+fn refuse_idle_holes(holes: [Hole]) {
   for i, hole in holes {
     // Of two that are the same, the later is the mistake.
     for j, other in holes {
@@ -16,54 +82,90 @@ pub fn drill_holes(part: Part) -> List<Hole> {
       }
     }
   }
-
-  holes
 }
 
-fn drill_hole(blocks: [Block], drill: Drill) -> Hole {
+fn drill_hole(solid: Solid, drill: Drill) -> Hole {
+  claim if succeeds { result.drill == drill and is_true_to(solid.blocks, result) }
+  claim succeeds == any layer: Int { cuts_layer(solid.blocks, drill, layer) }
+
   // Everything here is a distance in the direction that the drill travels.
-  material = material_in_path(blocks, drill)
-  first = material.first()
+  material = material_in_path(solid, drill)
+  first = material.map(stretch => stretch.low).min()
     else fail Mistake { line: drill.line, message: "this hole misses the part" }
-  exit = material[material.size - 1].high
-  reach = if drill.depth is some(depth) { first.low + depth } else { exit }
+  exit = material.map(stretch => stretch.high).max() else panic("there's a stretch")
+  reach = if drill.depth is some(depth) { first + depth } else { exit }
 
   // A drill that stops in open air has only gone as deep as the last material that it cut.
-  last_cut = material.last_where(stretch => stretch.low < reach) else panic("it cuts the first")
-  travel = Interval { low: first.low, high: min(reach, last_cut.high) }
+  last_cut = material.filter(stretch => stretch.low < reach).map(stretch => stretch.high).max()
+    else panic("it cuts the first")
+  travel = Interval { low: first, high: min(reach, last_cut) }
+  prove cuts_layer(solid.blocks, drill, first)
+  prove cuts_layer(solid.blocks, drill, travel.high - 1)
+  prove cuts_layer(solid.blocks, drill, exit - 1)
   Hole { drill, extent: travel.signed(drill.face.heading), is_through: travel.high == exit }
 }
 
-// The stretches where any part of the drill would be cutting, in the order that it meets them.
-fn material_in_path(blocks: [Block], drill: Drill) -> List<Interval> {
-  view = View.looking_along(drill.face.axis)
-  circle = circle_of(drill)
-  scene = Scene(view, blocks).within(circle.bounds())
-  rows = scene.bands(:vertical)
-  var depths = List<Range>()
-  for u in scene.bands(:horizontal) {
-    for v in rows {
-      cell = Rect { u, v }
-      if not circle.overlaps(cell) { continue }
-      for span in scene.cast(cell.middle()).spans {
-        depths.push(Range {
-          low: F64(span.near.depth / ticks_per_unit),
-          high: F64(span.far.depth / ticks_per_unit),
-        })
-      }
-    }
+// The stretches where any part of the drill would be cutting. They may overlap.
+fn material_in_path(solid: Solid, drill: Drill) -> List<Interval> {
+  claim every stretch in result { stretch.low < stretch.high }
+  claim every layer: Int {
+    cuts_layer(solid.blocks, drill, layer)
+      == any stretch in result { stretch.low <= layer < stretch.high }
   }
 
-  merge_ranges(depths)
-    .map(
-      range => Interval { low: whole(range.low), high: whole(range.high) }.signed(
-        view.sign * drill.face.heading
-      )
-    )
-    .sorted_by(stretch => stretch.low)
+  solid.pieces.filter_map(piece => stretch_in(piece, drill))
 }
 
-fn whole(depth: F64) -> Int { depth.to_int() else panic("blocks end at whole numbers") }
+fn stretch_in(piece: Cuboid, drill: Drill) -> Interval? {
+  require has_volume(piece)
+  claim if result is some(stretch) { stretch.low < stretch.high }
+  claim every layer: Int {
+    (result is some(stretch) and stretch.low <= layer < stretch.high)
+      == any cube: Cube { contains(piece, cube) and meets(drill, cube, layer) }
+  }
+
+  if not is_in_path(piece, drill) { return none }
+  stretch = piece.along(drill.face.axis).signed(drill.face.heading)
+  prove every layer in stretch.low..stretch.high {
+    any cube: Cube { contains(piece, cube) and meets(drill, cube, layer) }
+  } by {
+    nearest_cube_is_met(piece, drill, layer)
+  }
+
+  stretch
+}
+
+// In each layer, the drill meets the piece's cube that's nearest to its axis.
+proof fn nearest_cube_is_met(piece: Cuboid, drill: Drill, layer: Int) {
+  require has_volume(piece), is_in_path(piece, drill)
+
+  spec stretch = piece.along(drill.face.axis).signed(drill.face.heading)
+
+  require stretch.low <= layer < stretch.high
+
+  claim any cube: Cube { contains(piece, cube) and meets(drill, cube, layer) }
+
+  (first, second) = drill.face.axis.others()
+  a = max(piece.along(first).low, min(drill.at.0, piece.along(first).high - 1))
+  b = max(piece.along(second).low, min(drill.at.1, piece.along(second).high - 1))
+  along = if drill.face.heading > 0 { layer } else { -layer - 1 }
+  cube = match drill.face.axis {
+    :x => Cube { x: along, y: a, z: b }
+    :y => Cube { x: a, y: along, z: b }
+    :z => Cube { x: a, y: b, z: along }
+  }
+
+  prove contains(piece, cube) and meets(drill, cube, layer)
+}
+
+// A piece that only touches the drill's side isn't cut.
+fn is_in_path(piece: Cuboid, drill: Drill) -> Bool {
+  (first, second) = drill.face.axis.others()
+  (a, b) = (gap(drill.at.0, piece.along(first)), gap(drill.at.1, piece.along(second)))
+  4 * (a * a + b * b) < drill.diameter * drill.diameter
+}
+
+fn gap(center: Int, side: Interval) -> Int { max(max(side.low - center, center - side.high), 0) }
 
 fn is_inside(inner: Hole, outer: Hole) -> Bool {
   if inner.drill.face.axis != outer.drill.face.axis { return false }

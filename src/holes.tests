@@ -1,4 +1,4 @@
-import ./cubes { SmallBlock, SmallDrill, blocks_of, drill_of, grid_size, is_full }
+import ./cubes { SmallBlock, SmallDrill, blocks_of, drill_of, grid_size }
 import ./reader { read_part }
 
 // Two ears, at x = 0 to 10 and 30 to 40, on a base that's 10 high.
@@ -43,7 +43,7 @@ fn twice_gap(position: Int, cube: Int) -> Int {
   2 * max(max(cube - position, position - cube - 1), 0)
 }
 
-fn cuts_layer(blocks: [Block], drill: Drill, layer: Int) -> Bool {
+fn cuts_cubes(blocks: [Block], drill: Drill, layer: Int) -> Bool {
   for a in 0..grid_size {
     for b in 0..grid_size {
       is_met =
@@ -54,7 +54,7 @@ fn cuts_layer(blocks: [Block], drill: Drill, layer: Int) -> Bool {
         :top | :bottom => (a, b, layer)
       }
 
-      if is_met and is_full(blocks, x, y, z) { return true }
+      if is_met and cubes.is_full(blocks, x, y, z) { return true }
     }
   }
 
@@ -67,15 +67,15 @@ test "a hole spans the layers of cubes that its drill cuts" (
 ) {
   (blocks, drill) = (blocks_of(small), drill_of(small_drill))
   var layers =
-    List.filled_by(grid_size, layer => Int(layer)).filter(layer => cuts_layer(blocks, drill, layer))
+    List.filled_by(grid_size, layer => Int(layer)).filter(layer => cuts_cubes(blocks, drill, layer))
   if drill.face is :right | :back | :top { layers.reverse() }
   if layers.is_empty() {
-    expect drill_hole(blocks, drill) fails Mistake { .. }
+    expect drill_hole(Solid(blocks), drill) fails Mistake { .. }
     return
   }
 
   cut = layers.filter(layer => (layer - layers[0]).abs() < (drill.depth else grid_size)).sorted()
-  hole = drill_hole(blocks, drill)
+  hole = drill_hole(Solid(blocks), drill)
   expect hole.extent == Interval { low: cut[0], high: cut[cut.size - 1] + 1 }
   expect hole.is_through == (cut.size == layers.size)
 }

@@ -16,6 +16,15 @@ pub table Unit | nanometers: Int | title: Str {
 
 pub type Axis = x | y | z
 
+// In the order X, Y, Z.
+pub fn Axis.others(self) -> (Axis, Axis) {
+  match self {
+    :x => (:y, :z)
+    :y => (:x, :z)
+    :z => (:x, :y)
+  }
+}
+
 pub data Interval { low: Int, high: Int }
 
 pub fn Interval.length(self) -> Int { @high - @low }

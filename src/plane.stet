@@ -130,13 +130,6 @@ pub fn Circle.meet_circle(self, other: Circle) -> List<Point> {
   [foot.moved(side, reach), foot.moved(side, -reach)]
 }
 
-// A rectangle that only touches the rim doesn't overlap.
-pub fn Circle.overlaps(self, rect: Rect) -> Bool {
-  du = @center.u.clamp(rect.u.low, rect.u.high) - @center.u
-  dv = @center.v.clamp(rect.v.low, rect.v.high) - @center.v
-  du * du + dv * dv < @radius * @radius
-}
-
 test "ranges that touch or nest are merged" {
   ranges = [
     Range.around(9.0, 1.0),
