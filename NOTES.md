@@ -5,7 +5,8 @@
   seen from either side of that slice: a pocket, a slot, a sealed void, or a hole that's cut along
   its length. So a slice across a plate's holes, which would repeat the top view, exposes none.
 - **What if a hole drills away a whole end of the part,** and leaves a tip that isn't at a whole
-  number? No true whole-number dimension exists, so the part is refused, and nothing is rounded.
+  number? No true whole-number dimension exists, so the part is refused. Such a tip is found in
+  floating point, so one that's within 0.0001 of a whole number is taken to be at it.
 - **Do blind holes end in a drill point?** Here they have flat bottoms.
 
 ## Rules that must always hold

@@ -42,8 +42,8 @@ fn draw_dimension(
         ((point.along(direction) - end).abs() / tolerance).floor(),
         point.along(direction.other()),
       )
-    ) else panic("a part with material has corners in every view")
-    start = placement.place(corner)
+    ) else placement.model.middle()  // All that's left may be too fine to draw in this view.
+    start = placement.place(direction.point(end, corner.along(direction.other())))
     canvas.line(
       :thin,
       start.moved(direction.point(0.0, outward), extension_gap),

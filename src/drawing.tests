@@ -1,5 +1,10 @@
-import ./cubes { SmallBlock, blocks_of, grid_size, is_full }
-import ./reader { read_part }
+import random
+import ./cubes { SmallBlock, blocks_of, grid_size }
+import ./cross_sections { has_material_at }
+import ./drilled_parts { enlarged, nibbled_part }
+import ./measure { drawn_extent }
+import ./part { Axis, Interval }
+import ./reader { Mistake, read_part }
 
 fn size_of(text: Str) -> (Int, Int, Int) {
   bounds = Drawing(read_part(text)).bounds
@@ -28,7 +33,7 @@ test "the bounds are those of the full cubes" (small: List<SmallBlock>) {
   for x in 0..grid_size {
     for y in 0..grid_size {
       for z in 0..grid_size {
-        if is_full(part.blocks, x, y, z) { full.push((x, y, z)) }
+        if cubes.is_full(part.blocks, x, y, z) { full.push((x, y, z)) }
       }
     }
   }
@@ -38,7 +43,8 @@ test "the bounds are those of the full cubes" (small: List<SmallBlock>) {
     return
   }
 
-  bounds = Drawing(part).bounds
+  Drawing { bounds, views, .. } = Drawing(part)
+  for axis in Axis.all { expect drawn_extent(views, axis) == bounds.along(axis) }
   expect covering(full.map(cube => cube.0)) == bounds.x
   expect covering(full.map(cube => cube.1)) == bounds.y
   expect covering(full.map(cube => cube.2)) == bounds.z
@@ -59,5 +65,70 @@ test "a tip that's too fine for one view is measured in the other" {
   part = read_part("add 3 2 3 at 1 2 1\n" + holes.map(hole => "drill {hole} through\n").join(""))
   views =
     Map.of(View.all, view => (view, find_strokes(Scene(view, part.blocks, drill_holes(part)))))
-  expect measure(views, :z) == Interval { low: 1, high: 4 }
+  expect drawn_extent(views, :z) == Interval { low: 1, high: 4 }
+}
+
+test "a whole-number tip is accepted where a line meets a seam just beside it" {
+  blocks = "add 4 7 1 at 5 3 9\nadd 1 7 1 at 9 0 9\n"
+  holes = "drill 10 from back at 5 6 depth 4\ndrill 7 from right at 5 11 through"
+  expect size_of(blocks + holes) == (2, 10, 1)
+}
+
+test "a tip that's a thousandth off a whole number isn't rounded" {
+  expect size_of("add 40 6 5 at 0 0 0\ndrill 9000 from top at 4536 3 through") fails Mistake {
+    message: "drilling leaves the part running from 0 to 36.001 in X, so it has no whole-number size",
+    ..,
+  }
+}
+
+// A tip can thin as the fourth power of the distance from its end, and is then too fine for the
+// model to find. So material that starts within 0.05 of a whole number may or may not reach it.
+data Sliced { extent: Interval, is_certain: Bool }
+
+// Slices each unit layer near both of its faces and between them. This is none if there's no
+// material, or if the outermost slice that has some isn't beside a whole number.
+fn sliced_extent(part: Part, holes: [Hole], axis: Axis) -> Sliced? {
+  view = View.looking_along(axis)
+  var places = List<(Int, F64)>()
+  for layer in 0..10 {
+    for share in [0.0001, 0.05, 0.3, 0.7, 0.95, 0.9999] { places.push((layer, share)) }
+  }
+
+  depths = places.map(((layer, share)) => (F64(layer) + share) * F64(view.sign))
+  low = places[try depths.find_where(depth => has_material_at(part.blocks, holes, view, depth))]
+  high =
+    places[try depths.find_last_where(depth => has_material_at(part.blocks, holes, view, depth))]
+  if low.1 > 0.05 or high.1 < 0.95 { return none }
+  Sliced {
+    extent: Interval { low: low.0, high: high.0 + 1 },
+    is_certain: low.1 == 0.0001 and high.1 == 0.9999,
+  }
+}
+
+fn bounds_of(part: Part) -> List<Interval>? {
+  bounds = Drawing(part).bounds catch _ { return none }
+  Axis.all.map(axis => bounds.along(axis))
+}
+
+test "a drilled part's size is what slices through it find, or else it's refused" (seed: Int) {
+  var rng = random.new(seed)
+  part = nibbled_part(edit rng)
+  holes = drill_holes(part)
+  sliced = Axis.all.filter_map(axis => sliced_extent(part, holes, axis))
+  if sliced.size < 3 {
+    expect Drawing(part) fails Mistake { line: none, .. }
+    return
+  }
+
+  if bounds_of(part) is none and not sliced.all(each => each.is_certain) { return }
+  sides = sliced.map(each => each.extent)
+  expect bounds_of(part) == sides
+
+  // Rounding is coarsest for the largest numbers.
+  for (factor, shift) in [(80_000, 0), (1, 999_980)] {
+    expect bounds_of(enlarged(part, factor, shift)) == sides.map(side => Interval {
+      low: side.low * factor + shift,
+      high: side.high * factor + shift,
+    })
+  }
 }

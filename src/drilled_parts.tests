@@ -252,7 +252,7 @@ test "each line is right all along its length, and is drawn once" (seed: Int, vi
   }
 }
 
-fn enlarged(part: Part, factor: Int, shift: Int) -> Part {
+pub fn enlarged(part: Part, factor: Int, shift: Int) -> Part {
   blocks = part.blocks.map(block => {
     [x, y, z] = Axis.all.map(axis => {
       side = block.cuboid.along(axis)

@@ -5,6 +5,7 @@ import ./solid { Cube, Solid, contains, has_volume, is_full }
 
 pub fn drill_holes(part: Part) -> List<Hole> {
   claim if succeeds { are_drilled(part, result) }
+  claim if part.drills.is_empty() { succeeds }
 
   solid = Solid(part.blocks)
   var holes = List<Hole>()

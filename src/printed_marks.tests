@@ -1,4 +1,5 @@
 // Checks what the SVG file has besides edges and figures: hatching, marks, captions and the frame.
+import ./cross_sections { center }
 import ./drilled_parts { is_material }
 import ./layout { Paper }
 import ./part { Axis, Hole }
@@ -93,8 +94,7 @@ test "the cutting plane's marks are level with the slice, and look its way" (see
 // A point on the hole's axis, partway along it.
 fn axis_point(hole: Hole, axis: Axis) -> F64 {
   if axis == hole.drill.face.axis { return F64(hole.extent.low) + 0.4142 }
-  is_first = Axis.all.first_where(other => other != hole.drill.face.axis) == axis
-  F64(if is_first { hole.drill.at.0 } else { hole.drill.at.1 })
+  center(hole, axis)
 }
 
 test "each hole's axis is marked in each view, by a chain line or an edge" (seed: Int) {

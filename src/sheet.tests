@@ -83,3 +83,8 @@ test "the file has the views' lines, in their places and styles" {
     "M234 192.333 L234 187.333",
   ]
 }
+
+test "a part that's too fine to draw in one view still has its dimensions" {
+  svg = draw_sheet("add 1970 10 1970 at 0 0 0\ndrill 2786 from front at 985 985 through", :a3, none)
+  expect lettering(svg, "dimension") == ["1970", "1970", "10"]
+}

@@ -51,6 +51,78 @@ pub fn Solid.new(blocks: [Block]) -> Solid {
   Solid { blocks, pieces }
 }
 
+// From the lowest layer of full cubes to the highest.
+pub fn Solid.extent(self, axis: Axis) -> Interval? {
+  claim every cube: Cube {
+    if is_full(@blocks, cube) {
+      result is some(extent) and extent.low <= position(cube, axis) < extent.high
+    }
+  }
+
+  claim if result is some(extent) {
+    has_layer(@blocks, axis, extent.low) and has_layer(@blocks, axis, extent.high - 1)
+  }
+
+  lowest = try @pieces.min_by(piece => piece.along(axis).low)
+  highest = try @pieces.max_by(piece => piece.along(axis).high)
+  prove is_full(@blocks, Cube { x: lowest.x.low, y: lowest.y.low, z: lowest.z.low })
+  prove is_full(@blocks, Cube {
+    x: highest.x.high - 1,
+    y: highest.y.high - 1,
+    z: highest.z.high - 1,
+  })
+
+  Interval { low: lowest.along(axis).low, high: highest.along(axis).high }
+}
+
+pub spec fn has_layer(blocks: [Block], axis: Axis, layer: Int) -> Bool {
+  any cube: Cube { is_full(blocks, cube) and position(cube, axis) == layer }
+}
+
+pub fn Solid.layer(self, axis: Axis, layer: Int) -> List<Cuboid> {
+  claim result.all(has_volume)
+  claim every cube: Cube {
+    covers(result, cube) == (is_full(@blocks, cube) and position(cube, axis) == layer)
+  }
+
+  thin = Interval { low: layer, high: layer + 1 }
+  var parts = List<Cuboid>()
+  for at, piece in @pieces {
+    invariant every cube: Cube {
+      covers(parts, cube) == (covers(@pieces[..at], cube) and position(cube, axis) == layer)
+    }
+
+    add(edit parts, match axis {
+      :x => Cuboid { ..piece, x: shared(piece.x, thin) }
+      :y => Cuboid { ..piece, y: shared(piece.y, thin) }
+      :z => Cuboid { ..piece, z: shared(piece.z, thin) }
+    })
+  }
+
+  parts
+}
+
+// This stops at the first piece that's clear, which is far sooner than cutting them all.
+pub fn is_any_left(pieces: [Cuboid], removed: [Cuboid]) -> Bool {
+  require pieces.all(has_volume)
+  claim result == any cube: Cube { covers(pieces, cube) and not covers(removed, cube) }
+
+  var pending = copy pieces
+  loop {
+    invariant pending.all(has_volume)
+    invariant every cube: Cube {
+      if not covers(removed, cube) { covers(pending, cube) == covers(pieces, cube) }
+    }
+
+    piece = pending.last() else return false
+    spec corner = Cube { x: piece.x.low, y: piece.y.low, z: piece.z.low }
+    prove covers(pending, corner)
+    cut = removed.first_where(each => has_volume(common(piece, each))) else return true
+    _ = pending.pop()
+    add_outside(edit pending, piece, cut)
+  }
+}
+
 fn add(edit pieces: List<Cuboid>, added: Cuboid) {
   claim if (old pieces).all(has_volume) { pieces.all(has_volume) }
   claim every cube: Cube {
@@ -60,7 +132,7 @@ fn add(edit pieces: List<Cuboid>, added: Cuboid) {
   if has_volume(added) { pieces.push(added) }
 }
 
-pub fn without(pieces: [Cuboid], removed: Cuboid) -> List<Cuboid> {
+fn without(pieces: [Cuboid], removed: Cuboid) -> List<Cuboid> {
   claim result.all(has_volume)
   claim every cube: Cube {
     covers(result, cube) == (covers(pieces, cube) and not contains(removed, cube))
