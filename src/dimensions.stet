@@ -13,6 +13,16 @@ const extension_overshoot = 2.0
 const room_for_arrows = 9.0
 
 pub fn draw_dimensions(edit canvas: Canvas, drawing: Drawing, layout: Layout) {
+  // The figures are the width, the height and the depth, whatever the layout.
+  claim Canvas.label.calls.size == 3
+  claim before Canvas.label(text: figure) {
+    figure == match Canvas.label.calls.size {
+      0 => "{drawing.bounds.x.high - drawing.bounds.x.low}"
+      1 => "{drawing.bounds.z.high - drawing.bounds.z.low}"
+      else => "{drawing.bounds.y.high - drawing.bounds.y.low}"
+    }
+  }
+
   draw_dimension(edit canvas, drawing, layout, :front, :horizontal)
   draw_dimension(edit canvas, drawing, layout, :front, :vertical)
   draw_dimension(edit canvas, drawing, layout, :right, :horizontal)

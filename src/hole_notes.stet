@@ -23,6 +23,8 @@ pub fn tag_sites(holes: [Hole]) -> Map<Site, Text> {
 
 // The center of the hole's mouth, from the left, the front and the bottom of the finished part.
 fn mouth(hole: Hole, bounds: Cuboid) -> (Int, Int, Int) {
+  claim is_mouth(hole, bounds, result)
+
   (a, b) = hole.drill.at
   entry = if hole.drill.face.heading > 0 { hole.extent.low } else { hole.extent.high }
   (x, y, z): (Int, Int, Int) = match hole.drill.face.axis {
@@ -34,7 +36,29 @@ fn mouth(hole: Hole, bounds: Cuboid) -> (Int, Int, Int) {
   (x - bounds.x.low, y - bounds.y.low, z - bounds.z.low)
 }
 
+// Measuring these from the part's corner leads to the end of the hole where the drill went in.
+spec fn is_mouth(hole: Hole, bounds: Cuboid, figures: (Int, Int, Int)) -> Bool {
+  (x, y, z) = (bounds.x.low + figures.0, bounds.y.low + figures.1, bounds.z.low + figures.2)
+  (a, b) = hole.drill.at
+  match hole.drill.face {
+    :top => x == a and y == b and z == hole.extent.high
+    :bottom => x == a and y == b and z == hole.extent.low
+    :front => x == a and z == b and y == hole.extent.low
+    :back => x == a and z == b and y == hole.extent.high
+    :left => y == a and z == b and x == hole.extent.low
+    :right => y == a and z == b and x == hole.extent.high
+  }
+}
+
 fn instruction(hole: Hole) -> Text {
+  claim result.starts_with(
+    if hole.is_through {
+      "Ø{hole.drill.diameter} THRU,"
+    } else {
+      "Ø{hole.drill.diameter} DEEP {hole.extent.high - hole.extent.low},"
+    }
+  )
+
   depth = if hole.is_through { "THRU" } else { "DEEP {hole.extent.length()}" }
   "Ø{hole.drill.diameter} {depth}, FROM {hole.drill.face.name.upper_ascii()}"
 }
@@ -46,13 +70,21 @@ const header_height = 20.0
 
 // One note for each kind of hole, with the positions below it. A long list has several columns.
 pub fn note_columns(holes: [Hole], bounds: Cuboid, paper: Paper) -> List<List<Row>> {
+  claim every column in result { are_mouths(holes, bounds, column) }
+
   room = F64(paper.height - 2 * border) - title_block_height - header_height - 2.0
   capacity = (room / row_height).floor().to_int() else panic("paper has a size")
   tags = tag_sites(holes)
   var columns = List<List<Row>>(), column = List<Row>()
   for text, group in holes.group_by(instruction) {
+    invariant are_mouths(holes, bounds, column)
+    invariant every full in columns { are_mouths(holes, bounds, full) }
+
     note = if group.size > 1 { "{group.size}× {text}" } else { text }
     for i, hole in group {
+      invariant are_mouths(holes, bounds, column)
+      invariant every full in columns { are_mouths(holes, bounds, full) }
+
       // A note is never left at the foot of a column without a position.
       if column.size + (if i == 0 { 2 } else { 1 }) > capacity {
         columns.push(replace(edit column, []))
@@ -70,6 +102,14 @@ pub fn note_columns(holes: [Hole], bounds: Cuboid, paper: Paper) -> List<List<Ro
 
   if not column.is_empty() { columns.push(column) }
   columns
+}
+
+spec fn are_mouths(holes: [Hole], bounds: Cuboid, rows: [Row]) -> Bool {
+  every row in rows {
+    if row is :position(_, figures) {
+      any hole in holes { is_mouth(hole, bounds, figures) }
+    }
+  }
 }
 
 pub fn draw_note_column(edit canvas: Canvas, rows: [Row], left: F64) {
@@ -104,6 +144,20 @@ pub fn draw_note_column(edit canvas: Canvas, rows: [Row], left: F64) {
 }
 
 fn draw_row(edit canvas: Canvas, row: Row, corner: Point) {
+  // A position is lettered as its tag, and then X, Y and Z.
+  claim if row is :position(_, _) { Canvas.label.calls.size == 4 }
+  claim before Canvas.label(text: lettered) {
+    match row {
+      :note(text) => lettered == text
+      :position(tag, (x, y, z)) => lettered == match Canvas.label.calls.size {
+        0 => tag
+        1 => "{x}"
+        2 => "{y}"
+        else => "{z}"
+      }
+    }
+  }
+
   (width, baseline) = (F64(strip_width), corner.v + 4.1)
   match row {
     :note(text) => {

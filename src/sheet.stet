@@ -2,7 +2,7 @@
 import ./canvas { Canvas, Pen }
 import ./center_lines { draw_center_lines }
 import ./dimensions { draw_dimensions }
-import ./drawing { Drawing }
+import ./drawing { Drawing, is_drawing_of }
 import ./edges { Stroke }
 import ./hole_notes { draw_note_column, note_columns }
 import ./hole_tags { draw_tag, place_tags }
@@ -15,6 +15,20 @@ import ./title_block { draw_frame, draw_title_block }
 
 // Turns a part's description into an SVG file.
 pub fn draw_sheet(description: Str, paper: Paper, scale: Scale?) -> Text {
+  // The dimensions and the notes are made from the described part's own measurements.
+  claim if succeeds { draw_dimensions.calls.size == 1 }
+  claim before draw_dimensions(drawing: drawn) {
+    any read_part(text) returned described {
+      text == description and is_drawing_of(described, drawn)
+    }
+  }
+
+  claim before note_columns(holes, bounds, _) {
+    any draw_dimensions(drawing: drawn) returned _ {
+      holes == drawn.holes and bounds == drawn.bounds
+    }
+  }
+
   part = read_part(description)
   drawing = Drawing(part)
   layout = Layout(drawing.bounds, drawing.slice.view, part.unit, paper, scale)
