@@ -4,6 +4,7 @@
 - **What is a cavity?** SPEC.md doesn't say. Here it's space that a slice shows and that can't be
   seen from either side of that slice: a pocket, a slot, a sealed void, or a hole that's cut along
   its length. So a slice across a plate's holes, which would repeat the top view, exposes none.
+  An opening between blocks still counts if a hole lets me see into it.
 - **What if a hole drills away a whole end of the part,** and leaves a tip that isn't at a whole
   number? No true whole-number dimension exists, so the part is refused. Such a tip is found in
   floating point, so one that's within 0.0001 of a whole number is taken to be at it.
@@ -15,13 +16,17 @@
 3. Where a visible edge and a hidden edge coincide, only the solid line is drawn.
 4. Every dimension printed equals the finished part's whole-number measurement, whatever the scale.
 5. The three views line up, and fit on the sheet at the scale that the title block states.
-6. No slice exposes more cavities than the one that's drawn, and only cut material is hatched.
+6. No slice exposes more cavities than the one that's drawn, each one that's counted shows in the
+   section, and only cut material is hatched.
 7. A mistake in my description is reported, and never turned into a drawing.
 
 ## Other rules
 - The views are in third-angle projection. The section is at the same scale, with no hidden lines.
-- Each hole that a slice cuts along its length is one cavity, and a counterbore counts with its hole.
-  Each separate opening between the blocks is one more, whether cuts or added blocks made it.
+- Each hole that a slice cuts along its length is one cavity, and a counterbore counts with its hole,
+  even in a slice that misses the hole. Each separate opening between the blocks is one more, whether
+  cuts or added blocks made it.
+- A cavity counts only if the section has a hatched edge along it. So one that other holes have
+  swallowed at that slice doesn't count.
 - Of slices with as many cavities, the one along the most holes' axes wins, then the one that opens
   the most area, then the one nearest the middle. A part with no cavity still gets a section.
 - A slice that would cut no material, or too little to hatch, is passed over.

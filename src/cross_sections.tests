@@ -44,7 +44,7 @@ fn sides(holes: [Hole], view: View, depth: F64, direction: Direction) -> List<F6
 pub data Crossing { from: Point, to: Point, length: F64 }
 
 // Every region of the slice has one of these points in it. Each pair is listed both ways round.
-pub fn crossings(holes: [Hole], view: View, depth: F64) -> List<Crossing> {
+pub fn crossings(holes: [Hole], view: View, depth: F64, offset: F64) -> List<Crossing> {
   circles = rims(holes, view)
   var found = List<Crossing>()
   for direction in Direction.all {
@@ -56,7 +56,7 @@ pub fn crossings(holes: [Hole], view: View, depth: F64) -> List<Crossing> {
         length = breaks[i] - breaks[i - 1]
         if length < 1e-10 { continue }
         along = breaks[i - 1] + 0.4142 * length
-        (from, to) = (direction.point(along, at - 1e-11), direction.point(along, at + 1e-11))
+        (from, to) = (direction.point(along, at - offset), direction.point(along, at + offset))
         found.extend([Crossing { from, to, length }, Crossing { from: to, to: from, length }])
       }
     }
@@ -66,5 +66,6 @@ pub fn crossings(holes: [Hole], view: View, depth: F64) -> List<Crossing> {
 }
 
 pub fn has_material_at(blocks: [Block], holes: [Hole], view: View, depth: F64) -> Bool {
-  crossings(holes, view, depth).any(pair => is_material(blocks, holes, view, pair.from, depth))
+  crossings(holes, view, depth, 1e-11)
+    .any(pair => is_material(blocks, holes, view, pair.from, depth))
 }

@@ -122,7 +122,9 @@ pub fn is_material(blocks: [Block], holes: [Hole], view: View, point: Point, dep
   not is_drilled and is_full(blocks, cube_at(x), cube_at(y), cube_at(z))
 }
 
-fn cube_at(position: F64) -> Int { position.floor().to_int() else panic("it's near the origin") }
+pub fn cube_at(position: F64) -> Int {
+  position.floor().to_int() else panic("it's near the origin")
+}
 
 pub fn random_point(edit rng: random.Rng) -> Point {
   Point { u: rng.float() * F64(size), v: rng.float() * F64(size) }

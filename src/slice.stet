@@ -1,21 +1,17 @@
 // Chooses where to cut the part for its section. A slice is parallel to one of the views.
-//
-// It exposes a cavity for each hole that it cuts along its length, and for each separate opening
-// into space that has the blocks' material both in front of the slice and behind it. Holes on one
-// axis that run into each other, as a counterbore does, are one hole.
-import ./candidates { center_line, merge_lines }
+import ./candidates { candidate_tracks }
+import ./cavities { Drilling, Grid }
 import ./part { Block, Cuboid, Hole }
-import ./plane { Direction, Range, Rect, ranges_between }
-import ./ray { Ray }
-import ./scene { Scene, Shape, View, ticks }
+import ./plane { Point, ranges_between }
+import ./scene { Scene, View }
 import ./section { Section }
-import ./track { Line }
+import ./track { tolerance }
 
 pub data Slice {
   view: View,
   depth: F64,
   cavities: Int,
-  centered_holes: Int,  // It runs along these holes' axes, and so shows their true diameters.
+  centered_holes: Int,
   open_area: Int,
   quarters_from_middle: Int,
 }
@@ -23,7 +19,9 @@ pub data Slice {
 pub fn choose_section(blocks: [Block], holes: [Hole], bounds: Cuboid) -> (Slice, Section) {
   // The first of equals wins, and an upright section is the more usual.
   views: List<View> = [:front, :right, :top]
-  var slices = views.flat_map(view => slices_for(view, blocks, holes, bounds))
+  meetings = Map.of(views, view => (view, rim_meetings(Scene(view, blocks, holes))))
+  var slices =
+    views.flat_map(view => slices_for(view, blocks, holes, bounds, depths_of(meetings, view)))
 
   // Wide holes may have left nothing to cut where the blocks had material.
   loop {
@@ -32,6 +30,40 @@ pub fn choose_section(blocks: [Block], holes: [Hole], bounds: Cuboid) -> (Slice,
     if slices.size == 1 or section.cuts_material() { return (best, section) }
     slices.retain(slice => slice != best)
   }
+}
+
+// A hole's wall can only start or stop bordering material where, seen from the hole's end, another
+// track meets its rim.
+fn rim_meetings(scene: Scene) -> List<Point> {
+  if not scene.shapes.any(shape => shape.form == :facing_hole) { return [] }
+
+  tracks = candidate_tracks(scene.shapes)
+  bounds = tracks.map(track => track.bounds())
+  var points = List<Point>()
+  for i, rim in tracks {
+    if rim is not :circle(_) { continue }
+    for j, other in bounds {
+      if i == j or not other.touches(bounds[i]) { continue }
+      points.append(
+        rim.crossings(tracks[j])
+          .map(angle => rim.point(angle))
+          .filter(point => other.surrounds(point))
+      )
+    }
+  }
+
+  points
+}
+
+// How deep in this view the points of the other two lie.
+fn depths_of(points: Map<View, List<Point>>, view: View) -> List<F64> {
+  var positions = List<F64>()
+  for other, seen in points {
+    if other.across == view.away { positions.append(seen.map(point => point.u)) }
+    if other.up == view.away { positions.append(seen.map(point => point.v)) }
+  }
+
+  positions.map(position => position * F64(view.sign))
 }
 
 fn best_slice(slices: [Slice]) -> Slice {
@@ -51,12 +83,18 @@ fn Slice.merit(self) -> (Int, Int, Int, Int) {
   (@cavities, @centered_holes, @open_area, -@quarters_from_middle)
 }
 
-// Lists slices in each stretch of depth in which nothing starts or ends, and through the middle of
-// each hole and of the part. Those that would cut no block are left out.
-fn slices_for(view: View, blocks: [Block], holes: [Hole], bounds: Cuboid) -> List<Slice> {
+// Lists slices in each stretch of depth in which nothing starts, ends or meets, and through the
+// middle of each hole and of the part. Those that would cut no block are left out.
+fn slices_for(
+  view: View,
+  blocks: [Block],
+  holes: [Hole],
+  bounds: Cuboid,
+  events: [F64],
+) -> List<Slice> {
   scene = Scene(view, blocks)
-  grid = Grid(scene)
-  lying = holes.map(hole => view.hole_shape(hole)).filter(shape => shape.form is :lying_hole(_))
+  shapes = holes.map(hole => view.hole_shape(hole))
+  lying = shapes.filter(shape => shape.form is :lying_hole(_))
   whole = view.depths(bounds.along(view.away))
   stretches = (scene.shapes + lying).map(shape => shape.depths) + [whole]
   faces = stretches.map(range => range.low) + stretches.map(range => range.high)
@@ -64,7 +102,7 @@ fn slices_for(view: View, blocks: [Block], holes: [Hole], bounds: Cuboid) -> Lis
   for stretch in ranges_between(faces) {
     depths.push(stretch.middle())
 
-    // A hole's width changes through a stretch, and with it what the hole meets and what it leaves.
+    // A hole's width changes through a stretch, and with it the area that's opened.
     if lying.any(hole => hole.depths.surrounds(stretch.middle())) {
       for share in [0.001, 0.25, 0.75, 0.999] {
         depths.push(stretch.low + share * stretch.length())
@@ -72,119 +110,39 @@ fn slices_for(view: View, blocks: [Block], holes: [Hole], bounds: Cuboid) -> Lis
     }
   }
 
+  ends = shapes.flat_map(hole => [hole.depths.low, hole.depths.high])
+  for stretch in ranges_between(faces + ends + events) {
+    if stretch.length() > tolerance { depths.push(stretch.middle()) }
+  }
+
   depths.retain(depth => whole.surrounds(depth))
   depths.sort_by(depth => depth)
   depths.dedup()
-  depths.filter_map(depth => grid.slice(view, lying, depth, whole.middle()))
-}
 
-// The blocks as columns and rows of cells, with one ray for each. A row's cells are adjacent.
-type Grid { columns: List<Range>, rows: List<Range>, rays: List<Ray> }
-
-type Cell = solid | cavity | open
-
-fn Grid.new(scene: Scene) -> Grid {
-  (columns, rows) = (scene.bands(:horizontal), scene.bands(:vertical))
-  var rays = List<Ray>()
-  for v in rows {
-    row = scene.within(Rect { u: Range.around(0.0, F64.infinity()), v })
-    for u in columns { rays.push(row.cast(Rect { u, v }.middle())) }
-  }
-
-  Grid { columns, rows, rays }
-}
-
-// What lies just behind this depth.
-fn cell_at(ray: Ray, depth: Int) -> Cell {
-  next = ray.spans.find_where(span => span.far.depth > depth) else return :open
-  if ray.spans[next].near.depth <= depth { :solid } else if next > 0 { :cavity } else { :open }
-}
-
-fn Grid.slice(self, view: View, lying_holes: [Shape], depth: F64, middle: F64) -> Slice? {
-  level = ticks(depth)
-  cells = @rays.map(ray => cell_at(ray, level))
-  if not cells.has(:solid) { return none }
-
-  var cavities = count_openings(cells, @columns.size), centered_holes = 0, area = 0.0
-  for i, cell in cells {
-    if cell == :cavity {
-      area += @columns[i % @columns.size].length() * @rows[i / @columns.size].length()
+  // The blocks are the same at all depths between two of their faces.
+  (grid, drilling) = (Grid(scene), Drilling(shapes))
+  levels = scene.shapes.flat_map(shape => [shape.depths.low, shape.depths.high]).sorted_by(at => at)
+  var slices = List<Slice>()
+  for alike in depths.chunks_by(
+    depth => (levels.partition_point(at => at < depth), levels.partition_point(at => at <= depth))
+  ) {
+    layer = grid.layer(alike[0]) else continue
+    for depth in alike {
+      exposure = layer.exposure(drilling, depth)
+      slices.push(Slice {
+        view,
+        depth,
+        cavities: exposure.cavities,
+        centered_holes: exposure.centered_holes,
+        open_area: rounded(exposure.area),
+        quarters_from_middle: rounded(4.0 * (depth - whole.middle()).abs()),
+      })
     }
   }
 
-  var axes = Map<Int, List<Line>>()  // The holes that are cut, by the depth of their axes.
-  for hole in lying_holes {
-    :lying_hole(direction) = hole.form else continue
-    trench = trench_at(hole, direction, depth) else continue
-    if not @has_solid(cells, trench) { continue }
-    area += trench.u.length() * trench.v.length()
-    axes.get_or_insert(ticks(hole.depths.middle()), []).push(center_line(hole, direction))
-  }
-
-  for axis_depth, lines in axes {
-    count = merge_lines(lines).size
-    cavities += count
-    if axis_depth == level { centered_holes = count }
-  }
-
-  Slice {
-    view,
-    depth,
-    cavities,
-    centered_holes,
-    open_area: rounded(area),
-    quarters_from_middle: rounded(4.0 * (depth - middle).abs()),
-  }
+  slices
 }
 
 fn rounded(value: F64) -> Int {
   value.round().to_int() else panic("the reader bounds every size")
-}
-
-// The rectangle that a slice opens in a lying hole.
-fn trench_at(hole: Shape, direction: Direction, depth: F64) -> Rect? {
-  if not hole.depths.surrounds(depth) { return none }
-
-  circle = hole.lying_circle(direction)
-  width = Range.around(circle.center.u, try circle.half_chord(depth - circle.center.v))
-  length = hole.outline.along(direction)
-  Rect.between(direction.point(length.low, width.low), direction.point(length.high, width.high))
-}
-
-fn Grid.has_solid(self, cells: [Cell], area: Rect) -> Bool {
-  (first_column, end_column) = bands_in(@columns, area.u)
-  (first_row, end_row) = bands_in(@rows, area.v)
-  for row in first_row..end_row {
-    start = row * @columns.size
-    if cells[start + first_column..start + end_column].has(:solid) { return true }
-  }
-
-  false
-}
-
-fn bands_in(bands: [Range], range: Range) -> (Int, Int) {
-  (
-    bands.partition_point(band => band.high <= range.low),
-    bands.partition_point(band => band.low < range.high),
-  )
-}
-
-// Counts the groups of cavity cells that are joined side to side.
-fn count_openings(take cells: List<Cell>, width: Int) -> Int {
-  var count = 0, pending = List<Int>()
-  for start in 0..cells.size {
-    if cells[start] != :cavity { continue }
-    count += 1
-    pending.push(start)
-    while pending.pop() is some(at) {
-      if cells[at] != :cavity { continue }
-      cells[at] = :open
-      if at % width > 0 { pending.push(at - 1) }
-      if at % width < width - 1 { pending.push(at + 1) }
-      if at >= width { pending.push(at - width) }
-      if at + width < cells.size { pending.push(at + width) }
-    }
-  }
-
-  count
 }

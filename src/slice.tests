@@ -1,7 +1,9 @@
 import random
 import ./drawing { Drawing }
-import ./drilled_parts { is_material, random_part }
-import ./plane { Point }
+import ./cross_sections { Crossing, crossings }
+import ./drilled_parts { cube_at, is_material, part_from, passes_within }
+import ./holes { drill_holes }
+import ./part { Interval }
 import ./reader { read_part }
 
 fn chosen(text: Str) -> (View, F64, Int) {
@@ -54,67 +56,149 @@ test "the slice moves toward the holes' sides if they leave nothing at their mid
   expect view == :right and cavities == 2
 }
 
-fn flood(edit cells: Set<(Int, Int)>, u: Int, v: Int) {
-  if not cells.has((u, v)) { return }
-  _ = cells.swap_remove((u, v))
-  for (du, dv) in [(1, 0), (-1, 0), (0, 1), (0, -1)] { flood(edit cells, u + du, v + dv) }
+test "a hole that's counterbored at both ends is one cavity, and is cut along its axis" {
+  bores = ["top", "bottom"].map(side => "drill 12 from {side} at 20 20 depth 5\n").join("")
+  expect chosen(plate + bores + "drill 6 from top at 20 20 through") == (:front, 20.0, 1)
 }
 
-// A hole counts unless it starts within an earlier one on the same axis.
-fn count_joined(holes: [Hole]) -> Int {
-  var count = 0
-  in_order = holes.sorted_by(hole => hole.extent.low)
-  for i, hole in in_order {
-    is_joined = in_order[..i].any(other => {
-      other.drill.face.axis == hole.drill.face.axis
-        and other.drill.at == hole.drill.at
-        and other.extent.high >= hole.extent.low
-    })
-
-    if not is_joined { count += 1 }
-  }
-
-  count
+fn cavities_at(text: Str, view: View, position: F64) -> Int {
+  part = read_part(text)
+  depth = position * F64(view.sign)
+  layer = Grid(Scene(view, part.blocks)).layer(depth) else panic("it cuts a block")
+  layer.exposure(Drilling(drill_holes(part).map(hole => view.hole_shape(hole))), depth).cavities
 }
 
-// Counts a slice's cavities by looking at the middle of each unit square. A hole that reaches
-// into a square covers one of two opposite corners.
-fn model_cavities(blocks: [Block], holes: [Hole], view: View, depth: F64) -> Int {
-  var hollow = Set<(Int, Int)>(), cut = Set<Int>()
-  layers = List.filled_by(10, layer => (F64(layer) + 0.5) * F64(view.sign))
-  for u in 0..10 {
-    for v in 0..10 {
-      middle = Point { u: F64(u) + 0.5, v: F64(v) + 0.5 }
-      if not is_material(blocks, [], view, middle, depth) {
-        full = layers.filter(layer => is_material(blocks, [], view, middle, layer))
-        if full.any(layer => layer < depth) and full.any(layer => layer > depth) {
-          hollow.add((u, v))
-        }
+test "a hole isn't counted where another has taken all that it would cut" {
+  wide = plate + "drill 20 from top at 50 30 through\n"
+  expect cavities_at(wide + "drill 4 from top at 50 40 through", :front, 38.5) == 1
+  expect cavities_at(wide + "drill 4 from top at 50 40 through", :right, 50.0) == 2
+  expect cavities_at(wide + "drill 2 from back at 50 10 depth 35", :right, 50.0) == 2
+  expect cavities_at(
+    plate + "drill 2 from top at 50 30 depth 3\ndrill 10 from front at 50 20 through",
+    :front,
+    30.0,
+  ) == 0
+}
 
-        continue
-      }
+test "a void that was drilled away isn't counted, so the slice goes to one that's there" {
+  voids = "cut 2 2 2 at 20 10 9\ncut 2 2 2 at 24 10 9\ncut 4 4 4 at 70 40 2\n"
+  part = plate + voids + "drill 12 from top at 23 11 through"
+  expect cavities_at(part, :front, 11.0) == 1
+  expect cavities_at(part, :top, 10.0) == 0
+  expect chosen(part).2 == 1
+}
 
-      corners = [(-0.499, -0.499), (0.499, 0.499)].map(((du, dv)) => Point {
-        u: middle.u + du,
-        v: middle.v + dv,
-      })
+test "the best slice is found when it's only between two places where holes meet" {
+  part = """
+    add 8 8 8 at 0 0 0
+    cut 3 4 5 at 4 3 2
+    cut 5 4 4 at 0 6 3
+    drill 1 from front at 2 5 through
+    drill 6 from bottom at 7 5 depth 7
+    drill 6 from left at 2 1 through
+    drill 2 from left at 6 2 through
+    drill 4 from front at 3 3 through
+    """
+  expect chosen(part).2 == 4
+}
 
-      for i, hole in holes {
-        if hole.drill.face.axis == view.away { continue }
-        if corners.any(corner => not is_material(blocks, [hole], view, corner, depth)) {
-          cut.add(i)
+// Gives each hole the lowest number of any that it's joined to along its axis.
+fn bores_of(holes: [Hole]) -> List<Int> {
+  var bores = List.filled_by(holes.size, i => Int(i))
+  for _ in holes {
+    for i, a in holes {
+      for j, b in holes {
+        is_in_line = a.drill.face.axis == b.drill.face.axis and a.drill.at == b.drill.at
+        if is_in_line and a.extent.low <= b.extent.high and b.extent.low <= a.extent.high {
+          bores[i] = min(bores[i], bores[j])
         }
       }
     }
   }
 
-  var count = count_joined(cut.keys().map(i => holes[i]))
-  while hollow.keys().first() is some((u, v)) {
-    flood(edit hollow, u, v)
-    count += 1
+  bores
+}
+
+fn flood(edit openings: Map<(Int, Int), Int?>, u: Int, v: Int, number: Int) {
+  some(none) = openings.get((u, v)) else return
+  openings[(u, v)] = number
+  for (du, dv) in [(1, 0), (-1, 0), (0, 1), (0, -1)] {
+    flood(edit openings, u + du, v + dv, number)
+  }
+}
+
+// Numbers the unit squares that are empty, but have blocks in front of them and behind them.
+fn openings_of(blocks: [Block], view: View, depth: F64) -> Map<(Int, Int), Int?> {
+  var openings = Map<(Int, Int), Int?>()
+  layers = List.filled_by(10, layer => (F64(layer) + 0.5) * F64(view.sign))
+  for u in 0..10 {
+    for v in 0..10 {
+      middle = Point { u: F64(u) + 0.5, v: F64(v) + 0.5 }
+      if is_material(blocks, [], view, middle, depth + 1e-9) { continue }
+      full = layers.filter(layer => is_material(blocks, [], view, middle, layer))
+      if full.any(layer => layer < depth) and full.any(layer => layer > depth) {
+        openings[(u, v)] = none
+      }
+    }
   }
 
-  count
+  for number, (u, v) in openings.keys() { flood(edit openings, u, v, number) }
+  openings
+}
+
+type Cavity = bore(Int) | opening(Int)
+
+// A flat face that lies in the slice isn't cut, but a round wall that only touches it takes
+// nothing.
+fn is_cut(blocks: [Block], holes: [Hole], view: View, point: Point, depth: F64) -> Bool {
+  if not is_material(blocks, holes, view, point, depth) { return false }
+  if depth != depth.round() { return true }
+  facing = holes.filter(hole => hole.drill.face.axis == view.away)
+  [-0.5, 0.5].all(nudge => is_material(blocks, facing, view, point, depth + nudge))
+}
+
+// Steps across every line of the slice. Wherever that leads out of just one cavity and into cut
+// material, that cavity shows, and the place is kept.
+fn model_cavities(blocks: [Block], holes: [Hole], view: View, depth: F64) -> Map<Cavity, Point> {
+  (bores, openings) = (bores_of(holes), openings_of(blocks, view, depth))
+  var shown = Map<Cavity, Point>()
+  for Crossing { from, to, length } in crossings(holes, view, depth, 1e-6) {
+    if length < 0.005 or is_cut(blocks, holes, view, from, depth) { continue }
+    if not is_cut(blocks, holes, view, to, depth) { continue }
+
+    inside = List
+      .filled_by(holes.size, i => Int(i))
+      .filter(i => not is_cut([everywhere], [holes[i]], view, from, depth))
+    if inside.is_empty() {
+      if openings.get((cube_at(from.u), cube_at(from.v))) is some(some(number)) {
+        shown[:opening(number)] = from
+      }
+    } else if is_cut(blocks, [], view, from, depth)
+        and inside.all(
+          i => bores[i] == bores[inside[0]] and holes[i].drill.face.axis != view.away
+        ) {
+      shown[:bore(bores[inside[0]])] = from
+    }
+  }
+
+  shown
+}
+
+const all_of_it = Interval { low: -99, high: 99 }
+
+const everywhere = Block {
+  action: :add,
+  cuboid: Cuboid { x: all_of_it, y: all_of_it, z: all_of_it },
+}
+
+test "each cavity that's counted has a line beside cut material in the section" (seed: Int) {
+  part = part_from(seed)
+  drawing = Drawing(part) catch _ { return }  // It was drilled down to a tip, or to nothing.
+  shown = model_cavities(part.blocks, drawing.holes, drawing.slice.view, drawing.slice.depth)
+  expect shown.size == drawing.slice.cavities
+  for _, place in shown {
+    expect drawing.section.strokes.any(stroke => passes_within(stroke, place, 0.00001))
+  }
 }
 
 fn is_worth_cutting(blocks: [Block], holes: [Hole], view: View, depth: F64) -> Bool {
@@ -124,21 +208,19 @@ fn is_worth_cutting(blocks: [Block], holes: [Hole], view: View, depth: F64) -> B
 
 test "no slice exposes more cavities than the chosen one" (seed: Int) {
   var rng = random.new(seed)
-  part = random_part(edit rng)
+  part = part_from(seed)
   drawing = Drawing(part) catch _ { return }  // It was drilled down to a tip, or to nothing.
-  best = drawing.slice
-  expect model_cavities(part.blocks, drawing.holes, best.view, best.depth + 1e-9) == best.cavities
   var most = 0
   for view in View.all {
     extent = drawing.bounds.along(view.away)
     for half in 2 * extent.low..2 * extent.high {
-      for nudge in [0.01, 0.49] {
+      for nudge in [0.01, 0.49, 0.5 * rng.float()] {
         depth = (F64(half) / 2.0 + nudge) * F64(view.sign)
         if not is_worth_cutting(part.blocks, drawing.holes, view, depth) { continue }
-        most = max(most, model_cavities(part.blocks, drawing.holes, view, depth))
+        most = max(most, model_cavities(part.blocks, drawing.holes, view, depth).size)
       }
     }
   }
 
-  expect best.cavities >= most
+  expect drawing.slice.cavities >= most
 }

@@ -15,7 +15,7 @@ const shortest_piece = 10.0 * probe_offset
 const probe_share = 0.4142
 
 // Where two tracks graze, rays can't tell them apart, and find specks of an edge that's not there.
-const shortest_run = 0.005
+pub const shortest_run = 0.005
 
 // A horizontal line is at v = `at`, and a vertical one at u = `at`.
 pub data Line { direction: Direction, at: F64, extent: Range }
