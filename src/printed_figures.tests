@@ -20,6 +20,8 @@ fn expect_dimensions(sample: Sample) {
       (figures[i], sample.views[Int(view)], sample.drawing.bounds.along(axis).length())
     expect figure.text == "{size}" and figure.is_upright == (direction == :vertical)
 
+    expect figure.anchor == "middle"
+
     // Its arrows are at the two ends of the view, and a ruler would agree with the figure.
     level = figure.at.along(direction.other()) + 1.3
     ends = picture.paper.along(direction)
@@ -127,6 +129,7 @@ test "notes that run to several columns still give each hole" {
     List.filled_by(30, i => "drill {2 + i % 2} from top at {5 * i + 3} 5 depth {1 + i % 3}\n")
   sample = Sample("add 160 10 5 at 0 0 0\n" + drills.join(""), :a4)
   expect sample.printout.width > 297.0
+  expect sample.printout.lettering("position").all(cell => cell.at.u > 297.0 - 100.0)
   expect_hole_notes(sample)
   expect sample.printout.lettering("note")
     .filter(note => not note.text.contains("CONT"))

@@ -87,6 +87,7 @@ test "the cutting plane's marks are level with the slice, and look its way" (see
     expect sample.printout.layer("arrows").any(arrow => {
       arrow.points[0].distance(mark.points[2]) < 4.0
         and host.position(slice.view.away, arrow.points[0]) * F64(slice.view.sign) > depths[2]
+        and arrow.points[1].distance(mark.points[2]) < 1.0
     })
   }
 }
@@ -152,4 +153,44 @@ test "a shallow groove's center lines and tag stay with its view" {
   expect_tidy_sheet(sample)
   tip = sample.views[Int(View.top)].to_paper(Point { u: 50.0, v: 55.0 })
   expect sample.printout.layer("arrows").any(arrow => arrow.points[0].distance(tip) < 0.001)
+}
+
+test "the section marks the axes of just the holes that it cuts" {
+  holes = ["20 20", "50 20", "80 50"].map(at => "drill 6 from top at {at} through\n")
+  sample = Sample("add 100 60 20 at 0 0 0\n" + holes.join(""), :a3)
+  places = sample.printout.layer("center")
+    .filter(ink => sample.section.paper.grown(9.0).surrounds(ink.points[0]))
+    .map(ink => sample.section.to_model(ink.points[0]).u.round())
+  expect places == [20.0, 50.0]
+}
+
+// The mirror image of this symbol means first angle, and the shop would make the part backward.
+test "the projection symbol has its circles beside the cone's small end" {
+  printout = Sample("add 8 8 8 at 0 0 0", :a3).printout
+  heading =
+    printout.labels.first_where(label => label.text == "THIRD ANGLE") else panic("it's there")
+  symbol = printout.layer("thin")
+    .filter(ink => ink.points.all(point => point.u > heading.at.u and point.v > heading.at.v))
+  circles = symbol.filter(ink => ink.points.size > 5)
+  [cone] = symbol.filter(ink => ink.points.size == 5) else panic("there's one cone")
+  corners = cone.points[..4].sorted_by(point => point.u)
+  expect corners[0].distance(corners[1]) < corners[2].distance(corners[3])
+  expect circles.size == 2 and circles.all(ink => ink.points.all(point => point.u < corners[0].u))
+}
+
+test "each of the title block's values is under its own heading" {
+  details = "title Stop\nmaterial Brass\nauthor Ada\ndate May\nnumber 7\n"
+  printout = Sample(details + "add 80 40 20 at 0 0 0", :a3).printout
+  pairs = (printout.lettering("title") + printout.lettering("field")).map(value => {
+    heading = printout.lettering("heading")
+        .filter(label => label.at.u == value.at.u and label.at.v < value.at.v)
+        .max_by(label => label.at.v)
+      else panic("{value.text} has no heading")
+    "{heading.text}: {value.text}"
+  })
+
+  expect pairs == [
+    "TITLE: Stop", "MATERIAL: Brass", "DRAWN BY: Ada", "DATE: May", "DRAWING NO.: 7", "SHEET: A3",
+    "SCALE: 1:1", "UNITS: MILLIMETERS",
+  ]
 }

@@ -6,7 +6,7 @@ import ./plane { Point }
 // A path as it's inked, in millimeters of paper. An arc has become a run of close points.
 pub data Ink { layer: Text, width: F64, points: List<Point>, dashes: List<F64> }
 
-pub data Label { style: Text, at: Point, is_upright: Bool, text: Text }
+pub data Label { style: Text, at: Point, anchor: Text, is_upright: Bool, text: Text }
 
 pub data Printout { width: F64, height: F64, inks: List<Ink>, labels: List<Label> }
 
@@ -16,6 +16,7 @@ pub fn Printout.new(svg: Str) -> Printout {
   expect size[..2] == [0.0, 0.0]
   expect attribute(lines[0], "width") == "{size[2]}mm"
   expect attribute(lines[0], "height") == "{size[3]}mm"
+  expect attribute(lines[1], "fill") == "white"
 
   var printout = Printout { width: size[2], height: size[3], inks: [], labels: [] }, group = ""
   for line in lines {
@@ -70,6 +71,7 @@ fn read_label(element: Str) -> Label {
   Label {
     style: attribute(element, "class"),
     at: last_point(numbers(place)),
+    anchor: attribute(element, "text-anchor"),
     is_upright: turn != "",
     text: element.trim_suffix("</text>").cut('>').1 else panic("the tag isn't closed"),
   }
@@ -77,14 +79,17 @@ fn read_label(element: Str) -> Label {
 
 fn read_ink(group: Str, element: Str) -> Ink {
   layer = attribute(group, "class")
-  if layer != "arrows" {
+  width = attribute(group, "stroke-width").to_float() else 0.0
+  if layer == "arrows" {
+    expect attribute(group, "fill") == ""  // It's then black.
+  } else {
     expect attribute(group, "stroke") == "black" and attribute(group, "fill") == "none"
+    expect 0.1 < width < 1.0
   }
 
   // A round cap would reach into the gaps between dashes.
   dashes = numbers(attribute(element, "stroke-dasharray"))
   expect dashes.is_empty() or attribute(group, "stroke-linecap") == "butt"
-  width = attribute(group, "stroke-width").to_float() else 0.0
   Ink { layer, width, points: follow(attribute(element, "d")), dashes }
 }
 
