@@ -169,7 +169,7 @@ fn closes_in(stroke: Stroke, point: Point, distance: F64) -> Bool {
 }
 
 // Narrows down a place between two points where rays start to meet other surfaces.
-fn find_change(scene: Scene, from: Point, to: Point) -> (Point, Visibility)? {
+pub fn find_change(scene: Scene, from: Point, to: Point) -> (Point, Visibility)? {
   var near = from, far = to
   _ = try edge_between(scene.cast(near), scene.cast(far))
   while near.distance(far) > probe_offset {
@@ -185,11 +185,10 @@ fn find_change(scene: Scene, from: Point, to: Point) -> (Point, Visibility)? {
 }
 
 // A hole's wall counts as flat along its middle, which is a change of surface but not an edge.
-fn is_on_crest(scene: Scene, point: Point) -> Bool {
+pub fn is_on_crest(scene: Scene, point: Point, reach: F64 = 3.0 * probe_offset) -> Bool {
   scene.shapes.any(shape => {
     :lying_hole(direction) = shape.form else return false
-    (point.along(direction.other()) - shape.lying_circle(direction).center.u).abs()
-      < 3.0 * probe_offset
+    (point.along(direction.other()) - shape.lying_circle(direction).center.u).abs() < reach
   })
 }
 

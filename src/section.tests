@@ -1,6 +1,8 @@
 import random
 import ./drawing { Drawing }
-import ./drilled_parts { is_material, random_part }
+import ./drilled_parts {
+  find_change, is_material, is_on_crest, passes_within, random_part, random_point,
+}
 import ./reader { read_part }
 
 test "a section shows a void in solid lines, and leaves it unhatched" {
@@ -34,5 +36,22 @@ test "hatching covers the cut material, and nothing else" (seed: Int) {
     expect is_hatched == [-1e-9, 1e-9].all(
       nudge => is_material(part.blocks, drawing.holes, view, point, depth + nudge)
     )
+  }
+}
+
+test "a section has every edge that's seen beyond the slice, and no hidden ones" (seed: Int) {
+  var rng = random.new(seed)
+  part = random_part(edit rng)
+
+  // It was drilled down to a tip, or to nothing.
+  section = Drawing(part).section catch _ { return }
+  expect section.strokes.all(stroke => stroke.visibility == :visible)
+  for _ in 0..200 {
+    (place, visibility) =
+      find_change(section.scene, random_point(edit rng), random_point(edit rng)) else continue
+
+    // Two walls that touch along their crests are less than a tick apart for this far to each side.
+    if visibility == :hidden or is_on_crest(section.scene, place, 0.00003) { continue }
+    expect section.strokes.any(stroke => passes_within(stroke, place, 0.001))
   }
 }

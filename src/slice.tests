@@ -88,6 +88,29 @@ test "a void that was drilled away isn't counted, so the slice goes to one that'
   expect chosen(part).2 == 1
 }
 
+test "a hole isn't counted for a bottom that it shares with a wider one" {
+  holes = "drill 20 from top at 50 30 depth 8\ndrill 4 from top at 50 40 depth 8"
+  expect cavities_at(plate + holes, :front, 38.5) == 1
+}
+
+test "a void is found beyond the end of a hole that swallows most of it" {
+  part = read_part(plate + "cut 2 10 2 at 49 10 9\ndrill 8 from front at 50 10 depth 19")
+  holes = drill_holes(part)
+  slices = slices_for(:front, part.blocks, holes, Drawing(part).bounds, [])
+  expect slices.filter(slice => slice.cavities == 1).map(slice => slice.depth) == [19.5]
+}
+
+test "of slices with as many cavities, one along a hole's axis beats one that opens more" {
+  void = "cut 30 9 9 at 60 40 5\n"
+  expect chosen(plate + void + "drill 2 from top at 10 10 through") == (:front, 10.0, 1)
+}
+
+test "the slice passes over a piece that was drilled away" {
+  pieces = "add 2 2 2 at 0 0 0\nadd 2 2 2 at 10 10 10\nadd 2 2 2 at 20 20 20\n"
+  drawing = Drawing(read_part(pieces + "drill 6 from top at 11 11 through"))
+  expect not drawing.section.hatching(0.5).is_empty()
+}
+
 test "the best slice is found when it's only between two places where holes meet" {
   part = """
     add 8 8 8 at 0 0 0
