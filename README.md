@@ -40,25 +40,50 @@ Holes may cross, overlap and break out of a side. [NOTES.md](NOTES.md) says what
 
 Lines are found by comparing two lines of sight, one on each side of a possible edge.
 
-**Proved**
-- Along one line of sight, adding or cutting leaves exactly the right material, and blocks that
-  touch have no face between them.
-- Two lines of sight that meet the same material, bounded by flat faces, have no line between them,
-  however the blocks were arranged.
-- Between two lines of sight, the line is solid exactly when their nearest surfaces differ, and
-  there's none exactly when all their surfaces agree. Otherwise it's dashed.
+**Proved, of the lines**
+- Take two lines of sight that stay clear of the section's cut and of any hole that lies across the
+  view. There's a line between them exactly when they meet different material, however the blocks
+  were arranged. If both meet material, the line is solid exactly when it starts at different
+  depths. So merged blocks leave no line, and nothing behind a flat face puts a solid line on it.
+- Between any two lines of sight, the line is solid exactly when their nearest surfaces differ, and
+  there's none exactly when all their surfaces agree. Otherwise it's dashed. It's never both.
+
+These start from a view's shapes, and end at the answer for one place. Turning the part into shapes,
+choosing the places, and the depth of a round wall are only tested.
+
+**Proved, of the figures**
+- The three dimensions that are lettered are the measured width, height and depth, whatever the scale.
+- Each end of those is exactly where the blocks' material ends, if at least one unit cube at that
+  end is clear of the holes, counting each hole as the square bar around it. That covers every part
+  with no holes, and measuring such a part fails only if it has no material.
+- A hole starts where its drill first meets the blocks, and ends at the last material within its
+  depth. It's THRU exactly when the drill would cut nothing more, and it's refused as a miss exactly
+  when it would cut nothing at all.
+- A note's text gives its hole's diameter, and THRU or its depth. Each position in the notes is the
+  mouth of one of the holes, from the measured left, front and bottom.
+
+These start from the blocks and drills that were read, and end at the text that's passed to the SVG
+writer. An end with no clear cube is read from the views in floating point, which is only tested.
+So is that each hole is listed once, under its own note and tag.
+
+**Also proved**
 - Of the slices that are in the running, none has a higher count of cavities than the chosen one.
   Listing the slices, counting their cavities and passing over empty ones are only tested.
 - The automatic scale fits the lengths that it's given into the room that it's given. Working out
   those lengths and that room is only tested.
 
 **Only tested**
-- Where the lines of sight are cast, and so that every edge is drawn, and drawn once. Blocks are
-  compared with a grid of cubes, and holes are checked on random, crowded parts.
-- The overall dimensions and the hole notes, and that they're the same at every scale.
-- The hatching, the alignment of the views, the reader's messages and the SVG itself.
+- That every edge is drawn, and drawn once. Blocks are compared with a grid of cubes, and holes are
+  checked on random, crowded parts.
+- The size of a part whose ends were drilled off, against slices through random parts.
+- That each counted cavity has a line beside cut material in the section, and that no other slice
+  of a random part shows more.
+- The SVG file, which the tests read back as a viewer would: each line's place, curve and dashes,
+  the hatching, the cutting plane, the center lines, the dimensions, notes and tags, and the title
+  block. No test renders it, so how the lettering looks in a real font isn't checked.
+- The alignment of the views, and the reader and its messages.
 
-**Checked on every run:** that the finished part starts and ends at whole numbers, to within 0.0001.
+**Checked on every run:** that an end which is read from the views is within 0.0001 of a whole number.
 
 Curves use floating point, and a line that's shorter than 0.005 of a unit is left out. Hundreds of
 holes or 200 blocks take seconds. 500 scattered blocks, or 10,000 holes, take about a minute.
