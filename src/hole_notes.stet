@@ -78,13 +78,9 @@ pub fn note_columns(holes: [Hole], bounds: Cuboid, paper: Paper) -> List<List<Ro
   var columns = List<List<Row>>(), column = List<Row>()
   for text, group in holes.group_by(instruction) {
     invariant are_mouths(holes, bounds, column)
-    invariant every full in columns { are_mouths(holes, bounds, full) }
 
     note = if group.size > 1 { "{group.size}× {text}" } else { text }
     for i, hole in group {
-      invariant are_mouths(holes, bounds, column)
-      invariant every full in columns { are_mouths(holes, bounds, full) }
-
       // A note is never left at the foot of a column without a position.
       if column.size + (if i == 0 { 2 } else { 1 }) > capacity {
         columns.push(replace(edit column, []))

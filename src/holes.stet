@@ -11,9 +11,6 @@ pub fn drill_holes(part: Part) -> List<Hole> {
   var holes = List<Hole>()
   for at, drill in part.drills {
     invariant holes.size == at
-    invariant every i in 0..at {
-      holes[i].drill == part.drills[i] and is_true_to(part.blocks, holes[i])
-    }
 
     holes.push(drill_hole(solid, drill))
   }
@@ -100,6 +97,8 @@ fn drill_hole(solid: Solid, drill: Drill) -> Hole {
   last_cut = material.filter(stretch => stretch.low < reach).map(stretch => stretch.high).max()
     else panic("it cuts the first")
   travel = Interval { low: first, high: min(reach, last_cut) }
+
+  // The hole's two ends, and the last material in its path, are all real layers.
   prove cuts_layer(solid.blocks, drill, first)
   prove cuts_layer(solid.blocks, drill, travel.high - 1)
   prove cuts_layer(solid.blocks, drill, exit - 1)

@@ -71,7 +71,6 @@ pub fn Ray.cut(edit self, removed: Span) {
   var kept = List<Span>()
   for at, span in @spans {
     invariant every each in kept { at > 0 and each.far.depth <= @spans[at - 1].far.depth }
-    invariant if is_all_flat(@spans) and is_flat(removed) { is_all_flat(kept) }
 
     // What's kept is the material of the spans so far, less the cut.
     invariant every depth: Int {

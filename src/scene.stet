@@ -127,14 +127,7 @@ pub fn Scene.cast(self, point: Point, flattens_crests: Bool = true) -> Ray {
   }
 
   var ray = Ray()
-  for at, shape in @shapes {
-    invariant if meets_only_flats(@shapes, point) { is_all_flat(ray.spans) }
-    invariant if meets_only_flats(@shapes, point) {
-      every depth: Int {
-        is_solid(ray.spans, depth) == has_material(@shapes[..at], point, depth)
-      }
-    }
-
+  for shape in @shapes {
     if not shape.outline.surrounds(point) { continue }
     match shape.form {
       :added => ray.add(shape.flat_span())

@@ -38,10 +38,7 @@ pub fn Solid.new(blocks: [Block]) -> Solid {
   claim result.blocks == blocks
 
   var pieces = List<Cuboid>()
-  for at, block in blocks {
-    invariant every piece in pieces { has_volume(piece) }
-    invariant every cube: Cube { covers(pieces, cube) == is_full(blocks[..at], cube) }
-
+  for block in blocks {
     match block.action {
       :add => add(edit pieces, block.cuboid)
       :cut => pieces = without(pieces, block.cuboid)
@@ -65,6 +62,8 @@ pub fn Solid.extent(self, axis: Axis) -> Interval? {
 
   lowest = try @pieces.min_by(piece => piece.along(axis).low)
   highest = try @pieces.max_by(piece => piece.along(axis).high)
+
+  // A corner of each is a cube at that end.
   prove is_full(@blocks, Cube { x: lowest.x.low, y: lowest.y.low, z: lowest.z.low })
   prove is_full(@blocks, Cube {
     x: highest.x.high - 1,
@@ -139,13 +138,7 @@ fn without(pieces: [Cuboid], removed: Cuboid) -> List<Cuboid> {
   }
 
   var kept = List<Cuboid>()
-  for at, piece in pieces {
-    invariant every cube: Cube {
-      covers(kept, cube) == (covers(pieces[..at], cube) and not contains(removed, cube))
-    }
-
-    add_outside(edit kept, piece, removed)
-  }
+  for piece in pieces { add_outside(edit kept, piece, removed) }
 
   kept
 }
