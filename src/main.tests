@@ -53,3 +53,11 @@ test "trouble with files has its own exit codes" with scenarios {
     expect read_file("plate") == plate
   })
 }
+
+test "a description that's read from standard input isn't overwritten" with scenarios {
+  with_tool(() => {
+    expect run_command("-o plate", input: plate)
+      == refusal(2, "the drawing would overwrite the part's description")
+    expect read_file("plate") == plate
+  })
+}
