@@ -41,4 +41,5 @@
 - Hole tags keep clear of lines and of each other where there's room. Dense holes need larger paper.
 - Center lines stop 9 mm outside their view. A tag points at a part of its hole's rim that's drawn,
   and a hole that has left no rim has a note but no tag.
-- A failed run leaves the output file as it was, and the output may not be the description's file.
+- A failed run leaves the output file as it was, and `-o` may not name the description's file or an
+  exact copy of it. The shell's own `>` and `>>` can't be stopped.

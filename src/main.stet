@@ -24,14 +24,23 @@ Options is cli.Cli {
 type Failure { exit_code: u8, message: Text }
 
 fn read_description(options: Options) -> Text {
-  if options.file is some(file)
-      and options.out is some(out)
-      and io.is_same_file(file.path(), out.path()) {
+  io.reader_or_stdin(options.file?.path()).read_all().into_text()
+    else fail Failure { exit_code: 2, message: "the description isn't UTF-8 text" }
+}
+
+// Standard input has no name, and may come through a pipe, so its file is known by its contents.
+fn would_overwrite(out: Path, file: Path?, description: Str) -> Bool {
+  if file is some(path) and io.is_same_file(path, out) { return true }
+  stat = io.stat(out) else return false
+  stat.kind == :file and stat.size == description.size and io.read(out) == description.bytes
+}
+
+fn save(options: Options, description: Str, svg: Str) {
+  if options.out is some(out) and would_overwrite(out.path(), options.file?.path(), description) {
     fail Failure { exit_code: 2, message: "the drawing would overwrite the part's description" }
   }
 
-  io.reader_or_stdin(options.file?.path()).read_all().into_text()
-    else fail Failure { exit_code: 2, message: "the description isn't UTF-8 text" }
+  io.save_or_print(options.out?.path(), add => add(svg))
 }
 
 fn run(options: Options) {
@@ -44,7 +53,7 @@ fn run(options: Options) {
     fail Failure { exit_code: 1, message: "{place}{mistake.message}" }
   }
 
-  io.save_or_print(options.out?.path(), add => add(svg)) catch e {
+  save(options, description, svg) catch io.Error(e) {
     fail Failure { exit_code: 3, message: "couldn't write the drawing: {e}" }
   }
 }
