@@ -59,3 +59,8 @@ test "the title block's fields are the rest of their lines" {
   expect complaint(each("title a\u{1}", "title \u{ffff}"))
     == "1: the title has a character that can't be printed"
 }
+
+test "a comment or a title ends at a carriage return" {
+  part = read_part("add 9 9 9 at 0 0 0 # base\rtitle Stop\rdrill 2 from top at 4 4 through\r")
+  expect part.drills.size == 1 and part.fields.get(:title) == "Stop"
+}
