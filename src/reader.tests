@@ -64,3 +64,30 @@ test "a comment or a title ends at a carriage return" {
   part = read_part("add 9 9 9 at 0 0 0 # base\rtitle Stop\rdrill 2 from top at 4 4 through\r")
   expect part.drills.size == 1 and part.fields.get(:title) == "Stop"
 }
+
+// What Unicode counts as the end of a line.
+table Ending          | text: Str {
+  lf                  | "\n"
+  cr_lf               | "\r\n"
+  cr                  | "\r"
+  vertical_tab        | "\u{b}"
+  form_feed           | "\u{c}"
+  next_line           | "\u{85}"
+  line_separator      | "\u{2028}"
+  paragraph_separator | "\u{2029}"
+}
+
+test "each statement is read, with its own line number, however the lines end" (
+  endings: List<(Ending, Bool)>,
+) {
+  var text = "title Stop", expected = List<Int>()
+  for i, (ending, is_drill) in endings {
+    text.add(ending.text)
+    text.add(if is_drill { "drill 1 from top at 0 0 through # hole" } else { "# note" })
+    if is_drill { expected.push(i + 2) }
+  }
+
+  part = read_part(text)
+  expect part.fields.get(:title) == "Stop"
+  expect part.drills.map(drill => drill.line) == expected
+}
