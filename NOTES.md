@@ -36,6 +36,7 @@
 - Hole positions are printed from the finished part's left, front and bottom, not from 0 0 0.
 - A hole that misses the part, or lies wholly inside another hole, is refused.
 - A part with no material is refused. One that's in separate pieces is drawn as it is.
+- A line ends at LF, CR LF, a lone CR, or any other of Unicode's line breaks.
 - `units` and each title block field may be given once. A field that isn't given is left blank.
 - If the hole notes overflow, the sheet gets 90 mm longer for each extra column, and is marked LONG.
 - Hole tags keep clear of lines and of each other where there's room. Dense holes need larger paper.

@@ -8,11 +8,21 @@ pub data Mistake { line: Int?, message: Text }
 
 pub fn read_part(text: Str) -> Part {
   var part = Part {}, given = Set<Text>()
-  for index, line in text.trim_prefix("\u{feff}").lines() {
+  for index, line in with_line_feeds(text.trim_prefix("\u{feff}")).lines() {
     Statement { line: index + 1, text: line.trim() }.apply(edit part, edit given)
   }
 
   part
+}
+
+// A comment runs to the end of its line, so an ending that's missed would hide a statement.
+fn with_line_feeds(text: Str) -> Text {
+  var unified = text.replace("\r\n", "\n")
+  for ending in ["\r", "\u{b}", "\u{c}", "\u{85}", "\u{2028}", "\u{2029}"] {
+    unified = unified.replace(ending, "\n")
+  }
+
+  unified
 }
 
 type Statement { line: Int, text: Str }
