@@ -38,6 +38,17 @@ test "a hole that removes nothing is refused" {
     == (0, 10, true)
 }
 
+test "a hole that's wholly inside one that crosses it is refused" {
+  groove = "drill 10 from front at 20 10 through\n"
+  expect drilled(groove + "drill 2 from top at 20 10 depth 4") fails Mistake {
+    line: 4,
+    message: "this hole removes nothing, as it's inside the one on line 3",
+  }
+
+  // The rim of its bottom now reaches past the groove's wall.
+  expect drilled(groove + "drill 2 from top at 20 10 depth 5") == (0, 20, true)
+}
+
 // Twice the distance from a position to the nearest point of a cube's side.
 fn twice_gap(position: Int, cube: Int) -> Int {
   2 * max(max(cube - position, position - cube - 1), 0)
