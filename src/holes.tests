@@ -1,4 +1,6 @@
+import random
 import ./cubes { SmallBlock, SmallDrill, blocks_of, drill_of, grid_size }
+import ./part { Face }
 import ./reader { read_part }
 
 // Two ears, at x = 0 to 10 and 30 to 40, on a base that's 10 high.
@@ -89,4 +91,59 @@ test "a hole spans the layers of cubes that its drill cuts" (
   hole = drill_hole(Solid(blocks), drill)
   expect hole.extent == Interval { low: cut[0], high: cut[cut.size - 1] + 1 }
   expect hole.is_through == (cut.size == layers.size)
+}
+
+// Splits a point into its two coordinates across the hole, and the one along it.
+fn across_and_along(hole: Hole, point: (F64, F64, F64)) -> (F64, F64, F64) {
+  (x, y, z) = point
+  match hole.drill.face.axis {
+    :x => (y, z, x)
+    :y => (x, z, y)
+    :z => (x, y, z)
+  }
+}
+
+fn holds_point(hole: Hole, point: (F64, F64, F64)) -> Bool {
+  (a, b, along) = across_and_along(hole, point)
+  from_axis = (a - F64(hole.drill.at.0)).hypot(b - F64(hole.drill.at.1))
+  from_axis < F64(hole.drill.diameter) / 2.0 + 1e-9
+    and F64(hole.extent.low) - 1e-9 < along < F64(hole.extent.high) + 1e-9
+}
+
+// A hole has no dents, so it holds another if it holds the rims at both ends of that one.
+fn holds_rims(outer: Hole, inner: Hole) -> Bool {
+  radius = F64(inner.drill.diameter) / 2.0
+  List.filled_by(360, degrees => F64(degrees).to_radians()).all(angle => {
+    a = F64(inner.drill.at.0) + radius * angle.cos()
+    b = F64(inner.drill.at.1) + radius * angle.sin()
+    [F64(inner.extent.low), F64(inner.extent.high)].all(end => {
+      holds_point(outer, match inner.drill.face.axis {
+        :x => (end, a, b)
+        :y => (a, end, b)
+        :z => (a, b, end)
+      })
+    })
+  })
+}
+
+fn random_drill(edit rng: random.Rng, widest: Int) -> Drill {
+  Drill {
+    line: 1,
+    diameter: rng.between(1, widest),
+    face: Face.all[rng.below(6)],
+    at: (rng.between(0, 6), rng.between(0, 6)),
+    depth: rng.between(1, 7),
+  }
+}
+
+test "two holes are refused just if one is wholly inside the other" (seed: Int) {
+  var rng = random.new(seed)
+  blocks = read_part("add 6 6 6 at 0 0 0").blocks
+  for _ in 0..20 {
+    var drills: List<Drill> = [random_drill(edit rng, 4), random_drill(edit rng, 12)]
+    rng.shuffle(edit drills)
+    (a, b) = (drill_hole(Solid(blocks), drills[0]), drill_hole(Solid(blocks), drills[1]))
+    is_refused = drill_holes(Part { blocks, drills }).is_empty() catch _ { true }
+    expect is_refused == (holds_rims(a, b) or holds_rims(b, a))
+  }
 }
