@@ -34,7 +34,7 @@
 - A hole's note gives what the drill really cuts: THRU if it leaves no material beyond it, and
   otherwise the depth to the last material that it cut. Depth is measured before any other hole.
 - Hole positions are printed from the finished part's left, front and bottom, not from 0 0 0.
-- A hole that misses the part, or lies wholly inside another hole, is refused.
+- A hole that misses the part, or lies wholly inside another hole in any direction, is refused.
 - A part with no material is refused. One that's in separate pieces is drawn as it is.
 - A line ends at LF, CR LF, a lone CR, or any other of Unicode's line breaks.
 - `units` and each title block field may be given once. A field that isn't given is left blank.

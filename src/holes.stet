@@ -1,5 +1,5 @@
 // Works out where each drill starts and stops, so that a hole's note states what the model has.
-import ./part { Block, Cuboid, Drill, Hole, Interval, Part }
+import ./part { Axis, Block, Cuboid, Drill, Hole, Interval, Part }
 import ./reader { Mistake }
 import ./solid { Cube, Solid, contains, has_volume, is_full }
 
@@ -168,10 +168,37 @@ fn is_in_path(piece: Cuboid, drill: Drill) -> Bool {
 fn gap(center: Int, side: Interval) -> Int { max(max(side.low - center, center - side.high), 0) }
 
 fn is_inside(inner: Hole, outer: Hole) -> Bool {
-  if inner.drill.face.axis != outer.drill.face.axis { return false }
+  if inner.drill.face.axis == outer.drill.face.axis {
+    is_inside_parallel(inner, outer)
+  } else {
+    is_inside_crossing(inner, outer)
+  }
+}
+
+fn is_inside_parallel(inner: Hole, outer: Hole) -> Bool {
   if inner.extent.low < outer.extent.low or inner.extent.high > outer.extent.high { return false }
 
   (a, b) = (inner.drill.at, outer.drill.at)
   slack = outer.drill.diameter - inner.drill.diameter
   slack >= 0 and 4 * ((a.0 - b.0).pow(2) + (a.1 - b.1).pow(2)) <= slack.pow(2)
+}
+
+// Seen from the outer hole's end, the inner one is a rectangle, whose farthest corner has to be
+// within the rim. Distances are doubled, so that a radius is whole.
+fn is_inside_crossing(inner: Hole, outer: Hole) -> Bool {
+  (axis, width) = (inner.drill.face.axis, inner.drill.diameter)
+  place = center(inner.drill, outer.drill.face.axis)
+  if 2 * min(place - outer.extent.low, outer.extent.high - place) < width { return false }
+
+  (first, second) = outer.drill.face.axis.others()
+  sideways = if first == axis { second } else { first }
+  middle = center(outer.drill, axis)
+  a = 2 * max(middle - inner.extent.low, inner.extent.high - middle)
+  b = 2 * (center(inner.drill, sideways) - center(outer.drill, sideways)).abs() + width
+  a * a + b * b <= outer.drill.diameter.pow(2)
+}
+
+// Where the drill's axis is, on one of the other two.
+fn center(drill: Drill, axis: Axis) -> Int {
+  if axis == drill.face.axis.others().0 { drill.at.0 } else { drill.at.1 }
 }

@@ -45,7 +45,7 @@ test "the slice doesn't fall in the gap between two pieces" {
 
 test "the slice doesn't fall where a hole has left nothing to cut" {
   // A slice through the middle of this part would meet both holes, and no material.
-  holes = "drill 10 from top at 20 3 through\ndrill 2 from front at 20 9 through"
+  holes = "drill 10 from top at 20 3 through\ndrill 9 from front at 20 9 through"
   drawing = Drawing(read_part("add 40 6 18 at 0 0 0\n" + holes))
   expect not drawing.section.hatching(0.5).is_empty()
 }
@@ -74,9 +74,9 @@ test "a hole isn't counted where another has taken all that it would cut" {
   expect cavities_at(wide + "drill 4 from top at 50 40 through", :right, 50.0) == 2
   expect cavities_at(wide + "drill 2 from back at 50 10 depth 35", :right, 50.0) == 2
   expect cavities_at(
-    plate + "drill 2 from top at 50 30 depth 3\ndrill 10 from front at 50 20 through",
+    plate + "drill 2 from top at 50 30 depth 3\ndrill 10 from front at 50 20 depth 30",
     :front,
-    30.0,
+    29.5,
   ) == 0
 }
 
