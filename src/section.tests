@@ -20,6 +20,14 @@ test "a face that lies in the slice is outlined, and isn't hatched" {
   expect section.hatching(1.0).all(((_, to)) => to.v <= 4.0)
 }
 
+test "a cut face that lies between two lines of hatching gets one of its own" {
+  posts = [100, 310, 520].map(x => "add 10 10 10 at {x} 0 0\n").join("")
+  part = read_part("add 1000 5 10 at 0 10 0\n" + posts)
+  outline = Rect { u: Range.around(500.0, 500.0), v: Range.around(5.0, 5.0) }
+  lines = Section(Scene(:front, part.blocks), outline, 5.0).hatching(250.0)
+  expect lines.map(((from, _)) => (from.u / 10.0).floor()).sorted_by(at => at) == [10.0, 31.0, 52.0]
+}
+
 test "hatching covers the cut material, and nothing else" (seed: Int) {
   var rng = random.new(seed)
   part = random_part(edit rng)

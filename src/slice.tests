@@ -125,6 +125,16 @@ test "the best slice is found when it's only between two places where holes meet
   expect chosen(part).2 == 4
 }
 
+// Two rails that run along X, and rungs of the same square bar that start at these places.
+fn ladder(length: Int, bar: Int, rungs: [Int]) -> Text {
+  "add {length} {bar} {bar} at 0 0 0\nadd {length} {bar} {bar} at 0 300 0\n"
+    + rungs.map(x => "add {bar} 300 {bar} at {x} 0 0\n").join("")
+}
+
+test "a slice isn't passed over because what it cuts is thin" {
+  expect chosen(ladder(600, 2, [100, 232, 365, 498])) == (:front, 151.0, 5)
+}
+
 // Gives each hole the lowest number of any that it's joined to along its axis.
 fn bores_of(holes: [Hole]) -> List<Int> {
   var bores = List.filled_by(holes.size, i => Int(i))
