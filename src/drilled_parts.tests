@@ -75,6 +75,34 @@ pub fn part_from(seed: Int) -> Part {
   if rng.chance(0.5) { random_part(edit rng) } else { nibbled_part(edit rng) }
 }
 
+// Bars that are one unit thick, on a lattice. `places` has the five places for them on each axis.
+pub fn random_frame(seed: Int, places: [Int]) -> Part {
+  var rng = random.new(seed), part = Part {}
+  for _ in 0..rng.between(3, 20) {
+    along = rng.below(3)
+    sides = List.filled_by(3, axis => {
+      first = rng.below(3) * 2
+      last = if axis == along { rng.between(first, 4) } else { first }
+      Interval { low: places[first], high: places[last] + 1 }
+    })
+
+    part.blocks.push(Block {
+      action: :add,
+      cuboid: Cuboid { x: sides[0], y: sides[1], z: sides[2] },
+    })
+  }
+
+  part
+}
+
+pub type Gap = Int where 1 <= it <= 2000
+
+pub fn places_with(gaps: [Gap]) -> List<Int> {
+  var places: List<Int> = [0]
+  for i, gap in gaps { places.push(places[i] + 1 + gap) }
+  places
+}
+
 fn add_if_accepted(edit part: Part, drill: Drill) {
   part.drills.push(drill)
   is_accepted = (drill_holes(part).size > 0) catch _ { false }

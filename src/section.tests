@@ -1,8 +1,10 @@
 import random
 import ./drawing { Drawing }
 import ./drilled_parts {
-  find_change, is_material, is_on_crest, passes_within, random_part, random_point,
+  Gap, find_change, is_material, is_on_crest, passes_within, places_with, random_frame, random_part,
+  random_point,
 }
+import ./plane { ranges_between }
 import ./reader { read_part }
 
 test "a section shows a void in solid lines, and leaves it unhatched" {
@@ -62,4 +64,29 @@ test "a section has every edge that's seen beyond the slice, and no hidden ones"
     if visibility == :hidden or is_on_crest(section.scene, place, 0.00003) { continue }
     expect section.strokes.any(stroke => passes_within(stroke, place, 0.001))
   }
+}
+
+test "each separate face that's cut has some hatching, however small it is" (
+  seed: Int,
+  gaps: [Gap; 4],
+) {
+  places = places_with(gaps)
+  part = random_frame(seed, places)
+  Drawing { slice, section, .. } = Drawing(part)
+  bands = ranges_between(places.flat_map(at => [F64(at), F64(at + 1)]))
+  var cells = bands.flat_map(u => bands.map(v => Rect { u, v }))
+  cells.retain(
+    cell => [-0.1, 0.1].all(
+      nudge => is_material(part.blocks, [], slice.view, cell.middle(), slice.depth + nudge)
+    )
+  )
+
+  // A cell is done if a line starts in it, or if it's on the same face as one that's done.
+  lines = section.hatching((section.outline.u.length() + section.outline.v.length()) / 40.0)
+  var done = lines.map(((from, _)) => Rect.between(from, from).grown(1e-6))
+  while cells.find_where(cell => done.any(other => other.touches(cell))) is some(at) {
+    done.push(cells.remove(at))
+  }
+
+  expect not lines.is_empty() and cells.is_empty()
 }

@@ -1,7 +1,9 @@
 import random
 import ./drawing { Drawing }
 import ./cross_sections { Crossing, crossings }
-import ./drilled_parts { cube_at, is_material, part_from, passes_within }
+import ./drilled_parts {
+  Gap, cube_at, is_material, part_from, passes_within, places_with, random_frame,
+}
 import ./holes { drill_holes }
 import ./part { Interval }
 import ./reader { read_part }
@@ -256,4 +258,12 @@ test "no slice exposes more cavities than the chosen one" (seed: Int) {
   }
 
   expect drawing.slice.cavities >= most
+}
+
+test "a frame's slice shows as many cavities, however far apart its bars are" (
+  seed: Int,
+  gaps: [Gap; 4],
+) {
+  expect Drawing(random_frame(seed, places_with(gaps))).slice.cavities
+    == Drawing(random_frame(seed, places_with([1, 1, 1, 1]))).slice.cavities
 }
