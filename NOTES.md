@@ -29,7 +29,9 @@
   swallowed at that slice doesn't count.
 - Of slices with as many cavities, the one along the most holes' axes wins, then the one that opens
   the most area, then the one nearest the middle. A part with no cavity still gets a section.
-- A slice that would cut no material, or too little to hatch, is passed over.
+- A slice that would cut no material, or only slivers under 0.005 of a unit, is passed over.
+- A cut face that's too small to catch the evenly spaced hatching gets one line of its own. Faces
+  that touch at a point count as one.
 - No line is drawn where a hole's wall runs smoothly into a flat face, as at the end of a slot.
 - A hole's note gives what the drill really cuts: THRU if it leaves no material beyond it, and
   otherwise the depth to the last material that it cut. Depth is measured before any other hole.

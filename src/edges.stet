@@ -68,9 +68,7 @@ fn strips_in(area: Rect, strokes: [Stroke]) -> List<Strip> {
 }
 
 fn edge_at(scene: Scene, track: Track, parameter: F64) -> Visibility? {
-  point = track.point(parameter)
-  normal = track.normal(parameter)
-  (left, right) = (point.moved(normal, -probe_offset), point.moved(normal, probe_offset))
+  (left, right) = track.flanks(parameter)
   edge_across(scene, left, right, track is :line(_))
 }
 

@@ -20,6 +20,13 @@ fn Sample.is_cut(self, on_paper: Point) -> Bool {
   )
 }
 
+// Whether the point is on one of the diagonals that divide the picture evenly, about 3.2 mm apart.
+fn is_evenly_spaced(paper: Rect, point: Point) -> Bool {
+  span = paper.u.length() + paper.v.length()
+  step = span / max((span / 3.2).round(), 4.0)
+  (point.u + point.v - paper.u.low - paper.v.low).floor_mod(step).is_near(step / 2.0, 0.002)
+}
+
 fn expect_hatching(sample: Sample) {
   (inks, paper) = (sample.printout.layer("hatching"), sample.section.paper)
   expect not inks.is_empty()
@@ -28,11 +35,13 @@ fn expect_hatching(sample: Sample) {
     expect sample.section.holds(ink) and ink.dashes.is_empty()
     expect (from.u + from.v).is_near(to.u + to.v, 0.003)
 
-    // Along its whole diagonal, there's ink just where there's cut material.
+    // Along its whole diagonal, there's ink just where there's cut material. A small face's own
+    // line stops at that face.
+    reach = if is_evenly_spaced(paper, from) { paper.u } else { Rect.between(from, to).u }
     in_line =
       inks.filter(other => (other.points[0].u + other.points[0].v).is_near(from.u + from.v, 0.01))
     for step in 0..12 {
-      u = paper.u.low + paper.u.length() * (F64(step) + 0.4142) / 12.0
+      u = reach.low + reach.length() * (F64(step) + 0.4142) / 12.0
       point = Point { u, v: from.u + from.v - u }
       is_cut = sample.is_cut(point)
 

@@ -52,6 +52,12 @@ pub fn Track.normal(self, parameter: F64) -> Point {
   }
 }
 
+// The points just to each side, where rays are cast.
+pub fn Track.flanks(self, parameter: F64) -> (Point, Point) {
+  (point, normal) = (@point(parameter), @normal(parameter))
+  (point.moved(normal, -probe_offset), point.moved(normal, probe_offset))
+}
+
 pub fn Track.bounds(self) -> Rect {
   exact = match self {
     :line(line) => line.bounds()
