@@ -92,6 +92,12 @@ test "a seam that's behind another is drawn once" {
   expect seams(cube + front + back) == seams(cube + back)
 }
 
+test "a seam stops at a small hole that's drilled through it" {
+  bores = "drill 120 from top at 100 100 through\ndrill 120 from left at 100 100 through\n"
+  part = "add 200 200 200 at 0 0 0\n" + bores + "drill 3 from front at 115 115 through"
+  expect seams(part)[..2] == ["160,160 116.061,116.061", "113.939,113.939 100,100"]
+}
+
 test "a seam stays solid where it grazes a hidden line" {
   part =
     "add 10 8 8 at 0 0 0\ndrill 6 from left at 7 6 through\ndrill 5 from front at 5 3 through\n"
