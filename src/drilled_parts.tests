@@ -281,6 +281,64 @@ test "each line is right all along its length, and is drawn once" (seed: Int, vi
   }
 }
 
+// Two wide bores that cross, and small holes in every direction that are aimed at their seam.
+fn bored_part(edit rng: random.Rng) -> Part {
+  side = Interval { low: 0, high: 400 }
+  var part = Part { blocks: [Block { action: :add, cuboid: Cuboid { x: side, y: side, z: side } }] }
+  (upright, level) = (rng.between(100, 300), rng.between(100, 300))
+  offset = if rng.chance(0.3) { 0 } else { rng.between(-60, 60) }
+  part.drills = [
+    Drill { line: 0, diameter: upright, face: :top, at: (200, 200), depth: none },
+    Drill { line: 0, diameter: level, face: :left, at: (200 + offset, 200), depth: none },
+  ]
+
+  seams = candidate_tracks(Scene(:front, part.blocks, drill_holes(part)).shapes)
+    .filter(track => track is :seam(_))
+  for line in 0..3 {
+    seam = seams[rng.below(seams.size)]
+    aim = seam.point(seam.extent().low + rng.float() * seam.extent().length())
+    (x, y, z) = (cube_at(aim.u), rng.between(10, 390), cube_at(aim.v))
+    diameter = rng.between(1, 6)
+    drills: List<(Face, (Int, Int))> = if rng.chance(0.6) {
+      [(:front, (x, z))]
+    } else {
+      [(:top, (x, y)), (:left, (y + rng.below(2), z))]
+    }
+
+    for (face, (a, b)) in drills {
+      depth = if rng.chance(0.5) { none } else { rng.between(100, 300) }
+      add_if_accepted(edit part, Drill { line, diameter, face, at: (a, b), depth })
+    }
+  }
+
+  part
+}
+
+test "a curve is drawn just where it's an edge, however its neighbors differ in size" (seed: Int) {
+  var rng = random.new(seed)
+  part = bored_part(edit rng)
+  scene = Scene(:front, part.blocks, drill_holes(part))
+  strokes = find_strokes(scene)
+  tracks = candidate_tracks(scene.shapes)
+    .map(track => Stroke { visibility: :visible, track, extent: track.extent() })
+  for whole in tracks.filter(each => each.track is not :line(_)) {
+    own = strokes.filter(stroke => stroke.track == whole.track)
+    for step in 0..200 {
+      at = partway(whole, (F64(step) + rng.float()) / 200.0)
+      (left, right) = whole.track.flanks(at)
+      edge = edge_between(scene.cast(left, false), scene.cast(right, false))
+      drawn =
+        own.first_where(stroke => stroke.extent.surrounds(at)).map(stroke => stroke.visibility)
+
+      // As above, rays can't tell tracks apart where they graze.
+      expect drawn == edge
+        or tracks.any(
+          other => other.track != whole.track and passes_within(other, left, 35.0 * probe_offset)
+        )
+    }
+  }
+}
+
 pub fn enlarged(part: Part, factor: Int, shift: Int) -> Part {
   blocks = part.blocks.map(block => {
     [x, y, z] = Axis.all.map(axis => {
