@@ -1,6 +1,6 @@
 // The curve where a level hole and an upright hole cut into each other, seen square to both.
 import math { pi }
-import ./plane { Point, Range, Rect }
+import ./plane { Circle, Point, Range, Rect, ranges_between }
 
 // One quarter of that curve. Its parameter is the depth from the upright hole's axis.
 pub data Seam {
@@ -78,14 +78,62 @@ pub fn spread_depths(range: Range, steps: Int) -> List<F64> {
   [range.low] + inner + [range.high]
 }
 
-// The depths at which `side` changes sign, and those at which the curve ends or turns back, since
-// it can touch another track there without crossing it.
-pub fn Seam.meetings(self, side: fn(Point) -> F64) -> List<F64> {
+fn Seam.turns(self) -> List<F64> { [0.0, @offset].filter(depth => @extent().surrounds(depth)) }
+
+// Depths in order, which are close together wherever the curve is in the area, however small it is.
+fn Seam.samples(self, area: Rect) -> List<F64> {
   extent = @extent()
-  turns = [0.0, @offset].filter(depth => extent.surrounds(depth))
-  samples = (spread_depths(extent, 48) + turns).sorted_by(depth => depth)
+  upright = Circle { center: Point { u: @center.u, v: 0.0 }, radius: @upright_radius }
+  level = Circle { center: Point { u: @center.v, v: @offset }, radius: @level_radius }
+  borders = [area.u.low, area.u.high].flat_map(u => upright.meet_line(:vertical, u))
+    + [area.v.low, area.v.high].flat_map(v => level.meet_line(:vertical, v))
+  cuts = borders.map(point => point.v).filter(depth => extent.surrounds(depth))
+
+  var depths: List<F64> = [extent.low]
+  for stretch in ranges_between(cuts + @turns() + [extent.low, extent.high]) {
+    steps = if area.surrounds(@point(stretch.middle())) { 16 } else { 1 }
+    depths.extend(spread_depths(stretch, steps)[1..])
+  }
+
+  depths
+}
+
+// The curve may touch a track between two samples, or cross it and come back. One of them is then
+// nearer to it than its neighbors, and this finds the bottom of each such dip.
+fn Seam.dips(self, samples: [F64], side: fn(Point) -> F64) -> List<F64> {
+  values = samples.map(depth => side(@point(depth)))
+  var dips = List<F64>()
+  for i, value in values {
+    (before, after, sign) = (max(i - 1, 0), min(i + 1, values.size - 1), 1.0.copysign(value))
+    if sign * values[before] < value.abs() or sign * values[after] < value.abs() { continue }
+    var range = Range { low: samples[before], high: samples[after] }
+    for _ in 0..24 {
+      inner = Range.around(range.middle(), range.length() / 20.0)
+      if sign * side(@point(inner.low)) < sign * side(@point(inner.high)) {
+        range.high = inner.high
+      } else {
+        range.low = inner.low
+      }
+    }
+
+    dips.push(range.middle())
+  }
+
+  dips
+}
+
+// The depths at which `side` changes sign, for a track that lies in this area. Those at which the
+// curve ends, turns back or dips are included, since it can touch the track without crossing it.
+pub fn Seam.meetings(self, area: Rect, side: fn(Point) -> F64) -> List<F64> {
+  (extent, spread) = (@extent(), @samples(area))
+  dips = @dips(spread, side)
+  samples = (spread + dips).sorted_by(depth => depth)
   is_below = samples.map(depth => side(@point(depth)) < 0.0)
-  var found = turns + [extent.low, extent.high]
+
+  // A dip at an end or a turn is only found roughly, and would leave a speck beside it.
+  exact = @turns() + [extent.low, extent.high]
+  var found =
+    exact + dips.filter(dip => exact.all(at => (dip - at).abs() > extent.length() / 1000.0))
   for i in 1..samples.size {
     if is_below[i - 1] == is_below[i] { continue }
     var range = Range { low: samples[i - 1], high: samples[i] }

@@ -77,12 +77,12 @@ pub fn Track.crossings(self, other: Track) -> List<F64> {
     (:circle(a), :circle(b)) => a.meet_circle(b).map(point => angle(a, point))
     (:line(a), :seam(b)) => @meet_seam(b).map(point => point.along(a.direction))
     (:circle(a), :seam(b)) => @meet_seam(b).map(point => angle(a, point))
-    (:seam(a), _) => a.meetings(point => other.side(point))
+    (:seam(a), _) => a.meetings(other.bounds(), point => other.side(point))
   }
 }
 
 fn Track.meet_seam(self, seam: Seam) -> List<Point> {
-  seam.meetings(point => @side(point)).map(depth => seam.point(depth))
+  seam.meetings(@bounds(), point => @side(point)).map(depth => seam.point(depth))
 }
 
 // This changes sign across the track.
