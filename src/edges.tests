@@ -1,4 +1,5 @@
 import ./cubes { SmallBlock, blocks_of, grid_size, is_full_from }
+import ./drilled_parts { passes_within }
 import ./reader { read_part }
 import ./holes { drill_holes }
 import ./plane { Rect }
@@ -90,6 +91,14 @@ test "a seam that's behind another is drawn once" {
   front = "drill 2 from top at 5 2 through\ndrill 2 from left at 2 5 through\n"
   back = "drill 4 from top at 5 7 through\ndrill 4 from left at 7 5 through\n"
   expect seams(cube + front + back) == seams(cube + back)
+}
+
+test "straight seams that overlap along one diagonal are drawn once" {
+  front = "drill 4 from top at 4 2 through\ndrill 4 from left at 2 4 through\n"
+  back = "drill 4 from top at 5 8 through\ndrill 4 from left at 8 5 through\n"
+  middle = Point { u: 4.5, v: 4.5 }
+  strokes = strokes_of(cube + front + back, :front).filter(stroke => stroke.track is :seam(_))
+  expect strokes.count(stroke => passes_within(stroke, middle, 0.001)) == 1
 }
 
 test "a seam stops at a small hole that's drilled through it" {
