@@ -281,6 +281,44 @@ test "each line is right all along its length, and is drawn once" (seed: Int, vi
   }
 }
 
+// Pairs of holes whose axes meet. They come in two sizes, so that their seams often line up.
+fn cross_drilled_part(edit rng: random.Rng) -> Part {
+  side = Interval { low: 0, high: 30 }
+  var part = Part { blocks: [Block { action: :add, cuboid: Cuboid { x: side, y: side, z: side } }] }
+  for line in 0..3 {
+    (x, y, z) = (rng.between(12, 16), 10 * line + 5, rng.between(12, 16))
+    drills: List<(Face, (Int, Int))> = [(:top, (x, y)), (:left, (y, z))]
+    for (face, (a, b)) in drills {
+      diameter = if rng.chance(0.7) { 6 } else { 4 }
+      part.drills.push(Drill { line, diameter, face, at: (a, b), depth: none })
+    }
+  }
+
+  part
+}
+
+test "no two lines share a stretch, and no seam is lost by that" (seed: Int) {
+  var rng = random.new(seed)
+  part = cross_drilled_part(edit rng)
+  strokes = find_strokes(Scene(:front, part.blocks, drill_holes(part)))
+  for i, stroke in strokes {
+    points = stroke.points(16)
+    for j, other in strokes {
+      if i == j { continue }
+
+      // Lines may cross or touch at a few points, but never at three in a row.
+      is_on = points.map(point => passes_within(other, point, probe_offset / 100.0))
+      expect not List.filled_by(15, k => is_on[k] and is_on[k + 1] and is_on[k + 2]).has(true)
+    }
+  }
+
+  for drills in part.drills.chunks(2) {
+    holes = drill_holes(Part { ..part, drills })
+    alone = find_strokes(Scene(:front, part.blocks, holes)).filter(each => each.track is :seam(_))
+    expect is_covered(alone, at => at, strokes, 0.001)
+  }
+}
+
 // Two wide bores that cross, and small holes in every direction that are aimed at their seam.
 fn bored_part(edit rng: random.Rng) -> Part {
   side = Interval { low: 0, high: 400 }
