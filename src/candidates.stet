@@ -58,7 +58,7 @@ fn breakout_lines(hole: Shape, direction: Direction, other: Shape) -> List<Line>
 
 fn add_seams(edit seams: List<Seam>, upright: Shape, level: Shape) {
   for (u, v) in [(1.0, 1.0), (-1.0, 1.0), (-1.0, -1.0), (1.0, -1.0)] {
-    seam = Seam {
+    var seam = Seam {
       center: Point { u: upright.outline.u.middle(), v: level.outline.v.middle() },
       upright_radius: upright.depths.length() / 2.0,
       level_radius: level.depths.length() / 2.0,
@@ -66,8 +66,11 @@ fn add_seams(edit seams: List<Seam>, upright: Shape, level: Shape) {
       quarter: Point { u, v },
     }
 
-    if seam.extent().length() == 0.0 or seams.any(known => known.covers(seam)) { continue }
-    seams.retain(known => not seam.covers(known))
+    if seam.extent().length() == 0.0 { continue }
+    while seams.find_where(known => known.joined(seam) is not none) is some(at) {
+      seam = seams.remove(at).joined(seam) else panic("they share a stretch")
+    }
+
     seams.push(seam)
   }
 }

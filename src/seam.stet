@@ -51,7 +51,7 @@ pub fn Seam.bounds(self) -> Rect {
 }
 
 // Holes of different sizes can have seams that lie on one curve, if their axes meet.
-pub fn Seam.covers(self, other: Seam) -> Bool {
+fn Seam.covers(self, other: Seam) -> Bool {
   if @center != other.center or @quarter != other.quarter or @offset != other.offset {
     return false
   }
@@ -60,6 +60,31 @@ pub fn Seam.covers(self, other: Seam) -> Bool {
   (own, others) = (@squared_reach(0.0), other.squared_reach(0.0))
   own.u - own.v == others.u - others.v and own.u >= others.u
 }
+
+// One seam that runs along both, if they share a stretch.
+pub fn Seam.joined(self, other: Seam) -> Seam? {
+  if @covers(other) { return self }
+  if other.covers(self) { return other }
+  if not (@is_straight() and other.is_straight()) { return none }
+
+  slope = @quarter.u * @quarter.v
+  is_in_line = other.quarter.u * other.quarter.v == slope
+    and other.center.v - @center.v == slope * (other.center.u - @center.u)
+  (a, b) = (@bounds().u, other.bounds().u)
+  if not is_in_line or a.high <= b.low or b.high <= a.low { return none }
+
+  (low, high) = (min(a.low, b.low), max(a.high, b.high))
+  Seam {
+    center: Point { u: low, v: @center.v + slope * (low - @center.u) },
+    upright_radius: high - low,
+    level_radius: high - low,
+    offset: 0.0,
+    quarter: Point { u: 1.0, v: slope },
+  }
+}
+
+// Equal holes whose axes meet have a seam that's a diagonal from its center.
+fn Seam.is_straight(self) -> Bool { @offset == 0.0 and @upright_radius == @level_radius }
 
 // This is zero where the point is on the curve, and changes sign across it.
 pub fn Seam.side(self, point: Point) -> F64 {
