@@ -88,3 +88,9 @@ test "a part that's too fine to draw in one view still has its dimensions" {
   svg = draw_sheet("add 1970 10 1970 at 0 0 0\ndrill 2786 from front at 985 985 through", :a3, none)
   expect lettering(svg, "dimension") == ["1970", "1970", "10"]
 }
+
+test "the joint between two blocks loses no line of hatching" {
+  joined = "add 2071 10 5000 at 0 0 0\nadd 2929 10 5000 at 2071 0 0"
+  expect paths(draw_sheet(joined, :a3, none), "hatching").size
+    == paths(draw_sheet("add 5000 10 5000 at 0 0 0", :a3, none), "hatching").size
+}
