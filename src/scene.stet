@@ -150,14 +150,19 @@ pub fn Scene.cast(self, point: Point, flattens_crests: Bool = true) -> Ray {
 // Whether the line of sight stays clear of the slice and of the holes that lie across it.
 pub spec fn meets_only_flats(shapes: [Shape], point: Point) -> Bool {
   every shape in shapes {
-    shape.form is :added | :removed | :facing_hole or not shape.outline.surrounds(point)
+    shape.form is :added | :removed | :facing_hole or not is_over(shape.outline, point)
   }
+}
+
+// A joint belongs to the shape above it or to its right, so shapes that touch leave no crack.
+spec fn is_over(outline: Rect, point: Point) -> Bool {
+  outline.u.low <= point.u < outline.u.high and outline.v.low <= point.v < outline.v.high
 }
 
 // The last shape that reaches a place decides it. This leaves out lying holes.
 pub spec fn has_material(shapes: [Shape], point: Point, depth: Int) -> Bool {
   last = shapes.last() else return false
-  is_reached = last.outline.surrounds(point)
+  is_reached = is_over(last.outline, point)
     and (last.form != :facing_hole or last.facing_circle().surrounds(point))
     and ticks(last.depths.low) <= depth < ticks(last.depths.high)
   if is_reached {
