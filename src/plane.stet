@@ -87,6 +87,11 @@ pub fn Rect.surrounds(self, point: Point) -> Bool {
   @u.surrounds(point.u) and @v.surrounds(point.v)
 }
 
+// This takes in the left and bottom sides, so just one of two rectangles that adjoin holds a point.
+pub fn Rect.holds(self, point: Point) -> Bool {
+  @u.low <= point.u < @u.high and @v.low <= point.v < @v.high
+}
+
 pub fn Rect.touches(self, other: Rect) -> Bool { @u.touches(other.u) and @v.touches(other.v) }
 
 // The rectangles have to touch.

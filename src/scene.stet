@@ -128,7 +128,7 @@ pub fn Scene.cast(self, point: Point, flattens_crests: Bool = true) -> Ray {
 
   var ray = Ray()
   for shape in @shapes {
-    if not shape.outline.surrounds(point) { continue }
+    if not shape.outline.holds(point) { continue }
     match shape.form {
       :added => ray.add(shape.flat_span())
       :removed => ray.cut(shape.flat_span())
