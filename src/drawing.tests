@@ -74,6 +74,22 @@ test "a whole-number tip is accepted where a line meets a seam just beside it" {
   expect size_of(blocks + holes) == (2, 10, 1)
 }
 
+test "a huge part isn't refused for a speck at the end of a seam" {
+  part = """
+    add 1000000 1000000 1000000 at 0 0 0
+    add 400000 900000 10692 at 0 600000 300000
+    drill 900000 from left at 500000 1000000 depth 900000
+    drill 200000 from back at 0 100000 through
+    drill 400000 from back at 500000 600000 through
+    drill 600000 from right at 0 400000 through
+    drill 600000 from front at 300000 100000 through
+    drill 800000 from back at 0 1000000 depth 600000
+    drill 300000 from left at 0 600000 depth 500000
+    drill 1000000 from bottom at 0 900000 through
+    """
+  expect size_of(part) == (1_000_000, 1_500_000, 1_000_000)
+}
+
 test "a tip that's a thousandth off a whole number isn't rounded" {
   expect size_of("add 40 6 5 at 0 0 0\ndrill 9000 from top at 4536 3 through") fails Mistake {
     message: "drilling leaves the part running from 0 to 36.001 in X, so it has no whole-number size",

@@ -424,3 +424,11 @@ test "a part that's huge or far from the origin has the same lines" (
   expect is_covered(before, at => at * F64(factor) + F64(shift), after, 0.005 * F64(factor))
   expect is_covered(after, at => (at - F64(shift)) / F64(factor), before, 0.005)
 }
+
+test "no line of a huge part strays outside its blocks" (seed: Int, view: View) {
+  part = enlarged(part_from(seed), 80_000, 0)
+  outlines = part.blocks.map(block => view.outline(block.cuboid).grown(0.0001))
+  for stroke in find_strokes(Scene(view, part.blocks, drill_holes(part))) {
+    expect stroke.ends().all(end => outlines.any(outline => outline.surrounds(end)))
+  }
+}

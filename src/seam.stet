@@ -159,6 +159,9 @@ pub fn Seam.meetings(self, area: Rect, side: fn(Point) -> F64) -> List<F64> {
   exact = @turns() + [extent.low, extent.high]
   var found =
     exact + dips.filter(dip => exact.all(at => (dip - at).abs() > extent.length() / 1000.0))
+
+  // Near an end, the least change of depth moves the point too far for a piece to be examined.
+  blur = 64.0 * F64.epsilon() * (@offset + @upright_radius + @level_radius)
   for i in 1..samples.size {
     if is_below[i - 1] == is_below[i] { continue }
     var range = Range { low: samples[i - 1], high: samples[i] }
@@ -171,7 +174,7 @@ pub fn Seam.meetings(self, area: Rect, side: fn(Point) -> F64) -> List<F64> {
       }
     }
 
-    found.push(range.middle())
+    if exact.all(at => (range.middle() - at).abs() > blur) { found.push(range.middle()) }
   }
 
   found
