@@ -9,6 +9,11 @@
   number? No true whole-number dimension exists, so the part is refused. Such a tip is found in
   floating point, so one that's within 0.0001 of a whole number is taken to be at it.
 - **Do blind holes end in a drill point?** Here they have flat bottoms.
+- **Should a statement that removes nothing be refused?** A hole is, if it misses the part or is
+  wholly inside one other hole. One that several holes swallow between them, or that sticks out of
+  another only into the air, gets a note and may have no tag. A `cut` that misses is ignored.
+- **Where is a hole's mouth, if another hole took that face off?** Here it's where the face was. So
+  a note can put it outside the finished part, as at X = -4, with a depth that's partly air.
 
 ## Rules that must always hold
 1. No line appears where two blocks merge into one flat face.

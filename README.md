@@ -10,7 +10,8 @@ dimensions and a title block.
 
 The paper is `a4` to `a0`, or else `a3`. The scale is the largest standard one that fits, unless you
 give one. It exits with 1 for a mistake in the part or a scale that doesn't fit, 2 for a wrong
-option or unreadable input, and 3 if the drawing couldn't be written.
+option, unreadable input or an output that would overwrite the description, and 3 if the drawing
+couldn't be written.
 
 ## Describing a part
 
@@ -58,13 +59,14 @@ choosing the places, and the depth of a round wall are only tested.
   with no holes, and measuring such a part fails only if it has no material.
 - A hole starts where its drill first meets the blocks, and ends at the last material within its
   depth. It's THRU exactly when the drill would cut nothing more, and it's refused as a miss exactly
-  when it would cut nothing at all.
-- A note's text gives its hole's diameter, and THRU or its depth. Each position in the notes is the
-  mouth of one of the holes, from the measured left, front and bottom.
+  when it would cut nothing at all. Each hole is judged as if there were no others.
+- The wording that's made for a hole gives its diameter, and THRU or its depth. Each position that's
+  listed is the mouth of one of the holes, from the measured left, front and bottom.
 
-These start from the blocks and drills that were read, and end at the text that's passed to the SVG
-writer. An end with no clear cube is read from the views in floating point, which is only tested.
-So is that each hole is listed once, under its own note and tag.
+These start from the blocks and drills that were read. The three dimensions are proved as far as the
+text that's passed to the SVG writer, but the hole notes aren't. That they reach the sheet, with each
+hole listed once under its own wording, side and tag, is only tested. So is an end with no clear
+cube, which is read from the views in floating point.
 
 **Also proved**
 - Of the slices that are in the running, none has a higher count of cavities than the chosen one.
@@ -74,16 +76,18 @@ So is that each hole is listed once, under its own note and tag.
 
 **Only tested**
 - That every edge is drawn, and drawn once. Blocks are compared with a grid of cubes, and holes are
-  checked on random, crowded parts.
+  checked on random parts: crowded ones, cross-drilled ones, and wide bores among small holes.
+- That a hole is refused just when it's wholly inside another.
 - The size of a part whose ends were drilled off, against slices through random parts.
 - That each counted cavity has a line beside cut material in the section, and that no other slice
-  of a random part shows more.
+  of a random part shows more. That each cut face of a frame of thin bars is hatched.
 - The SVG file, which the tests read back as a viewer would: each line's place, curve and dashes,
   the hatching, the cutting plane, the center lines, the dimensions, notes and tags, and the title
   block. No test renders it, so how the lettering looks in a real font isn't checked.
-- The alignment of the views, and the reader and its messages.
+- The alignment of the views, the reader and its messages, and that `-o` spares the description.
 
 **Checked on every run:** that an end which is read from the views is within 0.0001 of a whole number.
 
-Curves use floating point, and a line that's shorter than 0.005 of a unit is left out. Hundreds of
-holes or 200 blocks take seconds. 500 scattered blocks, or 10,000 holes, take about a minute.
+Curves use floating point, and a line that's shorter than 0.005 of a unit is left out. Where two
+curves graze, a speck of line may be in the wrong style. Hundreds of holes or 200 blocks take seconds.
+500 scattered blocks, or 10,000 holes, take up to about a minute.
