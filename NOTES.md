@@ -1,17 +1,7 @@
 # Notes
 
 ## Open questions
-- **What is a cavity?** SPEC.md doesn't say. Here it's space that a slice shows and that can't be
-  seen from either side of that slice: a pocket, a slot, a sealed void, or a hole that's cut along
-  its length. So a slice across a plate's holes, which would repeat the top view, exposes none.
-  An opening between blocks still counts if a hole lets me see into it.
-- **What if a hole drills away a whole end of the part,** and leaves a tip that isn't at a whole
-  number? No true whole-number dimension exists, so the part is refused. Such a tip is found in
-  floating point, so one that's within 0.0001 of a whole number is taken to be at it.
-- **Do blind holes end in a drill point?** Here they have flat bottoms.
-- **Should a statement that removes nothing be refused?** A hole is, if it misses the part or is
-  wholly inside one other hole. One that several holes swallow between them, or that sticks out of
-  another only into the air, gets a note and may have no tag. A `cut` that misses is ignored.
+- **Should a `cut` that misses be refused?** Here it's ignored.
 - **Where is a hole's mouth, if another hole took that face off?** Here it's where the face was. So
   a note can put it outside the finished part, as at X = -4, with a depth that's partly air.
 
@@ -27,6 +17,9 @@
 
 ## Other rules
 - The views are in third-angle projection. The section is at the same scale, with no hidden lines.
+- A cavity is space that a slice shows and that can't be seen from either side of that slice: a
+  pocket, a slot, a sealed void, or a hole that's cut along its length. So a slice across a plate's
+  holes exposes none. An opening between blocks still counts if a hole lets me see into it.
 - Each hole that a slice cuts along its length is one cavity, and a counterbore counts with its hole,
   even in a slice that misses the hole. Each separate opening between the blocks is one more, whether
   cuts or added blocks made it.
@@ -40,8 +33,13 @@
 - No line is drawn where a hole's wall runs smoothly into a flat face, as at the end of a slot.
 - A hole's note gives what the drill really cuts: THRU if it leaves no material beyond it, and
   otherwise the depth to the last material that it cut. Depth is measured before any other hole.
+- Blind holes have flat bottoms.
 - Hole positions are printed from the finished part's left, front and bottom, not from 0 0 0.
-- A hole that misses the part, or lies wholly inside another hole in any direction, is refused.
+- A hole that misses the part, or lies wholly inside another hole in any direction, is refused. One
+  that several holes swallow between them, or that sticks out of another only into the air, keeps
+  its note and may have no tag, since drilling it does no harm.
+- A part with no whole-number size is refused, as when a hole drills away a whole end and leaves a
+  tip. A tip that's within 0.0001 of a whole number is at it.
 - A part with no material is refused. One that's in separate pieces is drawn as it is.
 - A line ends at LF, CR LF, a lone CR, or any other of Unicode's line breaks.
 - `units` and each title block field may be given once. A field that isn't given is left blank.

@@ -35,7 +35,9 @@ X runs to the right, Y to the back and Z up. Numbers are whole, and at most 1,00
 | `units mm`, `units inch`, `units thou` | The default is mm. A thou is 0.001 inch. |
 | `title`, `material`, `author`, `date`, `number` | The rest of the line, even a `#`, goes in the title block. |
 
-Holes may cross, overlap and break out of a side. [NOTES.md](NOTES.md) says what counts as a cavity.
+Holes may cross, overlap and break out of a side. One that's wholly inside another is refused, but
+one that several others swallow between them keeps its note, and may have no tag in the views.
+[NOTES.md](NOTES.md) says what counts as a cavity.
 
 ## How sure it is
 
