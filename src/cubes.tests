@@ -29,6 +29,30 @@ pub fn is_full(blocks: [Block], x: Int, y: Int, z: Int) -> Bool {
   last is some(block) and block.action == :add
 }
 
+// Whether the block is a cut that finds no full cube, after the earlier ones.
+pub fn is_idle_cut(earlier: [Block], block: Block) -> Bool {
+  box = block.cuboid
+  for x in box.x.low..box.x.high {
+    for y in box.y.low..box.y.high {
+      for z in box.z.low..box.z.high {
+        if is_full(earlier, x, y, z) { return false }
+      }
+    }
+  }
+
+  block.action == :cut
+}
+
+// These leave the same material.
+pub fn without_idle_cuts(blocks: [Block]) -> List<Block> {
+  var kept = List<Block>()
+  for block in blocks {
+    if not is_idle_cut(kept, block) { kept.push(block) }
+  }
+
+  kept
+}
+
 // The cube that's `step` cubes away from someone who looks at the grid from this side.
 pub fn is_full_from(view: View, blocks: [Block], u: Int, v: Int, step: Int) -> Bool {
   match view {

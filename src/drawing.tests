@@ -1,5 +1,5 @@
 import random
-import ./cubes { SmallBlock, blocks_of, grid_size }
+import ./cubes { SmallBlock, blocks_of, grid_size, without_idle_cuts }
 import ./cross_sections { has_material_at }
 import ./drilled_parts { enlarged, nibbled_part }
 import ./measure { drawn_extent }
@@ -28,7 +28,7 @@ fn covering(cells: [Int]) -> Interval? {
 }
 
 test "the bounds are those of the full cubes" (small: List<SmallBlock>) {
-  part = Part { blocks: blocks_of(small) }
+  part = Part { blocks: without_idle_cuts(blocks_of(small)) }
   var full = List<(Int, Int, Int)>()
   for x in 0..grid_size {
     for y in 0..grid_size {

@@ -1,7 +1,7 @@
 // Checks the edges of random parts, whose holes are crowded enough to cross, touch and break out.
 import random
 import ./candidates { candidate_tracks }
-import ./cubes { is_full }
+import ./cubes { is_full, without_idle_cuts }
 import ./edges { Stroke, find_strokes }
 import ./holes { drill_holes }
 import ./part { Axis, Block, Cuboid, Drill, Face, Hole, Interval, Part }
@@ -30,6 +30,7 @@ pub fn random_part(edit rng: random.Rng) -> Part {
     part.blocks.push(Block { action: if rng.chance(0.6) { :cut } else { :add }, cuboid })
   }
 
+  part.blocks = without_idle_cuts(part.blocks)
   for line in 0..rng.between(1, 6) {
     add_if_accepted(edit part, Drill {
       line,
@@ -56,6 +57,7 @@ pub fn nibbled_part(edit rng: random.Rng) -> Part {
     part.blocks.push(Block { action: if i == 2 { :cut } else { :add }, cuboid })
   }
 
+  part.blocks = without_idle_cuts(part.blocks)
   for line in 0..rng.between(1, 6) {
     add_if_accepted(edit part, Drill {
       line,

@@ -1,5 +1,5 @@
 import random
-import ./cubes { SmallBlock, SmallDrill, blocks_of, drill_of, grid_size }
+import ./cubes { SmallBlock, SmallDrill, blocks_of, drill_of, grid_size, without_idle_cuts }
 import ./part { Face }
 import ./reader { read_part }
 
@@ -78,7 +78,7 @@ test "a hole spans the layers of cubes that its drill cuts" (
   small: List<SmallBlock>,
   small_drill: SmallDrill,
 ) {
-  (blocks, drill) = (blocks_of(small), drill_of(small_drill))
+  (blocks, drill) = (without_idle_cuts(blocks_of(small)), drill_of(small_drill))
   var layers =
     List.filled_by(grid_size, layer => Int(layer)).filter(layer => cuts_cubes(blocks, drill, layer))
   if drill.face is :right | :back | :top { layers.reverse() }

@@ -1,4 +1,4 @@
-import ./cubes { SmallBlock, blocks_of }
+import ./cubes { SmallBlock, blocks_of, without_idle_cuts }
 import ./drilled_parts { describe }
 import ./part { Part }
 
@@ -52,7 +52,7 @@ test "the sheet gets longer if the notes need another column" {
 
 test "any part's sheet prints its measurements" (small: List<SmallBlock>, paper: Paper) {
   solid = small + [SmallBlock { is_cut: false, x: (2, 1), y: (2, 1), z: (2, 1) }]
-  part = Part { blocks: blocks_of(solid) }
+  part = Part { blocks: without_idle_cuts(blocks_of(solid)) }
   bounds = Drawing(part).bounds
   expect lettering(draw_sheet(describe(part), paper, none), "dimension")
     == ["{bounds.x.length()}", "{bounds.z.length()}", "{bounds.y.length()}"]
