@@ -14,9 +14,10 @@ fn interval(start_and_side: (Start, Side)) -> Interval {
 }
 
 pub fn blocks_of(small: [SmallBlock]) -> List<Block> {
-  small.map(block => Block {
-    action: if block.is_cut { :cut } else { :add },
-    cuboid: Cuboid { x: interval(block.x), y: interval(block.y), z: interval(block.z) },
+  List.filled_by(small.size, i => Block {
+    line: i + 1,
+    action: if small[i].is_cut { :cut } else { :add },
+    cuboid: Cuboid { x: interval(small[i].x), y: interval(small[i].y), z: interval(small[i].z) },
   })
 }
 

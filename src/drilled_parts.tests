@@ -16,18 +16,22 @@ fn random_interval(edit rng: random.Rng) -> Interval {
   Interval { low, high: rng.between(low + 1, size) }
 }
 
+fn plain_cube(length: Int) -> Part {
+  side = Interval { low: 0, high: length }
+  Part { blocks: [Block { line: 0, action: :add, cuboid: Cuboid { x: side, y: side, z: side } }] }
+}
+
 // A cube with some cuts and additions, and with holes that the program accepts.
 pub fn random_part(edit rng: random.Rng) -> Part {
-  side = Interval { low: 0, high: size - 2 }
-  var part = Part { blocks: [Block { action: :add, cuboid: Cuboid { x: side, y: side, z: side } }] }
-  for _ in 0..rng.below(4) {
+  var part = plain_cube(size - 2)
+  for line in 0..rng.below(4) {
     cuboid = Cuboid {
       x: random_interval(edit rng),
       y: random_interval(edit rng),
       z: random_interval(edit rng),
     }
 
-    part.blocks.push(Block { action: if rng.chance(0.6) { :cut } else { :add }, cuboid })
+    part.blocks.push(Block { line, action: if rng.chance(0.6) { :cut } else { :add }, cuboid })
   }
 
   part.blocks = without_idle_cuts(part.blocks)
@@ -47,14 +51,14 @@ pub fn random_part(edit rng: random.Rng) -> Part {
 // A few small blocks, with holes that are wide enough to take off their corners and ends.
 pub fn nibbled_part(edit rng: random.Rng) -> Part {
   var part = Part {}
-  for i in 0..rng.between(1, 3) {
+  for line in 0..rng.between(1, 3) {
     cuboid = Cuboid {
       x: random_interval(edit rng),
       y: random_interval(edit rng),
       z: random_interval(edit rng),
     }
 
-    part.blocks.push(Block { action: if i == 2 { :cut } else { :add }, cuboid })
+    part.blocks.push(Block { line, action: if line == 2 { :cut } else { :add }, cuboid })
   }
 
   part.blocks = without_idle_cuts(part.blocks)
@@ -80,7 +84,7 @@ pub fn part_from(seed: Int) -> Part {
 // Bars that are one unit thick, on a lattice. `places` has the five places for them on each axis.
 pub fn random_frame(seed: Int, places: [Int]) -> Part {
   var rng = random.new(seed), part = Part {}
-  for _ in 0..rng.between(3, 20) {
+  for line in 0..rng.between(3, 20) {
     along = rng.below(3)
     sides = List.filled_by(3, axis => {
       first = rng.below(3) * 2
@@ -89,6 +93,7 @@ pub fn random_frame(seed: Int, places: [Int]) -> Part {
     })
 
     part.blocks.push(Block {
+      line,
       action: :add,
       cuboid: Cuboid { x: sides[0], y: sides[1], z: sides[2] },
     })
@@ -285,8 +290,7 @@ test "each line is right all along its length, and is drawn once" (seed: Int, vi
 
 // Pairs of holes whose axes meet. They come in two sizes, so that their seams often line up.
 fn cross_drilled_part(edit rng: random.Rng) -> Part {
-  side = Interval { low: 0, high: 30 }
-  var part = Part { blocks: [Block { action: :add, cuboid: Cuboid { x: side, y: side, z: side } }] }
+  var part = plain_cube(30)
   for line in 0..3 {
     (x, y, z) = (rng.between(12, 16), 10 * line + 5, rng.between(12, 16))
     drills: List<(Face, (Int, Int))> = [(:top, (x, y)), (:left, (y, z))]
@@ -323,8 +327,7 @@ test "no two lines share a stretch, and no seam is lost by that" (seed: Int) {
 
 // Two wide bores that cross, and small holes in every direction that are aimed at their seam.
 fn bored_part(edit rng: random.Rng) -> Part {
-  side = Interval { low: 0, high: 400 }
-  var part = Part { blocks: [Block { action: :add, cuboid: Cuboid { x: side, y: side, z: side } }] }
+  var part = plain_cube(400)
   (upright, level) = (rng.between(100, 300), rng.between(100, 300))
   offset = if rng.chance(0.3) { 0 } else { rng.between(-60, 60) }
   part.drills = [

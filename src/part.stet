@@ -46,7 +46,7 @@ pub fn Cuboid.along(self, axis: Axis) -> Interval {
 
 pub type Action = add | cut
 
-pub data Block { action: Action, cuboid: Cuboid }
+pub data Block { line: Int, action: Action, cuboid: Cuboid }
 
 // The side that a drill comes from. `heading` is 1 if it then travels up its axis, and -1 if down.
 pub table Face | axis: Axis | heading: Int {

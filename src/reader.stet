@@ -72,7 +72,7 @@ fn Statement.block(self, action: Action, words: [Str]) -> Block {
   [_, width, depth, height, "at", x, y, z] =
     words else fail @mistake("expected '{action.name} WIDTH DEPTH HEIGHT at X Y Z'")
   cuboid = Cuboid { x: @interval(x, width), y: @interval(y, depth), z: @interval(z, height) }
-  Block { action, cuboid }
+  Block { line: @line, action, cuboid }
 }
 
 fn Statement.drill(self, words: [Str]) -> Drill {

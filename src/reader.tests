@@ -11,12 +11,12 @@ test "a block has a size and a corner" {
   }
 
   expect read_part("add 4 5 6 at -1 0 2\ncut 4 5 6 at -1 0 2").blocks
-    == [Block { action: :add, cuboid }, Block { action: :cut, cuboid }]
+    == [Block { line: 1, action: :add, cuboid }, Block { line: 2, action: :cut, cuboid }]
 }
 
 test "comments, blank lines and an editor's habits are ignored" {
   expect read_part("\u{feff}# base\r\n\r\n\tadd  1 2 3 at 0 0 0 # plate\r\n")
-    == read_part("add 1 2 3 at 0 0 0")
+    == read_part("\n\nadd 1 2 3 at 0 0 0")
 }
 
 test "a mistake names its line" {

@@ -222,6 +222,7 @@ fn model_cavities(blocks: [Block], holes: [Hole], view: View, depth: F64) -> Map
 const all_of_it = Interval { low: -99, high: 99 }
 
 const everywhere = Block {
+  line: 1,
   action: :add,
   cuboid: Cuboid { x: all_of_it, y: all_of_it, z: all_of_it },
 }
