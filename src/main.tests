@@ -61,3 +61,61 @@ test "a description that's read from standard input isn't overwritten" with scen
     expect read_file("plate") == plate
   })
 }
+
+// Nothing is printed, and nothing is saved.
+fn expect_refusal(description: Str, message: Str) {
+  write_file("old.svg", "old")
+  expect run_command("", input: description) == refusal(1, message)
+  expect run_command("-o old.svg", input: description) == refusal(1, message)
+  expect read_file("old.svg") == "old"
+}
+
+fn expect_drawing(description: Str) {
+  write_file("p.part", description)
+  expect run_command("p.part -o p.svg") == CommandResult {}
+  expect read_file("p.svg") == draw_sheet(description, :a3, none)
+}
+
+const slab = "add 80 40 10 at 0 0 0\n"
+
+test "a cut that removes nothing is refused" with scenarios {
+  with_tool(() => {
+    // These touch a face, an edge and a corner, and the last one misses.
+    for place in ["25 10 10", "80 10 10", "80 40 10", "25 10 11"] {
+      expect_refusal(slab + "cut 30 20 4 at {place}\n", "line 2: this cut removes nothing")
+    }
+
+    expect_refusal("cut 30 20 4 at 25 10 6\n" + slab, "line 1: this cut removes nothing")
+  })
+}
+
+test "the first such cut comes after a badly written line, and before a hole" with scenarios {
+  part = """
+    add 80 40 10 at 0 0 0
+    drill 5 from top at 200 200 through
+    cut 20 20 4 at 10 10 6
+    cut 20 20 4 at 30 10 6
+    cut 10 10 9 at 25 15 6
+    cut 5 5 5 at 90 0 0
+    """
+  with_tool(() => {
+    expect_refusal(part, "line 5: this cut removes nothing")
+    expect_refusal(part + "\ncut 1", "line 7: expected 'cut WIDTH DEPTH HEIGHT at X Y Z'")
+    expect_refusal(slab + "cut 99 99 99 at 0 0 0\n".repeat(2), "line 3: this cut removes nothing")
+  })
+}
+
+test "a cut that removes anything is drawn, whatever comes after it" with scenarios {
+  part = """
+    add 80 40 10 at 0 0 0
+    cut 50 50 50 at 79 39 9
+    add 1 1 1 at 79 39 9
+    add 5 5 5 at 0 0 0
+    cut 2 2 2 at 19 19 8
+    drill 10 from top at 20 20 through
+    """
+  with_tool(() => {
+    expect_drawing(part)
+    expect_drawing(slab + "cut 2 2 2 at 9 9 8\ncut 8 8 4 at 6 6 6\n")
+  })
+}
