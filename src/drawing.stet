@@ -4,10 +4,11 @@ import ./edges { Stroke, find_strokes }
 import ./holes { are_drilled, drill_holes }
 import ./measure { is_measured, measure }
 import ./part { Cuboid, Hole, Part }
+import ./reader { Mistake }
 import ./scene { Scene, View }
 import ./section { Section }
 import ./slice { Slice, choose_section }
-import ./solid { Cube, Solid, is_full }
+import ./solid { Cube, Solid, has_idle_cut, is_first_idle_cut, is_full }
 
 pub data Drawing {
   bounds: Cuboid,  // The finished part's, which a cut may have made smaller than its blocks'.
@@ -19,8 +20,16 @@ pub data Drawing {
 
 pub fn Drawing.new(part: Part) -> Drawing {
   claim if succeeds { is_drawing_of(part, result) }
-  claim if part.drills.is_empty() {
+  claim if part.drills.is_empty() and not has_idle_cut(part.blocks) {
     succeeds == any cube: Cube { is_full(part.blocks, cube) }
+  }
+
+  // No cut is silently lost, whatever else is wrong with the part.
+  claim if has_idle_cut(part.blocks) { fails }
+  claim every at, block in part.blocks {
+    if is_first_idle_cut(part.blocks, at) {
+      fails Mistake { line: some(line), .. } and line == block.line
+    }
   }
 
   solid = Solid(part.blocks)

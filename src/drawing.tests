@@ -3,8 +3,8 @@ import ./cubes { SmallBlock, blocks_of, grid_size, without_idle_cuts }
 import ./cross_sections { has_material_at }
 import ./drilled_parts { enlarged, nibbled_part }
 import ./measure { drawn_extent }
-import ./part { Axis, Interval }
-import ./reader { Mistake, read_part }
+import ./part { Axis, Block, Interval }
+import ./reader { read_part }
 
 fn size_of(text: Str) -> (Int, Int, Int) {
   bounds = Drawing(read_part(text)).bounds
@@ -21,6 +21,23 @@ test "a part with no material is refused" {
   expect size_of(
     each("", "cut 1 1 1 at 0 0 0", "add 1 1 1 at 0 0 0\ncut 1 1 1 at 0 0 0")
   ) fails Mistake { line: none, .. }
+}
+
+test "the first cut that finds no full cube is refused, and no other" (small: List<SmallBlock>) {
+  blocks = blocks_of(small)
+  var kept = List<Block>()
+  for at, block in blocks {
+    if cubes.is_idle_cut(kept, block) {
+      expect Drawing(Part { blocks: kept + blocks[at..] }) fails Mistake {
+        line: block.line,
+        message: "this cut removes nothing",
+      }
+    } else {
+      kept.push(block)
+    }
+  }
+
+  expect Solid(kept).blocks == kept
 }
 
 fn covering(cells: [Int]) -> Interval? {

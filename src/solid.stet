@@ -25,6 +25,21 @@ pub spec fn is_full(blocks: [Block], cube: Cube) -> Bool {
   is_full(blocks[..blocks.size - 1], cube)
 }
 
+// A cut is idle if the blocks above it have left no material in its place.
+pub spec fn is_idle_cut(blocks: [Block], at: Int) -> Bool {
+  0 <= at < blocks.size and blocks[at].action == :cut and not any cube: Cube {
+    is_full(blocks[..at], cube) and contains(blocks[at].cuboid, cube)
+  }
+}
+
+pub spec fn has_idle_cut(blocks: [Block]) -> Bool {
+  any at in 0..blocks.size { is_idle_cut(blocks, at) }
+}
+
+pub spec fn is_first_idle_cut(blocks: [Block], at: Int) -> Bool {
+  is_idle_cut(blocks, at) and every earlier in 0..at { not is_idle_cut(blocks, earlier) }
+}
+
 pub spec fn covers(pieces: [Cuboid], cube: Cube) -> Bool {
   any piece in pieces { contains(piece, cube) }
 }
