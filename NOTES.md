@@ -1,7 +1,6 @@
 # Notes
 
 ## Open questions
-- **Should a `cut` that misses be refused?** Here it's ignored.
 - **Where is a hole's mouth, if another hole took that face off?** Here it's where the face was. So
   a note can put it outside the finished part, as at X = -4, with a depth that's partly air.
 
@@ -14,6 +13,7 @@
 6. No slice exposes more cavities than the one that's drawn, each one that's counted shows in the
    section, and only cut material is hatched.
 7. A mistake in my description is reported, and never turned into a drawing.
+8. A cut is refused exactly when it removes nothing at its turn.
 
 ## Other rules
 - The views are in third-angle projection. The section is at the same scale, with no hidden lines.
@@ -35,6 +35,8 @@
   otherwise the depth to the last material that it cut. Depth is measured before any other hole.
 - Blind holes have flat bottoms.
 - Hole positions are printed from the finished part's left, front and bottom, not from 0 0 0.
+- A `cut` is judged against what the blocks above it have left, and holes play no part. Touching a
+  face, an edge or a corner removes nothing. An `add` that adds nothing is allowed.
 - A hole that misses the part, or lies wholly inside another hole in any direction, is refused. One
   that several holes swallow between them, or that sticks out of another only into the air, keeps
   its note and may have no tag, since drilling it does no harm.

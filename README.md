@@ -29,7 +29,7 @@ X runs to the right, Y to the back and Z up. Numbers are whole, and at most 1,00
 
 | Statement | Meaning |
 |-|-|
-| `add W D H at X Y Z`, `cut W D H at X Y Z` | Adds or removes a block. They apply in order, so a later `add` can fill a cut. |
+| `add W D H at X Y Z`, `cut W D H at X Y Z` | Adds or removes a block. They apply in order, so a later `add` can fill a cut. A `cut` that removes nothing at its turn is refused. |
 | `drill DIAMETER from SIDE at A B through` | Drills a hole, after all the blocks. `A B` is X Y from the `top` or `bottom`, X Z from the `front` or `back`, and Y Z from the `left` or `right`. |
 | `drill DIAMETER from SIDE at A B depth N` | The same, to a flat bottom that's N below where the drill first touches. Two holes on one axis make a counterbore. |
 | `units mm`, `units inch`, `units thou` | The default is mm. A thou is 0.001 inch. |

@@ -18,9 +18,12 @@ test "the size is what's left after the cuts" {
 }
 
 test "a part with no material is refused" {
-  expect size_of(
-    each("", "cut 1 1 1 at 0 0 0", "add 1 1 1 at 0 0 0\ncut 1 1 1 at 0 0 0")
-  ) fails Mistake { line: none, .. }
+  expect size_of(each("", "add 1 1 1 at 0 0 0\ncut 1 1 1 at 0 0 0")) fails Mistake {
+    line: none,
+    ..,
+  }
+
+  expect size_of("cut 1 1 1 at 0 0 0") fails Mistake { line: 1, .. }
 }
 
 test "the first cut that finds no full cube is refused, and no other" (small: List<SmallBlock>) {

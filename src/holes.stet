@@ -1,11 +1,11 @@
 // Works out where each drill starts and stops, so that a hole's note states what the model has.
 import ./part { Axis, Block, Cuboid, Drill, Hole, Interval, Part }
 import ./reader { Mistake }
-import ./solid { Cube, Solid, contains, has_volume, is_full }
+import ./solid { Cube, Solid, contains, has_idle_cut, has_volume, is_full }
 
 pub fn drill_holes(part: Part) -> List<Hole> {
   claim if succeeds { are_drilled(part, result) }
-  claim if part.drills.is_empty() { succeeds }
+  claim if part.drills.is_empty() { fails == has_idle_cut(part.blocks) }
 
   solid = Solid(part.blocks)
   var holes = List<Hole>()

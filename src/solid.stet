@@ -1,5 +1,6 @@
 // What the blocks leave, before any drilling. It's all in whole numbers, so it's exact.
 import ./part { Axis, Block, Cuboid, Interval }
+import ./reader { Mistake }
 
 // The unit cube that has this lowest corner.
 pub data Cube { x: Int, y: Int, z: Int }
@@ -50,13 +51,28 @@ pub type Solid { pub readonly blocks: List<Block>, pub readonly pieces: List<Cub
   claim every cube: Cube { covers(@pieces, cube) == is_full(@blocks, cube) }
 
 pub fn Solid.new(blocks: [Block]) -> Solid {
-  claim result.blocks == blocks
+  claim if succeeds { result.blocks == blocks }
+  claim fails == has_idle_cut(blocks)
+  claim every at, block in blocks {
+    if is_first_idle_cut(blocks, at) {
+      fails Mistake { line: some(line), .. } and line == block.line
+    }
+  }
 
   var pieces = List<Cuboid>()
-  for block in blocks {
+  for at, block in blocks {
+    invariant every cube: Cube { covers(pieces, cube) == is_full(blocks[..at], cube) }
+    invariant every earlier in 0..at { not is_idle_cut(blocks, earlier) }
+
     match block.action {
       :add => add(edit pieces, block.cuboid)
-      :cut => pieces = without(pieces, block.cuboid)
+      :cut => {
+        if not overlaps(pieces, block.cuboid) {
+          fail Mistake { line: block.line, message: "this cut removes nothing" }
+        }
+
+        pieces = without(pieces, block.cuboid)
+      }
     }
   }
 
@@ -144,6 +160,16 @@ fn add(edit pieces: List<Cuboid>, added: Cuboid) {
   }
 
   if has_volume(added) { pieces.push(added) }
+}
+
+fn overlaps(pieces: [Cuboid], cuboid: Cuboid) -> Bool {
+  claim result == any cube: Cube { covers(pieces, cube) and contains(cuboid, cube) }
+
+  piece = pieces.first_where(each => has_volume(common(each, cuboid))) else return false
+  spec both = common(piece, cuboid)
+  spec corner = Cube { x: both.x.low, y: both.y.low, z: both.z.low }
+  prove covers(pieces, corner) and contains(cuboid, corner)
+  true
 }
 
 fn without(pieces: [Cuboid], removed: Cuboid) -> List<Cuboid> {
