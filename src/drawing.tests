@@ -5,6 +5,7 @@ import ./drilled_parts { enlarged, nibbled_part }
 import ./measure { drawn_extent }
 import ./part { Axis, Block, Interval }
 import ./reader { read_part }
+import ./trimmed_parts { drawable, finished_size }
 
 fn size_of(text: Str) -> (Int, Int, Int) {
   bounds = Drawing(read_part(text)).bounds
@@ -141,11 +142,6 @@ fn sliced_extent(part: Part, holes: [Hole], axis: Axis) -> Sliced? {
   }
 }
 
-fn bounds_of(part: Part) -> List<Interval>? {
-  bounds = Drawing(part).bounds catch _ { return none }
-  Axis.all.map(axis => bounds.along(axis))
-}
-
 test "a drilled part's size is what slices through it find, or else it's refused" (seed: Int) {
   var rng = random.new(seed)
   part = nibbled_part(edit rng)
@@ -156,15 +152,18 @@ test "a drilled part's size is what slices through it find, or else it's refused
     return
   }
 
-  if bounds_of(part) is none and not sliced.all(each => each.is_certain) { return }
-  sides = sliced.map(each => each.extent)
-  expect bounds_of(part) == sides
+  accepted = drawable(part) else {
+    expect not sliced.all(each => each.is_certain)
+    return
+  }
 
   // Rounding is coarsest for the largest numbers.
-  for (factor, shift) in [(80_000, 0), (1, 999_980)] {
-    expect bounds_of(enlarged(part, factor, shift)) == sides.map(side => Interval {
-      low: side.low * factor + shift,
-      high: side.high * factor + shift,
+  for (factor, shift) in [(1, 0), (80_000, 0), (1, 999_980)] {
+    bounds = finished_size(enlarged(part, factor, shift))
+    expect Drawing(enlarged(accepted, factor, shift)).bounds == bounds
+    expect Axis.all.map(axis => bounds.along(axis)) == sliced.map(each => Interval {
+      low: each.extent.low * factor + shift,
+      high: each.extent.high * factor + shift,
     })
   }
 }

@@ -10,6 +10,7 @@ import ./ray { Visibility }
 import ./reader { read_part }
 import ./scene { View }
 import ./sheet { draw_sheet }
+import ./trimmed_parts { drawable }
 
 // One picture on the sheet. It maps points by the scale that the title block states.
 pub data Picture {
@@ -87,9 +88,7 @@ fn stated_scale(printout: Printout) -> F64 {
 
 // This is none if the part was drilled down to a tip, or to nothing.
 pub fn random_sample(seed: Int, paper: Paper) -> Sample? {
-  part = part_from(seed)
-  _ = Drawing(part) catch _ { return none }
-  Sample(describe(part), paper)
+  Sample(describe(try drawable(part_from(seed))), paper)
 }
 
 // It has hidden lines, whole and partial circles, and seams both solid and dashed.

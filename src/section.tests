@@ -6,6 +6,7 @@ import ./drilled_parts {
 }
 import ./plane { ranges_between }
 import ./reader { read_part }
+import ./trimmed_parts { drawable }
 
 test "a section shows a void in solid lines, and leaves it unhatched" {
   section = Drawing(read_part("add 8 8 8 at 0 0 0\ncut 4 4 4 at 2 2 2")).section
@@ -32,8 +33,8 @@ test "a cut face that lies between two lines of hatching gets one of its own" {
 
 test "hatching covers the cut material, and nothing else" (seed: Int) {
   var rng = random.new(seed)
-  part = random_part(edit rng)
-  drawing = Drawing(part) catch _ { return }  // It was drilled down to a tip, or to nothing.
+  part = drawable(random_part(edit rng)) else return
+  drawing = Drawing(part)
   (view, depth, outline) = (drawing.slice.view, drawing.slice.depth, drawing.section.outline)
   span = outline.u.length() + outline.v.length()
   lines = drawing.section.hatching(span / 20.0)
@@ -51,10 +52,8 @@ test "hatching covers the cut material, and nothing else" (seed: Int) {
 
 test "a section has every edge that's seen beyond the slice, and no hidden ones" (seed: Int) {
   var rng = random.new(seed)
-  part = random_part(edit rng)
-
-  // It was drilled down to a tip, or to nothing.
-  section = Drawing(part).section catch _ { return }
+  part = drawable(random_part(edit rng)) else return
+  section = Drawing(part).section
   expect section.strokes.all(stroke => stroke.visibility == :visible)
   for _ in 0..200 {
     (place, visibility) =

@@ -7,6 +7,7 @@ import ./drilled_parts {
 import ./holes { drill_holes }
 import ./part { Interval }
 import ./reader { read_part }
+import ./trimmed_parts { drawable }
 
 fn chosen(text: Str) -> (View, F64, Int) {
   slice = Drawing(read_part(text)).slice
@@ -228,8 +229,8 @@ const everywhere = Block {
 }
 
 test "each cavity that's counted has a line beside cut material in the section" (seed: Int) {
-  part = part_from(seed)
-  drawing = Drawing(part) catch _ { return }  // It was drilled down to a tip, or to nothing.
+  part = drawable(part_from(seed)) else return
+  drawing = Drawing(part)
   shown = model_cavities(part.blocks, drawing.holes, drawing.slice.view, drawing.slice.depth)
   expect shown.size == drawing.slice.cavities
   for _, place in shown {
@@ -244,8 +245,8 @@ fn is_worth_cutting(blocks: [Block], holes: [Hole], view: View, depth: F64) -> B
 
 test "no slice exposes more cavities than the chosen one" (seed: Int) {
   var rng = random.new(seed)
-  part = part_from(seed)
-  drawing = Drawing(part) catch _ { return }  // It was drilled down to a tip, or to nothing.
+  part = drawable(part_from(seed)) else return
+  drawing = Drawing(part)
   var most = 0
   for view in View.all {
     extent = drawing.bounds.along(view.away)
