@@ -38,6 +38,11 @@ test "like holes share a note, and positions are from the finished part's corner
   ]
 }
 
+test "a hole that breaks out of a side may have a position below 0" {
+  expect notes("add 40 10 10 at 0 0 0\ndrill 6 from top at 20 -1 depth 4")
+    == [["Ø6 DEEP 4, FROM TOP", "H1 20 -1 10"]]
+}
+
 test "a part with no holes has no notes" { expect notes("add 1 1 1 at 0 0 0").is_empty() }
 
 test "a long list loses no hole, and each column starts with a note" {

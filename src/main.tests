@@ -119,3 +119,51 @@ test "a cut that removes anything is drawn, whatever comes after it" with scenar
     expect_drawing(slab + "cut 2 2 2 at 9 9 8\ncut 8 8 4 at 6 6 6\n")
   })
 }
+
+const bar = "add 40 10 10 at 0 0 0\n"
+const faced_bar = bar + "drill 20 from left at 5 5 depth 4\n"
+
+// This leaves the bar running from 12 to 40.
+const scoop = "drill 26 from top at 0 5 through\n"
+
+fn outside(line: Int, verb: Str, low: Int) -> Text {
+  "line {line}: this hole {verb} outside the finished part, which runs from {low} to 40 in X, so the blocks should be trimmed to the finished size"
+}
+
+test "a hole that starts or ends outside the finished part is refused" with scenarios {
+  with_tool(() => {
+    expect_refusal(faced_bar + "drill 4 from left at 5 5 depth 10\n", outside(2, "starts", 4))
+    expect_refusal(bar + scoop + "drill 4 from left at 5 5 depth 20\n", outside(3, "starts", 12))
+    expect_refusal(bar + scoop + "drill 4 from left at 5 5 through\n", outside(3, "starts", 12))
+    expect_refusal(bar + scoop + "drill 4 from right at 5 5 depth 35\n", outside(3, "ends", 12))
+    expect_refusal(bar + scoop + "drill 4 from right at 5 5 depth 29\n", outside(3, "ends", 12))
+  })
+}
+
+test "a hole may reach an end of the finished part, or go through it" with scenarios {
+  with_tool(() => {
+    expect_drawing(bar + scoop + "drill 4 from right at 5 5 through\n")
+    expect_drawing(bar + scoop + "drill 4 from right at 5 5 depth 40\n")
+    expect_drawing(bar + scoop + "drill 4 from right at 5 5 depth 28\n")
+    expect_drawing("add 28 10 10 at 12 0 0\n" + scoop + "drill 4 from left at 5 5 depth 8\n")
+  })
+}
+
+test "such a hole comes after the description's other mistakes, and before the scale"
+    with scenarios {
+  with_tool(() => {
+    expect_refusal(
+      faced_bar + "drill 1 from top at 99 0 through\n",
+      "line 3: this hole misses the part",
+    )
+    expect_refusal(
+      faced_bar + "drill 1 from left at 5 5 depth 1\n",
+      "line 3: this hole removes nothing, as it's inside the one on line 2",
+    )
+    expect_refusal(
+      faced_bar + "drill 200 from front at 20 105 through\n",
+      "drilling leaves the part running from 0 to 7.0204 in Z, so it has no whole-number size",
+    )
+    expect run_command("--scale 99:1", input: faced_bar) == refusal(1, outside(2, "starts", 4))
+  })
+}
