@@ -1,7 +1,7 @@
 // All that the drawing says about a part, in the model's units. Nothing here knows the page scale,
 // so the scale can't change a measurement.
 import ./edges { Stroke, find_strokes }
-import ./holes { are_drilled, drill_holes }
+import ./holes { are_drilled, drill_holes, stays_within }
 import ./measure { is_measured, measure }
 import ./part { Cuboid, Hole, Part }
 import ./reader { Mistake }
@@ -45,10 +45,11 @@ pub fn Drawing.new(part: Part) -> Drawing {
   Drawing { bounds, holes, views, slice, section }
 }
 
-// Its holes and its overall size are those of the described part.
+// Its holes and its overall size are those of the described part, and agree with each other.
 pub spec fn is_drawing_of(part: Part, drawing: Drawing) -> Bool {
   are_drilled(part, drawing.holes)
     and is_measured(part.blocks, drawing.holes, :x, drawing.bounds.x)
     and is_measured(part.blocks, drawing.holes, :y, drawing.bounds.y)
     and is_measured(part.blocks, drawing.holes, :z, drawing.bounds.z)
+    and every hole in drawing.holes { stays_within(hole, drawing.bounds) }
 }

@@ -5,7 +5,7 @@ import ./drilled_parts { enlarged, nibbled_part }
 import ./measure { drawn_extent }
 import ./part { Axis, Block, Interval }
 import ./reader { read_part }
-import ./trimmed_parts { drawable, finished_size }
+import ./trimmed_parts { drawable, finished_size, is_outside }
 
 fn size_of(text: Str) -> (Int, Int, Int) {
   bounds = Drawing(read_part(text)).bounds
@@ -165,5 +165,18 @@ test "a drilled part's size is what slices through it find, or else it's refused
       low: each.extent.low * factor + shift,
       high: each.extent.high * factor + shift,
     })
+  }
+}
+
+test "the first hole that's outside the finished part is refused, and no other" (seed: Int) {
+  var rng = random.new(seed)
+  for _ in 0..10 {
+    part = nibbled_part(edit rng)
+    bounds = finished_size(part) catch _ { continue }
+    if drill_holes(part).first_where(hole => is_outside(hole, bounds)) is some(hole) {
+      expect Drawing(part) fails Mistake { line: hole.drill.line, .. }
+    } else {
+      expect Drawing(part) succeeds
+    }
   }
 }

@@ -70,6 +70,20 @@ spec fn is_within(a: Int, b: Int, diameter: Int) -> Bool {
   4 * (a * a + b * b) < diameter * diameter
 }
 
+// Along its own direction, the hole's mouth is within the bounds, and so is a blind hole's bottom.
+pub spec fn stays_within(hole: Hole, bounds: Cuboid) -> Bool {
+  (side, mouth, bottom) = match hole.drill.face {
+    :left => (bounds.x, hole.extent.low, hole.extent.high)
+    :right => (bounds.x, hole.extent.high, hole.extent.low)
+    :front => (bounds.y, hole.extent.low, hole.extent.high)
+    :back => (bounds.y, hole.extent.high, hole.extent.low)
+    :bottom => (bounds.z, hole.extent.low, hole.extent.high)
+    :top => (bounds.z, hole.extent.high, hole.extent.low)
+  }
+
+  side.low <= mouth <= side.high and (hole.is_through or side.low <= bottom <= side.high)
+}
+
 fn refuse_idle_holes(holes: [Hole]) {
   for i, hole in holes {
     // Of two that are the same, the later is the mistake.

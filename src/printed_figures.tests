@@ -1,11 +1,14 @@
 // Reads the figures off the SVG file as the shop would, and holds them against the part.
+import random
 import ./cross_sections { center }
+import ./drilled_parts { describe, nibbled_part }
 import ./layout { Paper }
 import ./part { Axis, Drill, Face, Hole, Interval }
 import ./plane { Direction, Point }
 import ./printed_lines { Sample, fitting, random_sample }
 import ./printout { Label, Printout }
 import ./scene { View }
+import ./sheet { draw_sheet }
 
 fn expect_dimensions(sample: Sample) {
   figures = sample.printout.lettering("dimension")
@@ -122,6 +125,28 @@ test "any drilled part's figures are its own" (seed: Int, paper: Paper) {
   sample = random_sample(seed, paper) else return
   expect_dimensions(sample)
   expect_hole_notes(sample)
+}
+
+test "no sheet has the shop start or stop a drill beyond the printed size" (seed: Int) {
+  var rng = random.new(seed)
+  for _ in 0..10 {
+    svg = draw_sheet(describe(nibbled_part(edit rng)), :a3, none) catch _ { continue }
+    printout = Printout(svg)
+    [width, height, depth] = printout.lettering("dimension").map(figure => whole(figure.text))
+      else panic("a sheet has three dimensions")
+    for order in read_orders(printout) {
+      (size, from_face) = match order.face {
+        :left => (width, order.mouth[0])
+        :right => (width, width - order.mouth[0])
+        :front => (depth, order.mouth[1])
+        :back => (depth, depth - order.mouth[1])
+        :bottom => (height, order.mouth[2])
+        :top => (height, height - order.mouth[2])
+      }
+
+      expect 0 <= from_face and from_face + (order.depth else 0) <= size
+    }
+  }
 }
 
 test "notes that run to several columns still give each hole" {
