@@ -1,8 +1,7 @@
 # Notes
 
 ## Open questions
-- **Where is a hole's mouth, if another hole took that face off?** Here it's where the face was. So
-  a note can put it outside the finished part, as at X = -4, with a depth that's partly air.
+None.
 
 ## Rules that must always hold
 1. No line appears where two blocks merge into one flat face.
@@ -14,6 +13,8 @@
    section, and only cut material is hatched.
 7. A mistake in my description is reported, and never turned into a drawing.
 8. A cut is refused exactly when it removes nothing at its turn.
+9. Along its own direction, no hole is noted as starting outside the finished part, or with a depth
+   that ends outside it.
 
 ## Other rules
 - The views are in third-angle projection. The section is at the same scale, with no hidden lines.
@@ -34,7 +35,10 @@
 - A hole's note gives what the drill really cuts: THRU if it leaves no material beyond it, and
   otherwise the depth to the last material that it cut. Depth is measured before any other hole.
 - Blind holes have flat bottoms.
-- Hole positions are printed from the finished part's left, front and bottom, not from 0 0 0.
+- Hole positions are printed from the finished part's left, front and bottom, not from 0 0 0. A
+  hole that breaks out of a side may have its center outside the part, and so a position below 0.
+- Along its own direction, a hole's mouth has to be within the finished part's overall size, ends
+  included, and so does its bottom if its note says DEEP. Otherwise the hole is refused.
 - A `cut` is judged against what the blocks above it have left, and holes play no part. Touching a
   face, an edge or a corner removes nothing. An `add` that adds nothing is allowed.
 - A hole that misses the part, or lies wholly inside another hole in any direction, is refused. One
@@ -43,6 +47,9 @@
 - A part with no whole-number size is refused, as when a hole drills away a whole end and leaves a
   tip. A tip that's within 0.0001 of a whole number is at it.
 - A part with no material is refused. One that's in separate pieces is drawn as it is.
+- Only one mistake is reported. They come in this order: a badly written line, the first cut that
+  removes nothing, a hole that misses or is inside another, a part with no material or no
+  whole-number size, the first hole that starts or ends outside it, and a scale that doesn't fit.
 - A line ends at LF, CR LF, a lone CR, or any other of Unicode's line breaks.
 - `units` and each title block field may be given once. A field that isn't given is left blank.
 - If the hole notes overflow, the sheet gets 90 mm longer for each extra column, and is marked LONG.

@@ -37,6 +37,8 @@ X runs to the right, Y to the back and Z up. Numbers are whole, and at most 1,00
 
 Holes may cross, overlap and break out of a side. One that's wholly inside another is refused, but
 one that several others swallow between them keeps its note, and may have no tag in the views.
+If holes take off a whole end, so that one starts outside the finished part or has its bottom
+outside it, that one is refused: trim the blocks to the finished size, and give its depth from there.
 [NOTES.md](NOTES.md) says what counts as a cavity.
 
 ## How sure it is

@@ -1,7 +1,7 @@
 // All that the drawing says about a part, in the model's units. Nothing here knows the page scale,
 // so the scale can't change a measurement.
 import ./edges { Stroke, find_strokes }
-import ./holes { are_drilled, drill_holes, stays_within }
+import ./holes { are_drilled, drill_holes, refuse_outside_holes, stays_within }
 import ./measure { is_measured, measure }
 import ./part { Cuboid, Hole, Part }
 import ./reader { Mistake }
@@ -41,6 +41,7 @@ pub fn Drawing.new(part: Part) -> Drawing {
     z: measure(solid, holes, views, :z),
   }
 
+  refuse_outside_holes(holes, bounds)
   (slice, section) = choose_section(part.blocks, holes, bounds)
   Drawing { bounds, holes, views, slice, section }
 }

@@ -84,6 +84,28 @@ pub spec fn stays_within(hole: Hole, bounds: Cuboid) -> Bool {
   side.low <= mouth <= side.high and (hole.is_through or side.low <= bottom <= side.high)
 }
 
+// A hole is measured against the blocks, whose end another hole, or this one, may have taken off.
+pub fn refuse_outside_holes(holes: [Hole], bounds: Cuboid) {
+  claim succeeds == every hole in holes { stays_within(hole, bounds) }
+  claim every at, hole in holes {
+    if not stays_within(hole, bounds) and every i in 0..at { stays_within(holes[i], bounds) } {
+      fails Mistake { line: some(line), .. } and line == hole.drill.line
+    }
+  }
+
+  for hole in holes {
+    face = hole.drill.face
+    side = bounds.along(face.axis)
+    (travel, room) = (hole.extent.signed(face.heading), side.signed(face.heading))
+    starts_inside = room.low <= travel.low <= room.high
+    if starts_inside and (hole.is_through or room.low <= travel.high <= room.high) { continue }
+
+    verb = if starts_inside { "ends" } else { "starts" }
+    message = "this hole {verb} outside the finished part, which runs from {side.low} to {side.high} in {face.axis.name.upper_ascii()}, so the blocks should be trimmed to the finished size"
+    fail Mistake { line: hole.drill.line, message }
+  }
+}
+
 fn refuse_idle_holes(holes: [Hole]) {
   for i, hole in holes {
     // Of two that are the same, the later is the mistake.
