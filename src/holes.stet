@@ -9,11 +9,7 @@ pub fn drill_holes(part: Part) -> List<Hole> {
 
   solid = Solid(part.blocks)
   var holes = List<Hole>()
-  for at, drill in part.drills {
-    invariant holes.size == at
-
-    holes.push(drill_hole(solid, drill))
-  }
+  for drill in part.drills { holes.push(drill_hole(solid, drill)) }
 
   refuse_idle_holes(holes)
   holes
