@@ -72,6 +72,16 @@ text that's passed to the SVG writer, but the hole notes aren't. That they reach
 hole listed once under its own wording, side and tag, is only tested. So is an end with no clear
 cube, which is read from the views in floating point.
 
+**Proved, of the refusals**
+- The blocks are refused exactly when a cut removes nothing at its turn. The first such cut's line is
+  the one that's named, whatever is wrong with the holes or with what's left.
+- No drawing has a hole that, along its own direction, starts outside the measured size, or is blind
+  and ends outside it. That's checked on every run, by a check that's proved to refuse only such a
+  hole, and to name the first.
+
+These too start from what was read. The line numbers that the reader gives, the messages' words, and
+the order of the other refusals are only tested.
+
 **Also proved**
 - Of the slices that are in the running, none has a higher count of cavities than the chosen one.
   Listing the slices, counting their cavities and passing over empty ones are only tested.
@@ -82,6 +92,8 @@ cube, which is read from the views in floating point.
 - That every edge is drawn, and drawn once. Blocks are compared with a grid of cubes, and holes are
   checked on random parts: crowded ones, cross-drilled ones, and wide bores among small holes.
 - That a hole is refused just when it's wholly inside another.
+- That the printed positions and depths keep each hole, along its own direction, within the printed
+  dimensions.
 - The size of a part whose ends were drilled off, against slices through random parts.
 - That each counted cavity has a line beside cut material in the section, and that no other slice
   of a random part shows more. That each cut face of a frame of thin bars is hatched.
