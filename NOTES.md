@@ -1,7 +1,9 @@
 # Notes
 
 ## Open questions
-None.
+- **Should a hole be refused if its face was drilled off, but the overall size is the same?** If
+  another arm of the part still reaches as far, the mouth is within the overall size. Here the hole
+  is drawn, and is noted from where its face was, so its depth is partly air.
 
 ## Rules that must always hold
 1. No line appears where two blocks merge into one flat face.
