@@ -1,9 +1,7 @@
 # Notes
 
 ## Open questions
-- **Should a hole be refused if its face was drilled off, but the overall size is the same?** If
-  another arm of the part still reaches as far, the mouth is within the overall size. Here the hole
-  is drawn, and is noted from where its face was, so its depth is partly air.
+None.
 
 ## Rules that must always hold
 1. No line appears where two blocks merge into one flat face.
@@ -17,6 +15,11 @@
 8. A cut is refused exactly when it removes nothing at its turn.
 9. Along its own direction, no hole is noted as starting outside the finished part, or with a depth
    that ends outside it.
+10. Every inner level is on the sheet exactly once, and no figure is given for a face that the
+    finished part doesn't have.
+11. Each figure is the true distance to the face that its leader lines up with, whatever the paper
+    and scale.
+12. No figure overlaps other lettering or a view.
 
 ## Other rules
 - The views are in third-angle projection. The section is at the same scale, with no hidden lines.
@@ -41,6 +44,8 @@
   hole that breaks out of a side may have its center outside the part, and so a position below 0.
 - Along its own direction, a hole's mouth has to be within the finished part's overall size, ends
   included, and so does its bottom if its note says DEEP. Otherwise the hole is refused.
+- A hole whose face was drilled off is allowed if its mouth is still within the overall size. It's
+  noted from where that face was.
 - A `cut` is judged against what the blocks above it have left, and holes play no part. Touching a
   face, an edge or a corner removes nothing. An `add` that adds nothing is allowed.
 - A hole that misses the part, or lies wholly inside another hole in any direction, is refused. One
@@ -54,7 +59,23 @@
   whole-number size, the first hole that starts or ends outside it, and a scale that doesn't fit.
 - A line ends at LF, CR LF, a lone CR, or any other of Unicode's line breaks.
 - `units` and each title block field may be given once. A field that isn't given is left blank.
-- If the hole notes overflow, the sheet gets 90 mm longer for each extra column, and is marked LONG.
+- A level is a place along X, Y or Z where the finished part has a flat face that its blocks made,
+  even in a sealed void. It's measured like a hole's position. The two ends of the overall size are
+  always levels, and the others are inner levels.
+- A blind hole's bottom gives no level, and nor does a face that holes have wholly taken away. A
+  scrap under 0.005 of a unit wide may go either way.
+- An inner level's figure is on a view where one of its faces shows as a solid line, or else on the
+  section if one shows there, or else on a dashed line. A face that only lies behind a hole's solid
+  line doesn't count as showing.
+- Each row of figures has a 0, and none for the far end. Rows are above or to the right of a view,
+  and their leaders stop at its outline, so that none is taken for an edge.
+- Close leaders jog apart, without crossing. The figures stay in order and full size, and keep clear
+  of the overall dimensions, section marks, leaders and the frame.
+- To make room for figures, the views may move, and the automatic scale may drop up to two steps.
+  Whether a `--scale` fits depends on the views alone.
+- A direction whose figures can't all be placed is listed in the notes instead. Those with the fewest
+  levels get room first. On A3 at the automatic scale, one with up to ten is never listed.
+- If the notes overflow, the sheet gets 90 mm longer for each extra column, and is marked LONG.
 - Hole tags keep clear of lines and of each other where there's room. Dense holes need larger paper.
 - Center lines stop 9 mm outside their view. A tag points at a part of its hole's rim that's drawn,
   and a hole that has left no rim has a note but no tag.

@@ -39,6 +39,9 @@ Holes may cross, overlap and break out of a side. One that's wholly inside anoth
 one that several others swallow between them keeps its note, and may have no tag in the views.
 If holes take off a whole end, so that one starts outside the finished part or has its bottom
 outside it, that one is refused: trim the blocks to the finished size, and give its depth from there.
+But if another arm of the part keeps the overall size, a hole whose face was drilled off is allowed.
+Its mouth is listed where that face was, so its depth is partly air, though the two still locate its
+bottom.
 [NOTES.md](NOTES.md) says what counts as a cavity.
 
 ## How sure it is
