@@ -2,8 +2,9 @@
 // so the scale can't change a measurement.
 import ./edges { Stroke, find_strokes }
 import ./holes { are_drilled, drill_holes, refuse_outside_holes, stays_within }
+import ./levels { Level, inner_levels }
 import ./measure { is_measured, measure }
-import ./part { Cuboid, Hole, Part }
+import ./part { Axis, Cuboid, Hole, Part }
 import ./reader { Mistake }
 import ./scene { Scene, View }
 import ./section { Section }
@@ -16,6 +17,7 @@ pub data Drawing {
   views: Map<View, List<Stroke>>,
   slice: Slice,
   section: Section,
+  levels: Map<Axis, List<Level>>,  // The inner ones, rising.
 }
 
 pub fn Drawing.new(part: Part) -> Drawing {
@@ -43,7 +45,8 @@ pub fn Drawing.new(part: Part) -> Drawing {
 
   refuse_outside_holes(holes, bounds)
   (slice, section) = choose_section(part.blocks, holes, bounds)
-  Drawing { bounds, holes, views, slice, section }
+  levels = Map.of(Axis.all, axis => (axis, inner_levels(solid, holes, bounds, axis)))
+  Drawing { bounds, holes, views, slice, section, levels }
 }
 
 // Its holes and its overall size are those of the described part, and agree with each other.

@@ -44,6 +44,14 @@ pub fn Cuboid.along(self, axis: Axis) -> Interval {
   }
 }
 
+pub fn Cuboid.with_side(self, axis: Axis, side: Interval) -> Cuboid {
+  match axis {
+    :x => Cuboid { ..self, x: side }
+    :y => Cuboid { ..self, y: side }
+    :z => Cuboid { ..self, z: side }
+  }
+}
+
 pub type Action = add | cut
 
 pub data Block { line: Int, action: Action, cuboid: Cuboid }

@@ -132,6 +132,45 @@ pub fn Solid.layer(self, axis: Axis, layer: Int) -> List<Cuboid> {
   parts
 }
 
+// The full cubes of one layer that would be in the air if they were moved to the other. So if the
+// layers adjoin, these are the cubes that have a face between them.
+pub fn Solid.exposed(self, axis: Axis, layer: Int, other: Int) -> List<Cuboid> {
+  claim every cube: Cube {
+    covers(result, cube)
+      == (is_full(@blocks, cube)
+        and position(cube, axis) == layer
+        and not is_full(@blocks, moved_to(cube, axis, other)))
+  }
+
+  thin = Interval { low: layer, high: layer + 1 }
+  var parts = List<Cuboid>()
+  for piece in @pieces {
+    if reaches(piece, axis, layer) and not reaches(piece, axis, other) {
+      parts.push(piece.with_side(axis, thin))
+    }
+  }
+
+  for piece in @pieces {
+    if not reaches(piece, axis, other) { continue }
+    shadow = piece.with_side(axis, thin)
+    if overlaps(parts, shadow) { parts = without(parts, shadow) }
+  }
+
+  parts
+}
+
+spec fn moved_to(cube: Cube, axis: Axis, layer: Int) -> Cube {
+  match axis {
+    :x => Cube { ..cube, x: layer }
+    :y => Cube { ..cube, y: layer }
+    :z => Cube { ..cube, z: layer }
+  }
+}
+
+fn reaches(piece: Cuboid, axis: Axis, layer: Int) -> Bool {
+  piece.along(axis).low <= layer < piece.along(axis).high
+}
+
 // This stops at the first piece that's clear, which is far sooner than cutting them all.
 pub fn is_any_left(pieces: [Cuboid], removed: [Cuboid]) -> Bool {
   require pieces.all(has_volume)

@@ -1,0 +1,95 @@
+// The flat faces that the blocks made, and what the holes have left of them.
+import ./part { Axis }
+import ./plane { Circle, Direction, Range, Rect, merge_ranges, ranges_between }
+import ./scene { Shape, View }
+import ./solid { Solid }
+import ./track { tolerance }
+
+// A rectangle of a face, as it's seen along the axis that it's square to, less what was drilled.
+pub data Patch {
+  area: Rect,
+  discs: List<Circle>,  // Holes that go through it.
+  grooves: List<Rect>,  // Holes that lie along it.
+}
+
+// The faces at this place on the axis. `holes` are as they're seen along it. Patches may overlap.
+pub fn patches_at(solid: Solid, holes: [Shape], axis: Axis, at: Int) -> List<Patch> {
+  view = View.looking_along(axis)
+  var patches = List<Patch>()
+  for (layer, air) in [(at - 1, at), (at, at - 1)] {
+    // A hole that only reaches the face from its open side leaves it whole.
+    inside = (F64(layer) + 0.5) * F64(view.sign)
+    for cuboid in solid.exposed(axis, layer, air) {
+      area = view.outline(cuboid)
+      near = holes.filter(hole => hole.outline.touches(area))
+      patches.push(Patch {
+        area,
+        discs: near
+          .filter(hole => hole.form == :facing_hole and hole.depths.surrounds(inside))
+          .map(hole => hole.facing_circle()),
+        grooves: near.filter_map(hole => groove(hole, F64(at * view.sign))),
+      })
+    }
+  }
+
+  patches
+}
+
+// What a lying hole takes out of the plane at this depth.
+fn groove(hole: Shape, depth: F64) -> Rect? {
+  :lying_hole(direction) = hole.form else return none
+  [a, b] = hole.lying_circle(direction).meet_line(:horizontal, depth) else return none
+  ends = hole.outline.along(direction)
+  Rect.between(direction.point(ends.low, a.u), direction.point(ends.high, b.u))
+}
+
+pub fn Patch.is_left(self) -> Bool {
+  probes(@area.u, @breaks(:vertical)).any(at => not @stretches(:vertical, at).is_empty())
+}
+
+// A place between each break and the next. Breaks that should coincide may differ by rounding.
+fn probes(extent: Range, breaks: [F64]) -> List<F64> {
+  ranges_between(breaks.filter(at => extent.surrounds(at)) + [extent.low, extent.high])
+    .filter(piece => piece.length() > tolerance)
+    .map(piece => piece.middle())
+}
+
+// What's left along the line that runs in this direction, in order.
+fn Patch.stretches(self, sight: Direction, at: F64) -> List<Range> {
+  whole = @area.along(sight)
+  chords = @discs.filter_map(disc => {
+    Range.around(
+      disc.center.along(sight),
+      try disc.half_chord(at - disc.center.along(sight.other())),
+    )
+  })
+
+  crossed = @grooves.filter(each => each.along(sight.other()).surrounds(at))
+  var left = List<Range>(), low = whole.low
+  for lost in merge_ranges(chords + crossed.map(each => each.along(sight))) {
+    left.push(Range { low, high: min(lost.low, whole.high) })
+    low = max(low, lost.high)
+  }
+
+  left.push(Range { low, high: whole.high })
+  left.filter(range => range.low < range.high)
+}
+
+// The places across the line of sight at which a stretch could appear or vanish.
+fn Patch.breaks(self, sight: Direction) -> List<F64> {
+  across = sight.other()
+  sides = (@grooves + [@area]).flat_map(rect => [rect.along(sight).low, rect.along(sight).high])
+  spans = (@grooves + @discs.map(disc => disc.bounds())).map(rect => rect.along(across))
+  var places = spans.flat_map(span => [span.low, span.high])
+  for i, disc in @discs {
+    for side in sides {
+      places.append(disc.meet_line(across, side).map(point => point.along(across)))
+    }
+
+    for other in @discs[..i] {
+      places.append(disc.meet_circle(other).map(point => point.along(across)))
+    }
+  }
+
+  places
+}
