@@ -7,11 +7,16 @@ dimensions and a title block.
     stet build
     tmp/main examples/manifold.part -o manifold.svg
     tmp/main --paper a2 --scale 2:1 < examples/clevis.part > clevis.svg
+    tmp/main examples/clevis.part --levels
 
 The paper is `a4` to `a0`, or else `a3`. The scale is the largest standard one that fits, unless you
 give one. It exits with 1 for a mistake in the part or a scale that doesn't fit, 2 for a wrong
 option, unreadable input or an output that would overwrite the description, and 3 if the drawing
 couldn't be written.
+
+A *level* is a place along X, Y or Z where the finished part has a flat face that its blocks made,
+measured from its left, front or bottom. `--levels` lists them in place of the drawing, with a line
+such as `Z: 0 8 16 40` for each direction.
 
 ## Describing a part
 

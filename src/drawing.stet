@@ -49,6 +49,17 @@ pub fn Drawing.new(part: Part) -> Drawing {
   Drawing { bounds, holes, views, slice, section, levels }
 }
 
+// A line for each axis, with all of its levels.
+pub fn Drawing.list_levels(self) -> Text {
+  var text = ""
+  for axis in Axis.all {
+    inner = @levels[axis].map(level => " {level.distance}").join("")
+    text.add("{axis.name.upper_ascii()}: 0{inner} {@bounds.along(axis).length()}\n")
+  }
+
+  text
+}
+
 // Its holes and its overall size are those of the described part, and agree with each other.
 pub spec fn is_drawing_of(part: Part, drawing: Drawing) -> Bool {
   are_drilled(part, drawing.holes)

@@ -1,11 +1,13 @@
-// three-view [FILE] [-o FILE] [--paper SIZE] [--scale RATIO]
+// three-view [FILE] [-o FILE] [--paper SIZE] [--scale RATIO] [--levels]
 //
 // Exits with 1 for a mistake in the part, 2 for a wrong option or input that can't be read, and 3
 // if the drawing couldn't be written.
 import cli
 import io
 import system
+import ./drawing { Drawing }
 import ./layout { Paper }
+import ./reader { read_part }
 import ./scale { Scale }
 import ./sheet { draw_sheet }
 
@@ -15,10 +17,15 @@ data Options {
   out: cli.File?,      // where to save the drawing, or else standard output
   paper: Paper = :a3,  // the size of the sheet
   scale: Scale?,       // such as 1:2, or else the largest standard scale that fits
+  levels: Bool,        // list where the part has faces, in place of the drawing
 }
 
 Options is cli.Cli {
-  file as "FILE", out as "-o --out FILE", paper as "--paper", scale as "--scale RATIO"
+  file as "FILE",
+  out as "-o --out FILE",
+  paper as "--paper",
+  scale as "--scale RATIO",
+  levels as "--levels"
 }
 
 type Failure { exit_code: u8, message: Text }
@@ -35,12 +42,17 @@ fn would_overwrite(out: Path, file: Path?, description: Str) -> Bool {
   stat.kind == :file and stat.size == description.size and io.read(out) == description.bytes
 }
 
-fn save(options: Options, description: Str, svg: Str) {
+fn save(options: Options, description: Str, output: Str) {
   if options.out is some(out) and would_overwrite(out.path(), options.file?.path(), description) {
     fail Failure { exit_code: 2, message: "the drawing would overwrite the part's description" }
   }
 
-  io.save_or_print(options.out?.path(), add => add(svg))
+  io.save_or_print(options.out?.path(), add => add(output))
+}
+
+fn make_output(options: Options, description: Str) -> Text {
+  if options.levels { return Drawing(read_part(description)).list_levels() }
+  draw_sheet(description, options.paper, options.scale)
 }
 
 fn run(options: Options) {
@@ -48,12 +60,12 @@ fn run(options: Options) {
     fail Failure { exit_code: 2, message: "{e}" }
   }
 
-  svg = draw_sheet(description, options.paper, options.scale) catch mistake {
+  output = make_output(options, description) catch mistake {
     place = if mistake.line is some(line) { "line {line}: " } else { "" }
     fail Failure { exit_code: 1, message: "{place}{mistake.message}" }
   }
 
-  save(options, description, svg) catch io.Error(e) {
+  save(options, description, output) catch io.Error(e) {
     fail Failure { exit_code: 3, message: "couldn't write the drawing: {e}" }
   }
 }

@@ -1,5 +1,6 @@
 // These tests run the real main on a simulated machine.
 import server/scenarios { CommandResult, read_file, run_command, write_file }
+import ./printed_lines { enclosure }
 
 const plate = "add 60 40 10 at 0 0 0\ncut 20 20 5 at 20 10 5\n"
 
@@ -165,5 +166,90 @@ test "such a hole comes after the description's other mistakes, and before the s
       "drilling leaves the part running from 0 to 7.0204 in Z, so it has no whole-number size",
     )
     expect run_command("--scale 99:1", input: faced_bar) == refusal(1, outside(2, "starts", 4))
+  })
+}
+
+test "the levels are printed or saved, but never over the description" with scenarios {
+  list = "X: 0 3 11 50 64 109 117 120\nY: 0 3 11 69 77 80\nZ: 0 3 10 18 40\n"
+  with_tool(() => {
+    write_file("p.part", enclosure)
+    expect run_command("p.part --levels") == CommandResult { stdout: list }
+    expect run_command("p.part --levels -o p.txt") == CommandResult {}
+    expect read_file("p.txt") == list
+    expect run_command("p.part --levels -o p.part")
+      == refusal(2, "the drawing would overwrite the part's description")
+    expect read_file("p.part") == enclosure
+  })
+}
+
+test "the paper and the scale make no difference to the levels" with scenarios {
+  part = """
+    add 30 40 10 at -20 5 100
+    add 50 40 10 at 10 5 100
+    cut 10 10 4 at 0 15 106
+    add 10 10 4 at 0 15 106
+    cut 50 90 50 at 45 -10 107
+    add 5 5 5 at 20 20 101
+    """
+  with_tool(() => {
+    expect run_command("--levels --paper a4 --scale 50:1", input: part)
+      == CommandResult { stdout: "X: 0 65 80\nY: 0 40\nZ: 0 7 10\n" }
+  })
+}
+
+test "a face that's partly left is a level, and one that's drilled away isn't" with scenarios {
+  part = """
+    add 70 50 8 at 0 0 0
+    cut 14 8 8 at 12 11 0
+    drill 8 from top at 12 15 through
+    drill 8 from top at 26 15 through
+    cut 14 8 8 at 42 31 0
+    drill 7 from top at 42 35 through
+    drill 8 from top at 56 35 through
+    drill 6 from top at 60 10 depth 5
+    """
+  with_tool(() => {
+    expect run_command("--levels", input: part)
+      == CommandResult { stdout: "X: 0 42 70\nY: 0 11 19 31 39 50\nZ: 0 8\n" }
+  })
+}
+
+test "holes may take a face away between them" with scenarios {
+  part = """
+    units thou
+    add 4000 2000 1000 at 0 0 0
+    cut 800 300 200 at 600 850 800
+    drill 600 from top at 800 1000 through
+    drill 600 from top at 1200 1000 through
+    cut 500 400 250 at 3000 300 125
+    """
+  with_tool(() => {
+    expect run_command("--levels", input: part)
+      == CommandResult { stdout: "X: 0 3000 3500 4000\nY: 0 300 700 2000\nZ: 0 125 375 1000\n" }
+  })
+}
+
+test "levels are measured from the finished part" with scenarios {
+  part = """
+    add 40 10 10 at 0 0 0
+    cut 5 10 3 at 0 0 7
+    cut 10 10 4 at 30 0 6
+    drill 26 from top at 0 5 through
+    """
+  with_tool(() => {
+    expect run_command("--levels", input: part)
+      == CommandResult { stdout: "X: 0 18 28\nY: 0 10\nZ: 0 6 10\n" }
+  })
+}
+
+test "a mistake gives no levels" with scenarios {
+  part = """
+    add 40 10 10 at 0 0 0
+    cut 10 10 4 at 30 0 6
+    drill 20 from left at 5 5 depth 4
+    """
+  with_tool(() => {
+    expect run_command("--levels", input: part) == refusal(1, outside(3, "starts", 4))
+    expect run_command("plate --levels --scale big").exit_code == 2
   })
 }

@@ -102,6 +102,23 @@ pub const fitting = """
   drill 6 from bottom at 45 42 depth 9
   """
 
+// It has walls, a floor, bosses and a window.
+pub const enclosure = """
+  title Enclosure
+  add 120 80 40 at 0 0 0
+  cut 114 74 37 at 3 3 3
+  add 8 8 37 at 3 3 3
+  add 8 8 37 at 109 3 3
+  add 8 8 37 at 3 69 3
+  add 8 8 37 at 109 69 3
+  drill 3 from top at 6 6 depth 10
+  drill 3 from top at 114 6 depth 10
+  drill 3 from top at 6 74 depth 10
+  drill 3 from top at 114 74 depth 10
+  drill 12 from left at 40 20 depth 3
+  cut 14 3 8 at 50 0 10
+  """
+
 // A curve is drawn as chords, which may stray this far from it, as a share of the picture's size.
 const chord_error = 0.001
 
