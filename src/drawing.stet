@@ -8,6 +8,7 @@ import ./part { Axis, Cuboid, Hole, Part }
 import ./reader { Mistake }
 import ./scene { Scene, View }
 import ./section { Section }
+import ./sights { sights_of }
 import ./slice { Slice, choose_section }
 import ./solid { Cube, Solid, has_idle_cut, is_first_idle_cut, is_full }
 
@@ -45,7 +46,8 @@ pub fn Drawing.new(part: Part) -> Drawing {
 
   refuse_outside_holes(holes, bounds)
   (slice, section) = choose_section(part.blocks, holes, bounds)
-  levels = Map.of(Axis.all, axis => (axis, inner_levels(solid, holes, bounds, axis)))
+  sights = sights_of(part.blocks, holes, bounds, views, slice, section)
+  levels = Map.of(Axis.all, axis => (axis, inner_levels(solid, holes, bounds, sights, axis)))
   Drawing { bounds, holes, views, slice, section, levels }
 }
 

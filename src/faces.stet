@@ -44,18 +44,26 @@ fn groove(hole: Shape, depth: F64) -> Rect? {
 }
 
 pub fn Patch.is_left(self) -> Bool {
-  probes(@area.u, @breaks(:vertical)).any(at => not @stretches(:vertical, at).is_empty())
+  @probes(:vertical).any(at => not @stretches(:vertical, at).is_empty())
 }
 
-// A place between each break and the next. Breaks that should coincide may differ by rounding.
-fn probes(extent: Range, breaks: [F64]) -> List<F64> {
-  ranges_between(breaks.filter(at => extent.surrounds(at)) + [extent.low, extent.high])
+// The part of it that's in this area.
+pub fn Patch.within(self, area: Rect) -> Patch? {
+  if @area.touches(area) { Patch { ..self, area: @area.common(area) } } else { none }
+}
+
+// A line of sight between each break and the next, counting some others that the caller has. Breaks
+// that should coincide may differ by rounding.
+pub fn Patch.probes(self, sight: Direction, others: [F64] = []) -> List<F64> {
+  extent = @area.along(sight.other())
+  inner = (@breaks(sight) + others).filter(at => extent.surrounds(at))
+  ranges_between(inner + [extent.low, extent.high])
     .filter(piece => piece.length() > tolerance)
     .map(piece => piece.middle())
 }
 
 // What's left along the line that runs in this direction, in order.
-fn Patch.stretches(self, sight: Direction, at: F64) -> List<Range> {
+pub fn Patch.stretches(self, sight: Direction, at: F64) -> List<Range> {
   whole = @area.along(sight)
   chords = @discs.filter_map(disc => {
     Range.around(

@@ -1,14 +1,22 @@
 // A level is a place along an axis where the finished part has a flat face that its blocks made.
-import ./faces { patches_at }
+import ./faces { Patch, patches_at }
 import ./part { Axis, Cuboid, Hole }
 import ./scene { View }
+import ./sights { Panel, Sight }
 import ./solid { Solid }
 
-// Its distance is from the finished part's left, front or bottom.
-pub data Level { distance: Int }
+// Its distance is from the finished part's left, front or bottom. Its figure may go on any of the
+// panels, which show it equally well.
+pub data Level { distance: Int, panels: List<Panel> }
 
 // Those between the two ends of the overall size, rising.
-pub fn inner_levels(solid: Solid, holes: [Hole], bounds: Cuboid, axis: Axis) -> List<Level> {
+pub fn inner_levels(
+  solid: Solid,
+  holes: [Hole],
+  bounds: Cuboid,
+  sights: [Sight],
+  axis: Axis,
+) -> List<Level> {
   whole = bounds.along(axis)
   shapes = holes.map(hole => View.looking_along(axis).hole_shape(hole))
   var places =
@@ -19,8 +27,33 @@ pub fn inner_levels(solid: Solid, holes: [Hole], bounds: Cuboid, axis: Axis) -> 
   for at in places {
     if at <= whole.low or at >= whole.high { continue }
     patches = patches_at(solid, shapes, axis, at)
-    if patches.any(patch => patch.is_left()) { levels.push(Level { distance: at - whole.low }) }
+    if patches.any(patch => patch.is_left()) {
+      levels.push(Level {
+        distance: at - whole.low,
+        panels: best_panels(sights, patches, axis, at),
+      })
+    }
   }
 
   levels
+}
+
+// The views where a face shows as a solid line, or else the section, or else those with a dashed
+// one.
+fn best_panels(sights: [Sight], patches: [Patch], axis: Axis, at: Int) -> List<Panel> {
+  var views = List<Panel>(), solid = List<Panel>(), dashed = List<Panel>()
+  for sight in sights {
+    if sight.view.away == axis or sight.panel == :section { continue }
+    views.push(sight.panel)
+    if sight.shows(patches, axis, at) { solid.push(sight.panel) }
+    if not sight.lines_at(axis, at).is_empty() { dashed.push(sight.panel) }
+  }
+
+  if not solid.is_empty() { return solid }
+  if sights.any(sight => sight.panel == :section and sight.shows(patches, axis, at)) {
+    return [:section]
+  }
+
+  // What's left of a face may be too fine to draw at all.
+  if dashed.is_empty() { views } else { dashed }
 }

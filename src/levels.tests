@@ -1,8 +1,10 @@
+import ./cubes { SmallBlock, blocks_of, grid_size, is_full_from, without_idle_cuts }
 import ./cross_sections { crossings }
 import ./drawing { Drawing }
-import ./drilled_parts { enlarged, is_material, part_from }
-import ./part { Block, Part }
+import ./drilled_parts { cube_at, enlarged, is_material, part_from }
+import ./part { Block, Interval, Part }
 import ./plane { Point }
+import ./printed_lines { enclosure }
 import ./reader { read_part }
 import ./trimmed_parts { drawable }
 
@@ -89,5 +91,72 @@ test "a part that's huge or far from the origin has the same levels" (seed: Int,
   (before, after) = (Drawing(part), Drawing(enlarged(part, factor, shift)))
   for axis in Axis.all {
     expect distances(after, axis) == distances(before, axis).map(distance => distance * factor)
+  }
+}
+
+fn panels(text: Str, axis: Axis) -> List<List<Panel>> {
+  Drawing(read_part(text)).levels[axis].map(level => level.panels)
+}
+
+test "a level goes where it's solid, then on the section, and only then where it's dashed" {
+  (front, top, right) = (Panel.view(:front), Panel.view(:top), Panel.view(:right))
+  expect panels(enclosure, :x) == [[top], [top], [front], [front], [top], [top]]
+  expect panels(enclosure, :z) == [[:section], [front], [front]]
+  expect panels(slab + "cut 5 5 5 at 7 7 2", :y) == [[top, right], [top, right]]
+}
+
+test "a hidden face doesn't show by lying behind a hole's solid line" {
+  // From the front, the groove's sides are at 7 and 13, as the void's are.
+  voids = [7, 17, 27].map(x => "cut 6 5 5 at {x} 7 2\n").join("")
+  found = panels(slab + voids + "drill 6 from top at 10 0 through", :x)
+  expect found.size == 6 and found.all(each => each == [:section])
+}
+
+test "a face shows where a hole lets it be seen" {
+  part = slab + "cut 4 9 2 at 8 5 4\ndrill 8 from front at 10 5 depth 7"
+  expect panels(part, :x) == [[Panel.view(:front)], [Panel.view(:front)]]
+}
+
+// Whether a line of sight beside this plane, from this step on, gets as far as a face in it.
+fn is_seen(blocks: [Block], view: View, axis: Axis, at: Int, first_step: Int) -> Bool {
+  for along in 0..grid_size {
+    var is_blocked = [false, false]
+    for step in first_step..grid_size {
+      sides = [at - 1, at].map(side => {
+        (u, v) = if view.across == axis { (side, along) } else { (along, side) }
+        is_full_from(view, blocks, u, v, step)
+      })
+
+      if sides[0] != sides[1] and is_blocked != [true, true] { return true }
+      is_blocked = [is_blocked[0] or sides[0], is_blocked[1] or sides[1]]
+    }
+  }
+
+  false
+}
+
+test "the panels are those where a grid of cubes shows the face best" (
+  small: List<SmallBlock>,
+  axis: Axis,
+) {
+  // The blocks are cut out of a cube and added back, which leaves hidden faces.
+  side = Interval { low: 0, high: grid_size }
+  cube = Block { line: 0, action: :add, cuboid: Cuboid { x: side, y: side, z: side } }
+  blocks = without_idle_cuts([cube] + blocks_of(small))
+  drawing = Drawing(Part { blocks }) catch _ { return }
+  slice = drawing.slice
+  first_step = cube_at(slice.depth) + (if slice.view.sign < 0 { grid_size } else { 0 })
+  views = View.all.filter(view => view.away != axis)
+  for level in drawing.levels[axis] {
+    at = drawing.bounds.along(axis).low + level.distance
+    solid = views.filter(view => is_seen(blocks, view, axis, at, 0))
+    expect level.panels
+      == if not solid.is_empty() {
+        solid.map(view => Panel.view(view))
+      } else if slice.view.away != axis and is_seen(blocks, slice.view, axis, at, first_step) {
+        [:section]
+      } else {
+        views.map(view => Panel.view(view))
+      }
   }
 }

@@ -26,6 +26,11 @@ pub fn View.looking_along(axis: Axis) -> View {
   }
 }
 
+// How an axis runs on the paper. It can't be the one that the view looks along.
+pub fn View.direction_of(self, axis: Axis) -> Direction {
+  if axis == @across { :horizontal } else { :vertical }
+}
+
 pub fn View.depths(self, interval: Interval) -> Range { range_of(interval.signed(@sign)) }
 
 // How far to each side of a possible edge its two rays are cast, in the model's units.
