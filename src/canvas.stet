@@ -33,6 +33,7 @@ pub table Lettering | size: F64 | weight: Str {
   field             | 3.4       | "normal"
   note              | 3.4       | "bold"
   position          | 3.2       | "normal"
+  listed            | 3.2       | "normal"
   tag               | 3.2       | "bold"
   heading           | 2.1       | "normal"
 }

@@ -65,14 +65,21 @@ fn instruction(hole: Hole) -> Text {
 
 pub type Row = note(Text) | position(tag: Text, mouth: (Int, Int, Int))
 
-const row_height = 5.6
+pub const row_height = 5.6
 const header_height = 20.0
+
+// No column reaches below this, so that any of them can have the title block under it.
+pub fn lowest_note(paper: Paper) -> F64 { F64(paper.height - border) - title_block_height - 2.0 }
+
+pub fn column_bottom(rows: [Row]) -> F64 {
+  F64(border) + header_height + row_height * F64(rows.size)
+}
 
 // One note for each kind of hole, with the positions below it. A long list has several columns.
 pub fn note_columns(holes: [Hole], bounds: Cuboid, paper: Paper) -> List<List<Row>> {
   claim every column in result { are_mouths(holes, bounds, column) }
 
-  room = F64(paper.height - 2 * border) - title_block_height - header_height - 2.0
+  room = lowest_note(paper) - column_bottom([])
   capacity = (room / row_height).floor().to_int() else panic("paper has a size")
   tags = tag_sites(holes)
   var columns = List<List<Row>>(), column = List<Row>()
@@ -110,7 +117,7 @@ spec fn are_mouths(holes: [Hole], bounds: Cuboid, rows: [Row]) -> Bool {
 
 pub fn draw_note_column(edit canvas: Canvas, rows: [Row], left: F64) {
   (top, width) = (F64(border), F64(strip_width))
-  bottom = top + header_height + row_height * F64(rows.size)
+  bottom = column_bottom(rows)
   canvas.rect(:frame, Rect.between(Point { u: left, v: top }, Point { u: left + width, v: bottom }))
   canvas.label(:caption, Point { u: left + 2.0, v: top + 6.0 }, :start, "HOLE NOTES")
   canvas.label(
@@ -125,12 +132,12 @@ pub fn draw_note_column(edit canvas: Canvas, rows: [Row], left: F64) {
     :start,
     "DEPTHS ARE FROM THE MOUTH TO A FLAT BOTTOM.",
   )
-  for i, heading in ["X FROM LEFT", "Y FROM FRONT", "Z FROM BOTTOM"] {
+  for i, axis in Axis.all {
     canvas.label(
       :heading,
       Point { u: left + figure_end(i), v: top + header_height - 1.6 },
       :end,
-      heading,
+      axis.measured_from,
     )
   }
 

@@ -14,7 +14,11 @@ pub table Unit | nanometers: Int | title: Str {
   thou         | 25_400          | "0.001 INCH"
 }
 
-pub type Axis = x | y | z
+pub table Axis | measured_from: Str {
+  x            | "X FROM LEFT"
+  y            | "Y FROM FRONT"
+  z            | "Z FROM BOTTOM"
+}
 
 // In the order X, Y, Z.
 pub fn Axis.others(self) -> (Axis, Axis) {

@@ -1,12 +1,12 @@
 // Reads a sheet's SVG back as a viewer would, by the SVG standard and not by the code that wrote
 // it.
 import math { pi, tau }
-import ./plane { Point }
+import ./plane { Point, Rect }
 
 // A path as it's inked, in millimeters of paper. An arc has become a run of close points.
 pub data Ink { layer: Text, width: F64, points: List<Point>, dashes: List<F64> }
 
-pub data Label { style: Text, at: Point, anchor: Text, is_upright: Bool, text: Text }
+pub data Label { style: Text, size: F64, at: Point, anchor: Text, is_upright: Bool, text: Text }
 
 pub data Printout { width: F64, height: F64, inks: List<Ink>, labels: List<Label> }
 
@@ -32,6 +32,21 @@ pub fn Printout.layer(self, name: Str) -> List<Ink> { @inks.filter(ink => ink.la
 
 pub fn Printout.lettering(self, style: Str) -> List<Label> {
   @labels.filter(label => label.style == style)
+}
+
+// The paper that it may cover, in a font that's wider than Helvetica.
+pub fn Label.area(self) -> Rect {
+  width = 0.68 * @size * F64(@text.char_count())
+  start = if @anchor == "start" { 0.0 } else if @anchor == "middle" { -width / 2.0 } else { -width }
+  corners = [(start, 0.2 * @size), (start + width, -0.9 * @size)].map(((along, down)) => {
+    if @is_upright {
+      Point { u: @at.u + down, v: @at.v - along }
+    } else {
+      Point { u: @at.u + along, v: @at.v + down }
+    }
+  })
+
+  Rect.between(corners[0], corners[1])
 }
 
 pub fn Ink.length(self) -> F64 {
@@ -67,9 +82,11 @@ fn numbers(text: Str) -> List<F64> {
 fn read_label(element: Str) -> Label {
   (place, turn) = attribute(element, "transform").trim_prefix("translate(").cut(')')
   expect turn == "" or turn == " rotate(-90)"
-  expect numbers(attribute(element, "font-size"))[0] > 0.0
+  size = numbers(attribute(element, "font-size"))[0]
+  expect size > 0.0
   Label {
     style: attribute(element, "class"),
+    size,
     at: last_point(numbers(place)),
     anchor: attribute(element, "text-anchor"),
     is_upright: turn != "",

@@ -7,6 +7,8 @@ import ./edges { Stroke }
 import ./hole_notes { draw_note_column, note_columns }
 import ./hole_tags { draw_tag, place_tags }
 import ./layout { Layout, Paper, Placement, border, strip_width }
+import ./level_notes { draw_level_note, level_notes }
+import ./part { Axis }
 import ./plane { Point }
 import ./reader { read_part }
 import ./scale { Scale }
@@ -51,14 +53,22 @@ pub fn draw_sheet(description: Str, paper: Paper, scale: Scale?) -> Text {
 
   // Rather than lose a note or shrink the views, the sheet gets longer for each extra column.
   columns = note_columns(drawing.holes, drawing.bounds, paper)
-  for i, rows in columns {
-    draw_note_column(edit canvas, rows, F64(paper.width - border + (i - 1) * strip_width))
+  for i, rows in columns { draw_note_column(edit canvas, rows, column_left(paper, i)) }
+
+  lists = level_notes(drawing.levels, Axis.all, columns, paper)
+  for note in lists {
+    draw_level_note(edit canvas, note, column_left(paper, note.column))
   }
 
-  width = paper.width + max(columns.size - 1, 0) * strip_width
+  extra_columns = lists.last()?.column else max(columns.size - 1, 0)
+  width = paper.width + extra_columns * strip_width
   draw_title_block(edit canvas, part, layout, width)
   draw_frame(edit canvas, width, paper.height)
   canvas.svg(width, paper.height)
+}
+
+fn column_left(paper: Paper, column: Int) -> F64 {
+  F64(paper.width - border + (column - 1) * strip_width)
 }
 
 fn draw_section(edit canvas: Canvas, drawing: Drawing, layout: Layout) {
