@@ -29,6 +29,7 @@ pub type Anchor = start | middle | end
 pub table Lettering | size: F64 | weight: Str {
   caption           | 3.8       | "bold"
   dimension         | 4.2       | "normal"
+  ordinate          | 3.2       | "normal"
   title             | 6.0       | "bold"
   field             | 3.4       | "normal"
   note              | 3.4       | "bold"
