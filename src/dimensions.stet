@@ -11,6 +11,7 @@ const line_offset = 15.0  // From the view to the dimension line.
 const extension_gap = 1.2
 const extension_overshoot = 2.0
 const room_for_arrows = 9.0
+const outside_arrow = 6.0
 
 pub fn draw_dimensions(edit canvas: Canvas, drawing: Drawing, layout: Layout) {
   // The figures are the width, the height and the depth, whatever the layout.
@@ -65,6 +66,9 @@ fn draw_dimension(
   draw_dimension_line(edit canvas, direction, placement.paper.along(direction), level, figure)
 }
 
+// How far a dimension of this size may reach beyond its view's end.
+pub fn longest_overhang(size: Int) -> F64 { outside_arrow + Lettering.dimension.width("{size}") }
+
 // Where the ends are too close together, the arrows and the figure go outside them.
 fn draw_dimension_line(
   edit canvas: Canvas,
@@ -80,7 +84,7 @@ fn draw_dimension_line(
   canvas.arrow(direction.point(ends.high, level), direction.point(inward, 0.0))
 
   line = if is_cramped {
-    Range { low: ends.low - 6.0 - width, high: ends.high + 6.0 }
+    Range { low: ends.low - outside_arrow - width, high: ends.high + outside_arrow }
   } else {
     ends
   }

@@ -4,6 +4,7 @@ import ./drawing { Drawing }
 import ./edges { Stroke }
 import ./hole_notes { site_of, tag_sites }
 import ./layout { Layout, Placement, reach_outside_view }
+import ./part { Hole }
 import ./plane { Circle, Point, Range, Rect }
 import ./scene { View, circle_of }
 import ./section_marks { plane_ends }
@@ -17,6 +18,14 @@ const leader_degrees = [
 ]
 
 const leader_lengths = [5.0, 8.0, 12.0, 17.0]
+
+// How far to the side of its view a tag may reach, even on the shortest leader.
+pub fn shortest_reach(holes: [Hole]) -> F64 {
+  if holes.is_empty() { return 0.0 }
+  leader_lengths[0] + 2.0 * half_width("H{holes.size}")
+}
+
+fn half_width(text: Str) -> F64 { Lettering.tag.width(text) / 2.0 + 0.4 }
 
 pub fn place_tags(drawing: Drawing, layout: Layout, view: View) -> List<Tag> {
   placement = layout.views[view]
@@ -91,7 +100,7 @@ fn leader_angles(rim: [Range]) -> List<F64> {
 fn tag_at(text: Str, hole: Circle, angle: F64, length: F64) -> Tag {
   outward = Point { u: angle.cos(), v: -angle.sin() }
   tail = hole.center.moved(outward, hole.radius + length)
-  reach = Lettering.tag.width(text) / 2.0 + 0.4
+  reach = half_width(text)
   area = Rect {
     u: Range.around(tail.u + reach.copysign(outward.u), reach),
     v: Range.around(tail.v, 2.0),

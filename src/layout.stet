@@ -8,6 +8,7 @@ import ./plane { Point, Range, Rect }
 import ./reader { Mistake }
 import ./scale { Demand, Scale, largest_scale }
 import ./scene { View }
+import ./sights { Panel }
 
 pub table Paper | width: Int | height: Int {
   a4            | 297        | 210
@@ -21,12 +22,14 @@ pub const border = 10
 pub const strip_width = 90
 
 // The room that's kept around the views for dimensions, marks and captions.
-data Margins { before: Int, between: Int, after: Int }
+pub data Margins { before: Int, between: Int, after: Int }
 
 const margins_across = Margins { before: 28, between: 30, after: 16 }
 const margins_down = Margins { before: 16, between: 32, after: 30 }
 
 fn Margins.total(self) -> Int { @before + @between + @after }
+
+pub data Spacing { across: Margins = margins_across, down: Margins = margins_down }
 
 // Maps one view's points onto the paper.
 pub data Placement { model: Rect, paper: Rect, mm_per_unit: F64 }
@@ -51,16 +54,8 @@ pub fn Layout.new(
   paper: Paper,
   asked: Scale?,
 ) -> Layout {
-  (width, depth, height) = (bounds.x.length(), bounds.y.length(), bounds.z.length())
-  columns = (width, max(depth, bounds.along(section_view.across).length()))
-  rows = (max(depth, bounds.along(section_view.up).length()), height)
-  room_across = paper.width - 2 * border - strip_width - margins_across.total()
-  room_down = paper.height - 2 * border - margins_down.total()
-  demands = [
-    Demand { length: columns.0 + columns.1, unit, room_mm: room_across },
-    Demand { length: rows.0 + rows.1, unit, room_mm: room_down },
-  ]
-
+  page = Page { bounds, section_view, unit, paper }
+  demands = page.demands()
   largest = largest_scale(demands)
   scale = asked else largest
   if not scale.fits(demands) {
@@ -68,17 +63,99 @@ pub fn Layout.new(
     fail Mistake { line: none, message }
   }
 
-  mm_per_unit = scale.mm_per_unit(unit)
-  (left, right) = spread(margins_across, room_across, columns, mm_per_unit)
-  (upper, lower) = spread(margins_down, room_down, rows, mm_per_unit)
+  page.layout(scale)
+}
+
+// What a layout is made from, besides its scale and its spacing.
+pub data Page { bounds: Cuboid, section_view: View, unit: Unit, paper: Paper }
+
+// The widths of the two columns of views, in the model's units.
+fn Page.columns(self) -> (Int, Int) {
+  (@bounds.x.length(), max(@bounds.y.length(), @bounds.along(@section_view.across).length()))
+}
+
+fn Page.rows(self) -> (Int, Int) {
+  (max(@bounds.y.length(), @bounds.along(@section_view.up).length()), @bounds.z.length())
+}
+
+pub fn Page.demands(self, spacing: Spacing = Spacing {}) -> List<Demand> {
+  (columns, rows) = (@columns(), @rows())
+  room_across = @paper.width - 2 * border - strip_width - spacing.across.total()
+  room_down = @paper.height - 2 * border - spacing.down.total()
+  [
+    Demand { length: columns.0 + columns.1, unit: @unit, room_mm: room_across },
+    Demand { length: rows.0 + rows.1, unit: @unit, room_mm: room_down },
+  ]
+}
+
+// The scale has to fit the demands.
+pub fn Page.layout(self, scale: Scale, spacing: Spacing = Spacing {}) -> Layout {
+  (bounds, demands, mm_per_unit) = (@bounds, @demands(spacing), scale.mm_per_unit(@unit))
+  (left, right) = spread(spacing.across, demands[0].room_mm, @columns(), mm_per_unit)
+  (upper, lower) = spread(spacing.down, demands[1].room_mm, @rows(), mm_per_unit)
   views = Map.of_pairs([
     (View.front, centered(View.front.outline(bounds), left, lower, mm_per_unit)),
     (View.top, centered(View.top.outline(bounds), left, upper, mm_per_unit)),
     (View.right, centered(View.right.outline(bounds), right, lower, mm_per_unit)),
   ])
 
-  section = centered(section_view.outline(bounds), right, upper, mm_per_unit)
-  Layout { paper, scale, views, section }
+  section = centered(@section_view.outline(bounds), right, upper, mm_per_unit)
+  Layout { paper: @paper, scale, views, section }
+}
+
+// What the views' own marks need, where a row of figures comes toward them.
+const caption_reach = 15.0  // To each side.
+const caption_depth = 19.0  // Below the top view.
+const figure_clearance = 2.0
+
+// The usual spacing, widened to hold these areas, which are above or to the right of their panels.
+// `overhang` is how far the right view's dimension and tags may stick out to its left.
+pub fn Layout.spacing_for(self, areas: [(Panel, Rect)], overhang: F64) -> Spacing {
+  (front, top, right) = (@views[:front].paper, @views[:top].paper, @views[:right].paper)
+  right_sides = [top.u.high, max(right.u.high, @section.paper.u.high)]
+  rows = [
+    Range {
+      low: min(top.v.low, @section.paper.v.low),
+      high: max(top.v.high, @section.paper.v.high),
+    },
+    front.v,
+  ]
+
+  // How far the areas stick out of each column and each row.
+  var beside = [0.0, 0.0], above = [0.0, 0.0], below = [0.0, 0.0]
+  for (panel, area) in areas {
+    (column, row) = match panel {
+      :view(:top) => (0, 0)
+      :section => (1, 0)
+      :view(:front) => (0, 1)
+      :view(:right) => (1, 1)
+    }
+
+    beside[column] = max(beside[column], area.u.high - right_sides[column])
+    above[row] = max(above[row], rows[row].low - area.v.low)
+    below[row] = max(below[row], area.v.high - rows[row].high)
+  }
+
+  Spacing {
+    across: margins_across.widened(0.0, beside[0] + max(overhang, caption_reach), beside[1]),
+    down: margins_down.widened(
+      above[0],
+      max(below[0], caption_depth) + max(above[1], reach_outside_view),
+      below[1],
+    ),
+  }
+}
+
+fn Margins.widened(self, before: F64, between: F64, after: F64) -> Margins {
+  Margins {
+    before: max(@before, room_for(before)),
+    between: max(@between, room_for(between)),
+    after: max(@after, room_for(after)),
+  }
+}
+
+fn room_for(mm: F64) -> Int {
+  (mm + figure_clearance).ceil().to_int() else panic("a row has a length")
 }
 
 // The middles of two columns or rows, with the spare room shared evenly among the margins.

@@ -52,6 +52,12 @@ fn list_standard_scales() -> List<Scale> {
     + ratios.map(paper => Scale { paper, model: 1 })
 }
 
+// This scale, and then the next few standard ones below it.
+pub fn Scale.and_smaller(self, steps: Size) -> List<Scale> {
+  smaller = standard_scales.filter(other => other.paper * @model < @paper * other.model)
+  [self] + smaller.last_items(steps).reversed()
+}
+
 pub fn largest_scale(demands: [Demand]) -> Scale {
   claim every demand in demands { has_room(result, demand) }
 

@@ -17,15 +17,19 @@ pub fn draw_hatching(edit canvas: Canvas, placement: Placement, section: Section
 // One end of the cutting plane's line, and the way that the section looks from there, on paper.
 pub data PlaneEnd { inner: Point, outer: Point, heading: Point }
 
+pub fn marked_view(slice: Slice) -> View {
+  if slice.view == :top { :front } else { :top }
+}
+
 // Only the ends are drawn, since a line across the view could be taken for an edge.
 pub fn plane_ends(layout: Layout, slice: Slice) -> List<PlaneEnd> {
-  (host, direction, heading) = match slice.view {
-    :front => (View.top, Direction.horizontal, Point { u: 0.0, v: -1.0 })
-    :right => (View.top, Direction.vertical, Point { u: -1.0, v: 0.0 })
-    :top => (View.front, Direction.horizontal, Point { u: 0.0, v: 1.0 })
+  (direction, heading) = match slice.view {
+    :front => (Direction.horizontal, Point { u: 0.0, v: -1.0 })
+    :right => (Direction.vertical, Point { u: -1.0, v: 0.0 })
+    :top => (Direction.horizontal, Point { u: 0.0, v: 1.0 })
   }
 
-  placement = layout.views[host]
+  placement = layout.views[marked_view(slice)]
   position = slice.depth * F64(slice.view.sign)
   level = placement.place(direction.point(0.0, position)).along(direction.other())
   sides = placement.paper.along(direction)
