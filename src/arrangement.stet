@@ -27,8 +27,12 @@ pub fn Arrangement.new(drawing: Drawing, unit: Unit, paper: Paper, asked: Scale?
   // A crowded axis comes last, so that it can't take the room of one with a few levels.
   var layout = plain, figured = List<Axis>()
   for axis in Axis.all.sorted_by(each => drawing.levels[each].size) {
-    layout = roomy_layout(drawing, page, scales, figured + [axis]) else continue
     figured.push(axis)
+    if roomy_layout(drawing, page, scales, figured) is some(roomy) {
+      layout = roomy
+    } else {
+      _ = figured.pop()
+    }
   }
 
   listed = Axis.all.filter(axis => not figured.has(axis))

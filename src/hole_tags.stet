@@ -4,6 +4,7 @@ import ./drawing { Drawing }
 import ./edges { Stroke }
 import ./hole_notes { site_of, tag_sites }
 import ./layout { Layout, Placement, reach_outside_view }
+import ./ordinates { Figure }
 import ./part { Hole }
 import ./plane { Circle, Point, Range, Rect }
 import ./scene { View, circle_of }
@@ -27,10 +28,16 @@ pub fn shortest_reach(holes: [Hole]) -> F64 {
 
 fn half_width(text: Str) -> F64 { Lettering.tag.width(text) / 2.0 + 0.4 }
 
-pub fn place_tags(drawing: Drawing, layout: Layout, view: View) -> List<Tag> {
+pub fn place_tags(
+  drawing: Drawing,
+  layout: Layout,
+  view: View,
+  figures: [Figure] = [],
+) -> List<Tag> {
   placement = layout.views[view]
   texts = tag_sites(drawing.holes)
   edges = drawing.views[view].flat_map(stroke => footprint(stroke, placement))
+    + figures.flat_map(figure => figure.leader_pieces())
   rims = drawing.views[view].filter(stroke => stroke.track is :circle(_))
   var taken = plane_ends(layout, drawing.slice)
     .map(end => Rect.between(end.inner, end.outer.moved(end.heading, 12.0)).grown(2.0))
@@ -53,6 +60,7 @@ pub fn place_tags(drawing: Drawing, layout: Layout, view: View) -> List<Tag> {
       room: placement.paper.grown(reach_outside_view),
       edges: edges.filter(edge => edge.touches(vicinity)),
       taken: taken.filter(area => area.touches(vicinity)),
+      figures: figures.map(figure => figure.area).filter(area => area.touches(vicinity)),
       rim: rims.filter(stroke => stroke.track == :circle(circle)).map(stroke => stroke.extent),
     }
 
@@ -74,8 +82,9 @@ fn footprint(stroke: Stroke, placement: Placement) -> List<Rect> {
 data Surroundings {
   room: Rect,
   edges: List<Rect>,
-  taken: List<Rect>,  // Other lettering and marks.
-  rim: List<Range>,   // The angles at which the hole's rim is drawn.
+  taken: List<Rect>,    // Other lettering and marks.
+  figures: List<Rect>,  // These are out of reach of the shortest leaders.
+  rim: List<Range>,     // The angles at which the hole's rim is drawn.
 }
 
 fn best_tag(text: Str, hole: Circle, around: Surroundings) -> Tag {
@@ -83,11 +92,11 @@ fn best_tag(text: Str, hole: Circle, around: Surroundings) -> Tag {
   for length in leader_lengths {
     for angle in leader_angles(around.rim) {
       tag = tag_at(text, hole, angle, length)
-      choices.push((length + around.clutter(tag), tag))
+      if not around.is_on_figure(tag) { choices.push((length + around.clutter(tag), tag)) }
     }
   }
 
-  (choices.min_by(choice => choice.0) else panic("there are choices")).1
+  (choices.min_by(choice => choice.0) else panic("the shortest leaders are clear")).1
 }
 
 // The rest of a rim is in the air, and for a shallow groove, it may be far off the sheet.
@@ -113,6 +122,10 @@ fn tag_at(text: Str, hole: Circle, angle: F64, length: F64) -> Tag {
     tail,
     area,
   }
+}
+
+fn Surroundings.is_on_figure(self, tag: Tag) -> Bool {
+  @figures.any(area => area.touches(tag.area) or area.touches(Rect.between(tag.tip, tag.tail)))
 }
 
 // How bad a place is, as the millimeters of leader that it would be worth to avoid it.

@@ -8,6 +8,11 @@ import ./plane { Direction, Point, Range, Rect }
 // On paper. The leader starts beside the view, and the lettering reads along its other end.
 pub data Figure { distance: Int, direction: Direction, leader: List<Point>, area: Rect }
 
+// A rectangle around each straight piece of the leader.
+pub fn Figure.leader_pieces(self) -> List<Rect> {
+  List.filled_by(@leader.size - 1, i => Rect.between(@leader[i], @leader[i + 1]))
+}
+
 // Places along a row are in whole microns, so that their spacing is exact.
 const microns_per_mm = 1000.0
 const pitch = 4000

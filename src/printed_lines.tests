@@ -1,13 +1,15 @@
 // Checks the lines of the SVG file itself, which is all that the shop gets.
+import ./arrangement { Arrangement }
 import ./drawing { Drawing }
 import ./drilled_parts { describe, part_from, passes_within }
 import ./edges { Stroke }
-import ./layout { Layout, Paper }
+import ./layout { Paper }
 import ./part { Part }
 import ./plane { Point, Rect }
 import ./printout { Ink, Printout }
 import ./ray { Visibility }
 import ./reader { read_part }
+import ./scale { Scale }
 import ./scene { View }
 import ./sheet { draw_sheet }
 import ./trimmed_parts { drawable }
@@ -49,11 +51,11 @@ pub data Sample {
 }
 
 // The part has to be in millimeters.
-pub fn Sample.new(description: Str, paper: Paper) -> Sample {
+pub fn Sample.new(description: Str, paper: Paper, scale: Scale? = none) -> Sample {
   part = read_part(description)
   drawing = Drawing(part)
-  printout = Printout(draw_sheet(description, paper, none))
-  layout = Layout(drawing.bounds, drawing.slice.view, :mm, paper, none)
+  printout = Printout(draw_sheet(description, paper, scale))
+  layout = Arrangement(drawing, :mm, paper, scale).layout
   views = View.all.map(view => Picture {
     caption: "{view.name.upper_ascii()} VIEW",
     view,

@@ -1,4 +1,5 @@
 // Puts a drawing on paper.
+import ./arrangement { Arrangement }
 import ./canvas { Canvas, Pen }
 import ./center_lines { draw_center_lines }
 import ./dimensions { draw_dimensions }
@@ -8,7 +9,7 @@ import ./hole_notes { draw_note_column, note_columns }
 import ./hole_tags { draw_tag, place_tags }
 import ./layout { Layout, Paper, Placement, border, strip_width }
 import ./level_notes { draw_level_note, level_notes }
-import ./part { Axis }
+import ./ordinates { draw_figure }
 import ./plane { Point }
 import ./reader { read_part }
 import ./scale { Scale }
@@ -33,13 +34,14 @@ pub fn draw_sheet(description: Str, paper: Paper, scale: Scale?) -> Text {
 
   part = read_part(description)
   drawing = Drawing(part)
-  layout = Layout(drawing.bounds, drawing.slice.view, part.unit, paper, scale)
+  arrangement = Arrangement(drawing, part.unit, paper, scale)
+  (layout, figures) = (arrangement.layout, arrangement.figures())
   var canvas = Canvas()
   for view, placement in layout.views {
     draw_strokes(edit canvas, placement, drawing.views[view])
     holes = drawing.holes.map(hole => view.hole_shape(hole))
     draw_center_lines(edit canvas, placement, holes, drawing.views[view])
-    for tag in place_tags(drawing, layout, view) { draw_tag(edit canvas, tag) }
+    for tag in place_tags(drawing, layout, view, figures) { draw_tag(edit canvas, tag) }
     draw_caption(
       edit canvas,
       placement,
@@ -50,12 +52,13 @@ pub fn draw_sheet(description: Str, paper: Paper, scale: Scale?) -> Text {
 
   draw_section(edit canvas, drawing, layout)
   draw_dimensions(edit canvas, drawing, layout)
+  for figure in figures { draw_figure(edit canvas, figure) }
 
   // Rather than lose a note or shrink the views, the sheet gets longer for each extra column.
   columns = note_columns(drawing.holes, drawing.bounds, paper)
   for i, rows in columns { draw_note_column(edit canvas, rows, column_left(paper, i)) }
 
-  lists = level_notes(drawing.levels, Axis.all, columns, paper)
+  lists = level_notes(drawing.levels, arrangement.listed, columns, paper)
   for note in lists {
     draw_level_note(edit canvas, note, column_left(paper, note.column))
   }

@@ -63,24 +63,24 @@ fn paths(svg: Str, pen: Str) -> List<Text> {
   layer.lines().filter_map(line => Text((try line.strip_prefix("<path d='")).cut('\'').0))
 }
 
-// On paper, the part's bottom is at 197.333 mm, and its left is at 90 mm and its front at 227 mm.
+// On paper, the part's bottom is at 201 mm, its left at 86.667 mm and its front at 230.333 mm.
 test "the file has the views' lines, in their places and styles" {
   part = "add 20 10 10 at 0 0 0\nadd 20 10 10 at 20 0 0\ncut 10 4 5 at 15 3 5"
   svg = draw_sheet(part, :a3, Scale { paper: 1, model: 1 })
   expect paths(svg, "visible")[..4] == [
-    "M90 197.333 L130 197.333",
-    "M90 187.333 L130 187.333",
-    "M90 197.333 L90 187.333",
-    "M130 197.333 L130 187.333",
+    "M86.667 201 L126.667 201",
+    "M86.667 191 L126.667 191",
+    "M86.667 201 L86.667 191",
+    "M126.667 201 L126.667 191",
   ]
   expect paths(svg, "visible").size == 4 + 8 + 4 + 7  // Front, top, right and section.
   expect paths(svg, "hidden") == [
-    "M105 192.333 L115 192.333",
-    "M105 192.333 L105 187.333",
-    "M115 192.333 L115 187.333",
-    "M230 192.333 L234 192.333",
-    "M230 192.333 L230 187.333",
-    "M234 192.333 L234 187.333",
+    "M101.667 196 L111.667 196",
+    "M101.667 196 L101.667 191",
+    "M111.667 196 L111.667 191",
+    "M233.333 196 L237.333 196",
+    "M233.333 196 L233.333 191",
+    "M237.333 196 L237.333 191",
   ]
 }
 
