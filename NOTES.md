@@ -71,6 +71,7 @@ None.
   and their leaders stop at its outline, so that none is taken for an edge.
 - Close leaders jog apart, without crossing. The figures stay in order and full size, and keep clear
   of the overall dimensions, section marks, leaders and the frame.
+- A leader may cross a section mark, whose letter then moves beside its arrow if that clears it.
 - To make room for figures, the views may move, and the automatic scale may drop up to two steps.
   Whether a `--scale` fits depends on the views alone.
 - A direction whose figures can't all be placed is listed in the notes instead. Those with the fewest

@@ -183,6 +183,21 @@ test "the enclosure has its thirteen figures, on solid lines" {
   ]
 }
 
+test "a section mark's letter gets out of a leader's way" {
+  // The slice is through the holes, and the step is a little way behind it.
+  holes = [20, 40].map(x => "drill 4 from top at {x} 10 through\n").join("")
+  step = "cut 20 20 20 at 80 {each(12..28)} 0\n"
+  sample = Sample("add 100 60 20 at 0 0 0\n" + step + holes, :a3, Scale { paper: 1, model: 1 })
+  expect_levels(sample)
+  letters = sample.printout.lettering("caption").filter(label => label.text == "A")
+  expect letters.size == 2
+  for letter in letters {
+    inks = readings(sample).map(each => each.leader) + sample.printout.layer("cutting_plane")
+    expect not inks.any(ink => runs_into(ink, letter.area().grown(-0.2)))
+    expect sample.printout.layer("arrows").any(arrow => arrow.distance(letter.at) < 7.0)
+  }
+}
+
 test "a part with no inner level has no figures and no list" {
   sample = Sample("add 60 40 20 at 0 0 0\ndrill 9 from top at 9 9 depth 5", :a3)
   expect readings(sample).is_empty() and sample.printout.lettering("listed").is_empty()

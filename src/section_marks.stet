@@ -1,7 +1,7 @@
 // The section's hatching, and the marks beside another view that show where it was cut.
-import ./canvas { Canvas }
+import ./canvas { Canvas, Lettering }
 import ./layout { Layout, Placement }
-import ./plane { Direction, Point }
+import ./plane { Direction, Point, Rect }
 import ./scene { View }
 import ./section { Section }
 import ./slice { Slice }
@@ -39,9 +39,19 @@ pub fn plane_ends(layout: Layout, slice: Slice) -> List<PlaneEnd> {
   })
 }
 
-pub fn draw_plane_end(edit canvas: Canvas, end: PlaneEnd) {
+// The letter goes at the arrow's tip, or beside the arrow if that gets it off a figure's leader.
+fn PlaneEnd.letter(self, leaders: [Rect]) -> Point {
+  tip = @outer.moved(@heading, 10.0)
+  beside = Rect.between(@inner, @outer).middle()
+  places = [tip] + List.filled_by(19, i => beside.moved(@heading, 3.0 + 0.5 * F64(i)))
+  places.first_where(at => {
+    not leaders.any(leader => leader.grown(Lettering.caption.size / 2.0).surrounds(at))
+  }) else tip
+}
+
+pub fn draw_plane_end(edit canvas: Canvas, end: PlaneEnd, leaders: [Rect]) {
   canvas.polyline(:cutting_plane, [end.inner, end.outer, end.outer.moved(end.heading, 4.0)])
   canvas.arrow(end.outer.moved(end.heading, 7.0), end.heading)
-  letter = end.outer.moved(end.heading, 10.0)
+  letter = end.letter(leaders)
   canvas.label(:caption, Point { ..letter, v: letter.v + 1.4 }, :middle, "A")
 }

@@ -9,7 +9,7 @@ import ./hole_notes { draw_note_column, note_columns }
 import ./hole_tags { draw_tag, place_tags }
 import ./layout { Layout, Paper, Placement, border, strip_width }
 import ./level_notes { draw_level_note, level_notes }
-import ./ordinates { draw_figure }
+import ./ordinates { Figure, draw_figure }
 import ./plane { Point }
 import ./reader { read_part }
 import ./scale { Scale }
@@ -50,7 +50,7 @@ pub fn draw_sheet(description: Str, paper: Paper, scale: Scale?) -> Text {
     )
   }
 
-  draw_section(edit canvas, drawing, layout)
+  draw_section(edit canvas, drawing, layout, figures)
   draw_dimensions(edit canvas, drawing, layout)
   for figure in figures { draw_figure(edit canvas, figure) }
 
@@ -74,7 +74,7 @@ fn column_left(paper: Paper, column: Int) -> F64 {
   F64(paper.width - border + (column - 1) * strip_width)
 }
 
-fn draw_section(edit canvas: Canvas, drawing: Drawing, layout: Layout) {
+fn draw_section(edit canvas: Canvas, drawing: Drawing, layout: Layout, figures: [Figure]) {
   (slice, section) = (drawing.slice, drawing.section)
   draw_strokes(edit canvas, layout.section, section.strokes)
   draw_hatching(edit canvas, layout.section, section)
@@ -83,7 +83,8 @@ fn draw_section(edit canvas: Canvas, drawing: Drawing, layout: Layout) {
     .filter(hole => hole.depths.surrounds(slice.depth))
   draw_center_lines(edit canvas, layout.section, holes, section.strokes)
   draw_caption(edit canvas, layout.section, "SECTION A–A", 12.0)
-  for end in plane_ends(layout, slice) { draw_plane_end(edit canvas, end) }
+  leaders = figures.flat_map(figure => figure.leader_pieces())
+  for end in plane_ends(layout, slice) { draw_plane_end(edit canvas, end, leaders) }
 }
 
 fn draw_strokes(edit canvas: Canvas, placement: Placement, strokes: [Stroke]) {
