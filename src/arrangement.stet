@@ -72,6 +72,14 @@ fn place_rows(drawing: Drawing, layout: Layout, axes: [Axis]) -> List<Row> {
 
 // Where a level has a choice, it joins the panel that can take the most, which saves rows.
 fn share_out(levels: [Level]) -> Map<Panel, List<Int>> {
+  // No level is lost or given twice, and each is on a panel that suits it.
+  claim result.values().sum(share => share.size) == levels.size
+  claim every level in levels {
+    any panel in level.panels {
+      result.get(panel) is some(share) and share.has(level.distance)
+    }
+  }
+
   var takers = Map<Panel, Int>(), shares = Map<Panel, List<Int>>()
   for level in levels {
     for panel in level.panels { takers.increment(panel) }

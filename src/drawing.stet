@@ -2,7 +2,7 @@
 // so the scale can't change a measurement.
 import ./edges { Stroke, find_strokes }
 import ./holes { are_drilled, drill_holes, refuse_outside_holes, stays_within }
-import ./levels { Level, inner_levels }
+import ./levels { Level, are_levels, inner_levels }
 import ./measure { is_measured, measure }
 import ./part { Axis, Cuboid, Hole, Part }
 import ./reader { Mistake }
@@ -23,6 +23,10 @@ pub data Drawing {
 
 pub fn Drawing.new(part: Part) -> Drawing {
   claim if succeeds { is_drawing_of(part, result) }
+  claim if succeeds {
+    every axis, levels in result.levels { are_levels(part.blocks, result.bounds, axis, levels) }
+  }
+
   claim if part.drills.is_empty() and not has_idle_cut(part.blocks) {
     succeeds == any cube: Cube { is_full(part.blocks, cube) }
   }

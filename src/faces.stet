@@ -1,8 +1,8 @@
 // The flat faces that the blocks made, and what the holes have left of them.
-import ./part { Axis }
+import ./part { Axis, Block }
 import ./plane { Circle, Direction, Range, Rect, merge_ranges, ranges_between }
 import ./scene { Shape, View }
-import ./solid { Solid }
+import ./solid { Cube, Solid, covers, is_full, moved_to }
 import ./track { tolerance }
 
 // A rectangle of a face, as it's seen along the axis that it's square to, less what was drilled.
@@ -14,12 +14,24 @@ pub data Patch {
 
 // The faces at this place on the axis. `holes` are as they're seen along it. Patches may overlap.
 pub fn patches_at(solid: Solid, holes: [Shape], axis: Axis, at: Int) -> List<Patch> {
+  claim if not result.is_empty() { has_face(solid.blocks, axis, at) }
+
   view = View.looking_along(axis)
   var patches = List<Patch>()
   for (layer, air) in [(at - 1, at), (at, at - 1)] {
+    invariant if not patches.is_empty() { has_face(solid.blocks, axis, at) }
+
     // A hole that only reaches the face from its open side leaves it whole.
     inside = (F64(layer) + 0.5) * F64(view.sign)
-    for cuboid in solid.exposed(axis, layer, air) {
+    exposed = solid.exposed(axis, layer, air)
+    for cuboid in exposed {
+      invariant if not patches.is_empty() { has_face(solid.blocks, axis, at) }
+
+      // Its corner is a cube with such a face.
+      spec corner = Cube { x: cuboid.x.low, y: cuboid.y.low, z: cuboid.z.low }
+      prove covers(exposed, corner) and moved_to(corner, axis, layer) == corner
+      prove is_full(solid.blocks, moved_to(corner, axis, at - 1))
+        != is_full(solid.blocks, moved_to(corner, axis, at))
       area = view.outline(cuboid)
       near = holes.filter(hole => hole.outline.touches(area))
       patches.push(Patch {
@@ -33,6 +45,13 @@ pub fn patches_at(solid: Solid, holes: [Shape], axis: Axis, at: Int) -> List<Pat
   }
 
   patches
+}
+
+// Whether the blocks have material on just one side of this plane, anywhere on it.
+pub spec fn has_face(blocks: [Block], axis: Axis, at: Int) -> Bool {
+  any cube: Cube {
+    is_full(blocks, moved_to(cube, axis, at - 1)) != is_full(blocks, moved_to(cube, axis, at))
+  }
 }
 
 // What a lying hole takes out of the plane at this depth.

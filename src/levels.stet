@@ -1,6 +1,6 @@
 // A level is a place along an axis where the finished part has a flat face that its blocks made.
-import ./faces { Patch, patches_at }
-import ./part { Axis, Cuboid, Hole }
+import ./faces { Patch, has_face, patches_at }
+import ./part { Axis, Block, Cuboid, Hole }
 import ./scene { View }
 import ./sights { Panel, Sight }
 import ./solid { Solid }
@@ -17,6 +17,8 @@ pub fn inner_levels(
   sights: [Sight],
   axis: Axis,
 ) -> List<Level> {
+  claim are_levels(solid.blocks, bounds, axis, result)
+
   whole = bounds.along(axis)
   shapes = holes.map(hole => View.looking_along(axis).hole_shape(hole))
   var places =
@@ -24,7 +26,10 @@ pub fn inner_levels(
   places.dedup()
 
   var levels = List<Level>()
-  for at in places {
+  for i, at in places {
+    invariant are_levels(solid.blocks, bounds, axis, levels)
+    invariant every level in levels { i > 0 and whole.low + level.distance <= places[i - 1] }
+
     if at <= whole.low or at >= whole.high { continue }
     patches = patches_at(solid, shapes, axis, at)
     if patches.any(patch => patch.is_left()) {
@@ -36,6 +41,16 @@ pub fn inner_levels(
   }
 
   levels
+}
+
+// Each is a different place inside the overall size, at which the blocks have a face.
+pub spec fn are_levels(blocks: [Block], bounds: Cuboid, axis: Axis, levels: [Level]) -> Bool {
+  whole = bounds.along(axis)
+  (every i in 1..levels.size { levels[i - 1].distance < levels[i].distance })
+    and every level in levels {
+      0 < level.distance < whole.high - whole.low
+        and has_face(blocks, axis, whole.low + level.distance)
+    }
 }
 
 // The views where a face shows as a solid line, or else the section, or else those with a dashed

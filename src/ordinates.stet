@@ -34,6 +34,9 @@ pub fn place_row(
   has_marks: Bool,
   clearance: F64,
 ) -> List<Figure> {
+  claim result.size == distances.size
+  claim every i, figure in result { figure.distance == distances[i] }
+
   exact = distances.map(distance => F64(distance) * placement.mm_per_unit)
   places = exact.map(microns)
   side = microns(placement.paper.along(direction).length())
@@ -93,8 +96,15 @@ fn spread(places: [Int], room: Interval) -> List<Int> {
   }
 
   var pushed_up = copy places, pushed_down = copy places
-  for i in 1..places.size { pushed_up[i] = max(pushed_up[i], pushed_up[i - 1] + pitch) }
+  for i in 1..places.size {
+    invariant every j in 1..i { pushed_up[j - 1] + pitch <= pushed_up[j] }
+
+    pushed_up[i] = max(pushed_up[i], pushed_up[i - 1] + pitch)
+  }
+
   for i in reverse 1..places.size {
+    invariant every j in i..places.size { pushed_down[j - 1] + pitch <= pushed_down[j] }
+
     pushed_down[i - 1] = min(pushed_down[i - 1], pushed_down[i] - pitch)
   }
 
@@ -105,6 +115,9 @@ fn spread(places: [Int], room: Interval) -> List<Int> {
 }
 
 pub fn draw_figure(edit canvas: Canvas, figure: Figure) {
+  claim Canvas.label.calls.size == 1
+  claim before Canvas.label(text: lettered) { lettered == "{figure.distance}" }
+
   canvas.polyline(:thin, figure.leader)
 
   // The baseline is to one side of the leader, by half the height of a digit.

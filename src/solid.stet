@@ -135,6 +135,7 @@ pub fn Solid.layer(self, axis: Axis, layer: Int) -> List<Cuboid> {
 // The full cubes of one layer that would be in the air if they were moved to the other. So if the
 // layers adjoin, these are the cubes that have a face between them.
 pub fn Solid.exposed(self, axis: Axis, layer: Int, other: Int) -> List<Cuboid> {
+  claim result.all(has_volume)
   claim every cube: Cube {
     covers(result, cube)
       == (is_full(@blocks, cube)
@@ -144,13 +145,29 @@ pub fn Solid.exposed(self, axis: Axis, layer: Int, other: Int) -> List<Cuboid> {
 
   thin = Interval { low: layer, high: layer + 1 }
   var parts = List<Cuboid>()
-  for piece in @pieces {
+  for at, piece in @pieces {
+    invariant every cube: Cube {
+      if covers(parts, cube) { covers(@pieces, cube) and position(cube, axis) == layer }
+    }
+
+    invariant every cube: Cube {
+      if covers(@pieces[..at], cube) and position(cube, axis) == layer {
+        covers(parts, cube) or covers(@pieces, moved_to(cube, axis, other))
+      }
+    }
+
     if reaches(piece, axis, layer) and not reaches(piece, axis, other) {
-      parts.push(piece.with_side(axis, thin))
+      add(edit parts, piece.with_side(axis, thin))
     }
   }
 
-  for piece in @pieces {
+  spec ending = parts
+  for at, piece in @pieces {
+    invariant every cube: Cube {
+      covers(parts, cube)
+        == (covers(ending, cube) and not covers(@pieces[..at], moved_to(cube, axis, other)))
+    }
+
     if not reaches(piece, axis, other) { continue }
     shadow = piece.with_side(axis, thin)
     if overlaps(parts, shadow) { parts = without(parts, shadow) }
@@ -159,7 +176,7 @@ pub fn Solid.exposed(self, axis: Axis, layer: Int, other: Int) -> List<Cuboid> {
   parts
 }
 
-spec fn moved_to(cube: Cube, axis: Axis, layer: Int) -> Cube {
+pub spec fn moved_to(cube: Cube, axis: Axis, layer: Int) -> Cube {
   match axis {
     :x => Cube { ..cube, x: layer }
     :y => Cube { ..cube, y: layer }
