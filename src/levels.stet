@@ -27,7 +27,6 @@ pub fn inner_levels(
 
   var levels = List<Level>()
   for i, at in places {
-    invariant are_levels(solid.blocks, bounds, axis, levels)
     invariant every level in levels { i > 0 and whole.low + level.distance <= places[i - 1] }
 
     if at <= whole.low or at >= whole.high { continue }
