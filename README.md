@@ -2,21 +2,23 @@
 
 Turns a part made of blocks and drilled holes into an SVG shop drawing: front, top and right views
 with dashed hidden edges, a hatched section through the most cavities, hole notes, overall
-dimensions and a title block.
+dimensions, a figure for every step, pocket and wall, and a title block.
 
     stet build
     tmp/main examples/manifold.part -o manifold.svg
     tmp/main --paper a2 --scale 2:1 < examples/clevis.part > clevis.svg
     tmp/main examples/clevis.part --levels
 
-The paper is `a4` to `a0`, or else `a3`. The scale is the largest standard one that fits, unless you
-give one. It exits with 1 for a mistake in the part or a scale that doesn't fit, 2 for a wrong
-option, unreadable input or an output that would overwrite the description, and 3 if the drawing
-couldn't be written.
+The paper is `a4` to `a0`, or else `a3`. Unless you give a scale, it's the largest standard one that
+fits, or up to two steps less if that makes room for figures. It exits with 1 for a mistake in the
+part or a scale that doesn't fit, 2 for a wrong option, unreadable input or an output that would
+overwrite the description, and 3 if the drawing couldn't be written.
 
 A *level* is a place along X, Y or Z where the finished part has a flat face that its blocks made,
-measured from its left, front or bottom. `--levels` lists them in place of the drawing, with a line
-such as `Z: 0 8 16 40` for each direction.
+measured from its left, front or bottom. Each one between the two ends gets an ordinate figure, above
+or to the right of a view. If a direction's figures have no room, they're listed in the notes
+instead, and larger paper or a smaller `--scale` may bring them back. `--levels` gives all the levels
+in place of the drawing, with a line such as `Z: 0 8 16 40` for each direction.
 
 ## Describing a part
 
@@ -80,6 +82,16 @@ text that's passed to the SVG writer, but the hole notes aren't. That they reach
 hole listed once under its own wording, side and tag, is only tested. So is an end with no clear
 cube, which is read from the views in floating point.
 
+**Proved, of the levels**
+- The faces that are found in a plane are exactly those of the blocks, before any drilling.
+- Each inner level is inside the measured size, at a place where the blocks have a face, and none is
+  found twice. That none is missed, and that a face which holes took away gives none, is only tested.
+- When a direction's levels are shared out among the views, none is lost or given twice.
+- The places that are worked out for a row's figures are in order, and at least 4 mm apart. Each
+  figure is lettered with the distance that it was given.
+
+Turning those into leaders and lettering on the sheet is only tested.
+
 **Proved, of the refusals**
 - The blocks are refused exactly when a cut removes nothing at its turn. The first such cut's line is
   the one that's named, whatever is wrong with the holes or with what's left.
@@ -103,6 +115,11 @@ the order of the other refusals are only tested.
 - That the printed positions and depths keep each hole, along its own direction, within the printed
   dimensions.
 - The size of a part whose ends were drilled off, against slices through random parts.
+- The levels of random drilled parts, against a slow search for their faces, and which view shows each
+  one best, against a grid of cubes and a few drilled examples.
+- That the SVG file has each inner level once, as a figure or in a list, that each leader lines up
+  with its level, and that figures keep clear of lettering, lines, views and the frame.
+- That on A3 at the automatic scale, a direction with up to ten inner levels is never listed.
 - That each counted cavity has a line beside cut material in the section, and that no other slice
   of a random part shows more. That each cut face of a frame of thin bars is hatched.
 - The SVG file, which the tests read back as a viewer would: each line's place, curve and dashes,
