@@ -83,7 +83,8 @@ hole listed once under its own wording, side and tag, is only tested. So is an e
 cube, which is read from the views in floating point.
 
 **Proved, of the levels**
-- The faces that are found in a plane are exactly those of the blocks, before any drilling.
+- Given a layer of the blocks and the next one, the cubes that are found to be exposed are exactly
+  the full ones with no neighbor there.
 - Each inner level is inside the measured size, at a place where the blocks have a face, and none is
   found twice. That none is missed, and that a face which holes took away gives none, is only tested.
 - When a direction's levels are shared out among the views, none is lost or given twice.
