@@ -1,7 +1,10 @@
 # Notes
 
 ## Open questions
-None.
+- May the cut's place have decimals? The best slice is often between whole numbers, as in the middle
+  of a plate that's 25 deep, and a slot that's 1 wide has no whole number inside it. Rounding would
+  break rule 13, and moving the cut could break rule 6. So the line says `CUT 12.5 FROM FRONT`, and
+  rule 4 is read as being about the part's own sizes, which the cut's place isn't one of.
 
 ## Rules that must always hold
 1. No line appears where two blocks merge into one flat face.
@@ -20,6 +23,9 @@ None.
 11. Each figure is the true distance to the face that its leader lines up with, whatever the paper
     and scale.
 12. No figure overlaps other lettering or a view.
+13. The line under the section's caption is true of the section that's drawn, whatever the paper and
+    scale, and `--section` says the same.
+14. That line is inside the frame, and overlaps no other lettering, line or view.
 
 ## Other rules
 - The views are in third-angle projection. The section is at the same scale, with no hidden lines.
@@ -34,6 +40,14 @@ None.
 - Of slices with as many cavities, the one along the most holes' axes wins, then the one that opens
   the most area, then the one nearest the middle. A part with no cavity still gets a section.
 - A slice that would cut no material, or only slivers under 0.005 of a unit, is passed over.
+- Every sheet says where the section is cut, in one line that's centered under its caption and
+  lettered as large as the ordinate figures. It's measured like a hole's position, from `LEFT`,
+  `FRONT` or `BOTTOM`, whichever way the arrows point.
+- The cut's place is given to four decimals, without trailing zeros. That's exact unless the cut was
+  placed by where a hole's rim crosses another line, and then it's rounded.
+- Tags and figures keep clear of that line. Where it would reach the notes, the section moves left,
+  and where it would come near the top view, it and the caption move down. It never decides whether
+  a `--scale` fits.
 - A cut face that's too small to catch the evenly spaced hatching gets one line of its own. Faces
   that touch at a point count as one.
 - No line is drawn where a hole's wall runs smoothly into a flat face, as at the end of a slot.
