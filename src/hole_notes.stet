@@ -137,7 +137,7 @@ pub fn draw_note_column(edit canvas: Canvas, rows: [Row], left: F64) {
       :heading,
       Point { u: left + figure_end(i), v: top + header_height - 1.6 },
       :end,
-      axis.measured_from,
+      axis.measured_from(),
     )
   }
 

@@ -36,7 +36,7 @@ pub fn level_notes(
         continue
       }
 
-      heading = "FACES, {axis.measured_from}{if done > 0 { " (CONT.)" } else { "" }}"
+      heading = "FACES, {axis.measured_from()}{if done > 0 { " (CONT.)" } else { "" }}"
       note = LevelNote {
         column,
         top,

@@ -1,4 +1,4 @@
-// three-view [FILE] [-o FILE] [--paper SIZE] [--scale RATIO] [--levels]
+// three-view [FILE] [-o FILE] [--paper SIZE] [--scale RATIO] [--levels] [--section]
 //
 // Exits with 1 for a mistake in the part, 2 for a wrong option or input that can't be read, and 3
 // if the drawing couldn't be written.
@@ -18,6 +18,7 @@ data Options {
   paper: Paper = :a3,  // the size of the sheet
   scale: Scale?,       // such as 1:2, or else the largest standard scale that fits
   levels: Bool,        // list where the part has faces, in place of the drawing
+  section: Bool,       // say where the section is cut, in place of the drawing
 }
 
 Options is cli.Cli {
@@ -25,7 +26,8 @@ Options is cli.Cli {
   out as "-o --out FILE",
   paper as "--paper",
   scale as "--scale RATIO",
-  levels as "--levels"
+  levels as "--levels",
+  section as "--section"
 }
 
 type Failure { exit_code: u8, message: Text }
@@ -51,8 +53,15 @@ fn save(options: Options, description: Str, output: Str) {
 }
 
 fn make_output(options: Options, description: Str) -> Text {
-  if options.levels { return Drawing(read_part(description)).list_levels() }
-  draw_sheet(description, options.paper, options.scale)
+  if not (options.levels or options.section) {
+    return draw_sheet(description, options.paper, options.scale)
+  }
+
+  drawing = Drawing(read_part(description))
+  var output = ""
+  if options.levels { output.add(drawing.list_levels()) }
+  if options.section { output.add("{drawing.cut_line()}\n") }
+  output
 }
 
 fn run(options: Options) {

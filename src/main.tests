@@ -253,3 +253,84 @@ test "a mistake gives no levels" with scenarios {
     expect run_command("plate --levels --scale big").exit_code == 2
   })
 }
+
+const drilled_slab = slab + "drill 6 from top at 20 14 through\ndrill 6 from top at 60 14 through\n"
+
+test "the cut's place is printed or saved, but never over the description" with scenarios {
+  with_tool(() => {
+    write_file("p.part", drilled_slab)
+    expect run_command("p.part --section") == CommandResult { stdout: "CUT 14 FROM FRONT\n" }
+    expect run_command("p.part --section -o p.txt") == CommandResult {}
+    expect read_file("p.txt") == "CUT 14 FROM FRONT\n"
+    expect run_command("p.part --section -o p.part")
+      == refusal(2, "the drawing would overwrite the part's description")
+    expect read_file("p.part") == drilled_slab
+  })
+}
+
+fn expect_cut(description: Str, line: Str) {
+  expect run_command("--section", input: description) == CommandResult { stdout: "{line}\n" }
+}
+
+test "the cut is measured from the finished part's left, front or bottom" with scenarios {
+  with_tool(() => {
+    expect_cut(
+      "add 50 90 20 at -10 100 5\ndrill 8 from top at 5 120 through\ndrill 8 from top at 5 170 depth 10\n",
+      "CUT 15 FROM LEFT",
+    )
+    expect_cut(
+      "add 60 60 30 at 0 0 -12\ndrill 6 from left at 20 -4 through\ndrill 6 from front at 40 -4 depth 10\n",
+      "CUT 8 FROM BOTTOM",
+    )
+    expect_cut(
+      bar
+        + scoop
+        + "drill 2 from top at 30 3 through\ndrill 2 from top at 30 7 through\n"
+        + "drill 1 from front at 30 5 through\n",
+      "CUT 18 FROM LEFT",
+    )
+  })
+}
+
+test "a cut between whole numbers isn't rounded to one" with scenarios {
+  with_tool(() => {
+    expect_cut("add 80 25 10 at 0 0 0\n", "CUT 12.5 FROM FRONT")
+    expect_cut(slab + "cut 20 1 5 at 10 7 2\n", "CUT 7.5 FROM FRONT")
+    expect_cut(
+      "add 9 9 9 at 0 999998 0\nadd 9 1 9 at 0 -999999 0\ncut 5 1 5 at 2 1000000 2\n",
+      "CUT 1999999.5 FROM FRONT",
+    )
+  })
+}
+
+test "the paper and the scale make no difference to the cut" with scenarios {
+  part = """
+    units inch
+    add 20 12 3 at 0 0 0
+    cut 20 2 3 at 0 0 0
+    drill 2 from top at 5 5 through
+    drill 2 from top at 15 5 depth 2
+    """
+  with_tool(() => {
+    expect run_command("--section --paper a4 --scale 10:1", input: part)
+      == CommandResult { stdout: "CUT 3 FROM FRONT\n" }
+  })
+}
+
+test "the levels come before the cut, in whichever order they're asked for" with scenarios {
+  with_tool(() => {
+    for options in ["--section --levels", "--levels --section"] {
+      expect run_command(options, input: "add 40 40 40 at 0 0 0\ncut 20 4 10 at 10 18 15\n")
+        == CommandResult {
+          stdout: "X: 0 10 30 40\nY: 0 18 22 40\nZ: 0 15 25 40\nCUT 20 FROM FRONT\n",
+        }
+    }
+  })
+}
+
+test "a mistake gives no cut" with scenarios {
+  with_tool(() => {
+    expect run_command("--section", input: slab + "cut 10 10 5 at 20 10 10\n")
+      == refusal(1, "line 2: this cut removes nothing")
+  })
+}

@@ -14,11 +14,14 @@ pub table Unit | nanometers: Int | title: Str {
   thou         | 25_400          | "0.001 INCH"
 }
 
-pub table Axis | measured_from: Str {
-  x            | "X FROM LEFT"
-  y            | "Y FROM FRONT"
-  z            | "Z FROM BOTTOM"
+// Positions along an axis are measured from its datum, which is that side of the finished part.
+pub table Axis | datum: Str {
+  x            | "LEFT"
+  y            | "FRONT"
+  z            | "BOTTOM"
 }
+
+pub fn Axis.measured_from(self) -> Text { "{@name.upper_ascii()} FROM {@datum}" }
 
 // In the order X, Y, Z.
 pub fn Axis.others(self) -> (Axis, Axis) {
