@@ -30,6 +30,7 @@ pub table Lettering | size: F64 | weight: Str {
   caption           | 3.8       | "bold"
   dimension         | 4.2       | "normal"
   ordinate          | 3.2       | "normal"
+  cut               | 3.2       | "normal"
   title             | 6.0       | "bold"
   field             | 3.4       | "normal"
   note              | 3.4       | "bold"

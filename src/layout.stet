@@ -109,8 +109,11 @@ const caption_depth = 19.0  // Below the top view.
 const figure_clearance = 2.0
 
 // The usual spacing, widened to hold these areas, which are above or to the right of their panels.
-// `overhang` is how far the right view's dimension and tags may stick out to its left.
-pub fn Layout.spacing_for(self, areas: [(Panel, Rect)], overhang: F64) -> Spacing {
+// `overhang` is how far the right view's dimension and tags may stick out to its left, and
+// `caption` is the area of the lettering under the section.
+pub fn Layout.spacing_for(self, areas: [(Panel, Rect)], overhang: F64, caption: Rect) -> Spacing {
+  if areas.is_empty() { return Spacing {} }
+
   (front, top, right) = (@views[:front].paper, @views[:top].paper, @views[:right].paper)
   right_sides = [top.u.high, max(right.u.high, @section.paper.u.high)]
   rows = [
@@ -123,6 +126,9 @@ pub fn Layout.spacing_for(self, areas: [(Panel, Rect)], overhang: F64) -> Spacin
 
   // How far the areas stick out of each column and each row.
   var beside = [0.0, 0.0], above = [0.0, 0.0], below = [0.0, 0.0]
+
+  // And how far the top view's lettering sticks out where it's level with the section's.
+  var beside_caption = caption_reach - top.u.length() / 2.0
   for (panel, area) in areas {
     (column, row) = match panel {
       :view(:top) => (0, 0)
@@ -134,10 +140,15 @@ pub fn Layout.spacing_for(self, areas: [(Panel, Rect)], overhang: F64) -> Spacin
     beside[column] = max(beside[column], area.u.high - right_sides[column])
     above[row] = max(above[row], rows[row].low - area.v.low)
     below[row] = max(below[row], area.v.high - rows[row].high)
+    if panel == :view(:top) and area.v.high > caption.v.low {
+      beside_caption = max(beside_caption, area.u.high - right_sides[0])
+    }
   }
 
+  caption_overhang = caption.u.high - right_sides[1]
+  between = max(beside[0] + max(overhang, caption_reach), beside_caption + caption_overhang)
   Spacing {
-    across: margins_across.widened(0.0, beside[0] + max(overhang, caption_reach), beside[1]),
+    across: margins_across.widened(0.0, between, beside[1]),
     down: margins_down.widened(
       above[0],
       max(below[0], caption_depth) + max(above[1], reach_outside_view),

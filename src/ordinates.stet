@@ -27,12 +27,14 @@ const short_run = 6.0
 const long_run = 15.0
 
 // The distances rise from the view's left or bottom. No figure is nearer to it than `clearance`.
+// `caption` is the area of any lettering below the view that may be wider than the long run clears.
 pub fn place_row(
   placement: Placement,
   direction: Direction,
   distances: [Int],
   has_marks: Bool,
   clearance: F64,
+  caption: Rect? = none,
 ) -> List<Figure> {
   claim result.size == distances.size
   claim every i, figure in result { figure.distance == distances[i] }
@@ -50,7 +52,12 @@ pub fn place_row(
 
   // All the leaders jog between the same two lines, so none can cross another.
   widest = List.filled_by(slots.size, i => (slots[i] - places[i]).abs()).max() else 0
-  bend = if has_marks or excess > 0 { long_run } else { short_run }
+  var bend = if has_marks or excess > 0 { long_run } else { short_run }
+  lowest = placement.paper.v.high + F64(excess + pitch / 2) / microns_per_mm
+  if direction == :vertical and caption is some(area) and lowest > area.v.low {
+    bend = max(bend, area.u.high - placement.paper.u.high)
+  }
+
   straight = bend + max(F64(widest) / microns_per_mm / 3.0, shortest_jog)
   end = max(straight + landing, clearance)
   List.filled_by(distances.size, i => {

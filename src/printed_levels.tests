@@ -151,7 +151,7 @@ fn expect_clear(sample: Sample, found: [Reading]) {
     expect not found[..i].any(other => crosses(other.leader, reading.leader))
 
     captions = printout.lettering("caption").filter(label => label.text != "A")
-    expect not (captions + printout.lettering("dimension")).any(
+    expect not (captions + printout.lettering("cut") + printout.lettering("dimension")).any(
       label => runs_into(reading.leader, label.area())
     )
   }
@@ -262,4 +262,18 @@ test "a long list follows the hole notes, and lengthens the sheet as they do" {
   expect listed(printout, :x) == List.filled_by(112, i => i + 1)
   expect printout.width == width
   expect printout.lettering("field").any(label => label.text == "A4 LONG")
+}
+
+test "a row that runs on downward stays clear of the line that says where the cut is" {
+  // The slice is across a narrow bar. The sealed steps show only in the section, and the notches
+  // only in the top view.
+  steps = List.filled_by(6, i => "cut 1 {2 * i + 2} 2 at 100000 {20 - i} {3 * i + 2}\n")
+  notches = List.filled_by(5, i => "cut 9 1 40 at 0 {4 * i + 1} 0\n")
+  sample = Sample("add 200000 40 40 at 0 0 0\n" + (steps + notches).join(""), :a3)
+  expect_levels(sample)
+  expect sample.printout.lettering("cut").map(label => label.text) == ["CUT 100000.5 FROM LEFT"]
+  for panel in [Panel.section, Panel.view(:top)] {
+    expect readings(sample)
+      .any(each => each.panel == panel and each.label.at.v > sample.section.paper.v.high + 20.0)
+  }
 }

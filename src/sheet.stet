@@ -13,6 +13,7 @@ import ./ordinates { Figure, draw_figure }
 import ./plane { Point }
 import ./reader { read_part }
 import ./scale { Scale }
+import ./section_caption { caption_area, draw_section_caption }
 import ./section_marks { draw_hatching, draw_plane_end, plane_ends }
 import ./title_block { draw_frame, draw_title_block }
 
@@ -82,7 +83,8 @@ fn draw_section(edit canvas: Canvas, drawing: Drawing, layout: Layout, figures: 
     .map(hole => slice.view.hole_shape(hole))
     .filter(hole => hole.depths.surrounds(slice.depth))
   draw_center_lines(edit canvas, layout.section, holes, section.strokes)
-  draw_caption(edit canvas, layout.section, "SECTION A–A", 12.0)
+  line = drawing.cut_line()
+  draw_section_caption(edit canvas, caption_area(layout.section.paper, line), line)
   leaders = figures.flat_map(figure => figure.leader_pieces())
   for end in plane_ends(layout, slice) { draw_plane_end(edit canvas, end, leaders) }
 }
