@@ -36,6 +36,7 @@ pub fn Arrangement.new(drawing: Drawing, unit: Unit, paper: Paper, asked: Scale?
     }
   }
 
+  layout.keep_off_strip(caption_area(layout.section.paper, drawing.cut_line()))
   listed = Axis.all.filter(axis => not figured.has(axis))
   Arrangement { layout, rows: place_rows(drawing, layout, figured), listed }
 }

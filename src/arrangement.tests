@@ -24,12 +24,14 @@ fn some_levels(edit rng: random.Rng, size: Int, most: Int, panels: [Panel]) -> L
   levels
 }
 
-// Only its size, its levels and its section's direction are made up, which is all that matters
+// Only its size, its levels and its section's place are made up, which is all that matters
 // here.
 fn some_drawing(edit rng: random.Rng, box: Drawing) -> Drawing {
   [x, y, z] =
     Axis.all.map(_ => Interval { low: 0, high: some_size(edit rng) }) else panic("there are three")
-  (bounds, slice) = (Cuboid { x, y, z }, Slice { ..box.slice, view: View.all[rng.below(3)] })
+  (bounds, cut) = (Cuboid { x, y, z }, View.all[rng.below(3)])
+  depth = rng.float() * F64(cut.sign * bounds.along(cut.away).length())
+  slice = Slice { ..box.slice, view: cut, depth }
   levels = Map.of(Axis.all, axis => {
     var panels = View.all.filter(view => view.away != axis).map(view => Panel.view(view))
     if slice.view.away != axis { panels.push(:section) }

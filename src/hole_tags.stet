@@ -8,6 +8,7 @@ import ./ordinates { Figure }
 import ./part { Hole }
 import ./plane { Circle, Point, Range, Rect }
 import ./scene { View, circle_of }
+import ./section_caption { place_caption }
 import ./section_marks { plane_ends }
 
 // On paper. The leader points at the hole's center, and stops at its rim.
@@ -41,6 +42,8 @@ pub fn place_tags(
   rims = drawing.views[view].filter(stroke => stroke.track is :circle(_))
   var taken = plane_ends(layout, drawing.slice)
     .map(end => Rect.between(end.inner, end.outer.moved(end.heading, 12.0)).grown(2.0))
+  taken.push(layout.section.paper)
+  reserved = figures.map(figure => figure.area) + [place_caption(drawing, layout)]
   var tags = List<Tag>()
   for site, holes in drawing.holes.group_by(hole => site_of(hole.drill)) {
     if site.axis != view.away { continue }
@@ -60,7 +63,7 @@ pub fn place_tags(
       room: placement.paper.grown(reach_outside_view),
       edges: edges.filter(edge => edge.touches(vicinity)),
       taken: taken.filter(area => area.touches(vicinity)),
-      figures: figures.map(figure => figure.area).filter(area => area.touches(vicinity)),
+      reserved: reserved.filter(area => area.touches(vicinity)),
       rim: rims.filter(stroke => stroke.track == :circle(circle)).map(stroke => stroke.extent),
     }
 
@@ -82,9 +85,9 @@ fn footprint(stroke: Stroke, placement: Placement) -> List<Rect> {
 data Surroundings {
   room: Rect,
   edges: List<Rect>,
-  taken: List<Rect>,    // Other lettering and marks.
-  figures: List<Rect>,  // These are out of reach of the shortest leaders.
-  rim: List<Range>,     // The angles at which the hole's rim is drawn.
+  taken: List<Rect>,     // Other lettering and marks.
+  reserved: List<Rect>,  // The figures and the section's caption. The shortest leaders miss these.
+  rim: List<Range>,      // The angles at which the hole's rim is drawn.
 }
 
 fn best_tag(text: Str, hole: Circle, around: Surroundings) -> Tag {
@@ -92,7 +95,7 @@ fn best_tag(text: Str, hole: Circle, around: Surroundings) -> Tag {
   for length in leader_lengths {
     for angle in leader_angles(around.rim) {
       tag = tag_at(text, hole, angle, length)
-      if not around.is_on_figure(tag) { choices.push((length + around.clutter(tag), tag)) }
+      if not around.is_on_reserved(tag) { choices.push((length + around.clutter(tag), tag)) }
     }
   }
 
@@ -124,8 +127,8 @@ fn tag_at(text: Str, hole: Circle, angle: F64, length: F64) -> Tag {
   }
 }
 
-fn Surroundings.is_on_figure(self, tag: Tag) -> Bool {
-  @figures.any(area => area.touches(tag.area) or area.touches(Rect.between(tag.tip, tag.tail)))
+fn Surroundings.is_on_reserved(self, tag: Tag) -> Bool {
+  @reserved.any(area => area.touches(tag.area) or area.touches(Rect.between(tag.tip, tag.tail)))
 }
 
 // How bad a place is, as the millimeters of leader that it would be worth to avoid it.

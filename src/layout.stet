@@ -66,6 +66,13 @@ pub fn Layout.new(
   page.layout(scale)
 }
 
+// Moves a narrow section to the left, if the lettering under it would reach the strip for text.
+pub fn Layout.keep_off_strip(edit self, caption: Rect) {
+  shift = max(caption.u.high - F64(@paper.width - border - strip_width), 0.0)
+  @section.paper.u.low -= shift
+  @section.paper.u.high -= shift
+}
+
 // What a layout is made from, besides its scale and its spacing.
 pub data Page { bounds: Cuboid, section_view: View, unit: Unit, paper: Paper }
 
@@ -146,7 +153,10 @@ pub fn Layout.spacing_for(self, areas: [(Panel, Rect)], overhang: F64, caption: 
   }
 
   caption_overhang = caption.u.high - right_sides[1]
-  between = max(beside[0] + max(overhang, caption_reach), beside_caption + caption_overhang)
+  shift = max(caption_overhang - F64(max(margins_across.after, room_for(beside[1]))), 0.0)
+  between =
+    max(beside[0] + max(overhang + shift, caption_reach), beside_caption + caption_overhang + shift)
+
   Spacing {
     across: margins_across.widened(0.0, between, beside[1]),
     down: margins_down.widened(

@@ -1,7 +1,10 @@
 // Reads the line that says where the section is cut off the SVG file, as the shop would.
+import random
 import ./drilled_parts { describe, enlarged, part_from }
 import ./layout { Paper }
 import ./part { Axis }
+import ./plane { Point, Rect }
+import ./printed_levels { crowded_part, expect_levels, runs_into }
 import ./printed_lines { Sample, enclosure, fitting, random_sample }
 import ./printout { Label }
 import ./scale { Scale }
@@ -80,4 +83,79 @@ test "so is that of a huge part that's far from the origin" (seed: Int, paper: P
   expect_true(
     Sample(describe(enlarged(drawable(part_from(seed)) else return, 79_999, -900_001)), paper)
   )
+}
+
+// Nothing else is on its paper, which is inside the frame and to the left of the notes.
+fn expect_clear(sample: Sample) {
+  (printout, area) = (sample.printout, read_line(sample).area())
+  [title] = printout.labels.filter(label => label.text == "TITLE") else panic("it has one title")
+  room = Rect.between(
+    Point { u: 11.0, v: 11.0 },
+    Point { u: title.at.u - 2.0, v: printout.height - 11.0 },
+  )
+  expect room.touches(area) and room.common(area) == area
+  expect printout.labels.count(other => other.area().touches(area)) == 1
+  expect not printout.inks.any(ink => runs_into(ink, area.grown(ink.width / 2.0)))
+  expect not (sample.views + [sample.section]).any(picture => picture.paper.touches(area))
+}
+
+fn expect_all(sample: Sample) {
+  expect_true(sample)
+  expect_clear(sample)
+  expect_levels(sample)
+}
+
+test "any part's line is clear of all else" (seed: Int, paper: Paper) {
+  var rng = random.new(seed)
+  if random_sample(seed, paper) is some(sample) { expect_clear(sample) }
+  expect_clear(Sample(crowded_part(edit rng), paper) catch _ { return })
+}
+
+test "a thin part that fills the sheet still fits, and its line stops short of the notes" {
+  // The slice is across the plate, through a column of holes whose notes run past the line.
+  holes = List.filled_by(12, i => "drill 1 from front at 100 {2 * i + 1} through\n")
+  part = "add 111 2 24 at 0 0 0\n" + holes.join("")
+  sample = Sample(part, :a4, Scale { paper: 1, model: 1 })
+  expect read_line(sample).text == "CUT 100 FROM LEFT"
+  expect_all(sample)
+  expect Sample(part, :a4, Scale { paper: 1001, model: 1000 }) fails _
+}
+
+test "the line keeps off the tags of holes that crowd the top of the right view" {
+  holes = List.filled_by(14, i => "drill 1 from right at {2 * i + 2} 79 depth 3\n")
+  expect_all(Sample("add 30 30 80 at 0 0 0\n" + holes.join(""), each(Paper.all), Scale {
+    paper: 2,
+    model: 3,
+  }))
+}
+
+// A long bar, with voids that put the slice across it, mostly near its right end. Its holes and
+// notches crowd the corners that are nearest to the line.
+fn long_bar(edit rng: random.Rng) -> (Text, Int) {
+  length = rng.between(3, 9) * 10.pow(rng.between(2, 5))
+  (depth, height) = (40 + rng.below(length / 4), 40 + rng.below(length / rng.between(4, 200)))
+  x = length - 2 - rng.below(if rng.chance(0.7) { 9 } else { length - 3 })
+  var text = "add {length} {depth} {height} at 0 0 0\n"
+  for i in 0..rng.between(3, 6) {
+    for j in 0..4 { text.add("cut 1 1 1 at {x} {2 * j + 21} {2 * i + 21}\n") }
+  }
+
+  for i in 0..rng.below(2) * rng.below(6) { text.add("cut 1 1 {height} at 0 {2 * i + 1} 0\n") }
+  for i in 0..rng.below(9) {
+    text.add("drill 1 from top at {length - 1 - 2 * i} {rng.between(1, 9)} depth 1\n")
+    text.add("drill 1 from right at {11 + i} {height - rng.between(2, 9)} depth 1\n")
+  }
+
+  (text, length + depth)
+}
+
+test "a long line under a narrow section is clear, even if the views fill the sheet" (seed: Int) {
+  var rng = random.new(seed)
+  (text, across) = long_bar(edit rng)
+  (paper, room) = [(Paper.a4, 113), (Paper.a3, 236)][rng.below(2)]
+  scale =
+    Scale.read(if rng.chance(0.8) { "{room - rng.below(2) * rng.below(90)}:{across}" } else { "" })
+  sample = Sample(text, paper, scale)
+  expect read_line(sample).text.ends_with(" FROM LEFT")
+  expect_all(sample)
 }

@@ -122,7 +122,7 @@ fn crosses(a: Ink, b: Ink) -> Bool {
   segments(a).any(one => segments(b).any(other => straddles(one, other) and straddles(other, one)))
 }
 
-fn runs_into(ink: Ink, area: Rect) -> Bool {
+pub fn runs_into(ink: Ink, area: Rect) -> Bool {
   segments(ink).any(segment => {
     corners =
       [area.u.low, area.u.high].flat_map(u => [area.v.low, area.v.high].map(v => Point { u, v }))
@@ -157,7 +157,7 @@ fn expect_clear(sample: Sample, found: [Reading]) {
   }
 }
 
-fn expect_levels(sample: Sample) {
+pub fn expect_levels(sample: Sample) {
   found = readings(sample)
   for reading in found { expect_true(sample, reading) }
   for _, row in found.group_by(each => (each.panel, each.axis)) { expect_in_order(row) }
@@ -215,7 +215,7 @@ test "so are a huge part's, even when it's tiny on the paper" (seed: Int, is_tin
 }
 
 // A block of any proportions, with small cuts and holes that crowd toward its far corner.
-fn crowded_part(edit rng: random.Rng) -> Text {
+pub fn crowded_part(edit rng: random.Rng) -> Text {
   sizes = List.filled_by(3, _ => 30 + rng.below(10.pow(rng.between(1, 5))))
   var text = "add {sizes[0]} {sizes[1]} {sizes[2]} at 0 0 0\n"
   for _ in 0..rng.between(1, 12) {

@@ -13,7 +13,7 @@ import ./ordinates { Figure, draw_figure }
 import ./plane { Point }
 import ./reader { read_part }
 import ./scale { Scale }
-import ./section_caption { caption_area, draw_section_caption }
+import ./section_caption { draw_section_caption }
 import ./section_marks { draw_hatching, draw_plane_end, plane_ends }
 import ./title_block { draw_frame, draw_title_block }
 
@@ -83,8 +83,7 @@ fn draw_section(edit canvas: Canvas, drawing: Drawing, layout: Layout, figures: 
     .map(hole => slice.view.hole_shape(hole))
     .filter(hole => hole.depths.surrounds(slice.depth))
   draw_center_lines(edit canvas, layout.section, holes, section.strokes)
-  line = drawing.cut_line()
-  draw_section_caption(edit canvas, caption_area(layout.section.paper, line), line)
+  draw_section_caption(edit canvas, drawing, layout)
   leaders = figures.flat_map(figure => figure.leader_pieces())
   for end in plane_ends(layout, slice) { draw_plane_end(edit canvas, end, leaders) }
 }
