@@ -8,7 +8,7 @@ import ./ordinates { Figure, place_row }
 import ./part { Axis, Unit }
 import ./plane { Direction }
 import ./scale { Scale }
-import ./section_caption { caption_area }
+import ./section_caption { cut_line_area }
 import ./section_marks { marked_view }
 import ./sights { Panel }
 
@@ -36,7 +36,7 @@ pub fn Arrangement.new(drawing: Drawing, unit: Unit, paper: Paper, asked: Scale?
     }
   }
 
-  layout.keep_off_strip(caption_area(layout.section.paper, drawing.cut_line()))
+  layout.keep_off_strip(cut_line_area(drawing, layout.section.paper))
   listed = Axis.all.filter(axis => not figured.has(axis))
   Arrangement { layout, rows: place_rows(drawing, layout, figured), listed }
 }
@@ -50,8 +50,7 @@ fn roomy_layout(drawing: Drawing, page: Page, scales: [Scale], axes: [Axis]) -> 
     plain = page.layout(scale)
     areas = place_rows(drawing, plain, axes)
       .flat_map(row => row.figures.map(figure => (row.panel, figure.area)))
-    spacing =
-      plain.spacing_for(areas, overhang, caption_area(plain.section.paper, drawing.cut_line()))
+    spacing = plain.spacing_for(areas, overhang, cut_line_area(drawing, plain.section.paper))
     if scale.fits(page.demands(spacing)) { return page.layout(scale, spacing) }
   }
 
@@ -108,11 +107,11 @@ fn figures_beside(
     :section => (drawing.slice.view, layout.section)
   }
 
-  caption = if panel == :section { caption_area(placement.paper, drawing.cut_line()) } else { none }
+  cut_line = if panel == :section { cut_line_area(drawing, placement.paper) } else { none }
   direction = view.direction_of(axis)
   has_marks = panel == :view(marked_view(drawing.slice))
 
   // A tag lies on its side, so only a vertical row could leave it no room.
   clearance = if direction == Direction.vertical { shortest_reach(drawing.holes) } else { 0.0 }
-  place_row(placement, direction, distances, has_marks, clearance, caption)
+  place_row(placement, direction, distances, has_marks, clearance, cut_line)
 }

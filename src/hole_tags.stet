@@ -8,7 +8,7 @@ import ./ordinates { Figure }
 import ./part { Hole }
 import ./plane { Circle, Point, Range, Rect }
 import ./scene { View, circle_of }
-import ./section_caption { place_caption }
+import ./section_caption { caption_area }
 import ./section_marks { plane_ends }
 
 // On paper. The leader points at the hole's center, and stops at its rim.
@@ -43,7 +43,7 @@ pub fn place_tags(
   var taken = plane_ends(layout, drawing.slice)
     .map(end => Rect.between(end.inner, end.outer.moved(end.heading, 12.0)).grown(2.0))
   taken.push(layout.section.paper)
-  reserved = figures.map(figure => figure.area) + [place_caption(drawing, layout)]
+  reserved = figures.map(figure => figure.area) + [caption_area(drawing, layout)]
   var tags = List<Tag>()
   for site, holes in drawing.holes.group_by(hole => site_of(hole.drill)) {
     if site.axis != view.away { continue }

@@ -66,9 +66,9 @@ pub fn Layout.new(
   page.layout(scale)
 }
 
-// Moves a narrow section to the left, if the lettering under it would reach the strip for text.
-pub fn Layout.keep_off_strip(edit self, caption: Rect) {
-  shift = max(caption.u.high - F64(@paper.width - border - strip_width), 0.0)
+// Moves a narrow section to the left, if the line under it would reach the strip for text.
+pub fn Layout.keep_off_strip(edit self, cut_line: Rect) {
+  shift = max(cut_line.u.high - F64(@paper.width - border - strip_width), 0.0)
   @section.paper.u.low -= shift
   @section.paper.u.high -= shift
 }
@@ -117,8 +117,8 @@ const figure_clearance = 2.0
 
 // The usual spacing, widened to hold these areas, which are above or to the right of their panels.
 // `overhang` is how far the right view's dimension and tags may stick out to its left, and
-// `caption` is the area of the lettering under the section.
-pub fn Layout.spacing_for(self, areas: [(Panel, Rect)], overhang: F64, caption: Rect) -> Spacing {
+// `cut_line` is the area of the line under the section.
+pub fn Layout.spacing_for(self, areas: [(Panel, Rect)], overhang: F64, cut_line: Rect) -> Spacing {
   if areas.is_empty() { return Spacing {} }
 
   (front, top, right) = (@views[:front].paper, @views[:top].paper, @views[:right].paper)
@@ -134,8 +134,8 @@ pub fn Layout.spacing_for(self, areas: [(Panel, Rect)], overhang: F64, caption: 
   // How far the areas stick out of each column and each row.
   var beside = [0.0, 0.0], above = [0.0, 0.0], below = [0.0, 0.0]
 
-  // And how far the top view's lettering sticks out where it's level with the section's.
-  var beside_caption = caption_reach - top.u.length() / 2.0
+  // And how far the top view's lettering sticks out where it's level with that line.
+  var beside_line = caption_reach - top.u.length() / 2.0
   for (panel, area) in areas {
     (column, row) = match panel {
       :view(:top) => (0, 0)
@@ -147,15 +147,16 @@ pub fn Layout.spacing_for(self, areas: [(Panel, Rect)], overhang: F64, caption: 
     beside[column] = max(beside[column], area.u.high - right_sides[column])
     above[row] = max(above[row], rows[row].low - area.v.low)
     below[row] = max(below[row], area.v.high - rows[row].high)
-    if panel == :view(:top) and area.v.high > caption.v.low {
-      beside_caption = max(beside_caption, area.u.high - right_sides[0])
+    if panel == :view(:top) and area.v.high > cut_line.v.low {
+      beside_line = max(beside_line, area.u.high - right_sides[0])
     }
   }
 
-  caption_overhang = caption.u.high - right_sides[1]
-  shift = max(caption_overhang - F64(max(margins_across.after, room_for(beside[1]))), 0.0)
+  // The line may be wider than its column, and may `shift` the section toward the top view.
+  line_overhang = cut_line.u.high - right_sides[1]
+  shift = max(line_overhang - F64(max(margins_across.after, room_for(beside[1]))), 0.0)
   between =
-    max(beside[0] + max(overhang + shift, caption_reach), beside_caption + caption_overhang + shift)
+    max(beside[0] + max(overhang, caption_reach + shift), beside_line + line_overhang + shift)
 
   Spacing {
     across: margins_across.widened(0.0, between, beside[1]),

@@ -27,14 +27,14 @@ const short_run = 6.0
 const long_run = 15.0
 
 // The distances rise from the view's left or bottom. No figure is nearer to it than `clearance`.
-// `caption` is the area of any lettering below the view that may be wider than the long run clears.
+// `cut_line` is the area of the line under a section, which the long run may not get past.
 pub fn place_row(
   placement: Placement,
   direction: Direction,
   distances: [Int],
   has_marks: Bool,
   clearance: F64,
-  caption: Rect? = none,
+  cut_line: Rect? = none,
 ) -> List<Figure> {
   claim result.size == distances.size
   claim every i, figure in result { figure.distance == distances[i] }
@@ -54,7 +54,7 @@ pub fn place_row(
   widest = List.filled_by(slots.size, i => (slots[i] - places[i]).abs()).max() else 0
   var bend = if has_marks or excess > 0 { long_run } else { short_run }
   lowest = placement.paper.v.high + F64(excess + pitch / 2) / microns_per_mm
-  if direction == :vertical and caption is some(area) and lowest > area.v.low {
+  if direction == :vertical and cut_line is some(area) and lowest > area.v.low {
     bend = max(bend, area.u.high - placement.paper.u.high)
   }
 

@@ -159,3 +159,15 @@ test "a long line under a narrow section is clear, even if the views fill the sh
   expect read_line(sample).text.ends_with(" FROM LEFT")
   expect_all(sample)
 }
+
+test "a line that comes near the top view goes below its marks, and takes the caption with it" {
+  // The slice is at the far end of a flat strip, so its marks are beside the section.
+  voids = [1, 3, 5].flat_map(y => [1, 3].map(z => "cut 1 1 1 at 999997 {y} {z}\n"))
+  sample = Sample("add 1000000 50000 9 at 0 0 0\n" + voids.join(""), :a3, Scale {
+    paper: 236,
+    model: 1_050_000,
+  })
+
+  expect read_line(sample).at.v.is_near(sample.views[1].paper.v.high + 17.5, 0.001)
+  expect_all(sample)
+}

@@ -12,37 +12,34 @@ const line_drop = 17.5
 const clearance = 1.0
 const marks_reach = 13.0  // How far a section mark and its letter stick out of their view.
 
-// The paper that the two need under this outline. The line is always the wider.
-pub fn caption_area(section: Rect, line: Str) -> Rect {
+// The paper that the line needs under the section's outline. It's wider than the caption.
+pub fn cut_line_area(drawing: Drawing, section: Rect) -> Rect {
+  baseline = section.v.high + line_drop
   Rect {
-    u: Range.around(section.u.middle(), Lettering.cut.width(line) / 2.0 + clearance),
+    u: Range.around(section.u.middle(), Lettering.cut.width(drawing.cut_line()) / 2.0),
+    v: Range { low: baseline - Lettering.cut.size, high: baseline },
+  }.grown(clearance)
+}
+
+// The paper that both take. If they'd come among the top view's marks and tags, they go below that
+// view as well.
+pub fn caption_area(drawing: Drawing, layout: Layout) -> Rect {
+  (section, top) = (layout.section.paper, layout.views[:top].paper)
+  across = cut_line_area(drawing, section).u
+  is_near_top = across.low <= top.u.high + max(shortest_reach(drawing.holes), marks_reach)
+  bottom = if is_near_top { max(section.v.high, top.v.high) } else { section.v.high }
+  Rect {
+    u: across,
     v: Range {
-      low: section.v.high + caption_drop - Lettering.caption.size,
-      high: section.v.high + line_drop + clearance,
+      low: bottom + caption_drop - Lettering.caption.size,
+      high: bottom + line_drop + clearance,
     },
   }
 }
 
-// If the line would come among the top view's marks and tags, the two go below that view as well.
-pub fn place_caption(drawing: Drawing, layout: Layout) -> Rect {
-  (section, top, line) = (layout.section.paper, layout.views[:top].paper, drawing.cut_line())
-  area = caption_area(section, line)
-  if area.u.low > top.u.high + max(shortest_reach(drawing.holes), marks_reach) { return area }
-
-  caption_area(
-    Rect { ..section, v: Range { ..section.v, high: max(section.v.high, top.v.high) } },
-    line,
-  )
-}
-
 pub fn draw_section_caption(edit canvas: Canvas, drawing: Drawing, layout: Layout) {
-  area = place_caption(drawing, layout)
-  u = area.u.middle()
-  canvas.label(
-    :caption,
-    Point { u, v: area.v.low + Lettering.caption.size },
-    :middle,
-    "SECTION A–A",
-  )
-  canvas.label(:cut, Point { u, v: area.v.high - clearance }, :middle, drawing.cut_line())
+  area = caption_area(drawing, layout)
+  at = Point { u: area.u.middle(), v: area.v.low + Lettering.caption.size }
+  canvas.label(:caption, at, :middle, "SECTION A–A")
+  canvas.label(:cut, Point { ..at, v: area.v.high - clearance }, :middle, drawing.cut_line())
 }
