@@ -72,6 +72,13 @@ const cut_decimals = 4
 
 // Says where the section is cut, as in "CUT 14 FROM FRONT".
 pub fn Drawing.cut_line(self) -> Text {
+  // The cut's direction settles the side, whichever way the section looks.
+  claim result.ends_with(match @slice.view {
+    :right => " FROM LEFT"
+    :front => " FROM FRONT"
+    :top => " FROM BOTTOM"
+  })
+
   axis = @slice.view.away
   distance = @slice.depth * F64(@slice.view.sign) - F64(@bounds.along(axis).low)
   "CUT {distance.round_to(cut_decimals).without_exponent()} FROM {axis.datum}"

@@ -38,6 +38,12 @@ pub fn caption_area(drawing: Drawing, layout: Layout) -> Rect {
 }
 
 pub fn draw_section_caption(edit canvas: Canvas, drawing: Drawing, layout: Layout) {
+  // After the caption comes the line that `--section` gives, whatever the layout.
+  claim Canvas.label.calls.size == 2
+  claim before Canvas.label(text: lettered) {
+    if Canvas.label.calls.size == 1 { lettered == drawing.cut_line() }
+  }
+
   area = caption_area(drawing, layout)
   at = Point { u: area.u.middle(), v: area.v.low + Lettering.caption.size }
   canvas.label(:caption, at, :middle, "SECTION A–A")

@@ -27,6 +27,9 @@ pub fn draw_sheet(description: Str, paper: Paper, scale: Scale?) -> Text {
     }
   }
 
+  // Every sheet says once where its section is cut.
+  claim if succeeds { draw_section_caption.calls.size == 1 }
+
   claim before note_columns(holes, bounds, _) {
     any draw_dimensions(drawing: drawn) returned _ {
       holes == drawn.holes and bounds == drawn.bounds

@@ -15,7 +15,7 @@ for i in range(300):
 PYTHON
 
 "$PROGRAM" large.part --paper a0 -o large.svg
-"$PROGRAM" large.part --levels -o large.txt
+"$PROGRAM" large.part --levels --section -o large.txt
 
 python3 - <<'PYTHON'
 import xml.etree.ElementTree as tree
@@ -24,8 +24,11 @@ texts = list(tree.parse("large.svg").iter("{http://www.w3.org/2000/svg}text"))
 assert [text.text for text in texts if text.get("class") == "dimension"] == ["1000", "800", "900"]
 assert sum(text.get("class") == "tag" for text in texts) == 300
 
+*levels, cut = open("large.txt").read().splitlines()
+assert len(levels) == 3 and [text.text for text in texts if text.get("class") == "cut"] == [cut]
+
 # Each inner level is on the sheet once, as a figure or in a list.
-inner = [level for line in open("large.txt") for level in line.split()[2:-1]]
+inner = [level for line in levels for level in line.split()[2:-1]]
 given = [text.text for text in texts if text.get("class") in ("ordinate", "listed")]
 assert len(inner) > 300 and sorted(inner) == sorted(level for level in given if level != "0")
 assert "NaN" not in open("large.svg", encoding="utf-8").read()
