@@ -45,9 +45,9 @@
   `FRONT` or `BOTTOM`, whichever way the arrows point.
 - The cut's place is given to four decimals, without trailing zeros. That's exact unless the cut was
   placed by where a hole's rim crosses another line, and then it's rounded.
-- Tags and figures keep clear of that line. Where it would reach the notes, the section moves left,
-  and where it would come near the top view, it and the caption move down. It never decides whether
-  a `--scale` fits.
+- Tags and figures keep clear of that line, so figures beside a narrow section may need more room.
+  Where the line would reach the notes, the section moves left, and where it would come near the top
+  view, it and the caption move down. It never decides whether a `--scale` fits.
 - A cut face that's too small to catch the evenly spaced hatching gets one line of its own. Faces
   that touch at a point count as one.
 - No line is drawn where a hole's wall runs smoothly into a flat face, as at the end of a slot.

@@ -8,6 +8,7 @@ dimensions, a figure for every step, pocket and wall, and a title block.
     tmp/main examples/manifold.part -o manifold.svg
     tmp/main --paper a2 --scale 2:1 < examples/clevis.part > clevis.svg
     tmp/main examples/clevis.part --levels
+    tmp/main examples/clevis.part --section
 
 The paper is `a4` to `a0`, or else `a3`. Unless you give a scale, it's the largest standard one that
 fits, or up to two steps less if that makes room for figures. It exits with 1 for a mistake in the
@@ -19,6 +20,11 @@ measured from its left, front or bottom. Each one between the two ends gets an o
 or to the right of a view. If a direction's figures have no room, they're listed in the notes
 instead, and larger paper or a smaller `--scale` may bring them back. `--levels` gives all the levels
 in place of the drawing, with a line such as `Z: 0 8 16 40` for each direction.
+
+A line under the section's caption, such as `CUT 14 FROM FRONT`, says where it's cut, in the part's
+units from its left, front or bottom. The cut is often between whole numbers, so the line may have up
+to four decimals, and is rounded if it would need more. `--section` gives that line in place of the
+drawing, after the levels if you ask for both. The paper and the scale make no difference to either.
 
 ## Describing a part
 
@@ -93,6 +99,13 @@ cube, which is read from the views in floating point.
 
 Turning those into leaders and lettering on the sheet is only tested.
 
+**Proved, of the cut's line**
+- It names the left, the front or the bottom by the direction of the chosen slice.
+- Each sheet passes it to the SVG writer after the section's caption, whatever the layout.
+
+That its number is true of the section that's drawn, and that `--section` prints the same line, are
+only tested.
+
 **Proved, of the refusals**
 - The blocks are refused exactly when a cut removes nothing at its turn. The first such cut's line is
   the one that's named, whatever is wrong with the holes or with what's left.
@@ -120,6 +133,8 @@ the order of the other refusals are only tested.
   one best, against a grid of cubes and a few drilled examples.
 - That the SVG file has each inner level once, as a figure or in a list, that each leader lines up
   with its level, and that figures keep clear of lettering, lines, views and the frame.
+- That the cut's line is centered under the caption, agrees with the cutting plane's marks, and keeps
+  clear of lettering, lines, views, the notes and the frame, even when the views fill the sheet.
 - That on A3 at the automatic scale, a direction with up to ten inner levels is never listed.
 - That each counted cavity has a line beside cut material in the section, and that no other slice
   of a random part shows more. That each cut face of a frame of thin bars is hatched.
