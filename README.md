@@ -101,7 +101,7 @@ Turning those into leaders and lettering on the sheet is only tested.
 
 **Proved, of the cut's line**
 - It names the left, the front or the bottom by the direction of the chosen slice.
-- Each sheet passes it to the SVG writer after the section's caption, whatever the layout.
+- Each sheet passes it to the SVG writer, whatever the layout.
 
 That its number is true of the section that's drawn, and that `--section` prints the same line, are
 only tested.
