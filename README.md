@@ -59,68 +59,65 @@ bottom.
 
 ## How sure it is
 
-Lines are found by comparing two lines of sight, one on each side of a possible edge.
+The proofs cover single steps between the description and the sheet. Reading the description, with
+its line numbers, and writing the SVG file are only tested. So is that a sound part gets its sheet,
+with no crash or wrong refusal.
 
 **Proved, of the lines**
-- Take two lines of sight that stay clear of the section's cut and of any hole that lies across the
-  view. There's a line between them exactly when they meet different material, however the blocks
-  were arranged. If both meet material, the line is solid exactly when it starts at different
-  depths. So merged blocks leave no line, and nothing behind a flat face puts a solid line on it.
-- Between any two lines of sight, the line is solid exactly when their nearest surfaces differ, and
-  there's none exactly when all their surfaces agree. Otherwise it's dashed. It's never both.
 
-These start from a view's shapes, and end at the answer for one place. Turning the part into shapes,
-choosing the places, and the depth of a round wall are only tested.
+A line is found by comparing two lines of sight, one on each side of a possible edge.
+- The line is solid exactly when the two meet different surfaces first. There's none exactly when
+  all their surfaces are the same. Otherwise it's dashed, and it's never both.
+- Merged blocks leave no line, and nothing behind a flat face puts a solid line on it. There's a line
+  wherever the two meet different material, and a step's is solid. This is proved for the three
+  views, except where a hole lies across the view. There, and in the section, it's only tested.
 
-**Proved, of the figures**
-- The three dimensions that are lettered are the measured width, height and depth, whatever the scale.
-- Each end of those is exactly where the blocks' material ends, if at least one unit cube at that
-  end is clear of the holes, counting each hole as the square bar around it. That covers every part
-  with no holes, and measuring such a part fails only if it has no material.
+That's for one place at a time. Turning the part into a view's shapes, choosing the places to look,
+and finding where a hole's round wall lies are only tested.
+
+**Proved, of the overall size and the holes**
+- The three dimensions that are sent to be lettered are the measured width, height and depth,
+  whatever the scale. Where they go on the sheet is only tested.
+- The measured size ends exactly where the blocks' material does. That's proved for each end that
+  has a unit cube of material clear of the holes, taking each hole as a square bar. So it covers
+  every part with no holes. Any other end is read from the views, which is only tested.
 - A hole starts where its drill first meets the blocks, and ends at the last material within its
-  depth. It's THRU exactly when the drill would cut nothing more, and it's refused as a miss exactly
-  when it would cut nothing at all. Each hole is judged as if there were no others.
-- The wording that's made for a hole gives its diameter, and THRU or its depth. Each position that's
-  listed is the mouth of one of the holes, from the measured left, front and bottom.
-
-These start from the blocks and drills that were read. The three dimensions are proved as far as the
-text that's passed to the SVG writer, but the hole notes aren't. That they reach the sheet, with each
-hole listed once under its own wording, side and tag, is only tested. So is an end with no clear
-cube, which is read from the views in floating point.
+  depth. It's THRU exactly when the drill would cut nothing more. Each hole is judged as if there
+  were no others.
+- A hole's note gives its diameter, and THRU or its depth. Each listed position is some hole's mouth,
+  from the measured left, front and bottom. That each hole reaches the sheet once, under its own
+  note, side and tag, is only tested.
 
 **Proved, of the levels**
-- Given a layer of the blocks and the next one, the cubes that are found to be exposed are exactly
-  the full ones with no neighbor there.
 - Each inner level is inside the measured size, at a place where the blocks have a face, and none is
   found twice. That none is missed, and that a face which holes took away gives none, is only tested.
 - When a direction's levels are shared out among the views, none is lost or given twice.
-- The places that are worked out for a row's figures are in order, and at least 4 mm apart. Each
-  figure is lettered with the distance that it was given.
+- The places that are worked out for a row's figures are in order and spaced apart, and each figure
+  is lettered with the distance that it was given.
 
-Turning those into leaders and lettering on the sheet is only tested.
+That the figures reach the sheet, line up with their faces and overlap nothing is only tested. So are
+the lists of levels, in the notes and from `--levels`.
 
-**Proved, of the cut's line**
-- It names the left, the front or the bottom by the direction of the chosen slice.
-- Each sheet passes it to the SVG writer, whatever the layout.
-
-That its number is true of the section that's drawn, and that `--section` prints the same line, are
-only tested.
+**Proved, of the section**
+- Of the slices that are compared, the one that's chosen has the highest count of cavities. Listing
+  the slices, counting their cavities, passing over empty ones and drawing the section are only
+  tested.
+- Each sheet sends the `CUT` line to be lettered, and it names the right side to measure from. That
+  its number is true, and that `--section` prints the same line, are only tested.
 
 **Proved, of the refusals**
-- The blocks are refused exactly when a cut removes nothing at its turn. The first such cut's line is
-  the one that's named, whatever is wrong with the holes or with what's left.
-- No drawing has a hole that, along its own direction, starts outside the measured size, or is blind
-  and ends outside it. That's checked on every run, by a check that's proved to refuse only such a
-  hole, and to name the first.
+- A cut is refused exactly when it removes nothing at its turn. The first such cut is the one that's
+  named, whatever is wrong with the holes or with what's left.
+- A hole is refused as a miss exactly when its drill would cut nothing.
+- Along its own direction, no hole starts outside the measured size, and no blind hole ends outside
+  it. That's checked on every run. The check is proved to refuse only such a hole, and to name the
+  first.
 
-These too start from what was read. The line numbers that the reader gives, the messages' words, and
-the order of the other refusals are only tested.
+The messages' words, and the order of the other refusals, are only tested.
 
-**Also proved**
-- Of the slices that are in the running, none has a higher count of cavities than the chosen one.
-  Listing the slices, counting their cavities and passing over empty ones are only tested.
-- The automatic scale fits the lengths that it's given into the room that it's given. Working out
-  those lengths and that room is only tested.
+**Proved, of the scale**
+- The check that a scale fits is exact, given the views' lengths and the room for them. Working those
+  out, choosing the largest scale, and drawing at the scale in the title block are only tested.
 
 **Only tested**
 - That every edge is drawn, and drawn once. Blocks are compared with a grid of cubes, and holes are
