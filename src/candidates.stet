@@ -1,13 +1,13 @@
 // Lists every track that an edge could follow in a view: the outline of each shape, and wherever
 // the wall of a hole meets another surface. Most turn out to have no edge on them.
 import ./plane { Direction, Point, merge_ranges }
-import ./scene { Shape, probe_offset }
+import ./scene { Shape, probe_offset, ticks }
 import ./seam { Seam }
 import ./track { Line, Track }
 
 // No two of the tracks share a stretch.
 pub fn candidate_tracks(shapes: [Shape]) -> List<Track> {
-  var lines = List<Line>(), circles = List<Track>(), seams = List<Seam>()
+  var lines = List<Line>(), circles = List<Track>(), seams = Seams {}
   for shape in shapes {
     match shape.form {
       :added | :removed | :sliced_off => lines.append(outline_lines(shape))
@@ -22,14 +22,14 @@ pub fn candidate_tracks(shapes: [Shape]) -> List<Track> {
 
           lines.append(breakout_lines(shape, direction, other))
           if direction == :vertical and other.form == :lying_hole(:horizontal) {
-            add_seams(edit seams, shape, other)
+            seams.add(shape, other)
           }
         }
       }
     }
   }
 
-  merge_lines(lines).map(line => Track.line(line)) + circles + seams.map(seam => Track.seam(seam))
+  merge_lines(lines).map(line => Track.line(line)) + circles + seams.tracks()
 }
 
 pub fn center_line(hole: Shape, direction: Direction) -> Line {
@@ -56,7 +56,15 @@ fn breakout_lines(hole: Shape, direction: Direction, other: Shape) -> List<Line>
   points.map(point => Line { direction, at: snap(point.u), extent })
 }
 
-fn add_seams(edit seams: List<Seam>, upright: Shape, level: Shape) {
+// Seams can only share a stretch if their quarters lie on one diagonal, so they're kept by its
+// slope and its height. Each has its turn, so that they can be listed as they were found.
+type Seams { by_diagonal: Map<(Int, Int), List<(Int, Seam)>> = Map(), turns: Int = 0 }
+
+fn Seams.tracks(self) -> List<Track> {
+  @by_diagonal.values().join([]).sorted_by(known => known.0).map(known => Track.seam(known.1))
+}
+
+fn Seams.add(edit self, upright: Shape, level: Shape) {
   for (u, v) in [(1.0, 1.0), (-1.0, 1.0), (-1.0, -1.0), (1.0, -1.0)] {
     var seam = Seam {
       center: Point { u: upright.outline.u.middle(), v: level.outline.v.middle() },
@@ -67,11 +75,14 @@ fn add_seams(edit seams: List<Seam>, upright: Shape, level: Shape) {
     }
 
     if seam.extent().length() == 0.0 { continue }
-    while seams.find_where(known => known.joined(seam) is not none) is some(at) {
-      seam = seams.remove(at).joined(seam) else panic("they share a stretch")
+    diagonal = (ticks(u * v), ticks(seam.center.v - u * v * seam.center.u))
+    edit seams = @by_diagonal.get_or_insert(diagonal, [])
+    while seams.find_where(known => known.1.joined(seam) is not none) is some(at) {
+      seam = seams.remove(at).1.joined(seam) else panic("they share a stretch")
     }
 
-    seams.push(seam)
+    seams.push((@turns, seam))
+    @turns += 1
   }
 }
 

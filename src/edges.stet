@@ -3,6 +3,7 @@
 import ./candidates { candidate_tracks }
 import ./plane { Point, Range, Rect }
 import ./ray { Visibility, edge_between, merged_blocks_leave_no_line, first_span_is_solid }
+import ./rect_index { RectIndex }
 import ./scene { Scene, has_material, meets_only_flats, probe_offset }
 import ./seam { spread_depths }
 import ./track { Track, runs }
@@ -25,30 +26,45 @@ pub fn Stroke.points(self, steps: Int) -> List<Point> {
 
 pub fn find_strokes(scene: Scene) -> List<Stroke> {
   tracks = candidate_tracks(scene.shapes)
-  bounds = tracks.map(track => track.bounds())
+  index = RectIndex(tracks.map(track => track.bounds()))
   var strokes = List<Stroke>()
   for i, track in tracks {
-    var breaks = List<F64>()
-    for j, other in bounds {
-      if i != j and other.touches(bounds[i]) { breaks.append(track.crossings(tracks[j])) }
+    if track is :line(_) {
+      strokes.append(strokes_on(scene, track, breaks_in(tracks, index, i), []))
     }
+  }
 
-    nearby = scene.within(bounds[i])
-    lines = if track is :line(_) { List<Strip>() } else { strips_in(bounds[i], strokes) }
-    found = runs(
-      track.extent(),
-      breaks,
-      at => track.point(at),
-      at => {
-        visibility = try edge_at(nearby, track, at)
-        if lines.any(line => line.shows(visibility, track.point(at))) { none } else { visibility }
-      },
-    )
-
-    for (extent, visibility) in found { strokes.push(Stroke { visibility, track, extent }) }
+  strips = strokes.map(strip_of)
+  strip_index = RectIndex(strips.map(strip => strip.area))
+  for i, track in tracks {
+    if track is :line(_) { continue }
+    lines = strip_index.touching(track.bounds()).map(j => strips[j])
+    strokes.append(strokes_on(scene, track, breaks_in(tracks, index, i), lines))
   }
 
   strokes
+}
+
+// Where the other tracks meet the one at this position. The index has their bounds.
+pub fn breaks_in(tracks: [Track], index: RectIndex, position: Int) -> List<F64> {
+  track = tracks[position]
+  others = index.touching(track.bounds()).filter(other => other != position)
+  others.flat_map(other => track.crossings(tracks[other]))
+}
+
+fn strokes_on(scene: Scene, track: Track, breaks: [F64], lines: [Strip]) -> List<Stroke> {
+  nearby = scene.within(track.bounds())
+  found = runs(
+    track.extent(),
+    breaks,
+    at => track.point(at),
+    at => {
+      visibility = try edge_at(nearby, track, at)
+      if lines.any(line => line.shows(visibility, track.point(at))) { none } else { visibility }
+    },
+  )
+
+  found.map(((extent, visibility)) => Stroke { visibility, track, extent })
 }
 
 // The paper that a straight stroke's rays enclose.
@@ -59,12 +75,9 @@ fn Strip.shows(self, visibility: Visibility, point: Point) -> Bool {
   @visibility == visibility and @area.surrounds(point)
 }
 
-fn strips_in(area: Rect, strokes: [Stroke]) -> List<Strip> {
-  strokes.filter_map(stroke => {
-    if stroke.track is not :line(_) { return none }
-    strip = Rect.between(stroke.start(), stroke.end()).grown(2.0 * probe_offset)
-    if strip.touches(area) { Strip { visibility: stroke.visibility, area: strip } } else { none }
-  })
+fn strip_of(line: Stroke) -> Strip {
+  area = Rect.between(line.start(), line.end()).grown(2.0 * probe_offset)
+  Strip { visibility: line.visibility, area }
 }
 
 fn edge_at(scene: Scene, track: Track, parameter: F64) -> Visibility? {

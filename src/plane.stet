@@ -39,6 +39,11 @@ pub fn Range.common(self, other: Range) -> Range {
   Range { low: max(@low, other.low), high: min(@high, other.high) }
 }
 
+// The shortest range that takes in both.
+pub fn Range.joined(self, other: Range) -> Range {
+  Range { low: min(@low, other.low), high: max(@high, other.high) }
+}
+
 pub fn Range.grown(self, margin: F64) -> Range {
   Range { low: @low - margin, high: @high + margin }
 }
