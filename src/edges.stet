@@ -1,5 +1,6 @@
 // Finds the lines of one view. It lists every track that an edge could follow, and cuts each where
 // others meet it. Nothing changes within a piece, so a ray on each side of it decides it.
+import parallel
 import ./candidates { candidate_tracks }
 import ./plane { Point, Range, Rect }
 import ./ray { Visibility, edge_between, merged_blocks_leave_no_line, first_span_is_solid }
@@ -27,22 +28,24 @@ pub fn Stroke.points(self, steps: Int) -> List<Point> {
 pub fn find_strokes(scene: Scene) -> List<Stroke> {
   tracks = candidate_tracks(scene.shapes)
   index = RectIndex(tracks.map(track => track.bounds()))
-  var strokes = List<Stroke>()
-  for i, track in tracks {
-    if track is :line(_) {
-      strokes.append(strokes_on(scene, track, breaks_in(tracks, index, i), []))
-    }
-  }
+  straight = parallel
+    .filled_by(tracks.size, i => {
+      if tracks[i] is not :line(_) { return List<Stroke>() }
+      strokes_on(scene, tracks[i], breaks_in(tracks, index, i), [])
+    })
+    .join([])
 
-  strips = strokes.map(strip_of)
+  strips = straight.map(strip_of)
   strip_index = RectIndex(strips.map(strip => strip.area))
-  for i, track in tracks {
-    if track is :line(_) { continue }
-    lines = strip_index.touching(track.bounds()).map(j => strips[j])
-    strokes.append(strokes_on(scene, track, breaks_in(tracks, index, i), lines))
-  }
+  curved = parallel
+    .filled_by(tracks.size, i => {
+      if tracks[i] is :line(_) { return List<Stroke>() }
+      lines = strip_index.touching(tracks[i].bounds()).map(j => strips[j])
+      strokes_on(scene, tracks[i], breaks_in(tracks, index, i), lines)
+    })
+    .join([])
 
-  strokes
+  straight + curved
 }
 
 // Where the other tracks meet the one at this position. The index has their bounds.

@@ -1,8 +1,9 @@
 // The part with everything in front of a slice taken away.
-import ./edges { Stroke, find_strokes }
+import ./edges { Stroke, breaks_in, find_strokes }
 import ./plane { Point, Range, Rect }
+import ./rect_index { RectIndex }
 import ./scene { Scene, Shape }
-import ./track { Track, runs, shortest_run, tolerance }
+import ./track { Line, Track, runs, shortest_run, tolerance }
 
 // As is usual, a section has no hidden lines.
 pub data Section { scene: Scene, outline: Rect, strokes: List<Stroke> }
@@ -31,37 +32,57 @@ pub fn Section.hatching(self, spacing: F64) -> List<(Point, Point)> {
 
   // A part that's tiny on the paper still gets a few.
   count = max(((last - first) / spacing).round().to_int() else panic("the part fits the paper"), 4)
+  index = RectIndex(@strokes.map(stroke => trimmed_track(stroke).bounds()))
   var lines = List<(Point, Point)>()
   for i in 0..count {
-    lines.append(@hatch(first + (last - first) * (F64(i) + 0.5) / F64(count), @outline.u))
+    lines.append(@hatch(index, first + (last - first) * (F64(i) + 0.5) / F64(count), @outline.u))
   }
 
-  for corners in join_sides(@cut_sides()) {
-    rises = range_over(corners, rise_of)
-    if rises.length() > 2.0 * (last - first) / F64(count) { continue }
-
-    // A line that only clips a corner would be lost under the face's outline.
-    central = Range.around(rises.middle(), rises.length() / 4.0)
-    area = Rect { u: range_over(corners, each => each.u), v: range_over(corners, each => each.v) }
-    if lines.any(line => is_within(area, line) and central.surrounds(rise_of(line.0))) { continue }
+  faces = join_sides(@cut_sides())
+    .map(face_around)
+    .filter(face => face.rises.length() <= 2.0 * (last - first) / F64(count))
+  face_index = RectIndex(faces.map(face => face.area))
+  var hatched = Set.of(lines.flat_map(line => faces_hatched_by(line, faces, face_index)))
+  for i, face in faces {
+    if hatched.has(i) { continue }
 
     // It's off the middle, where two faces may meet at a point.
-    added = @hatch(rises.low + 0.45 * rises.length(), area.u.grown(1.0))
-    lines.append(added.filter(line => is_within(area, line)))
+    added = @hatch(index, face.rises.low + 0.45 * face.rises.length(), face.area.u.grown(1.0))
+    for line in added.filter(each => is_within(face.area, each)) {
+      hatched.extend(faces_hatched_by(line, faces, face_index))
+      lines.push(line)
+    }
   }
 
   lines
 }
 
-// The stretches of the line v = u + rise that are on cut material, within this range of `u`.
-fn Section.hatch(self, rise: F64, extent: Range) -> List<(Point, Point)> {
+// A cut face, or a gap in one, and the diagonals that cross it.
+data Face { area: Rect, rises: Range }
+
+fn face_around(corners: [Point]) -> Face {
+  Face {
+    area: Rect { u: range_over(corners, each => each.u), v: range_over(corners, each => each.v) },
+    rises: range_over(corners, rise_of),
+  }
+}
+
+// A line that only clips a corner would be lost under the face's outline.
+fn faces_hatched_by(line: (Point, Point), faces: [Face], index: RectIndex) -> List<Int> {
+  index.touching(Rect.between(line.0, line.0).grown(tolerance)).filter(i => {
+    central = Range.around(faces[i].rises.middle(), faces[i].rises.length() / 4.0)
+    is_within(faces[i].area, line) and central.surrounds(rise_of(line.0))
+  })
+}
+
+// The stretches of the line v = u + rise that are on cut material, within this range of `u`. The
+// index has the strokes' bounds.
+fn Section.hatch(self, index: RectIndex, rise: F64, extent: Range) -> List<(Point, Point)> {
   area = Rect.between(on_diagonal(extent.low, rise), on_diagonal(extent.high, rise))
   nearby = @scene.within(area)
 
   // A cut face is always outlined, so hatching can only start or stop at a stroke.
-  breaks = @strokes
-    .filter(stroke => stroke.track.bounds().touches(area))
-    .flat_map(stroke => diagonal_crossings(stroke.track, rise))
+  breaks = index.touching(area).flat_map(i => diagonal_crossings(@strokes[i].track, rise))
   cut = runs(
     extent,
     breaks,
@@ -71,21 +92,24 @@ fn Section.hatch(self, rise: F64, extent: Range) -> List<(Point, Point)> {
   cut.map(((run, _)) => (on_diagonal(run.low, rise), on_diagonal(run.high, rise)))
 }
 
+// One line may carry hundreds of strokes, each of which is near only a few others. A stroke may
+// stop short of a corner by a speck that was left out.
+fn trimmed_track(stroke: Stroke) -> Track {
+  :line(line) = stroke.track else return stroke.track
+  :line(Line { ..line, extent: stroke.extent.grown(2.0 * shortest_run) })
+}
+
 // The two ends of each stretch of line that has cut material on just one side.
 fn Section.cut_sides(self) -> List<(Point, Point)> {
   strokes = @strokes.filter(stroke => stroke.track is not :seam(_))
-  bounds = strokes.map(stroke => stroke.track.bounds())
+  tracks = strokes.map(trimmed_track)
+  index = RectIndex(tracks.map(track => track.bounds()))
   var sides = List<(Point, Point)>()
   for i, stroke in strokes {
-    (track, nearby) = (stroke.track, @scene.within(bounds[i]))
-    var breaks = List<F64>()
-    for j, other in bounds {
-      if other.touches(bounds[i]) { breaks.append(track.crossings(strokes[j].track)) }
-    }
-
+    (track, nearby) = (stroke.track, @scene.within(tracks[i].bounds()))
     found = runs(
       stroke.extent,
-      breaks,
+      breaks_in(tracks, index, i),
       at => track.point(at),
       at => {
         (left, right) = track.flanks(at)
@@ -101,14 +125,18 @@ fn Section.cut_sides(self) -> List<(Point, Point)> {
 }
 
 // The corners of each group of sides that meet end to end, around a face or a gap in one.
-fn join_sides(take sides: List<(Point, Point)>) -> List<List<Point>> {
-  var groups = List<List<Point>>(), loose = sides
-  while loose.pop() is some((from, to)) {
+fn join_sides(sides: [(Point, Point)]) -> List<List<Point>> {
+  index = RectIndex(sides.map(((from, to)) => Rect.between(from, to)))
+  var groups = List<List<Point>>(), is_loose = List.filled(sides.size, true)
+  for first, (from, to) in reverse sides {
+    if not replace(edit is_loose[first], false) { continue }
     var corners: List<Point> = [from, to], next = 0
     while next < corners.size {
       near = Rect.between(corners[next], corners[next]).grown(2.0 * shortest_run)
-      while loose.find_where(((a, b)) => near.surrounds(a) or near.surrounds(b)) is some(at) {
-        (a, b) = loose.swap_remove(at)
+      for at in index.touching(near) {
+        (a, b) = sides[at]
+        if not (is_loose[at] and (near.surrounds(a) or near.surrounds(b))) { continue }
+        is_loose[at] = false
         corners.push(if near.surrounds(a) { b } else { a })
       }
 
