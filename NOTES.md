@@ -26,6 +26,7 @@
 13. The line under the section's caption is true of the section that's drawn, whatever the paper and
     scale, and `--section` says the same.
 14. That line is inside the frame, and overlaps no other lettering, line or view.
+15. Nothing is printed over an overall dimension's number.
 
 ## Other rules
 - The views are in third-angle projection. The section is at the same scale, with no hidden lines.
@@ -85,13 +86,15 @@
   and their leaders stop at its outline, so that none is taken for an edge.
 - Close leaders jog apart, without crossing. The figures stay in order and full size, and keep clear
   of the overall dimensions, section marks, leaders and the frame.
-- A leader may cross a section mark, whose letter then moves beside its arrow if that clears it.
+- A leader may cross a section mark, whose letter then moves beside its arrow if that clears it. The
+  letter also moves there to keep off an overall dimension's number.
 - To make room for figures, the views may move, and the automatic scale may drop up to two steps.
   Whether a `--scale` fits depends on the views alone.
 - A direction whose figures can't all be placed is listed in the notes instead. Those with the fewest
   levels get room first. On A3 at the automatic scale, one with up to ten is never listed.
 - If the notes overflow, the sheet gets 90 mm longer for each extra column, and is marked LONG.
 - Hole tags keep clear of lines and of each other where there's room. Dense holes need larger paper.
+  However crowded, a tag and its leader keep off the overall dimensions' numbers.
 - Center lines stop 9 mm outside their view. A tag points at a part of its hole's rim that's drawn,
   and a hole that has left no rim has a note but no tag.
 - A failed run leaves the output file as it was, and `-o` may not name the description's file or an

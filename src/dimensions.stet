@@ -3,7 +3,7 @@
 import ./canvas { Canvas, Lettering }
 import ./drawing { Drawing }
 import ./layout { Layout }
-import ./plane { Direction, Range }
+import ./plane { Direction, Range, Rect }
 import ./scene { View }
 import ./track { tolerance }
 
@@ -12,6 +12,7 @@ const extension_gap = 1.2
 const extension_overshoot = 2.0
 const room_for_arrows = 9.0
 const outside_arrow = 6.0
+const figure_lift = 1.3  // From the dimension line to its figure's baseline.
 
 pub fn draw_dimensions(edit canvas: Canvas, drawing: Drawing, layout: Layout) {
   // The figures are the width, the height and the depth, whatever the layout.
@@ -29,7 +30,30 @@ pub fn draw_dimensions(edit canvas: Canvas, drawing: Drawing, layout: Layout) {
   draw_dimension(edit canvas, drawing, layout, :right, :horizontal)
 }
 
+// The paper that the three figures take, which nothing else may be printed on.
+pub fn dimension_areas(drawing: Drawing, layout: Layout) -> List<Rect> {
+  (front, right, bounds) = (layout.views[:front].paper, layout.views[:right].paper, drawing.bounds)
+  [
+    figure_area(front, :horizontal, "{bounds.x.length()}"),
+    figure_area(front, :vertical, "{bounds.z.length()}"),
+    figure_area(right, :horizontal, "{bounds.y.length()}"),
+  ]
+}
+
+fn figure_area(view: Rect, direction: Direction, figure: Str) -> Rect {
+  (level, width) = (line_level(view, direction), Lettering.dimension.width(figure))
+  along = Range.around(figure_middle(view.along(direction), width), width / 2.0)
+  Rect.between(
+    direction.point(along.low, level - figure_lift - Lettering.dimension.size),
+    direction.point(along.high, level),
+  )
+}
+
 // A horizontal dimension goes below its view, and a vertical one to the left.
+fn line_level(view: Rect, direction: Direction) -> F64 {
+  if direction == :horizontal { view.v.high + line_offset } else { view.u.low - line_offset }
+}
+
 fn draw_dimension(
   edit canvas: Canvas,
   drawing: Drawing,
@@ -38,12 +62,8 @@ fn draw_dimension(
   direction: Direction,
 ) {
   placement = layout.views[view]
-  (axis, outward, side) = match direction {
-    :horizontal => (view.across, 1.0, placement.paper.v.high)
-    :vertical => (view.up, -1.0, placement.paper.u.low)
-  }
-
-  level = side + outward * line_offset
+  (axis, outward) = if direction == :horizontal { (view.across, 1.0) } else { (view.up, -1.0) }
+  level = line_level(placement.paper, direction)
   corners = drawing.views[view].flat_map(stroke => stroke.ends())
   measured = placement.model.along(direction)
   for end in [measured.low, measured.high] {
@@ -70,6 +90,14 @@ fn draw_dimension(
 pub fn longest_overhang(size: Int) -> F64 { outside_arrow + Lettering.dimension.width("{size}") }
 
 // Where the ends are too close together, the arrows and the figure go outside them.
+fn is_cramped(ends: Range, figure_width: F64) -> Bool {
+  ends.length() < max(room_for_arrows, figure_width + 2.0)
+}
+
+fn figure_middle(ends: Range, width: F64) -> F64 {
+  if is_cramped(ends, width) { ends.low - outside_arrow - width / 2.0 + 1.0 } else { ends.middle() }
+}
+
 fn draw_dimension_line(
   edit canvas: Canvas,
   direction: Direction,
@@ -78,18 +106,17 @@ fn draw_dimension_line(
   figure: Str,
 ) {
   width = Lettering.dimension.width(figure)
-  is_cramped = ends.length() < max(room_for_arrows, width + 2.0)
-  inward = if is_cramped { -1.0 } else { 1.0 }
+  inward = if is_cramped(ends, width) { -1.0 } else { 1.0 }
   canvas.arrow(direction.point(ends.low, level), direction.point(-inward, 0.0))
   canvas.arrow(direction.point(ends.high, level), direction.point(inward, 0.0))
 
-  line = if is_cramped {
+  line = if is_cramped(ends, width) {
     Range { low: ends.low - outside_arrow - width, high: ends.high + outside_arrow }
   } else {
     ends
   }
 
   canvas.line(:thin, direction.point(line.low, level), direction.point(line.high, level))
-  middle = if is_cramped { line.low + width / 2.0 + 1.0 } else { ends.middle() }
-  canvas.label(:dimension, direction.point(middle, level - 1.3), :middle, figure, direction)
+  at = direction.point(figure_middle(ends, width), level - figure_lift)
+  canvas.label(:dimension, at, :middle, figure, direction)
 }

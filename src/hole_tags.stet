@@ -1,5 +1,6 @@
 // Labels each hole, in the view that looks along it, with the tag that its notes use.
 import ./canvas { Canvas, Lettering }
+import ./dimensions { dimension_areas }
 import ./drawing { Drawing }
 import ./edges { Stroke }
 import ./hole_notes { site_of, tag_sites }
@@ -43,7 +44,9 @@ pub fn place_tags(
   var taken = plane_ends(layout, drawing.slice)
     .map(end => Rect.between(end.inner, end.outer.moved(end.heading, 12.0)).grown(2.0))
   taken.push(layout.section.paper)
-  reserved = figures.map(figure => figure.area) + [caption_area(drawing, layout)]
+  reserved = figures.map(figure => figure.area)
+    + dimension_areas(drawing, layout)
+    + [caption_area(drawing, layout)]
   var tags = List<Tag>()
   for site, holes in drawing.holes.group_by(hole => site_of(hole.drill)) {
     if site.axis != view.away { continue }
@@ -86,7 +89,7 @@ data Surroundings {
   room: Rect,
   edges: List<Rect>,
   taken: List<Rect>,     // Other lettering and marks.
-  reserved: List<Rect>,  // The figures and the section's caption. The shortest leaders miss these.
+  reserved: List<Rect>,  // The figures, the dimensions and the section's caption.
   rim: List<Range>,      // The angles at which the hole's rim is drawn.
 }
 
@@ -99,7 +102,20 @@ fn best_tag(text: Str, hole: Circle, around: Surroundings) -> Tag {
     }
   }
 
-  (choices.min_by(choice => choice.0) else panic("the shortest leaders are clear")).1
+  if choices.min_by(choice => choice.0) is some((_, best)) { return best }
+
+  // On the shortest leader, only a long tag can reach anything reserved, and only sideways.
+  tag_at(text, hole, leader_angles(around.rim)[0], leader_lengths[0]).drawn_in()
+}
+
+// The same tag, with its text above or below the leader's end, and on the hole's side of it.
+fn Tag.drawn_in(self) -> Tag {
+  corner = Point {
+    u: @tail.u + @area.u.length().copysign(@heading.u),
+    v: @tail.v - @area.v.length().copysign(@heading.v),
+  }
+
+  Tag { ..self, area: Rect.between(@tail, corner) }
 }
 
 // The rest of a rim is in the air, and for a shallow groove, it may be far off the sheet.

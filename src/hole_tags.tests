@@ -34,3 +34,20 @@ test "a leader points at the part of a rim that's there" {
 test "a hole that took off a whole piece has no rim to tag" {
   expect tags_of("add 2 2 2 at 900 0 0\ndrill 9 from top at 901 1 through", :top).0.is_empty()
 }
+
+test "a long tag that can only point at a dimension is drawn in from it" {
+  // All that's left of the rim is at the view's left, level with the height's number.
+  number = Rect { u: Range { low: -20.5, high: -15.0 }, v: Range.around(0.0, 30.0) }
+  around = Surroundings {
+    room: number.grown(99.0),
+    edges: [],
+    taken: [],
+    reserved: [number],
+    rim: [Range.around(each(170.0, 180.0, 190.0).to_radians(), 0.1)],
+  }
+
+  hole = Circle { center: Point { u: 20.0, v: 0.0 }, radius: 19.9 }
+  tag = best_tag(each("H1000", "H1000000"), hole, around)
+  expect not around.is_on_reserved(tag)
+  expect not tag.area.grown(-0.01).touches(Rect.between(tag.tip, tag.tail))
+}

@@ -1,6 +1,7 @@
 // Checks on the SVG file that the overall dimensions' numbers can be read.
 import random
 import ./layout { Paper }
+import ./plane { Range, Rect }
 import ./printed_levels { expect_levels, runs_into }
 import ./printed_lines { Sample, random_sample }
 import ./scale { Scale }
@@ -10,7 +11,15 @@ fn expect_legible(sample: Sample) {
   for number in printout.lettering("dimension") {
     area = number.area()
     expect printout.labels.filter(label => label.area().touches(area)) == [number]
-    expect printout.inks.filter(ink => runs_into(ink, area.grown(ink.width / 2.0))) == []
+
+    // Digits don't reach below their baseline, where the number's own arrows are.
+    digits = if number.is_upright {
+      Rect { ..area, u: Range { ..area.u, high: number.at.u } }
+    } else {
+      Rect { ..area, v: Range { ..area.v, high: number.at.v } }
+    }
+
+    expect printout.inks.filter(ink => runs_into(ink, digits.grown(ink.width / 2.0))) == []
   }
 }
 

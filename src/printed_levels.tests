@@ -42,9 +42,12 @@ fn Reading.direction(self) -> Direction {
 
 fn readings(sample: Sample) -> List<Reading> {
   panels: List<Panel> = [:view(:front), :view(:top), :view(:right), :section]
+  tips = sample.printout.layer("arrows").map(arrow => arrow.points[0])
   sample.printout.lettering("ordinate").map(label => {
+    // A tag's leader may end as near, but it starts at an arrow.
     [leader] = sample.printout.layer("thin")
         .filter(ink => ink.points[ink.points.size - 1].distance(label.at) < 2.0)
+        .filter(ink => not tips.has(ink.points[0]))
       else panic("{label.text} doesn't have one leader")
     [panel] = panels.filter(
       each => sample.picture(each).paper.grown(2.0).surrounds(leader.points[0])

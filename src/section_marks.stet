@@ -39,19 +39,25 @@ pub fn plane_ends(layout: Layout, slice: Slice) -> List<PlaneEnd> {
   })
 }
 
-// The letter goes at the arrow's tip, or beside the arrow if that gets it off a figure's leader.
-fn PlaneEnd.letter(self, leaders: [Rect]) -> Point {
+// The letter goes at the arrow's tip, or beside the arrow if that gets it off a figure's leader or
+// a dimension's number. It may have to stay on a leader, but never on a number.
+fn PlaneEnd.letter(self, leaders: [Rect], numbers: [Rect]) -> Point {
   tip = @outer.moved(@heading, 10.0)
   beside = Rect.between(@inner, @outer).middle()
-  places = [tip] + List.filled_by(19, i => beside.moved(@heading, 3.0 + 0.5 * F64(i)))
-  places.first_where(at => {
-    not leaders.any(leader => leader.grown(Lettering.caption.size / 2.0).surrounds(at))
-  }) else tip
+  places = ([tip] + List.filled_by(19, i => beside.moved(@heading, 3.0 + 0.5 * F64(i)))).filter(
+    at => is_letter_clear(at, numbers)
+  )
+  first = places.first() else panic("the nearest place is nearer to the view than any number")
+  places.first_where(at => is_letter_clear(at, leaders)) else first
 }
 
-pub fn draw_plane_end(edit canvas: Canvas, end: PlaneEnd, leaders: [Rect]) {
+fn is_letter_clear(at: Point, areas: [Rect]) -> Bool {
+  not areas.any(area => area.grown(Lettering.caption.size / 2.0).surrounds(at))
+}
+
+pub fn draw_plane_end(edit canvas: Canvas, end: PlaneEnd, leaders: [Rect], numbers: [Rect]) {
   canvas.polyline(:cutting_plane, [end.inner, end.outer, end.outer.moved(end.heading, 4.0)])
   canvas.arrow(end.outer.moved(end.heading, 7.0), end.heading)
-  letter = end.letter(leaders)
+  letter = end.letter(leaders, numbers)
   canvas.label(:caption, Point { ..letter, v: letter.v + 1.4 }, :middle, "A")
 }

@@ -2,7 +2,7 @@
 import ./arrangement { Arrangement }
 import ./canvas { Canvas, Pen }
 import ./center_lines { draw_center_lines }
-import ./dimensions { draw_dimensions }
+import ./dimensions { dimension_areas, draw_dimensions }
 import ./drawing { Drawing, is_drawing_of }
 import ./edges { Stroke }
 import ./hole_notes { draw_note_column, note_columns }
@@ -88,7 +88,8 @@ fn draw_section(edit canvas: Canvas, drawing: Drawing, layout: Layout, figures: 
   draw_center_lines(edit canvas, layout.section, holes, section.strokes)
   draw_section_caption(edit canvas, drawing, layout)
   leaders = figures.flat_map(figure => figure.leader_pieces())
-  for end in plane_ends(layout, slice) { draw_plane_end(edit canvas, end, leaders) }
+  numbers = dimension_areas(drawing, layout)
+  for end in plane_ends(layout, slice) { draw_plane_end(edit canvas, end, leaders, numbers) }
 }
 
 fn draw_strokes(edit canvas: Canvas, placement: Placement, strokes: [Stroke]) {
