@@ -334,3 +334,14 @@ test "a mistake gives no cut" with scenarios {
       == refusal(1, "line 2: this cut removes nothing")
   })
 }
+
+test "a tray with slots in its wall is one opening, so the cut goes through the row of pockets"
+    with scenarios {
+  tray = "add 120 80 30 at 0 0 0\ncut 110 30 25 at 5 5 5\n"
+  pockets = [15, 50, 85].map(x => "cut 20 20 15 at {x} 50 0\n").join("")
+  slots = [23, 58, 93].map(x => "cut 4 5 25 at {x} 0 5\n").join("")
+  with_tool(() => {
+    expect_cut(tray + pockets, "CUT 60 FROM FRONT")
+    expect_cut(tray + pockets + slots, "CUT 60 FROM FRONT")
+  })
+}

@@ -269,3 +269,8 @@ test "a frame's slice shows as many cavities, however far apart its bars are" (
   expect Drawing(random_frame(seed, places_with(gaps))).slice.cavities
     == Drawing(random_frame(seed, places_with([1, 1, 1, 1]))).slice.cavities
 }
+
+test "two pockets in the floor of an open channel are two cavities" {
+  channel = "add 100 60 30 at 0 0 0\ncut 80 60 15 at 10 0 15\n"
+  expect chosen(channel + "cut 20 20 8 at 20 10 7\ncut 20 20 8 at 60 10 7") == (:front, 20.0, 2)
+}
