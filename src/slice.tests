@@ -1,11 +1,12 @@
 import random
+import ./cubes { without_idle_cuts }
 import ./drawing { Drawing }
 import ./cross_sections { Crossing, crossings }
 import ./drilled_parts {
   Gap, cube_at, is_material, part_from, passes_within, places_with, random_frame,
 }
 import ./holes { drill_holes }
-import ./part { Interval }
+import ./part { Interval, Part }
 import ./reader { read_part }
 import ./trimmed_parts { drawable }
 
@@ -155,21 +156,36 @@ fn bores_of(holes: [Hole]) -> List<Int> {
   bores
 }
 
-fn flood(edit openings: Map<(Int, Int), Int?>, u: Int, v: Int, number: Int) {
-  some(none) = openings.get((u, v)) else return
-  openings[(u, v)] = number
-  for (du, dv) in [(1, 0), (-1, 0), (0, 1), (0, -1)] {
-    flood(edit openings, u + du, v + dv, number)
+// Whether one straight edge of the cut squares runs along both squares, and all between them.
+fn share_an_edge(cut: Set<(Int, Int)>, a: (Int, Int), b: (Int, Int)) -> Bool {
+  (du, dv) = ((b.0 - a.0).sign(), (b.1 - a.1).sign())
+  if du != 0 and dv != 0 { return false }
+  path = List.filled_by((b.0 - a.0 + b.1 - a.1).abs() + 1, i => (a.0 + i * du, a.1 + i * dv))
+  [1, -1].any(
+    side => path.all(((u, v)) => not cut.has((u, v)) and cut.has((u + side * dv, v + side * du)))
+  )
+}
+
+fn flood(edit openings: Map<(Int, Int), Int?>, cut: Set<(Int, Int)>, at: (Int, Int), number: Int) {
+  some(none) = openings.get(at) else return
+  openings[at] = number
+  for i in 0..10 {
+    for other in [(i, at.1), (at.0, i)] {
+      some(none) = openings.get(other) else continue
+      is_next = (other.0 - at.0 + other.1 - at.1).abs() == 1
+      if is_next or share_an_edge(cut, at, other) { flood(edit openings, cut, other, number) }
+    }
   }
 }
 
 // Numbers the unit squares that are empty, but have blocks in front of them and behind them.
 fn openings_of(blocks: [Block], view: View, depth: F64) -> Map<(Int, Int), Int?> {
-  var openings = Map<(Int, Int), Int?>()
+  var openings = Map<(Int, Int), Int?>(), cut = Set<(Int, Int)>()
   layers = List.filled_by(10, layer => (F64(layer) + 0.5) * F64(view.sign))
   for u in 0..10 {
     for v in 0..10 {
       middle = Point { u: F64(u) + 0.5, v: F64(v) + 0.5 }
+      if is_cut(blocks, [], view, middle, depth) { cut.add((u, v)) }
       if is_material(blocks, [], view, middle, depth + 1e-9) { continue }
       full = layers.filter(layer => is_material(blocks, [], view, middle, layer))
       if full.any(layer => layer < depth) and full.any(layer => layer > depth) {
@@ -178,7 +194,7 @@ fn openings_of(blocks: [Block], view: View, depth: F64) -> Map<(Int, Int), Int?>
     }
   }
 
-  for number, (u, v) in openings.keys() { flood(edit openings, u, v, number) }
+  for number, at in openings.keys() { flood(edit openings, cut, at, number) }
   openings
 }
 
@@ -260,6 +276,37 @@ test "no slice exposes more cavities than the chosen one" (seed: Int) {
   }
 
   expect drawing.slice.cavities >= most
+}
+
+// A cube with pockets and voids, and narrow windows that may look into them from any side.
+fn windowed_part(edit rng: random.Rng) -> Part {
+  var text = "add 10 10 10 at 0 0 0\n"
+  for _ in 0..rng.between(1, 3) {
+    sizes = List.filled_by(3, _ => rng.between(2, 8))
+    corner = sizes.map(size => "{rng.between(1, 10 - size)}")
+    text.add("cut {sizes[0]} {sizes[1]} {sizes[2]} at {corner.join(" ")}\n")
+  }
+
+  for _ in 0..rng.between(1, 6) {
+    sizes = List.filled_by(3, axis => if axis == rng.below(3) { 1 } else { rng.between(1, 10) })
+    corner = sizes.map(size => "{rng.between(0, 10 - size)}")
+    text.add("cut {sizes[0]} {sizes[1]} {sizes[2]} at {corner.join(" ")}\n")
+  }
+
+  Part { blocks: without_idle_cuts(read_part(text).blocks) }
+}
+
+test "an opening is counted once in every slice, whatever windows look into it" (
+  seed: Int,
+  view: View,
+) {
+  var rng = random.new(seed)
+  blocks = windowed_part(edit rng).blocks
+  for half in 1..20 {
+    depth = F64(half * view.sign) / 2.0
+    counted = Grid(Scene(view, blocks)).layer(depth)?.exposure(Drilling([]), depth).cavities else 0
+    expect counted == model_cavities(blocks, [], view, depth).size
+  }
 }
 
 test "a frame's slice shows as many cavities, however far apart its bars are" (
