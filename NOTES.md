@@ -36,6 +36,8 @@
 - Each hole that a slice cuts along its length is one cavity, and a counterbore counts with its hole,
   even in a slice that misses the hole. Each separate opening between the blocks is one more, whether
   cuts or added blocks made it.
+- Spaces that lie along one straight, unbroken edge of the sliced blocks, holes aside, are one
+  opening. So slots in a tray's wall don't divide it, but two pockets in a channel's floor are two.
 - A cavity counts only if the section has a hatched edge along it. So one that other holes have
   swallowed at that slice doesn't count.
 - Of slices with as many cavities, the one along the most holes' axes wins, then the one that opens

@@ -19,8 +19,9 @@ pub fn Grid.new(scene: Scene) -> Grid {
   Grid { columns, rows, rays }
 }
 
-// A cavity has the blocks' material both in front of the slice and behind it.
-type Cell = cut | cavity | open
+// A cavity has the blocks' material both in front of the slice and behind it. Its cells are
+// `taken` once they belong to an opening.
+type Cell = cut | cavity | taken | open
 
 fn cell_at(ray: Ray, depth: Int) -> Cell {
   next = ray.spans.find_where(span => span.far.depth > depth) else return :open
@@ -41,7 +42,8 @@ fn side_of(area: Rect, direction: Direction, outward: F64) -> Side {
   Side { line: Line { direction, at, extent: area.along(direction) }, outward }
 }
 
-// A group of cavity cells that are joined side to side, and its sides that cut cells lie behind.
+// A group of cavity cells that are joined side to side or along one straight edge, and its sides
+// that cut cells lie behind.
 data Opening { area: F64, sides: List<Side> }
 
 // The blocks at one depth, before any drilling.
@@ -68,32 +70,46 @@ pub fn Grid.layer(self, depth: F64) -> Layer? {
   layer
 }
 
-// Marks the opening's cells as open, so that it's found only once.
 fn Layer.take_opening(edit self, start: Int) -> Opening {
   var opening = Opening { area: 0.0, sides: [] }, pending: List<Int> = [start]
   width = @columns.size
-  @cells[start] = :open
   while pending.pop() is some(at) {
+    if @cells[at] != :cavity { continue }
+    @cells[at] = :taken
     (column, row) = (at % width, at / width)
     area = Rect { u: @columns[column], v: @rows[row] }
     opening.area += area.u.length() * area.v.length()
     for (right, up) in [(1, 0), (-1, 0), (0, 1), (0, -1)] {
-      if not (0 <= column + right < width and 0 <= row + up < @rows.size) { continue }
-      next = at + up * width + right
-      match @cells[next] {
-        :cut => opening.sides.push(
-          side_of(area, if up == 0 { :vertical } else { :horizontal }, F64(right + up))
-        )
-        :cavity => {
-          @cells[next] = :open
-          pending.push(next)
+      next = @cell(column + right, row + up)
+      if next == :cavity { pending.push(at + up * width + right) }
+      if next != :cut { continue }
+      opening.sides.push(
+        side_of(area, if up == 0 { :vertical } else { :horizontal }, F64(right + up))
+      )
+
+      // A window in front of the slice or behind it leaves open cells, but the edge runs on past
+      // it.
+      for way in [1, -1] {
+        var u = column + way * up, v = row + way * right
+        while @cell(u + right, v + up) == :cut {
+          if @cell(u, v) == :cavity { pending.push(v * width + u) }
+          if @cell(u, v) != :open { break }
+          u += way * up
+          v += way * right
         }
-        :open => {}
       }
     }
   }
 
   opening
+}
+
+fn Layer.cell(self, column: Int, row: Int) -> Cell {
+  if 0 <= column < @columns.size and 0 <= row < @rows.size {
+    @cells[row * @columns.size + column]
+  } else {
+    :open
+  }
 }
 
 // A view's holes. Those that lie on one axis and run into each other, as a counterbore does, are
