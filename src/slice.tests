@@ -321,3 +321,14 @@ test "two pockets in the floor of an open channel are two cavities" {
   channel = "add 100 60 30 at 0 0 0\ncut 80 60 15 at 10 0 15\n"
   expect chosen(channel + "cut 20 20 8 at 20 10 7\ncut 20 20 8 at 60 10 7") == (:front, 20.0, 2)
 }
+
+test "a slot that ends at a hole of its own width is cut where it can be seen" {
+  holes = "drill 10 from top at 70 40 through\ndrill 10 from top at 20 40 through"
+  (view, place, cavities) = chosen(plate + "cut 10 30 8 at 65 10 12\n" + holes)
+  expect view == :front and 35.0 < place < 38.0 and cavities == 3
+}
+
+test "a hole isn't grazed so that it looks like a crack" {
+  holes = "drill 12 from top at 30 28 through\ndrill 3 from top at 70 21 depth 8"
+  expect chosen(plate + holes) == (:front, 22.25, 2)
+}
