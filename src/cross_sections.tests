@@ -1,7 +1,7 @@
 // A slow model of a slice through a random part: points on both sides of all that could border it.
 import ./drilled_parts { is_material }
 import ./part { Axis, Block, Hole }
-import ./plane { Circle, Direction, Point }
+import ./plane { Circle, Direction, Point, Range, Rect }
 import ./scene { View }
 
 // Where the hole's axis is, on one of the other two.
@@ -68,4 +68,53 @@ pub fn crossings(holes: [Hole], view: View, depth: F64, offset: F64) -> List<Cro
 pub fn has_material_at(blocks: [Block], holes: [Hole], view: View, depth: F64) -> Bool {
   crossings(holes, view, depth, 1e-11)
     .any(pair => is_material(blocks, holes, view, pair.from, depth))
+}
+
+// A square that's half a unit wide, a point on one of its sides, and the thinnest strip behind that
+// side that could be hatched. Both are a hair smaller, so that what only touches them is outside.
+pub data Square { area: Rect, side: Point, backing: Rect }
+
+// A square that has room beside a line can slide along it until it's one of these.
+pub fn squares(holes: [Hole], view: View, depth: F64) -> List<Square> {
+  circles = rims(holes, view)
+  var found = List<Square>()
+  for direction in Direction.all {
+    stops = sides(holes, view, depth, direction)
+      + circles.map(circle => circle.center.along(direction) + circle.radius)
+    for at in sides(holes, view, depth, direction.other()) {
+      for (inner, outer) in [(at - 0.5, at + 0.005), (at + 0.5, at - 0.005)] {
+        round = circles.flat_map(
+          circle => circle.meet_line(direction, inner) + circle.meet_line(direction, outer)
+        )
+        for start in stops + round.map(point => point.along(direction)) {
+          corner = direction.point(start, at)
+          found.push(Square {
+            area: Rect.between(corner, direction.point(start + 0.5, inner)).grown(-1e-9),
+            side: direction.point(start + 0.2, at),
+            backing: Rect.between(corner, direction.point(start + 0.5, outer)).grown(-1e-9),
+          })
+        }
+      }
+    }
+  }
+
+  found
+}
+
+// Whether the hole takes any of this area of the slice. Its flat bottom does, if it lies there.
+pub fn reaches(hole: Hole, view: View, depth: F64, area: Rect) -> Bool {
+  var squared = 0.0
+  for (axis, side) in [
+    (view.across, area.u),
+    (view.up, area.v),
+    (view.away, Range.around(depth * F64(view.sign), 0.0)),
+  ] {
+    if axis != hole.drill.face.axis {
+      squared += (center(hole, axis).clamp(side.low, side.high) - center(hole, axis)).powi(2)
+    } else if side.high < F64(hole.extent.low) or side.low > F64(hole.extent.high) {
+      return false
+    }
+  }
+
+  4.0 * squared < F64(hole.drill.diameter).powi(2)
 }

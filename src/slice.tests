@@ -1,12 +1,13 @@
 import random
 import ./cubes { without_idle_cuts }
 import ./drawing { Drawing }
-import ./cross_sections { Crossing, crossings }
+import ./cross_sections { Square, reaches, squares }
 import ./drilled_parts {
   Gap, cube_at, is_material, part_from, passes_within, places_with, random_frame,
 }
 import ./holes { drill_holes }
-import ./part { Interval, Part }
+import ./part { Part }
+import ./plane { Range, Rect }
 import ./reader { read_part }
 import ./trimmed_parts { drawable }
 
@@ -178,14 +179,28 @@ fn flood(edit openings: Map<(Int, Int), Int?>, cut: Set<(Int, Int)>, at: (Int, I
   }
 }
 
+// The unit squares where the slice cuts the blocks. A flat face that lies in it isn't cut.
+fn cut_squares(blocks: [Block], view: View, depth: F64) -> Set<(Int, Int)> {
+  var cut = Set<(Int, Int)>()
+  for u in 0..10 {
+    for v in 0..10 {
+      middle = Point { u: F64(u) + 0.5, v: F64(v) + 0.5 }
+      if [-1e-9, 1e-9].all(nudge => is_material(blocks, [], view, middle, depth + nudge)) {
+        cut.add((u, v))
+      }
+    }
+  }
+
+  cut
+}
+
 // Numbers the unit squares that are empty, but have blocks in front of them and behind them.
 fn openings_of(blocks: [Block], view: View, depth: F64) -> Map<(Int, Int), Int?> {
-  var openings = Map<(Int, Int), Int?>(), cut = Set<(Int, Int)>()
+  var openings = Map<(Int, Int), Int?>()
   layers = List.filled_by(10, layer => (F64(layer) + 0.5) * F64(view.sign))
   for u in 0..10 {
     for v in 0..10 {
       middle = Point { u: F64(u) + 0.5, v: F64(v) + 0.5 }
-      if is_cut(blocks, [], view, middle, depth) { cut.add((u, v)) }
       if is_material(blocks, [], view, middle, depth + 1e-9) { continue }
       full = layers.filter(layer => is_material(blocks, [], view, middle, layer))
       if full.any(layer => layer < depth) and full.any(layer => layer > depth) {
@@ -194,57 +209,56 @@ fn openings_of(blocks: [Block], view: View, depth: F64) -> Map<(Int, Int), Int?>
     }
   }
 
+  cut = cut_squares(blocks, view, depth)
   for number, at in openings.keys() { flood(edit openings, cut, at, number) }
   openings
 }
 
 type Cavity = bore(Int) | opening(Int)
 
-// A flat face that lies in the slice isn't cut, but a round wall that only touches it takes
-// nothing.
-fn is_cut(blocks: [Block], holes: [Hole], view: View, point: Point, depth: F64) -> Bool {
-  if not is_material(blocks, holes, view, point, depth) { return false }
-  if depth != depth.round() { return true }
-  facing = holes.filter(hole => hole.drill.face.axis == view.away)
-  [-0.5, 0.5].all(nudge => is_material(blocks, facing, view, point, depth + nudge))
+// The unit squares that a smaller area is in.
+fn squares_under(area: Rect) -> [(Int, Int); 4] {
+  (left, right) = (cube_at(area.u.low), cube_at(area.u.high))
+  (bottom, top) = (cube_at(area.v.low), cube_at(area.v.high))
+  [(left, bottom), (right, bottom), (left, top), (right, top)]
 }
 
-// Steps across every line of the slice. Wherever that leads out of just one cavity and into cut
-// material, that cavity shows, and the place is kept.
+// Tries a square beside every line of the slice. If it has cut material behind it, and is in just
+// one cavity, that cavity shows, and a place on the line is kept.
 fn model_cavities(blocks: [Block], holes: [Hole], view: View, depth: F64) -> Map<Cavity, Point> {
   (bores, openings) = (bores_of(holes), openings_of(blocks, view, depth))
+  cut = cut_squares(blocks, view, depth)
   var shown = Map<Cavity, Point>()
-  for Crossing { from, to, length } in crossings(holes, view, depth, 1e-6) {
-    if length < 0.005 or is_cut(blocks, holes, view, from, depth) { continue }
-    if not is_cut(blocks, holes, view, to, depth) { continue }
+  for Square { area, side, backing } in squares(holes, view, depth) {
+    if not squares_under(backing).all(at => cut.has(at)) { continue }
+    if holes.any(hole => reaches(hole, view, depth, backing)) { continue }
 
-    inside = List
-      .filled_by(holes.size, i => Int(i))
-      .filter(i => not is_cut([everywhere], [holes[i]], view, from, depth))
+    under = squares_under(area)
+    inside =
+      List.filled_by(holes.size, i => Int(i)).filter(i => reaches(holes[i], view, depth, area))
     if inside.is_empty() {
-      if openings.get((cube_at(from.u), cube_at(from.v))) is some(some(number)) {
-        shown[:opening(number)] = from
+      if under.all(at => openings.has(at)) and openings[under[0]] is some(number) {
+        shown[:opening(number)] = side
       }
-    } else if is_cut(blocks, [], view, from, depth)
-        and inside.all(
-          i => bores[i] == bores[inside[0]] and holes[i].drill.face.axis != view.away
-        ) {
-      shown[:bore(bores[inside[0]])] = from
+    } else if under.all(at => cut.has(at))
+        and inside.all(i => bores[i] == bores[inside[0]] and holes[i].drill.face.axis != view.away)
+        and corners(area).all(corner => inside.any(i => reaches(holes[i], view, depth, corner))) {
+      shown[:bore(bores[inside[0]])] = side
     }
   }
 
   shown
 }
 
-const all_of_it = Interval { low: -99, high: 99 }
-
-const everywhere = Block {
-  line: 1,
-  action: :add,
-  cuboid: Cuboid { x: all_of_it, y: all_of_it, z: all_of_it },
+fn corners(area: Rect) -> List<Rect> {
+  [area.u.low, area.u.high].flat_map(u => [area.v.low, area.v.high].map(v => {
+    Rect { u: Range.around(u, 0.0), v: Range.around(v, 0.0) }
+  }))
 }
 
-test "each cavity that's counted has a line beside cut material in the section" (seed: Int) {
+test "each cavity that's counted has a square beside a line and cut material in the section" (
+  seed: Int,
+) {
   part = drawable(part_from(seed)) else return
   drawing = Drawing(part)
   shown = model_cavities(part.blocks, drawing.holes, drawing.slice.view, drawing.slice.depth)
@@ -254,28 +268,17 @@ test "each cavity that's counted has a line beside cut material in the section" 
   }
 }
 
-fn is_worth_cutting(blocks: [Block], holes: [Hole], view: View, depth: F64) -> Bool {
-  middles = List.filled_by(10, i => F64(i) + 0.5)
-  middles.any(u => middles.any(v => is_material(blocks, holes, view, Point { u, v }, depth)))
-}
-
-test "no slice exposes more cavities than the chosen one" (seed: Int) {
-  var rng = random.new(seed)
+test "the slice is at a quarter, and no other quarter shows more cavities" (seed: Int) {
   part = drawable(part_from(seed)) else return
   drawing = Drawing(part)
-  var most = 0
+  expect 4.0 * drawing.slice.depth == (4.0 * drawing.slice.depth).round()
   for view in View.all {
     extent = drawing.bounds.along(view.away)
-    for half in 2 * extent.low..2 * extent.high {
-      for nudge in [0.01, 0.49, 0.5 * rng.float()] {
-        depth = (F64(half) / 2.0 + nudge) * F64(view.sign)
-        if not is_worth_cutting(part.blocks, drawing.holes, view, depth) { continue }
-        most = max(most, model_cavities(part.blocks, drawing.holes, view, depth).size)
-      }
+    for quarter in 4 * extent.low..=4 * extent.high {
+      depth = F64(quarter * view.sign) / 4.0
+      expect model_cavities(part.blocks, drawing.holes, view, depth).size <= drawing.slice.cavities
     }
   }
-
-  expect drawing.slice.cavities >= most
 }
 
 // A cube with pockets and voids, and narrow windows that may look into them from any side.
