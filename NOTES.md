@@ -12,8 +12,8 @@
 3. Where a visible edge and a hidden edge coincide, only the solid line is drawn.
 4. Every dimension printed equals the finished part's whole-number measurement, whatever the scale.
 5. The three views line up, and fit on the sheet at the scale that the title block states.
-6. No slice exposes more cavities than the one that's drawn, each one that's counted shows in the
-   section, and only cut material is hatched.
+6. No slice at a quarter of a unit shows more cavities than the one that's drawn, each is counted
+   once, only where it shows, and only cut material is hatched.
 7. A mistake in my description is reported, and never turned into a drawing.
 8. A cut is refused exactly when it removes nothing at its turn.
 9. Along its own direction, no hole is noted as starting outside the finished part, or with a depth
@@ -38,16 +38,15 @@
   cuts or added blocks made it.
 - Spaces that lie along one straight, unbroken edge of the sliced blocks, holes aside, are one
   opening. So slots in a tray's wall don't divide it, but two pockets in a channel's floor are two.
-- A cavity counts only if the section has a hatched edge along it. So one that other holes have
-  swallowed at that slice doesn't count.
+- The square that makes a cavity count is upright, and has hatching along one whole side. A hole's
+  square has to be where it took material away, so one that only nicks a pocket's wall doesn't count.
 - Of slices with as many cavities, the one along the most holes' axes wins, then the one that opens
   the most area, then the one nearest the middle. A part with no cavity still gets a section.
-- A slice that would cut no material, or only slivers under 0.005 of a unit, is passed over.
+- A slice that would cut no material, or only slivers under 0.005 of a unit, is passed over,
+  unless every slice would.
 - Every sheet says where the section is cut, in one line that's centered under its caption and
   lettered as large as the ordinate figures. It's measured like a hole's position, from `LEFT`,
   `FRONT` or `BOTTOM`, whichever way the arrows point.
-- The cut's place is given to four decimals, without trailing zeros. That's exact unless the cut was
-  placed by where a hole's rim crosses another line, and then it's rounded.
 - Tags and figures keep clear of that line, so figures beside a narrow section may need more room.
   Where the line would reach the notes, the section moves left, and where it would come near the top
   view, it and the caption move down. It never decides whether a `--scale` fits.

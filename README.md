@@ -21,9 +21,13 @@ or to the right of a view. If a direction's figures have no room, they're listed
 instead, and larger paper or a smaller `--scale` may bring them back. `--levels` gives all the levels
 in place of the drawing, with a line such as `Z: 0 8 16 40` for each direction.
 
+The section is the slice that shows the most cavities, within two limits:
+- Slices are taken only at whole quarters of a unit.
+- A cavity counts only if the section shows a square of it, half a unit wide, that's beside hatching
+  and in no other hole.
+
 A line under the section's caption, such as `CUT 14 FROM FRONT`, says where it's cut, in the part's
-units from its left, front or bottom. The cut is often between whole numbers, so the line may have up
-to four decimals, and is rounded if it would need more. `--section` gives that line in place of the
+units from its left, front or bottom. `--section` gives that line in place of the
 drawing, after the levels if you ask for both. The paper and the scale make no difference to either.
 
 ## Describing a part

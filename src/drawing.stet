@@ -66,10 +66,6 @@ pub fn Drawing.list_levels(self) -> Text {
   text
 }
 
-// A slice is more than half of `track.tolerance` from where anything starts, ends or meets, unless
-// it was put at a round number. So rounding to this many places can't carry it past any of those.
-const cut_decimals = 4
-
 // Says where the section is cut, as in "CUT 14 FROM FRONT".
 pub fn Drawing.cut_line(self) -> Text {
   // The cut's direction settles the side, whichever way the section looks.
@@ -80,8 +76,8 @@ pub fn Drawing.cut_line(self) -> Text {
   })
 
   axis = @slice.view.away
-  distance = @slice.depth * F64(@slice.view.sign) - F64(@bounds.along(axis).low)
-  "CUT {distance.round_to(cut_decimals).without_exponent()} FROM {axis.datum}"
+  distance = @slice.depth() * F64(@slice.view.sign) - F64(@bounds.along(axis).low)
+  "CUT {distance.without_exponent()} FROM {axis.datum}"
 }
 
 // Its holes and its overall size are those of the described part, and agree with each other.

@@ -145,7 +145,7 @@ test "the panels are those where a grid of cubes shows the face best" (
   blocks = without_idle_cuts([cube] + blocks_of(small))
   drawing = Drawing(Part { blocks }) catch _ { return }
   slice = drawing.slice
-  first_step = cube_at(slice.depth) + (if slice.view.sign < 0 { grid_size } else { 0 })
+  first_step = cube_at(slice.depth()) + (if slice.view.sign < 0 { grid_size } else { 0 })
   views = View.all.filter(view => view.away != axis)
   for level in drawing.levels[axis] {
     at = drawing.bounds.along(axis).low + level.distance

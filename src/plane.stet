@@ -34,6 +34,11 @@ pub fn Range.length(self) -> F64 { @high - @low }
 pub fn Range.surrounds(self, value: F64) -> Bool { @low < value < @high }
 pub fn Range.touches(self, other: Range) -> Bool { @low <= other.high and other.low <= @high }
 
+pub fn Range.overlaps(self, other: Range) -> Bool { @low < other.high and other.low < @high }
+
+// How far the value is outside it.
+pub fn Range.distance(self, value: F64) -> F64 { max(max(@low - value, value - @high), 0.0) }
+
 // The ranges have to touch.
 pub fn Range.common(self, other: Range) -> Range {
   Range { low: max(@low, other.low), high: min(@high, other.high) }

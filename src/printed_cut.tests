@@ -59,7 +59,7 @@ test "a part has the line whether or not it has a cavity" {
   expect_true(Sample(each("add 9 7 5 at 1 2 3", fitting, enclosure), :a3))
 }
 
-test "a cut that's placed by where two rims cross is given to four decimals" {
+test "a cut isn't placed by where two rims cross" {
   part = """
     add 8 8 8 at 0 0 0
     cut 3 4 5 at 4 3 2
@@ -71,7 +71,7 @@ test "a cut that's placed by where two rims cross is given to four decimals" {
     drill 4 from front at 3 3 through
     """
   sample = Sample(part, :a0)
-  expect read_line(sample).text == "CUT 2.0343 FROM BOTTOM"
+  expect read_line(sample).text == "CUT 2 FROM BOTTOM"
   expect_true(sample)
 }
 

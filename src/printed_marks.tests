@@ -15,7 +15,7 @@ fn Sample.is_cut(self, on_paper: Point) -> Bool {
       @drawing.holes,
       @section.view,
       point,
-      @drawing.slice.depth + nudge,
+      @drawing.slice.depth() + nudge,
     )
   )
 }
@@ -92,7 +92,7 @@ test "the cutting plane's marks are level with the slice, and look its way" (see
   expect host.view != slice.view
   for mark in marks {
     depths = mark.points.map(point => host.position(slice.view.away, point) * F64(slice.view.sign))
-    expect depths[..2].all(depth => depth.is_near(slice.depth, 0.001)) and depths[2] > depths[1]
+    expect depths[..2].all(depth => depth.is_near(slice.depth(), 0.001)) and depths[2] > depths[1]
     expect sample.printout.layer("arrows").any(arrow => {
       arrow.points[0].distance(mark.points[2]) < 4.0
         and host.position(slice.view.away, arrow.points[0]) * F64(slice.view.sign) > depths[2]

@@ -158,11 +158,6 @@ fn is_within(area: Rect, line: (Point, Point)) -> Bool {
   area.grown(tolerance).surrounds(line.0) and area.grown(tolerance).surrounds(line.1)
 }
 
-// Whether the slice cuts a face that's thick enough to hatch.
-pub fn Section.cuts_material(self) -> Bool {
-  not @hatching((@outline.u.length() + @outline.v.length()) / 100.0).is_empty()
-}
-
 fn on_diagonal(u: F64, rise: F64) -> Point { Point { u, v: u + rise } }
 
 fn rise_of(point: Point) -> F64 { point.v - point.u }

@@ -35,7 +35,7 @@ test "hatching covers the cut material, and nothing else" (seed: Int) {
   var rng = random.new(seed)
   part = drawable(random_part(edit rng)) else return
   drawing = Drawing(part)
-  (view, depth, outline) = (drawing.slice.view, drawing.slice.depth, drawing.section.outline)
+  (view, depth, outline) = (drawing.slice.view, drawing.slice.depth(), drawing.section.outline)
   span = outline.u.length() + outline.v.length()
   lines = drawing.section.hatching(span / 20.0)
   for _ in 0..200 {
@@ -76,7 +76,7 @@ test "each separate face that's cut has some hatching, however small it is" (
   var cells = bands.flat_map(u => bands.map(v => Rect { u, v }))
   cells.retain(
     cell => [-0.1, 0.1].all(
-      nudge => is_material(part.blocks, [], slice.view, cell.middle(), slice.depth + nudge)
+      nudge => is_material(part.blocks, [], slice.view, cell.middle(), slice.depth() + nudge)
     )
   )
 

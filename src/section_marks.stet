@@ -30,7 +30,7 @@ pub fn plane_ends(layout: Layout, slice: Slice) -> List<PlaneEnd> {
   }
 
   placement = layout.views[marked_view(slice)]
-  position = slice.depth * F64(slice.view.sign)
+  position = slice.depth() * F64(slice.view.sign)
   level = placement.place(direction.point(0.0, position)).along(direction.other())
   sides = placement.paper.along(direction)
   (near, far) = (sides.grown(4.0), sides.grown(11.0))

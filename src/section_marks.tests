@@ -8,10 +8,12 @@ test "the marks are level with the slice, and point the way that it's seen" {
     Layout(Cuboid { x: side, y: side, z: side }, view, :mm, :a3, Scale { paper: 1, model: 1 })
   slice = Slice {
     view,
-    depth: 20.0 * F64(view.sign),
+    quarters: 80 * view.sign,
     cavities: 0,
+    cuts_material: true,
     centered_holes: 0,
     open_area: 0,
+    is_midway: false,
     quarters_from_middle: 0,
   }
 

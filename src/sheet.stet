@@ -84,7 +84,7 @@ fn draw_section(edit canvas: Canvas, drawing: Drawing, layout: Layout, figures: 
   draw_hatching(edit canvas, layout.section, section)
   holes = drawing.holes
     .map(hole => slice.view.hole_shape(hole))
-    .filter(hole => hole.depths.surrounds(slice.depth))
+    .filter(hole => hole.depths.surrounds(slice.depth()))
   draw_center_lines(edit canvas, layout.section, holes, section.strokes)
   draw_section_caption(edit canvas, drawing, layout)
   leaders = figures.flat_map(figure => figure.leader_pieces())

@@ -32,9 +32,9 @@ pub fn sights_of(
 
   side = range_of(bounds.along(slice.view.away))
   kept = if slice.view.sign > 0 {
-    Range { ..side, low: slice.depth }
+    Range { ..side, low: slice.depth() }
   } else {
-    Range { ..side, high: -slice.depth }
+    Range { ..side, high: -slice.depth() }
   }
 
   whole + [

@@ -1,69 +1,44 @@
-// Chooses where to cut the part for its section. A slice is parallel to one of the views.
-import ./candidates { candidate_tracks }
-import ./cavities { Drilling, Grid }
-import ./part { Block, Cuboid, Hole }
-import ./plane { Point, ranges_between }
-import ./scene { Scene, View }
+// Chooses where to cut the part for its section. A slice is parallel to one of the views, and is at
+// a whole number of quarters of a unit.
+import ./cavities { Drilling, Grid, Layer }
+import ./part { Block, Cuboid, Hole, Interval }
+import ./plane { Range, ranges_between }
+import ./scene { Scene, Shape, View }
 import ./section { Section }
-import ./track { tolerance }
 
 pub data Slice {
   view: View,
-  depth: F64,
+  quarters: Int,  // Its depth.
   cavities: Int,
+  cuts_material: Bool,
   centered_holes: Int,
   open_area: Int,
+  is_midway: Bool,
   quarters_from_middle: Int,
+}
+
+pub fn Slice.depth(self) -> F64 { depth_of(@quarters) }
+
+fn depth_of(quarters: Int) -> F64 { F64(quarters) / 4.0 }
+
+fn Slice.merit(self) -> (Int, Bool, Int, Int, Bool, Int) {
+  (@cavities, @cuts_material, @centered_holes, @open_area, @is_midway, -@quarters_from_middle)
 }
 
 pub fn choose_section(blocks: [Block], holes: [Hole], bounds: Cuboid) -> (Slice, Section) {
   // The first of equals wins, and an upright section is the more usual.
   views: List<View> = [:front, :right, :top]
-  meetings = Map.of(views, view => (view, rim_meetings(Scene(view, blocks, holes))))
-  var slices =
-    views.flat_map(view => slices_for(view, blocks, holes, bounds, depths_of(meetings, view)))
-
-  // Wide holes may have left nothing to cut where the blocks had material.
-  loop {
-    best = best_slice(slices)
-    section = Section(Scene(best.view, blocks, holes), best.view.outline(bounds), best.depth)
-    if slices.size == 1 or section.cuts_material() { return (best, section) }
-    slices.retain(slice => slice != best)
-  }
-}
-
-// A hole's wall can only start or stop bordering material where, seen from the hole's end, another
-// track meets its rim.
-fn rim_meetings(scene: Scene) -> List<Point> {
-  if not scene.shapes.any(shape => shape.form == :facing_hole) { return [] }
-
-  tracks = candidate_tracks(scene.shapes)
-  bounds = tracks.map(track => track.bounds())
-  var points = List<Point>()
-  for i, rim in tracks {
-    if rim is not :circle(_) { continue }
-    for j, other in bounds {
-      if i == j or not other.touches(bounds[i]) { continue }
-      points.append(
-        rim.crossings(tracks[j])
-          .map(angle => rim.point(angle))
-          .filter(point => other.surrounds(point))
-      )
+  var slices = List<Slice>()
+  for view in views {
+    survey = Survey(view, blocks, holes, bounds)
+    for depths in survey.layers {
+      layer = survey.grid.layer(depth_of(depths.low)) else continue
+      if survey.best_in(layer, depths, slices.last()) is some(slice) { slices.push(slice) }
     }
   }
 
-  points
-}
-
-// How deep in this view the points of the other two lie.
-fn depths_of(points: Map<View, List<Point>>, view: View) -> List<F64> {
-  var positions = List<F64>()
-  for other, seen in points {
-    if other.across == view.away { positions.append(seen.map(point => point.u)) }
-    if other.up == view.away { positions.append(seen.map(point => point.v)) }
-  }
-
-  positions.map(position => position * F64(view.sign))
+  best = best_slice(slices)
+  (best, Section(Scene(best.view, blocks, holes), best.view.outline(bounds), best.depth()))
 }
 
 fn best_slice(slices: [Slice]) -> Slice {
@@ -79,69 +54,97 @@ fn best_slice(slices: [Slice]) -> Slice {
   best
 }
 
-fn Slice.merit(self) -> (Int, Int, Int, Int) {
-  (@cavities, @centered_holes, @open_area, -@quarters_from_middle)
+// What it takes to judge one view's slices. Depths are in quarters, and an interval of them takes
+// in its low end but not its high one.
+data Survey {
+  view: View,
+  grid: Grid,
+  drilling: Drilling,
+  layers: List<Interval>,  // The blocks are the same at all the depths in each.
+  middle: Int,
+  midways: List<Int>,  // These rise.
 }
 
-// Lists slices in each stretch of depth in which nothing starts, ends or meets, and through the
-// middle of each hole and of the part. Those that would cut no block are left out.
-fn slices_for(
-  view: View,
-  blocks: [Block],
-  holes: [Hole],
-  bounds: Cuboid,
-  events: [F64],
-) -> List<Slice> {
+fn Survey.new(view: View, blocks: [Block], holes: [Hole], bounds: Cuboid) -> Survey {
   scene = Scene(view, blocks)
   shapes = holes.map(hole => view.hole_shape(hole))
-  lying = shapes.filter(shape => shape.form is :lying_hole(_))
   whole = view.depths(bounds.along(view.away))
-  stretches = (scene.shapes + lying).map(shape => shape.depths) + [whole]
-  faces = stretches.map(range => range.low) + stretches.map(range => range.high)
-  var depths = (lying.map(hole => hole.depths) + [whole]).map(range => range.middle())
+  faces = ends_of(scene.shapes).filter(at => whole.surrounds(at)) + [whole.low, whole.high]
+
+  // A slice that lies in a face is like none beside it.
+  var layers = List<Interval>()
   for stretch in ranges_between(faces) {
-    depths.push(stretch.middle())
-
-    // A hole's width changes through a stretch, and with it the area that's opened.
-    if lying.any(hole => hole.depths.surrounds(stretch.middle())) {
-      for share in [0.001, 0.25, 0.75, 0.999] {
-        depths.push(stretch.low + share * stretch.length())
-      }
-    }
+    (low, high) = (quarters_in(stretch.low), quarters_in(stretch.high))
+    if stretch.low > whole.low { layers.push(Interval { low, high: low + 1 }) }
+    layers.push(Interval { low: low + 1, high })
   }
 
-  ends = shapes.flat_map(hole => [hole.depths.low, hole.depths.high])
-  for stretch in ranges_between(faces + ends + events) {
-    if stretch.length() > tolerance { depths.push(stretch.middle()) }
+  Survey {
+    view,
+    grid: Grid(scene),
+    drilling: Drilling(shapes),
+    layers,
+    middle: quarters_in(whole.middle()),
+    midways: midways(scene.shapes, shapes, whole),
   }
-
-  depths.retain(depth => whole.surrounds(depth))
-  depths.sort_by(depth => depth)
-  depths.dedup()
-
-  // The blocks are the same at all depths between two of their faces.
-  (grid, drilling) = (Grid(scene), Drilling(shapes))
-  levels = scene.shapes.flat_map(shape => [shape.depths.low, shape.depths.high]).sorted_by(at => at)
-  var slices = List<Slice>()
-  for alike in depths.chunks_by(
-    depth => (levels.partition_point(at => at < depth), levels.partition_point(at => at <= depth))
-  ) {
-    layer = grid.layer(alike[0]) else continue
-    for depth in alike {
-      exposure = layer.exposure(drilling, depth)
-      slices.push(Slice {
-        view,
-        depth,
-        cavities: exposure.cavities,
-        centered_holes: exposure.centered_holes,
-        open_area: rounded(exposure.area),
-        quarters_from_middle: rounded(4.0 * (depth - whole.middle()).abs()),
-      })
-    }
-  }
-
-  slices
 }
+
+// The middle of the part, of each lying hole, and of each stretch in which nothing starts or ends,
+// with and without the ends of the holes that face us.
+fn midways(blocks: [Shape], holes: [Shape], whole: Range) -> List<Int> {
+  lying = holes.filter(hole => hole.form is :lying_hole(_))
+  faces = ends_of(blocks) + ends_of(lying) + [whole.low, whole.high]
+  stretches = [whole]
+    + lying.map(hole => hole.depths)
+    + ranges_between(faces)
+    + ranges_between(faces + ends_of(holes))
+  stretches.map(stretch => quarters_in(stretch.middle())).sorted()
+}
+
+fn ends_of(shapes: [Shape]) -> List<F64> {
+  shapes.flat_map(shape => [shape.depths.low, shape.depths.high])
+}
+
+// No slice at these depths is better than this in any way. If there's only one, it's that slice.
+fn Survey.best_possible(self, layer: Layer, depths: Interval) -> Slice {
+  (first, last) = (depths.low, depths.high - 1)
+  exposure = layer.exposure(@drilling, Range { low: depth_of(first), high: depth_of(last) })
+  next_midway = @midways.get(@midways.partition_point(at => at < first))
+  Slice {
+    view: @view,
+    quarters: first,
+    cavities: exposure.cavities,
+    cuts_material: exposure.cuts_material,
+    centered_holes: exposure.centered_holes,
+    open_area: rounded(exposure.area),
+    is_midway: next_midway is some(at) and at <= last,
+    quarters_from_middle: (@middle.clamp(first, last) - @middle).abs(),
+  }
+}
+
+data Prospect { depths: Interval, hope: Slice }
+
+fn is_likelier(a: Prospect, b: Prospect) -> Bool {
+  (a.hope.merit(), -a.depths.low) > (b.hope.merit(), -b.depths.low)
+}
+
+// The first of the layer's best slices, unless it's no better than the rival. This halves whichever
+// interval promises the most, until that's a single slice, which none of the others can then beat.
+fn Survey.best_in(self, layer: Layer, depths: Interval, rival: Slice?) -> Slice? {
+  var prospects = Heap.of([Prospect { depths, hope: @best_possible(layer, depths) }], is_likelier)
+  loop {
+    best = prospects.pop(is_likelier) else panic("an interval that's taken is put back in halves")
+    if rival is some(known) and best.hope.merit() <= known.merit() { return none }
+    if best.depths.length() == 1 { return best.hope }
+
+    split = best.depths.low + best.depths.length() / 2
+    for half in [Interval { ..best.depths, high: split }, Interval { ..best.depths, low: split }] {
+      prospects.push(Prospect { depths: half, hope: @best_possible(layer, half) }, is_likelier)
+    }
+  }
+}
+
+fn quarters_in(depth: F64) -> Int { rounded(4.0 * depth) }
 
 fn rounded(value: F64) -> Int {
   value.round().to_int() else panic("the reader bounds every size")

@@ -3,17 +3,17 @@ import ./cubes { without_idle_cuts }
 import ./drawing { Drawing }
 import ./cross_sections { Square, reaches, squares }
 import ./drilled_parts {
-  Gap, cube_at, is_material, part_from, passes_within, places_with, random_frame,
+  Gap, cube_at, enlarged, is_material, part_from, passes_within, places_with, random_frame,
 }
 import ./holes { drill_holes }
 import ./part { Part }
-import ./plane { Range, Rect }
+import ./plane { Point, Range, Rect }
 import ./reader { read_part }
-import ./trimmed_parts { drawable }
+import ./trimmed_parts { drawable, finished_size }
 
 fn chosen(text: Str) -> (View, F64, Int) {
   slice = Drawing(read_part(text)).slice
-  (slice.view, slice.depth * F64(slice.view.sign), slice.cavities)
+  (slice.view, slice.depth() * F64(slice.view.sign), slice.cavities)
 }
 
 const plate = "add 100 60 20 at 0 0 0\n"
@@ -70,7 +70,8 @@ fn cavities_at(text: Str, view: View, position: F64) -> Int {
   part = read_part(text)
   depth = position * F64(view.sign)
   layer = Grid(Scene(view, part.blocks)).layer(depth) else panic("it cuts a block")
-  layer.exposure(Drilling(drill_holes(part).map(hole => view.hole_shape(hole))), depth).cavities
+  drilling = Drilling(drill_holes(part).map(hole => view.hole_shape(hole)))
+  layer.exposure(drilling, Range.around(depth, 0.0)).cavities
 }
 
 test "a hole isn't counted where another has taken all that it would cut" {
@@ -98,11 +99,22 @@ test "a hole isn't counted for a bottom that it shares with a wider one" {
   expect cavities_at(plate + holes, :front, 38.5) == 1
 }
 
+// Judges each quarter by itself.
+fn every_slice(part: Part, view: View) -> List<Slice> {
+  bounds = finished_size(part)
+  survey = Survey(view, part.blocks, drill_holes(part), bounds)
+  whole = bounds.along(view.away).signed(view.sign)
+  List.filled_by(4 * whole.length() - 1, i => 4 * whole.low + 1 + i).filter_map(quarters => {
+    layer = try survey.grid.layer(depth_of(quarters))
+    survey.best_possible(layer, Interval { low: quarters, high: quarters + 1 })
+  })
+}
+
 test "a void is found beyond the end of a hole that swallows most of it" {
   part = read_part(plate + "cut 2 10 2 at 49 10 9\ndrill 8 from front at 50 10 depth 19")
-  holes = drill_holes(part)
-  slices = slices_for(:front, part.blocks, holes, Drawing(part).bounds, [])
-  expect slices.filter(slice => slice.cavities == 1).map(slice => slice.depth) == [19.5]
+  slices = every_slice(part, :front).filter(slice => slice.cavities == 1)
+  expect slices.map(slice => slice.depth()) == [19.25, 19.5, 19.75]
+  expect slices.filter(slice => slice.is_midway).map(slice => slice.depth()) == [19.5]
 }
 
 test "of slices with as many cavities, one along a hole's axis beats one that opens more" {
@@ -116,7 +128,7 @@ test "the slice passes over a piece that was drilled away" {
   expect not drawing.section.hatching(0.5).is_empty()
 }
 
-test "the best slice is found when it's only between two places where holes meet" {
+test "a slice that shows more only between two quarters isn't taken" {
   part = """
     add 8 8 8 at 0 0 0
     cut 3 4 5 at 4 3 2
@@ -127,7 +139,9 @@ test "the best slice is found when it's only between two places where holes meet
     drill 2 from left at 6 2 through
     drill 4 from front at 3 3 through
     """
-  expect chosen(part).2 == 4
+
+  // One at 2.0343 from the bottom would graze four.
+  expect chosen(part).2 == 3
 }
 
 // Two rails that run along X, and rungs of the same square bar that start at these places.
@@ -261,7 +275,7 @@ test "each cavity that's counted has a square beside a line and cut material in 
 ) {
   part = drawable(part_from(seed)) else return
   drawing = Drawing(part)
-  shown = model_cavities(part.blocks, drawing.holes, drawing.slice.view, drawing.slice.depth)
+  shown = model_cavities(part.blocks, drawing.holes, drawing.slice.view, drawing.slice.depth())
   expect shown.size == drawing.slice.cavities
   for _, place in shown {
     expect drawing.section.strokes.any(stroke => passes_within(stroke, place, 0.00001))
@@ -271,12 +285,51 @@ test "each cavity that's counted has a square beside a line and cut material in 
 test "the slice is at a quarter, and no other quarter shows more cavities" (seed: Int) {
   part = drawable(part_from(seed)) else return
   drawing = Drawing(part)
-  expect 4.0 * drawing.slice.depth == (4.0 * drawing.slice.depth).round()
+  expect 4.0 * drawing.slice.depth() == (4.0 * drawing.slice.depth()).round()
   for view in View.all {
     extent = drawing.bounds.along(view.away)
     for quarter in 4 * extent.low..=4 * extent.high {
       depth = F64(quarter * view.sign) / 4.0
       expect model_cavities(part.blocks, drawing.holes, view, depth).size <= drawing.slice.cavities
+    }
+  }
+}
+
+test "every slice's count is the model's" (seed: Int, view: View) {
+  part = drawable(part_from(seed)) else return
+  holes = drill_holes(part)
+  for slice in every_slice(part, view) {
+    expect slice.cavities == model_cavities(part.blocks, holes, view, slice.depth()).size
+  }
+}
+
+type Factor = Int where 1 <= it <= 12
+
+test "the search finds the slice that judging every quarter would" (seed: Int, factor: Factor) {
+  part = drawable(enlarged(part_from(seed), factor, -17)) else return
+  slices = [View.front, View.right, View.top].flat_map(view => every_slice(part, view))
+  expect Drawing(part).slice == best_slice(slices)
+}
+
+test "no slice is better than what's hoped of the depths around it" (
+  seed: Int,
+  view: View,
+  factor: Factor,
+) {
+  var rng = random.new(seed)
+  part = drawable(enlarged(part_from(seed), factor, 0)) else return
+  survey = Survey(view, part.blocks, drill_holes(part), finished_size(part))
+  for whole in survey.layers {
+    layer = survey.grid.layer(depth_of(whole.low)) else continue
+    for at in whole.low..whole.high {
+      reach = 1 << rng.below(7)
+      around = Interval {
+        low: max(at - rng.below(reach), whole.low),
+        high: min(at + 1 + rng.below(reach), whole.high),
+      }
+
+      expect survey.best_possible(layer, Interval { low: at, high: at + 1 }).merit()
+        <= survey.best_possible(layer, around).merit()
     }
   }
 }
@@ -307,7 +360,8 @@ test "an opening is counted once in every slice, whatever windows look into it" 
   blocks = windowed_part(edit rng).blocks
   for half in 1..20 {
     depth = F64(half * view.sign) / 2.0
-    counted = Grid(Scene(view, blocks)).layer(depth)?.exposure(Drilling([]), depth).cavities else 0
+    layer = Grid(Scene(view, blocks)).layer(depth)
+    counted = layer?.exposure(Drilling([]), Range.around(depth, 0.0)).cavities else 0
     expect counted == model_cavities(blocks, [], view, depth).size
   }
 }
