@@ -292,13 +292,38 @@ test "the cut is measured from the finished part's left, front or bottom" with s
   })
 }
 
-test "a cut between whole numbers isn't rounded to one" with scenarios {
+test "a cut is at a whole number if that shows as much" with scenarios {
   with_tool(() => {
-    expect_cut("add 80 25 10 at 0 0 0\n", "CUT 12.5 FROM FRONT")
-    expect_cut(slab + "cut 20 1 5 at 10 7 2\n", "CUT 7.5 FROM FRONT")
+    expect_cut("add 80 25 11 at 0 0 0\n", "CUT 40 FROM LEFT")
     expect_cut(
-      "add 9 9 9 at 0 999998 0\nadd 9 1 9 at 0 -999999 0\ncut 5 1 5 at 2 1000000 2\n",
-      "CUT 1999999.5 FROM FRONT",
+      "add 120 60 10 at 0 0 0\ndrill 10 from top at 30 20 through\ndrill 6 from top at 90 25 through\n",
+      "CUT 23 FROM FRONT",
+    )
+    expect_cut(
+      "add 100 60 20 at 0 0 0\ncut 10 30 8 at 65 10 12\n"
+        + "drill 10 from top at 70 40 through\ndrill 10 from top at 20 40 through\n",
+      "CUT 37 FROM FRONT",
+    )
+  })
+}
+
+test "a cut between whole numbers gives the nearest two" with scenarios {
+  with_tool(() => {
+    expect_cut(
+      "add 60 37 30 at 0 0 0\ncut 10 1 5 at 10 18 5\ncut 10 1 5 at 40 18 20\n",
+      "CUT BETWEEN 18 AND 19 FROM FRONT",
+    )
+    expect_cut(
+      "add 100 60 20 at 0 0 0\ndrill 12 from top at 30 28 through\ndrill 3 from top at 70 21 depth 8\n",
+      "CUT BETWEEN 22 AND 23 FROM FRONT",
+    )
+    expect_cut(
+      slab + "cut 5 1 5 at 10 7 2\ncut 5 1 2 at 30 7 8\n",
+      "CUT BETWEEN 7 AND 8 FROM FRONT",
+    )
+    expect_cut(
+      "add 9 9 9 at 0 999998 0\nadd 9 1 9 at 0 -999999 0\ncut 1 1 1 at 2 1000000 2\ncut 1 1 1 at 5 1000000 5\n",
+      "CUT BETWEEN 1999999 AND 2000000 FROM FRONT",
     )
   })
 }
