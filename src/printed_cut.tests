@@ -22,17 +22,25 @@ fn read_line(sample: Sample) -> Label {
   line
 }
 
+fn whole(text: Str) -> Int { text.to_int() else panic("'{text}' isn't a whole number") }
+
 // A ruler from the side that the line names to the cutting plane's marks would agree with it.
 fn expect_true(sample: Sample) {
   line = read_line(sample)
   expect line.text == sample.drawing.cut_line()
-  ["CUT", number, "FROM", side] = line.text.words().list() else panic("it has four words")
+  (low, high, side) = match line.text.words().list() {
+    ["CUT", at, "FROM", side] => (whole(at), whole(at), side)
+    ["CUT", "BETWEEN", a, "AND", b, "FROM", side] if whole(a) + 1 == whole(b) =>
+      (whole(a), whole(b), side)
+    else => panic("'{line.text}' isn't one of the two forms")
+  }
+
   axis = Axis.all[["LEFT", "FRONT", "BOTTOM"].find(side) else panic("'{side}' is no datum")]
-  distance = number.to_float() else panic("'{number}' isn't a number")
+  (slice, extent) = (sample.drawing.slice, sample.drawing.bounds.along(axis))
+  distance = slice.depth() * F64(slice.view.sign) - F64(extent.low)
   expect axis == sample.section.view.away
-  expect 0.0 < distance < F64(sample.drawing.bounds.along(axis).length())
-  expect number.cut('.').1 is not some(decimals)
-    or (decimals.size <= 4 and not decimals.ends_with("0"))
+  expect 0.0 < distance < F64(extent.length())
+  expect if low == high { distance == F64(low) } else { F64(low) < distance < F64(high) }
 
   marks = sample.printout.layer("cutting_plane")
   expect marks.size == 2
@@ -43,7 +51,7 @@ fn expect_true(sample: Sample) {
   for mark in marks {
     at = mark.points[0]
     mm = if axis == host.view.across { at.u - host.paper.u.low } else { host.paper.v.high - at.v }
-    expect mm.is_near(distance * host.mm_per_unit, 0.001 + 0.00005 * host.mm_per_unit)
+    expect mm.is_near(distance * host.mm_per_unit, 0.001)
   }
 }
 
@@ -79,7 +87,15 @@ test "any part's line is true of its section" (seed: Int, paper: Paper) {
   expect_true(random_sample(seed, paper) else return)
 }
 
-test "so is that of a huge part that's far from the origin" (seed: Int, paper: Paper) {
+test "no measurement on any sheet has decimals" (seed: Int, paper: Paper) {
+  sample = random_sample(seed, paper) else return
+  for label in sample.printout.labels {
+    expect not label.text.words()
+      .any(word => word.contains(".") and word.bytes.any(byte => byte.is_digit()))
+  }
+}
+
+test "the line of a huge part that's far from the origin is true" (seed: Int, paper: Paper) {
   expect_true(
     Sample(describe(enlarged(drawable(part_from(seed)) else return, 79_999, -900_001)), paper)
   )

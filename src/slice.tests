@@ -303,6 +303,25 @@ test "every slice's count is the model's" (seed: Int, view: View) {
   }
 }
 
+test "the cut is at a whole number that's no level, unless each of those shows less" (seed: Int) {
+  part = drawable(part_from(seed)) else return
+  drawing = Drawing(part)
+  best = drawing.slice
+  if is_between_levels(drawing, best) { return }
+  for slice in View.all.flat_map(view => every_slice(part, view)) {
+    if not (slice.cuts_material and is_between_levels(drawing, slice)) { continue }
+    expect (slice.cavities, slice.centered_holes) < (best.cavities, best.centered_holes)
+  }
+}
+
+// Whether it's at a whole number that `--levels` doesn't list.
+fn is_between_levels(drawing: Drawing, slice: Slice) -> Bool {
+  axis = slice.view.away
+  distance = slice.depth() * F64(slice.view.sign) - F64(drawing.bounds.along(axis).low)
+  distance == distance.round()
+    and drawing.levels[axis].all(level => F64(level.distance) != distance)
+}
+
 type Factor = Int where 1 <= it <= 12
 
 test "the search finds the slice that judging every quarter would" (seed: Int, factor: Factor) {
