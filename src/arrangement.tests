@@ -72,7 +72,7 @@ test "a scale that's asked for is kept, and what has no room at it is listed" {
 }
 
 test "the views stay where they were if there are no figures" (paper: Paper) {
-  drawing = Drawing(read_part("add 1000000 1 7 at 0 0 0"))
+  drawing = Drawing(read_part("add 1000000 2 7 at 0 0 0"))
   expect Arrangement(drawing, :mm, paper, none).layout
     == Layout(drawing.bounds, drawing.slice.view, :mm, paper, none)
 }

@@ -49,7 +49,7 @@ pub fn Drawing.new(part: Part) -> Drawing {
   }
 
   refuse_outside_holes(holes, bounds)
-  (slice, section) = choose_section(part.blocks, holes, bounds)
+  (slice, section) = choose_section(solid, holes, bounds)
   sights = sights_of(part.blocks, holes, bounds, views, slice, section)
   levels = Map.of(Axis.all, axis => (axis, inner_levels(solid, holes, bounds, sights, axis)))
   Drawing { bounds, holes, views, slice, section, levels }
@@ -66,18 +66,40 @@ pub fn Drawing.list_levels(self) -> Text {
   text
 }
 
-// Says where the section is cut, as in "CUT 14 FROM FRONT".
+// Says where the section is cut, as in "CUT 14 FROM FRONT" or "CUT BETWEEN 18 AND 19 FROM FRONT".
 pub fn Drawing.cut_line(self) -> Text {
   // The cut's direction settles the side, whichever way the section looks.
-  claim result.ends_with(match @slice.view {
-    :right => " FROM LEFT"
-    :front => " FROM FRONT"
-    :top => " FROM BOTTOM"
-  })
+  spec side = match @slice.view {
+    :right => "LEFT"
+    :front => "FRONT"
+    :top => "BOTTOM"
+  }
+
+  spec quarters_from_side = match @slice.view {
+    :right => -@slice.quarters - 4 * @bounds.x.low
+    :front => @slice.quarters - 4 * @bounds.y.low
+    :top => -@slice.quarters - 4 * @bounds.z.low
+  }
+
+  // It gives the whole number that the slice is at, or else the two that it's between.
+  claim every n: Int {
+    if quarters_from_side == 4 * n { result == "CUT {n} FROM {side}" }
+  }
+
+  claim every n: Int {
+    if 4 * n < quarters_from_side < 4 * (n + 1) {
+      result == "CUT BETWEEN {n} AND {n + 1} FROM {side}"
+    }
+  }
 
   axis = @slice.view.away
-  distance = @slice.depth() * F64(@slice.view.sign) - F64(@bounds.along(axis).low)
-  "CUT {distance.without_exponent()} FROM {axis.datum}"
+  quarters = @slice.quarters * @slice.view.sign - 4 * @bounds.along(axis).low
+  below = quarters.floor_div(4)
+  if quarters == 4 * below {
+    "CUT {below} FROM {axis.datum}"
+  } else {
+    "CUT BETWEEN {below} AND {below + 1} FROM {axis.datum}"
+  }
 }
 
 // Its holes and its overall size are those of the described part, and agree with each other.

@@ -272,9 +272,13 @@ test "a row that runs on downward stays clear of the line that says where the cu
   // only in the top view.
   steps = List.filled_by(6, i => "cut 1 {2 * i + 2} 2 at 100000 {20 - i} {3 * i + 2}\n")
   notches = List.filled_by(5, i => "cut 9 1 40 at 0 {4 * i + 1} 0\n")
-  sample = Sample("add 200000 40 40 at 0 0 0\n" + (steps + notches).join(""), :a3)
+  sample = Sample(
+    "add 200000 40 40 at 0 0 0\ncut 1 1 1 at 100000 15 36\n" + (steps + notches).join(""),
+    :a3,
+  )
   expect_levels(sample)
-  expect sample.printout.lettering("cut").map(label => label.text) == ["CUT 100000.5 FROM LEFT"]
+  expect sample.printout.lettering("cut").map(label => label.text)
+    == ["CUT BETWEEN 100000 AND 100001 FROM LEFT"]
   for panel in [Panel.section, Panel.view(:top)] {
     expect readings(sample)
       .any(each => each.panel == panel and each.label.at.v > sample.section.paper.v.high + 20.0)

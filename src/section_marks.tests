@@ -12,6 +12,7 @@ test "the marks are level with the slice, and point the way that it's seen" {
     cavities: 0,
     cuts_material: true,
     centered_holes: 0,
+    is_whole: true,
     open_area: 0,
     is_midway: false,
     quarters_from_middle: 0,

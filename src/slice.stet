@@ -1,10 +1,12 @@
 // Chooses where to cut the part for its section. A slice is parallel to one of the views, and is at
 // a whole number of quarters of a unit.
 import ./cavities { Drilling, Grid, Layer }
-import ./part { Block, Cuboid, Hole, Interval }
+import ./faces { patches_at }
+import ./part { Cuboid, Hole, Interval }
 import ./plane { Range, ranges_between }
 import ./scene { Scene, Shape, View }
 import ./section { Section }
+import ./solid { Solid }
 
 pub data Slice {
   view: View,
@@ -12,6 +14,7 @@ pub data Slice {
   cavities: Int,
   cuts_material: Bool,
   centered_holes: Int,
+  is_whole: Bool,  // It's at a whole number that isn't a level.
   open_area: Int,
   is_midway: Bool,
   quarters_from_middle: Int,
@@ -21,16 +24,24 @@ pub fn Slice.depth(self) -> F64 { depth_of(@quarters) }
 
 fn depth_of(quarters: Int) -> F64 { F64(quarters) / 4.0 }
 
-fn Slice.merit(self) -> (Int, Bool, Int, Int, Bool, Int) {
-  (@cavities, @cuts_material, @centered_holes, @open_area, @is_midway, -@quarters_from_middle)
+fn Slice.merit(self) -> (Int, Bool, Int, Bool, Int, Bool, Int) {
+  (
+    @cavities,
+    @cuts_material,
+    @centered_holes,
+    @is_whole,
+    @open_area,
+    @is_midway,
+    -@quarters_from_middle,
+  )
 }
 
-pub fn choose_section(blocks: [Block], holes: [Hole], bounds: Cuboid) -> (Slice, Section) {
+pub fn choose_section(solid: Solid, holes: [Hole], bounds: Cuboid) -> (Slice, Section) {
   // The first of equals wins, and an upright section is the more usual.
   views: List<View> = [:front, :right, :top]
   var slices = List<Slice>()
   for view in views {
-    survey = Survey(view, blocks, holes, bounds)
+    survey = Survey(view, solid, holes, bounds)
     for depths in survey.layers {
       layer = survey.grid.layer(depth_of(depths.low)) else continue
       if survey.best_in(layer, depths, slices.last()) is some(slice) { slices.push(slice) }
@@ -38,7 +49,7 @@ pub fn choose_section(blocks: [Block], holes: [Hole], bounds: Cuboid) -> (Slice,
   }
 
   best = best_slice(slices)
-  (best, Section(Scene(best.view, blocks, holes), best.view.outline(bounds), best.depth()))
+  (best, Section(Scene(best.view, solid.blocks, holes), best.view.outline(bounds), best.depth()))
 }
 
 fn best_slice(slices: [Slice]) -> Slice {
@@ -61,44 +72,52 @@ data Survey {
   grid: Grid,
   drilling: Drilling,
   layers: List<Interval>,  // The blocks are the same at all the depths in each.
+  levels: Set<Int>,
   middle: Int,
   midways: List<Int>,  // These rise.
 }
 
-fn Survey.new(view: View, blocks: [Block], holes: [Hole], bounds: Cuboid) -> Survey {
-  scene = Scene(view, blocks)
+fn Survey.new(view: View, solid: Solid, holes: [Hole], bounds: Cuboid) -> Survey {
+  scene = Scene(view, solid.blocks)
   shapes = holes.map(hole => view.hole_shape(hole))
   whole = view.depths(bounds.along(view.away))
   faces = ends_of(scene.shapes).filter(at => whole.surrounds(at)) + [whole.low, whole.high]
 
   // A slice that lies in a face is like none beside it.
-  var layers = List<Interval>()
+  var layers = List<Interval>(), levels = Set<Int>()
   for stretch in ranges_between(faces) {
     (low, high) = (quarters_in(stretch.low), quarters_in(stretch.high))
     if stretch.low > whole.low { layers.push(Interval { low, high: low + 1 }) }
     layers.push(Interval { low: low + 1, high })
+    patches = patches_at(solid, shapes, view.away, low / 4 * view.sign)
+    if patches.any(patch => patch.is_left()) { levels.add(low) }
   }
+
+  // A middle that's between whole numbers passes its place to those on each side.
+  middles = middles_of(scene.shapes, shapes, whole)
+  beside = middles.flat_map(at => [4 * at.floor_div(4), 4 * at.ceil_div(4)])
 
   Survey {
     view,
     grid: Grid(scene),
     drilling: Drilling(shapes),
     layers,
+    levels,
     middle: quarters_in(whole.middle()),
-    midways: midways(scene.shapes, shapes, whole),
+    midways: (middles + beside.filter(at => not levels.has(at))).sorted(),
   }
 }
 
 // The middle of the part, of each lying hole, and of each stretch in which nothing starts or ends,
 // with and without the ends of the holes that face us.
-fn midways(blocks: [Shape], holes: [Shape], whole: Range) -> List<Int> {
+fn middles_of(blocks: [Shape], holes: [Shape], whole: Range) -> List<Int> {
   lying = holes.filter(hole => hole.form is :lying_hole(_))
   faces = ends_of(blocks) + ends_of(lying) + [whole.low, whole.high]
   stretches = [whole]
     + lying.map(hole => hole.depths)
     + ranges_between(faces)
     + ranges_between(faces + ends_of(holes))
-  stretches.map(stretch => quarters_in(stretch.middle())).sorted()
+  stretches.map(stretch => quarters_in(stretch.middle()))
 }
 
 fn ends_of(shapes: [Shape]) -> List<F64> {
@@ -116,6 +135,7 @@ fn Survey.best_possible(self, layer: Layer, depths: Interval) -> Slice {
     cavities: exposure.cavities,
     cuts_material: exposure.cuts_material,
     centered_holes: exposure.centered_holes,
+    is_whole: 4 * first.ceil_div(4) <= last and not @levels.has(first),
     open_area: rounded(exposure.area),
     is_midway: next_midway is some(at) and at <= last,
     quarters_from_middle: (@middle.clamp(first, last) - @middle).abs(),

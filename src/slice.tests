@@ -6,7 +6,7 @@ import ./drilled_parts {
   Gap, cube_at, enlarged, is_material, part_from, passes_within, places_with, random_frame,
 }
 import ./holes { drill_holes }
-import ./part { Part }
+import ./part { Block, Part }
 import ./plane { Point, Range, Rect }
 import ./reader { read_part }
 import ./trimmed_parts { drawable, finished_size }
@@ -39,13 +39,13 @@ test "a counterbored hole is one cavity" {
 }
 
 test "sealed voids are found, however the blocks made them" {
-  expect chosen(plate + "cut 5 5 5 at 10 10 2\ncut 5 5 5 at 30 30 4") == (:top, 5.5, 2)
-  expect chosen(plate + "cut 50 5 8 at 10 10 2\nadd 5 5 8 at 30 10 2") == (:front, 12.5, 2)
-  expect chosen(plate + "cut 9 5 8 at 10 10 2\ncut 9 5 8 at 19 10 2") == (:front, 12.5, 1)
+  expect chosen(plate + "cut 5 5 5 at 10 10 2\ncut 5 5 5 at 30 30 4") == (:top, 6.0, 2)
+  expect chosen(plate + "cut 50 5 8 at 10 10 2\nadd 5 5 8 at 30 10 2") == (:front, 13.0, 2)
+  expect chosen(plate + "cut 9 5 8 at 10 10 2\ncut 9 5 8 at 19 10 2") == (:front, 13.0, 1)
 }
 
 test "the slice doesn't fall in the gap between two pieces" {
-  expect chosen("add 9 2 9 at 0 0 0\nadd 9 2 9 at 0 20 0") == (:right, 4.5, 0)
+  expect chosen("add 9 2 9 at 0 0 0\nadd 9 2 9 at 0 20 0") == (:right, 5.0, 0)
 }
 
 test "the slice doesn't fall where a hole has left nothing to cut" {
@@ -102,7 +102,7 @@ test "a hole isn't counted for a bottom that it shares with a wider one" {
 // Judges each quarter by itself.
 fn every_slice(part: Part, view: View) -> List<Slice> {
   bounds = finished_size(part)
-  survey = Survey(view, part.blocks, drill_holes(part), bounds)
+  survey = Survey(view, Solid(part.blocks), drill_holes(part), bounds)
   whole = bounds.along(view.away).signed(view.sign)
   List.filled_by(4 * whole.length() - 1, i => 4 * whole.low + 1 + i).filter_map(quarters => {
     layer = try survey.grid.layer(depth_of(quarters))
@@ -337,7 +337,7 @@ test "no slice is better than what's hoped of the depths around it" (
 ) {
   var rng = random.new(seed)
   part = drawable(enlarged(part_from(seed), factor, 0)) else return
-  survey = Survey(view, part.blocks, drill_holes(part), finished_size(part))
+  survey = Survey(view, Solid(part.blocks), drill_holes(part), finished_size(part))
   for whole in survey.layers {
     layer = survey.grid.layer(depth_of(whole.low)) else continue
     for at in whole.low..whole.high {
@@ -400,11 +400,29 @@ test "two pockets in the floor of an open channel are two cavities" {
 
 test "a slot that ends at a hole of its own width is cut where it can be seen" {
   holes = "drill 10 from top at 70 40 through\ndrill 10 from top at 20 40 through"
-  (view, place, cavities) = chosen(plate + "cut 10 30 8 at 65 10 12\n" + holes)
-  expect view == :front and 35.0 < place < 38.0 and cavities == 3
+  expect chosen(plate + "cut 10 30 8 at 65 10 12\n" + holes) == (:front, 37.0, 3)
 }
 
 test "a hole isn't grazed so that it looks like a crack" {
   holes = "drill 12 from top at 30 28 through\ndrill 3 from top at 70 21 depth 8"
   expect chosen(plate + holes) == (:front, 22.25, 2)
+}
+
+test "a tie goes to a pocket's middle, or to the part's if the pocket takes that in" {
+  expect chosen(plate + "cut 40 10 5 at 10 6 15") == (:front, 11.0, 1)
+  expect chosen(plate + "cut 40 10 5 at 10 22 15") == (:front, 30.0, 1)
+}
+
+test "a counterbore opens the area of its hole as well as its own" {
+  bored = "drill 6 from top at 30 15 through\ndrill 11 from top at 30 15 depth 4\n"
+  expect chosen("add 100 60 10 at 0 0 0\n" + bored + "drill 9 from top at 70 45 through")
+    == (:front, 15.0, 1)
+}
+
+test "a whole number doesn't win if it's a level, unless holes took that face away" {
+  // Only a slice at 5 is whole and cuts both voids. The notch has a face there.
+  voids = plate + "cut 2 2 2 at 10 4 2\ncut 2 2 2 at 30 4 9\ncut 1 55 1 at 99 5 19\n"
+  expect chosen(voids) == (:front, 5.5, 2)
+  expect chosen(voids + "drill 2 from back at 99 19 through") == (:front, 5.5, 2)
+  expect chosen(voids + "drill 4 from back at 99 19 through") == (:front, 5.0, 2)
 }
