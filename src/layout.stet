@@ -66,11 +66,17 @@ pub fn Layout.new(
   page.layout(scale)
 }
 
-// Moves a narrow section to the left, if the line under it would reach the strip for text.
+// Moves a narrow section to the left, if the line under it would reach the strip for text. It stops
+// short of the top view, and the line then has to go on without it.
 pub fn Layout.keep_off_strip(edit self, cut_line: Rect) {
-  shift = max(cut_line.u.high - F64(@paper.width - border - strip_width), 0.0)
+  room = @section.paper.u.low - @views[:top].paper.u.high - reach_outside_view
+  shift = min(@reach_into_strip(cut_line.u), room)
   @section.paper.u.low -= shift
   @section.paper.u.high -= shift
+}
+
+pub fn Layout.reach_into_strip(self, across: Range) -> F64 {
+  max(across.high - F64(@paper.width - border - strip_width), 0.0)
 }
 
 // What a layout is made from, besides its scale and its spacing.
@@ -111,8 +117,8 @@ pub fn Page.layout(self, scale: Scale, spacing: Spacing = Spacing {}) -> Layout 
 }
 
 // What the views' own marks need, where a row of figures comes toward them.
-const caption_reach = 15.0  // To each side.
-const caption_depth = 19.0  // Below the top view.
+pub const caption_reach = 15.0  // To each side.
+const caption_depth = 19.0      // Below the top view.
 const figure_clearance = 2.0
 
 // The usual spacing, widened to hold these areas, which are above or to the right of their panels.

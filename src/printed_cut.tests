@@ -101,18 +101,24 @@ test "the line of a huge part that's far from the origin is true" (seed: Int, pa
   )
 }
 
-// Nothing else is on its paper, which is inside the frame and to the left of the notes.
+// Nothing else is on its paper or its caption's, which is inside the frame and to the left of the
+// notes. Making room for them hasn't pushed the section into the top view.
 fn expect_clear(sample: Sample) {
-  (printout, area) = (sample.printout, read_line(sample).area())
+  printout = sample.printout
   [title] = printout.labels.filter(label => label.text == "TITLE") else panic("it has one title")
   room = Rect.between(
     Point { u: 11.0, v: 11.0 },
     Point { u: title.at.u - 2.0, v: printout.height - 11.0 },
   )
-  expect room.touches(area) and room.common(area) == area
-  expect printout.labels.count(other => other.area().touches(area)) == 1
-  expect not printout.inks.any(ink => runs_into(ink, area.grown(ink.width / 2.0)))
-  expect not (sample.views + [sample.section]).any(picture => picture.paper.touches(area))
+  captions = printout.labels.filter(label => label.text == "SECTION A–A")
+  for area in (captions + [read_line(sample)]).map(label => label.area()) {
+    expect room.touches(area) and room.common(area) == area
+    expect printout.labels.count(other => other.area().touches(area)) == 1
+    expect not printout.inks.any(ink => runs_into(ink, area.grown(ink.width / 2.0)))
+    expect not (sample.views + [sample.section]).any(picture => picture.paper.touches(area))
+  }
+
+  expect not sample.views.any(picture => picture.paper.grown(8.99).touches(sample.section.paper))
 }
 
 fn expect_all(sample: Sample) {
@@ -184,6 +190,19 @@ test "a line that comes near the top view goes below its marks, and takes the ca
     model: 1_050_000,
   })
 
-  expect read_line(sample).at.v.is_near(sample.views[1].paper.v.high + 17.5, 0.001)
+  expect read_line(sample).at.v.is_near(sample.views[1].paper.v.high + 22.1, 0.001)
+  expect_all(sample)
+}
+
+test "the longest line is clear under the narrowest section, wherever the marks are" {
+  (half, paper) = (each(90, 6000, 1_000_000), each(Paper.a4, Paper.a3))
+  bar = [-half, 0].map(x => "add {half} 5 5 at {x} 0 0\n")
+
+  // The voids put the slice across the bar, and it fills the sheet.
+  x = half - 2 - each(0..8) * half / 20
+  voids = [1, 3].map(corner => "cut 1 1 1 at {x} {corner} {corner}\n")
+  scale = Scale.read("{paper.width - 184}:{2 * half + 5}")
+  sample = Sample((bar + voids).join(""), paper, scale)
+  expect read_line(sample).text == "CUT BETWEEN {half + x} AND {half + x + 1} FROM LEFT"
   expect_all(sample)
 }

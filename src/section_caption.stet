@@ -2,12 +2,16 @@
 import ./canvas { Canvas, Lettering }
 import ./drawing { Drawing }
 import ./hole_tags { shortest_reach }
-import ./layout { Layout }
+import ./layout { Layout, caption_reach }
 import ./plane { Point, Range, Rect }
 
 // From the bottom of the section to each baseline.
 const caption_drop = 12.0
 const line_drop = 17.5
+
+// A caption that reaches under the top view has to be this much lower to clear its section marks.
+// That takes the line below the view's own caption, and still keeps it off the front view's marks.
+const drop_past_marks = 4.6
 
 const clearance = 1.0
 const marks_reach = 13.0  // How far a section mark and its letter stick out of their view.
@@ -25,9 +29,13 @@ pub fn cut_line_area(drawing: Drawing, section: Rect) -> Rect {
 // view as well.
 pub fn caption_area(drawing: Drawing, layout: Layout) -> Rect {
   (section, top) = (layout.section.paper, layout.views[:top].paper)
-  across = cut_line_area(drawing, section).u
+  centered = cut_line_area(drawing, section).u
+  across =
+    Range.around(centered.middle() - layout.reach_into_strip(centered), centered.length() / 2.0)
   is_near_top = across.low <= top.u.high + max(shortest_reach(drawing.holes), marks_reach)
-  bottom = if is_near_top { max(section.v.high, top.v.high) } else { section.v.high }
+  is_under_top = across.middle() - caption_reach < top.u.high + clearance
+  below_top = top.v.high + (if is_under_top { drop_past_marks } else { 0.0 })
+  bottom = if is_near_top { max(section.v.high, below_top) } else { section.v.high }
   Rect {
     u: across,
     v: Range {
