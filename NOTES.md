@@ -50,6 +50,8 @@
 - Tags and figures keep clear of that line, so figures beside a narrow section may need more room.
   Where the line would reach the notes, the section moves left, and where it would come near the top
   view, it and the caption move down. It never decides whether a `--scale` fits.
+- The section stops 9 mm short of the top view, and its caption and the line then move left without
+  it. A `BETWEEN` line and the caption also go 30 mm lower if that saves figures from being listed.
 - A cut face that's too small to catch the evenly spaced hatching gets one line of its own. Faces
   that touch at a point count as one.
 - No line is drawn where a hole's wall runs smoothly into a flat face, as at the end of a slot.

@@ -14,6 +14,9 @@ import ./sights { Panel }
 
 const most_scale_steps = 2
 
+// This takes the line under a section below a row of ten figures that runs on downward.
+const below_rows = 30.0
+
 // The levels of one axis that are figured beside one panel, after its 0.
 pub data Row { axis: Axis, panel: Panel, figures: List<Figure> }
 
@@ -36,7 +39,7 @@ pub fn Arrangement.new(drawing: Drawing, unit: Unit, paper: Paper, asked: Scale?
     }
   }
 
-  layout.keep_off_strip(cut_line_area(drawing, layout.section.paper))
+  layout.keep_off_strip(cut_line_area(drawing, layout))
   listed = Axis.all.filter(axis => not figured.has(axis))
   Arrangement { layout, rows: place_rows(drawing, layout, figured), listed }
 }
@@ -46,12 +49,19 @@ pub fn Arrangement.figures(self) -> List<Figure> { @rows.flat_map(row => row.fig
 // Uses the first of the scales that leaves room for these axes' figures.
 fn roomy_layout(drawing: Drawing, page: Page, scales: [Scale], axes: [Axis]) -> Layout? {
   overhang = max(shortest_reach(drawing.holes), longest_overhang(drawing.bounds.y.length()))
-  for scale in scales {
-    plain = page.layout(scale)
-    areas = place_rows(drawing, plain, axes)
-      .flat_map(row => row.figures.map(figure => (row.panel, figure.area)))
-    spacing = plain.spacing_for(areas, overhang, cut_line_area(drawing, plain.section.paper))
-    if scale.fits(page.demands(spacing)) { return page.layout(scale, spacing) }
+
+  // A line that gives two numbers may be too long to stand between two rows.
+  lowerings: List<F64> = if drawing.slice.quarters % 4 == 0 { [0.0] } else { [0.0, below_rows] }
+  for lowering in lowerings {
+    for scale in scales {
+      plain = Layout { ..page.layout(scale), lowering }
+      areas = place_rows(drawing, plain, axes)
+        .flat_map(row => row.figures.map(figure => (row.panel, figure.area)))
+      spacing = plain.spacing_for(areas, overhang, cut_line_area(drawing, plain))
+      if scale.fits(page.demands(spacing)) {
+        return Layout { ..page.layout(scale, spacing), lowering }
+      }
+    }
   }
 
   none
@@ -107,7 +117,7 @@ fn figures_beside(
     :section => (drawing.slice.view, layout.section)
   }
 
-  cut_line = if panel == :section { cut_line_area(drawing, placement.paper) } else { none }
+  cut_line = if panel == :section { cut_line_area(drawing, layout) } else { none }
   direction = view.direction_of(axis)
   has_marks = panel == :view(marked_view(drawing.slice))
 

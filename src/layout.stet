@@ -44,7 +44,13 @@ pub fn Placement.place(self, point: Point) -> Point {
 // How far outside a view its own marks may go. The dimensions' figures begin beyond this.
 pub const reach_outside_view = 9.0
 
-pub data Layout { paper: Paper, scale: Scale, views: Map<View, Placement>, section: Placement }
+pub data Layout {
+  paper: Paper,
+  scale: Scale,
+  views: Map<View, Placement>,
+  section: Placement,
+  lowering: F64 = 0.0,  // How much further down than usual the section's caption and line go.
+}
 
 // Uses the largest standard scale that fits, unless one is asked for.
 pub fn Layout.new(
@@ -168,7 +174,7 @@ pub fn Layout.spacing_for(self, areas: [(Panel, Rect)], overhang: F64, cut_line:
     across: margins_across.widened(0.0, between, beside[1]),
     down: margins_down.widened(
       above[0],
-      max(below[0], caption_depth) + max(above[1], reach_outside_view),
+      max(below[0], caption_depth + @lowering) + max(above[1], reach_outside_view),
       below[1],
     ),
   }

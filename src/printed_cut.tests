@@ -206,3 +206,14 @@ test "the longest line is clear under the narrowest section, wherever the marks 
   expect read_line(sample).text == "CUT BETWEEN {half + x} AND {half + x + 1} FROM LEFT"
   expect_all(sample)
 }
+
+test "a line that's too long to stand between two rows of figures goes below them" {
+  // The sealed steps show only in the section, and the notches only in the top view.
+  steps = List.filled_by(5, i => "cut 1 1 1 at 900000 {3000 + i % 2 * 2} {1000 + 2 * i}\n")
+  notches = List.filled_by(3, i => "cut 9 1 2000 at 0 {4 * i + 3100} 0\n")
+  part = "add 1000000 4000 2000 at 0 0 0\n" + (steps + notches).join("")
+  sample = Sample(part, :a3, Scale { paper: 1, model: 7000 })
+  expect_all(sample)
+  expect sample.printout.lettering("listed").is_empty()
+  expect read_line(sample).at.v.is_near(sample.section.paper.v.high + 47.5, 0.001)
+}

@@ -17,8 +17,9 @@ const clearance = 1.0
 const marks_reach = 13.0  // How far a section mark and its letter stick out of their view.
 
 // The paper that the line needs under the section's outline. It's wider than the caption.
-pub fn cut_line_area(drawing: Drawing, section: Rect) -> Rect {
-  baseline = section.v.high + line_drop
+pub fn cut_line_area(drawing: Drawing, layout: Layout) -> Rect {
+  section = layout.section.paper
+  baseline = section.v.high + layout.lowering + line_drop
   Rect {
     u: Range.around(section.u.middle(), Lettering.cut.width(drawing.cut_line()) / 2.0),
     v: Range { low: baseline - Lettering.cut.size, high: baseline },
@@ -29,13 +30,14 @@ pub fn cut_line_area(drawing: Drawing, section: Rect) -> Rect {
 // view as well.
 pub fn caption_area(drawing: Drawing, layout: Layout) -> Rect {
   (section, top) = (layout.section.paper, layout.views[:top].paper)
-  centered = cut_line_area(drawing, section).u
+  centered = cut_line_area(drawing, layout).u
   across =
     Range.around(centered.middle() - layout.reach_into_strip(centered), centered.length() / 2.0)
   is_near_top = across.low <= top.u.high + max(shortest_reach(drawing.holes), marks_reach)
   is_under_top = across.middle() - caption_reach < top.u.high + clearance
   below_top = top.v.high + (if is_under_top { drop_past_marks } else { 0.0 })
-  bottom = if is_near_top { max(section.v.high, below_top) } else { section.v.high }
+  bottom =
+    layout.lowering + (if is_near_top { max(section.v.high, below_top) } else { section.v.high })
   Rect {
     u: across,
     v: Range {
