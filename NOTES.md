@@ -1,16 +1,19 @@
 # Notes
 
 ## Open questions
-- May the cut's place have decimals? The best slice is often between whole numbers, as in the middle
-  of a plate that's 25 deep, and a slot that's 1 wide has no whole number inside it. Rounding would
-  break rule 13, and moving the cut could break rule 6. So the line says `CUT 12.5 FROM FRONT`, and
-  rule 4 is read as being about the part's own sizes, which the cut's place isn't one of.
+- May a hole's square lie partly in a pocket that the hole runs into? The ticket only says "in no
+  other hole". I took it that the square has to be where the drill took material away, so a hole
+  that nicks a pocket's wall by less than half a unit isn't counted as a second cavity.
+- May a refusal have decimals? The one for a part with no whole-number size still says where the
+  part ends, as in `from 0 to 7.0204`, since that's the mistake. Rule 4 is read as being about what's
+  drawn or listed.
 
 ## Rules that must always hold
 1. No line appears where two blocks merge into one flat face.
 2. Every real edge is drawn: solid where I could see it, and dashed where I couldn't.
 3. Where a visible edge and a hidden edge coincide, only the solid line is drawn.
-4. Every dimension printed equals the finished part's whole-number measurement, whatever the scale.
+4. Every measurement that's printed is a whole number, and true of the finished part and the section
+   that's drawn, whatever the scale.
 5. The three views line up, and fit on the sheet at the scale that the title block states.
 6. No slice at a quarter of a unit shows more cavities than the one that's drawn, each is counted
    once, only where it shows, and only cut material is hatched.
@@ -38,10 +41,16 @@
   cuts or added blocks made it.
 - Spaces that lie along one straight, unbroken edge of the sliced blocks, holes aside, are one
   opening. So slots in a tray's wall don't divide it, but two pockets in a channel's floor are two.
-- The square that makes a cavity count is upright, and has hatching along one whole side. A hole's
-  square has to be where it took material away, so one that only nicks a pocket's wall doesn't count.
-- Of slices with as many cavities, the one along the most holes' axes wins, then the one that opens
-  the most area, then the one nearest the middle. A part with no cavity still gets a section.
+- The square that makes a cavity count is upright, and has hatching along one whole side.
+- Of slices with as many cavities, the one along the most holes' axes wins, then one at a whole
+  number that isn't a level, then the one that opens the most area, then one that's midway, then the
+  one nearest the part's middle. After that the front comes before the right and the top, and the
+  nearer slice before the farther. A part with no cavity still gets a section.
+- The area is to the nearest square unit, and each counted hole and opening adds its own, even where
+  they overlap. So a counterbore adds to its hole's whole length.
+- A slice is midway at the middle of the part, of a hole, or of a stretch in which no block or hole
+  starts or ends, such as a pocket. If that's between whole numbers, the two beside it are too,
+  unless they're levels.
 - A slice that would cut no material, or only slivers under 0.005 of a unit, is passed over,
   unless every slice would.
 - Every sheet says where the section is cut, in one line that's centered under its caption and

@@ -27,8 +27,10 @@ The section is the slice that shows the most cavities, within two limits:
   and in no other hole.
 
 A line under the section's caption, such as `CUT 14 FROM FRONT`, says where it's cut, in the part's
-units from its left, front or bottom. `--section` gives that line in place of the
-drawing, after the levels if you ask for both. The paper and the scale make no difference to either.
+units from its left, front or bottom. A whole number that isn't a level wins a tie. If the best slice
+is between whole numbers, the line gives the nearest two, as in `CUT BETWEEN 18 AND 19 FROM FRONT`.
+`--section` gives that line in place of the drawing, after the levels if you ask for both. The paper
+and the scale make no difference to either.
 
 ## Describing a part
 
@@ -103,11 +105,12 @@ That the figures reach the sheet, line up with their faces and overlap nothing i
 the lists of levels, in the notes and from `--levels`.
 
 **Proved, of the section**
-- Of the slices that are compared, the one that's chosen has the highest count of cavities. Listing
-  the slices, counting their cavities, passing over empty ones and drawing the section are only
-  tested.
-- Each sheet sends the `CUT` line to be lettered, and it names the right side to measure from. That
-  its number is true, and that `--section` prints the same line, are only tested.
+- Of the slices that the search puts forward, the one that's chosen has the highest count of
+  cavities. That the search misses no better quarter, counting the cavities, breaking ties, passing
+  over empty slices and drawing the section are only tested.
+- Each sheet sends the `CUT` line to be lettered. It names the right side to measure from, and gives
+  the whole number that the chosen slice is at, or else the two that it's between. That the section
+  is drawn at that slice, and that `--section` prints the same line, are only tested.
 
 **Proved, of the refusals**
 - A cut is refused exactly when it removes nothing at its turn. The first such cut is the one that's
@@ -137,8 +140,12 @@ The messages' words, and the order of the other refusals, are only tested.
 - That the cut's line is centered under the caption, agrees with the cutting plane's marks, and keeps
   clear of lettering, lines, views, the notes and the frame, even when the views fill the sheet.
 - That on A3 at the automatic scale, a direction with up to ten inner levels is never listed.
-- That each counted cavity has a line beside cut material in the section, and that no other slice
-  of a random part shows more. That each cut face of a frame of thin bars is hatched.
+- That each counted cavity shows its square in the section and is counted once, and that no other
+  quarter of a random part shows more, against a slow model. That the search finds the slice that
+  judging every quarter would. That each cut face of a frame of thin bars is hatched.
+- That no lettering or line is printed over an overall dimension's number, and that crowded holes
+  keep their tags.
+- That two rows of holes that cross, a few hundred in all, take under half a minute.
 - The SVG file, which the tests read back as a viewer would: each line's place, curve and dashes,
   the hatching, the cutting plane, the center lines, the dimensions, notes and tags, and the title
   block. No test renders it, so how the lettering looks in a real font isn't checked.
@@ -147,5 +154,21 @@ The messages' words, and the order of the other refusals, are only tested.
 **Checked on every run:** that an end which is read from the views is within 0.0001 of a whole number.
 
 Curves use floating point, and a line that's shorter than 0.005 of a unit is left out. Where two
-curves graze, a speck of line may be in the wrong style. Hundreds of holes or 200 blocks take seconds.
-500 scattered blocks, or 10,000 holes, take up to about a minute.
+curves graze, a speck of line may be in the wrong style.
+
+## How long it takes
+
+Hundreds of holes or blocks take seconds, unless many holes are nested in each other where they
+cross. These times were measured on four cores. `--section` takes as long as `--levels`.
+
+| Part | Drawing | `--levels` |
+|-|-:|-:|
+| 100 cuts and 300 holes, some of which cross | 5 s | 3 s |
+| 500 scattered blocks | 6 s | 5 s |
+| A plate with two rows of 150 holes that all cross | 6 s | 3 s |
+| Two stepped tapers that meet, of 120 holes in all | 41 s | 40 s |
+| 10,000 holes in a grid | 71 s | 2 s |
+| 10,000 holes in a spiral | 120 s | 9 s |
+
+With only one core, the crossing rows took 14 s, and the tapers 167 s.
+[REVIEWS.md](REVIEWS.md) has the descriptions of the last four.
