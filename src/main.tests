@@ -370,3 +370,67 @@ test "a tray with slots in its wall is one opening, so the cut goes through the 
     expect_cut(tray + pockets + slots, "CUT 60 FROM FRONT")
   })
 }
+
+test "a counterbore's area wins a tie for its hole" with scenarios {
+  bored = "drill 6 from top at 30 15 through\ndrill 11 from top at 30 15 depth 4\n"
+  with_tool(() => {
+    expect_cut(
+      "add 100 60 10 at 0 0 0\n" + bored + "drill 9 from top at 70 45 through\n",
+      "CUT 15 FROM FRONT",
+    )
+  })
+}
+
+test "a hole's square has to be where the drill took material away" with scenarios {
+  // At 22 the hole only nicks the pocket's wall, so that slice shows no more than the one at 20.
+  part = """
+    add 100 60 20 at 0 0 0
+    cut 20 20 10 at 10 10 10
+    cut 10 2 5 at 60 21 5
+    drill 9 from top at 26 20 depth 5
+    """
+  with_tool(() => expect_cut(part, "CUT 20 FROM FRONT"))
+}
+
+test "a cut keeps off a level, even if that puts it between whole numbers" with scenarios {
+  part = "add 100 60 20 at 0 0 0\ncut 2 2 2 at 10 4 2\ncut 2 2 2 at 30 4 9\ncut 1 55 1 at 99 5 19\n"
+  list = "X: 0 10 12 30 32 99 100\nY: 0 4 5 6 60\nZ: 0 2 4 9 11 19 20\n"
+  with_tool(() => {
+    expect run_command("--levels --section", input: part)
+      == CommandResult { stdout: list + "CUT BETWEEN 5 AND 6 FROM FRONT\n" }
+  })
+}
+
+test "a refusal may have decimals" with scenarios {
+  with_tool(() => {
+    expect_refusal(
+      "add 40 6 5 at 0 0 0\ndrill 8 from top at 40 3 through\n",
+      "drilling leaves the part running from 0 to 37.3542 in X, so it has no whole-number size",
+    )
+  })
+}
+
+test "a hole that's inside a later one is the one that's refused" with scenarios {
+  holes = "drill 4 from top at 31 20 depth 5\ndrill 10 from top at 30 20 through\n"
+  with_tool(() => {
+    expect_refusal(
+      "add 60 40 20 at 0 0 0\n" + holes,
+      "line 2: this hole removes nothing, as it's inside the one on line 3",
+    )
+  })
+}
+
+test "a scale that doesn't fit is refused with the largest that does on that paper" with scenarios {
+  with_tool(() => {
+    expect run_command("--paper a4 --scale 2:1", input: "add 100 60 20 at 0 0 0\n")
+      == refusal(1, "the views don't fit on A4 at 2:1, but do at 1:2")
+  })
+}
+
+test "a part may have mixed line endings, and be in separate pieces" with scenarios {
+  part = "title Bracket #2\r\nadd 60 40 10 at 0 0 0 # base\radd 20 20 10 at 0 0 11\n"
+  with_tool(() => {
+    expect run_command("--levels", input: part)
+      == CommandResult { stdout: "X: 0 20 60\nY: 0 20 40\nZ: 0 10 11 21\n" }
+  })
+}

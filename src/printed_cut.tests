@@ -151,6 +151,20 @@ test "the line keeps off the tags of holes that crowd the top of the right view"
   }))
 }
 
+test "sixteen crowded holes keep their tags, and none is on the caption or the line" {
+  places = [
+    "2 59", "5 60", "4 61", "3 59", "6 60", "7 62", "5 59", "6 59", "1 59", "8 61", "3 61", "1 62",
+    "9 59", "7 60", "4 62",
+  ]
+
+  holes = places.map(at => "drill 1 from right at {at} depth 3\n").join("")
+  sample = Sample("add 29 10 63 at 0 0 0\n" + holes + "drill 1 from top at 27 5 depth 1\n", :a4)
+  expect read_line(sample).text == "CUT 59 FROM BOTTOM"
+  expect sample.printout.lettering("tag").map(tag => tag.text).sorted()
+    == List.filled_by(16, i => "H{i + 1}").sorted()
+  expect_all(sample)
+}
+
 // A long bar, with voids that put the slice across it, mostly near its right end. Its holes and
 // notches crowd the corners that are nearest to the line.
 fn long_bar(edit rng: random.Rng) -> (Text, Int) {
