@@ -41,8 +41,7 @@ pub fn place_tags(
   edges = drawing.views[view].flat_map(stroke => footprint(stroke, placement))
     + figures.flat_map(figure => figure.leader_pieces())
   rims = drawing.views[view].filter(stroke => stroke.track is :circle(_))
-  var taken = plane_ends(layout, drawing.slice)
-    .map(end => Rect.between(end.inner, end.outer.moved(end.heading, 12.0)).grown(2.0))
+  var taken = plane_ends(layout, drawing.slice).map(end => end.area())
   taken.push(layout.section.paper)
   reserved = figures.map(figure => figure.area)
     + dimension_areas(drawing, layout)

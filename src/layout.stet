@@ -9,6 +9,7 @@ import ./reader { Mistake }
 import ./scale { Demand, Scale, largest_scale }
 import ./scene { View }
 import ./sights { Panel }
+import ./view_captions { caption_reach, top_caption_drop }
 
 pub table Paper | width: Int | height: Int {
   a4            | 297        | 210
@@ -25,7 +26,7 @@ pub const strip_width = 90
 pub data Margins { before: Int, between: Int, after: Int }
 
 const margins_across = Margins { before: 28, between: 30, after: 16 }
-const margins_down = Margins { before: 16, between: 32, after: 30 }
+pub const margins_down = Margins { before: 16, between: 32, after: 30 }
 
 fn Margins.total(self) -> Int { @before + @between + @after }
 
@@ -122,9 +123,8 @@ pub fn Page.layout(self, scale: Scale, spacing: Spacing = Spacing {}) -> Layout 
   Layout { paper: @paper, scale, views, section }
 }
 
-// What the views' own marks need, where a row of figures comes toward them.
-pub const caption_reach = 15.0  // To each side.
-const caption_depth = 19.0      // Below the top view.
+// What the top view's caption needs below it, where a row of figures comes toward it.
+const caption_depth = top_caption_drop + 1.0
 const figure_clearance = 2.0
 
 // The usual spacing, widened to hold these areas, which are above or to the right of their panels.

@@ -2,8 +2,10 @@
 import ./canvas { Canvas, Lettering }
 import ./drawing { Drawing }
 import ./hole_tags { shortest_reach }
-import ./layout { Layout, caption_reach }
+import ./layout { Layout }
 import ./plane { Point, Range, Rect }
+import ./section_marks { marks_reach }
+import ./view_captions { caption_reach }
 
 // From the bottom of the section to each baseline.
 const caption_drop = 12.0
@@ -11,10 +13,10 @@ const line_drop = 17.5
 
 // A caption that reaches under the top view has to be this much lower to clear its section marks.
 // That takes the line below the view's own caption, and still keeps it off the front view's marks.
+// There's under a millimeter to spare, so a test holds it against all three.
 const drop_past_marks = 4.6
 
 const clearance = 1.0
-const marks_reach = 13.0  // How far a section mark and its letter stick out of their view.
 
 // The paper that the line needs under the section's outline. It's wider than the caption.
 pub fn cut_line_area(drawing: Drawing, layout: Layout) -> Rect {

@@ -14,6 +14,16 @@ pub fn draw_hatching(edit canvas: Canvas, placement: Placement, section: Section
   }
 }
 
+// How far outside its view the line at each end of the cutting plane starts and stops.
+const inner_gap = 4.0
+const outer_gap = 11.0
+
+const letter_distance = 10.0  // From the line to the middle of its letter, past the arrow.
+const letter_reach = 2.0      // The room that's kept to each side of that middle.
+
+// How far a mark and its letter stick out of their view.
+pub const marks_reach = outer_gap + letter_reach
+
 // One end of the cutting plane's line, and the way that the section looks from there, on paper.
 pub data PlaneEnd { inner: Point, outer: Point, heading: Point }
 
@@ -33,16 +43,21 @@ pub fn plane_ends(layout: Layout, slice: Slice) -> List<PlaneEnd> {
   position = slice.depth() * F64(slice.view.sign)
   level = placement.place(direction.point(0.0, position)).along(direction.other())
   sides = placement.paper.along(direction)
-  (near, far) = (sides.grown(4.0), sides.grown(11.0))
+  (near, far) = (sides.grown(inner_gap), sides.grown(outer_gap))
   [(near.low, far.low), (near.high, far.high)].map(((inner, outer)) => {
     PlaneEnd { inner: direction.point(inner, level), outer: direction.point(outer, level), heading }
   })
 }
 
+// The paper that it takes, with its arrow and its letter.
+pub fn PlaneEnd.area(self) -> Rect {
+  Rect.between(@inner, @outer.moved(@heading, letter_distance + letter_reach)).grown(letter_reach)
+}
+
 // The letter goes at the arrow's tip, or beside the arrow if that gets it off a figure's leader or
 // a dimension's number. It may have to stay on a leader, but never on a number.
 fn PlaneEnd.letter(self, leaders: [Rect], numbers: [Rect]) -> Point {
-  tip = @outer.moved(@heading, 10.0)
+  tip = @outer.moved(@heading, letter_distance)
   beside = Rect.between(@inner, @outer).middle()
   places = ([tip] + List.filled_by(19, i => beside.moved(@heading, 3.0 + 0.5 * F64(i)))).filter(
     at => is_letter_clear(at, numbers)

@@ -10,12 +10,12 @@ import ./hole_tags { draw_tag, place_tags }
 import ./layout { Layout, Paper, Placement, border, strip_width }
 import ./level_notes { draw_level_note, level_notes }
 import ./ordinates { Figure, draw_figure }
-import ./plane { Point }
 import ./reader { read_part }
 import ./scale { Scale }
 import ./section_caption { draw_section_caption }
 import ./section_marks { draw_hatching, draw_plane_end, plane_ends }
 import ./title_block { draw_frame, draw_title_block }
+import ./view_captions { draw_view_caption }
 
 // Turns a part's description into an SVG file.
 pub fn draw_sheet(description: Str, paper: Paper, scale: Scale?) -> Text {
@@ -46,12 +46,7 @@ pub fn draw_sheet(description: Str, paper: Paper, scale: Scale?) -> Text {
     holes = drawing.holes.map(hole => view.hole_shape(hole))
     draw_center_lines(edit canvas, placement, holes, drawing.views[view])
     for tag in place_tags(drawing, layout, view, figures) { draw_tag(edit canvas, tag) }
-    draw_caption(
-      edit canvas,
-      placement,
-      "{view.name.upper_ascii()} VIEW",
-      if view == :top { 18.0 } else { 25.0 },
-    )
+    draw_view_caption(edit canvas, view, placement.paper)
   }
 
   draw_section(edit canvas, drawing, layout, figures)
@@ -104,9 +99,4 @@ fn draw_strokes(edit canvas: Canvas, placement: Placement, strokes: [Stroke]) {
       :seam(_) => canvas.polyline(pen, stroke.points(24).map(point => placement.place(point)))
     }
   }
-}
-
-fn draw_caption(edit canvas: Canvas, placement: Placement, caption: Str, drop: F64) {
-  at = Point { u: placement.paper.u.middle(), v: placement.paper.v.high + drop }
-  canvas.label(:caption, at, :middle, caption)
 }
