@@ -2,26 +2,27 @@
 import ./dimensions { longest_overhang }
 import ./drawing { Drawing }
 import ./hole_tags { shortest_reach }
-import ./layout { Layout, Page, Paper }
+import ./layout { Layout, Page, Paper, Spacing }
 import ./levels { Level }
-import ./ordinates { Figure, place_row }
+import ./ordinates { Figure, long_run, place_row, row_bottom }
 import ./part { Axis, Unit }
-import ./plane { Direction }
+import ./plane { Direction, Rect }
 import ./scale { Scale }
-import ./section_caption { cut_line_area }
+import ./section_caption { CaptionPlan, caption_plans }
 import ./section_marks { marked_view }
 import ./sights { Panel }
 
 const most_scale_steps = 2
 
-// This takes the line under a section below a row of ten figures that runs on downward.
-const below_rows = 30.0
-
 // The levels of one axis that are figured beside one panel, after its 0.
 pub data Row { axis: Axis, panel: Panel, figures: List<Figure> }
 
-// An axis that's listed has its levels in the notes, and no rows.
-pub data Arrangement { layout: Layout, rows: List<Row>, listed: List<Axis> }
+pub data Arrangement {
+  layout: Layout,
+  caption: Rect,  // The paper that the section's caption and its line take.
+  rows: List<Row>,
+  listed: List<Axis>,  // These have their levels in the notes, and no rows.
+}
 
 pub fn Arrangement.new(drawing: Drawing, unit: Unit, paper: Paper, asked: Scale?) -> Arrangement {
   page = Page { bounds: drawing.bounds, section_view: drawing.slice.view, unit, paper }
@@ -29,52 +30,62 @@ pub fn Arrangement.new(drawing: Drawing, unit: Unit, paper: Paper, asked: Scale?
   scales = plain.scale.and_smaller(if asked is none { most_scale_steps } else { 0 })
 
   // A crowded axis comes last, so that it can't take the room of one with a few levels.
-  var layout = plain, figured = List<Axis>()
+  var layout = plain, plan = caption_plans(drawing)[0], figured = List<Axis>()
   for axis in Axis.all.sorted_by(each => drawing.levels[each].size) {
     figured.push(axis)
     if roomy_layout(drawing, page, scales, figured) is some(roomy) {
-      layout = roomy
+      layout = roomy.0
+      plan = roomy.1
     } else {
       _ = figured.pop()
     }
   }
 
-  layout.keep_off_strip(cut_line_area(drawing, layout))
+  caption = plan.settle(drawing, edit layout)
   listed = Axis.all.filter(axis => not figured.has(axis))
-  Arrangement { layout, rows: place_rows(drawing, layout, figured), listed }
+  Arrangement { layout, caption, rows: place_rows(drawing, layout, plan, figured), listed }
 }
 
 pub fn Arrangement.figures(self) -> List<Figure> { @rows.flat_map(row => row.figures) }
 
-// Uses the first of the scales that leaves room for these axes' figures.
-fn roomy_layout(drawing: Drawing, page: Page, scales: [Scale], axes: [Axis]) -> Layout? {
-  overhang = max(shortest_reach(drawing.holes), longest_overhang(drawing.bounds.y.length()))
-
-  // A line that gives two numbers may be too long to stand between two rows.
-  lowerings: List<F64> = if drawing.slice.quarters % 4 == 0 { [0.0] } else { [0.0, below_rows] }
-  for lowering in lowerings {
+// Uses the first plan for the caption, and then the first of the scales, that leaves room for these
+// axes' figures.
+fn roomy_layout(
+  drawing: Drawing,
+  page: Page,
+  scales: [Scale],
+  axes: [Axis],
+) -> (Layout, CaptionPlan)? {
+  for plan in caption_plans(drawing) {
     for scale in scales {
-      plain = Layout { ..page.layout(scale), lowering }
-      areas = place_rows(drawing, plain, axes)
-        .flat_map(row => row.figures.map(figure => (row.panel, figure.area)))
-      spacing = plain.spacing_for(areas, overhang, cut_line_area(drawing, plain))
-      if scale.fits(page.demands(spacing)) {
-        return Layout { ..page.layout(scale, spacing), lowering }
-      }
+      spacing = spacing_for(drawing, page.layout(scale), plan, axes)
+      if scale.fits(page.demands(spacing)) { return (page.layout(scale, spacing), plan) }
     }
   }
 
   none
 }
 
-fn place_rows(drawing: Drawing, layout: Layout, axes: [Axis]) -> List<Row> {
+// The usual spacing, widened to hold these axes' figures if they have any.
+fn spacing_for(drawing: Drawing, layout: Layout, plan: CaptionPlan, axes: [Axis]) -> Spacing {
+  areas = place_rows(drawing, layout, plan, axes)
+    .flat_map(row => row.figures.map(figure => (row.panel, figure.area)))
+  if areas.is_empty() { return Spacing {} }
+
+  overhangs = layout.overhangs(areas)
+  leftward = max(shortest_reach(drawing.holes), longest_overhang(drawing.bounds.y.length()))
+  top_figures = areas.filter(((panel, _)) => panel == :view(:top)).map(((_, area)) => area)
+  plan.make_room(overhangs.spacing(leftward), layout, overhangs, top_figures)
+}
+
+fn place_rows(drawing: Drawing, layout: Layout, plan: CaptionPlan, axes: [Axis]) -> List<Row> {
   var rows = List<Row>()
   for axis in axes {
     for panel, distances in share_out(drawing.levels[axis]) {
       rows.push(Row {
         axis,
         panel,
-        figures: figures_beside(drawing, layout, panel, axis, [0] + distances),
+        figures: figures_beside(drawing, layout, plan, panel, axis, [0] + distances),
       })
     }
   }
@@ -108,6 +119,7 @@ fn share_out(levels: [Level]) -> Map<Panel, List<Int>> {
 fn figures_beside(
   drawing: Drawing,
   layout: Layout,
+  plan: CaptionPlan,
   panel: Panel,
   axis: Axis,
   distances: [Int],
@@ -117,11 +129,16 @@ fn figures_beside(
     :section => (drawing.slice.view, layout.section)
   }
 
-  cut_line = if panel == :section { cut_line_area(drawing, layout) } else { none }
   direction = view.direction_of(axis)
-  has_marks = panel == :view(marked_view(drawing.slice))
+  least_run = if panel == :view(marked_view(drawing.slice)) {
+    long_run
+  } else if panel == :section and direction == :vertical {
+    plan.run_past_line(placement.paper, row_bottom(placement.paper, distances.size))
+  } else {
+    0.0
+  }
 
   // A tag lies on its side, so only a vertical row could leave it no room.
   clearance = if direction == Direction.vertical { shortest_reach(drawing.holes) } else { 0.0 }
-  place_row(placement, direction, distances, has_marks, clearance, cut_line)
+  place_row(placement, direction, distances, least_run, clearance)
 }

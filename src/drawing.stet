@@ -66,6 +66,15 @@ pub fn Drawing.list_levels(self) -> Text {
   text
 }
 
+// How far the section is from the part's left, front or bottom, in whole numbers.
+pub type CutPlace = at(Int) | between(Int, Int)
+
+pub fn Drawing.cut_place(self) -> CutPlace {
+  quarters = @slice.quarters * @slice.view.sign - 4 * @bounds.along(@slice.view.away).low
+  below = quarters.floor_div(4)
+  if quarters == 4 * below { :at(below) } else { :between(below, below + 1) }
+}
+
 // Says where the section is cut, as in "CUT 14 FROM FRONT" or "CUT BETWEEN 18 AND 19 FROM FRONT".
 pub fn Drawing.cut_line(self) -> Text {
   // The cut's direction settles the side, whichever way the section looks.
@@ -92,13 +101,10 @@ pub fn Drawing.cut_line(self) -> Text {
     }
   }
 
-  axis = @slice.view.away
-  quarters = @slice.quarters * @slice.view.sign - 4 * @bounds.along(axis).low
-  below = quarters.floor_div(4)
-  if quarters == 4 * below {
-    "CUT {below} FROM {axis.datum}"
-  } else {
-    "CUT BETWEEN {below} AND {below + 1} FROM {axis.datum}"
+  datum = @slice.view.away.datum
+  match @cut_place() {
+    :at(distance) => "CUT {distance} FROM {datum}"
+    :between(below, above) => "CUT BETWEEN {below} AND {above} FROM {datum}"
   }
 }
 

@@ -9,7 +9,6 @@ import ./ordinates { Figure }
 import ./part { Hole }
 import ./plane { Circle, Point, Range, Rect }
 import ./scene { View, circle_of }
-import ./section_caption { caption_area }
 import ./section_marks { plane_ends }
 
 // On paper. The leader points at the hole's center, and stops at its rim.
@@ -30,11 +29,13 @@ pub fn shortest_reach(holes: [Hole]) -> F64 {
 
 fn half_width(text: Str) -> F64 { Lettering.tag.width(text) / 2.0 + 0.4 }
 
+// `caption` is the paper that the section's caption and its line take.
 pub fn place_tags(
   drawing: Drawing,
   layout: Layout,
   view: View,
-  figures: [Figure] = [],
+  figures: [Figure],
+  caption: Rect,
 ) -> List<Tag> {
   placement = layout.views[view]
   texts = tag_sites(drawing.holes)
@@ -43,9 +44,7 @@ pub fn place_tags(
   rims = drawing.views[view].filter(stroke => stroke.track is :circle(_))
   var taken = plane_ends(layout, drawing.slice).map(end => end.area())
   taken.push(layout.section.paper)
-  reserved = figures.map(figure => figure.area)
-    + dimension_areas(drawing, layout)
-    + [caption_area(drawing, layout)]
+  reserved = figures.map(figure => figure.area) + dimension_areas(drawing, layout) + [caption]
   var tags = List<Tag>()
   for site, holes in drawing.holes.group_by(hole => site_of(hole.drill)) {
     if site.axis != view.away { continue }

@@ -1,9 +1,10 @@
+import ./arrangement { Arrangement }
 import ./reader { read_part }
 
 fn tags_of(text: Str, view: View) -> (List<Tag>, Placement) {
   drawing = Drawing(read_part("add 100 60 20 at 0 0 0\n" + text))
-  layout = Layout(drawing.bounds, drawing.slice.view, :mm, :a3, none)
-  (place_tags(drawing, layout, view), layout.views[view])
+  Arrangement { layout, caption, .. } = Arrangement(drawing, :mm, :a3, none)
+  (place_tags(drawing, layout, view, [], caption), layout.views[view])
 }
 
 test "a hole is tagged where it's round, and a counterbore only once" {

@@ -9,7 +9,6 @@ import ./reader { Mistake }
 import ./scale { Demand, Scale, largest_scale }
 import ./scene { View }
 import ./sights { Panel }
-import ./view_captions { caption_reach, top_caption_drop }
 
 pub table Paper | width: Int | height: Int {
   a4            | 297        | 210
@@ -45,13 +44,7 @@ pub fn Placement.place(self, point: Point) -> Point {
 // How far outside a view its own marks may go. The dimensions' figures begin beyond this.
 pub const reach_outside_view = 9.0
 
-pub data Layout {
-  paper: Paper,
-  scale: Scale,
-  views: Map<View, Placement>,
-  section: Placement,
-  lowering: F64 = 0.0,  // How much further down than usual the section's caption and line go.
-}
+pub data Layout { paper: Paper, scale: Scale, views: Map<View, Placement>, section: Placement }
 
 // Uses the largest standard scale that fits, unless one is asked for.
 pub fn Layout.new(
@@ -73,17 +66,12 @@ pub fn Layout.new(
   page.layout(scale)
 }
 
-// Moves a narrow section to the left, if the line under it would reach the strip for text. It stops
-// short of the top view, and the line then has to go on without it.
-pub fn Layout.keep_off_strip(edit self, cut_line: Rect) {
-  room = @section.paper.u.low - @views[:top].paper.u.high - reach_outside_view
-  shift = min(@reach_into_strip(cut_line.u), room)
-  @section.paper.u.low -= shift
-  @section.paper.u.high -= shift
-}
+// Where the strip for text begins.
+pub fn Layout.strip_left(self) -> F64 { F64(@paper.width - border - strip_width) }
 
-pub fn Layout.reach_into_strip(self, across: Range) -> F64 {
-  max(across.high - F64(@paper.width - border - strip_width), 0.0)
+// The right side of each column of views.
+pub fn Layout.column_ends(self) -> [F64; 2] {
+  [@views[:top].paper.u.high, max(@views[:right].paper.u.high, @section.paper.u.high)]
 }
 
 // What a layout is made from, besides its scale and its spacing.
@@ -123,31 +111,17 @@ pub fn Page.layout(self, scale: Scale, spacing: Spacing = Spacing {}) -> Layout 
   Layout { paper: @paper, scale, views, section }
 }
 
-// What the top view's caption needs below it, where a row of figures comes toward it.
-const caption_depth = top_caption_drop + 1.0
-const figure_clearance = 2.0
+// How far marks and figures stick out of the left and right columns of views, and out of the upper
+// and lower rows.
+pub data Overhangs { right: [F64; 2], above: [F64; 2], below: [F64; 2] }
 
-// The usual spacing, widened to hold these areas, which are above or to the right of their panels.
-// `overhang` is how far the right view's dimension and tags may stick out to its left, and
-// `cut_line` is the area of the line under the section.
-pub fn Layout.spacing_for(self, areas: [(Panel, Rect)], overhang: F64, cut_line: Rect) -> Spacing {
-  if areas.is_empty() { return Spacing {} }
+// The areas are above or to the right of their panels.
+pub fn Layout.overhangs(self, areas: [(Panel, Rect)]) -> Overhangs {
+  column_ends = @column_ends()
+  rows = [@views[:top].paper.v.joined(@section.paper.v), @views[:front].paper.v]
 
-  (front, top, right) = (@views[:front].paper, @views[:top].paper, @views[:right].paper)
-  right_sides = [top.u.high, max(right.u.high, @section.paper.u.high)]
-  rows = [
-    Range {
-      low: min(top.v.low, @section.paper.v.low),
-      high: max(top.v.high, @section.paper.v.high),
-    },
-    front.v,
-  ]
-
-  // How far the areas stick out of each column and each row.
-  var beside = [0.0, 0.0], above = [0.0, 0.0], below = [0.0, 0.0]
-
-  // And how far the top view's lettering sticks out where it's level with that line.
-  var beside_line = caption_reach - top.u.length() / 2.0
+  // The lower row's own marks may rise toward the upper one, even if it has no figures.
+  var right = [0.0, 0.0], above = [0.0, reach_outside_view], below = [0.0, 0.0]
   for (panel, area) in areas {
     (column, row) = match panel {
       :view(:top) => (0, 0)
@@ -156,27 +130,20 @@ pub fn Layout.spacing_for(self, areas: [(Panel, Rect)], overhang: F64, cut_line:
       :view(:right) => (1, 1)
     }
 
-    beside[column] = max(beside[column], area.u.high - right_sides[column])
+    right[column] = max(right[column], area.u.high - column_ends[column])
     above[row] = max(above[row], rows[row].low - area.v.low)
     below[row] = max(below[row], area.v.high - rows[row].high)
-    if panel == :view(:top) and area.v.high > cut_line.v.low {
-      beside_line = max(beside_line, area.u.high - right_sides[0])
-    }
   }
 
-  // The line may be wider than its column, and may `shift` the section toward the top view.
-  line_overhang = cut_line.u.high - right_sides[1]
-  shift = max(line_overhang - F64(max(margins_across.after, room_for(beside[1]))), 0.0)
-  between =
-    max(beside[0] + max(overhang, caption_reach + shift), beside_line + line_overhang + shift)
+  Overhangs { right, above, below }
+}
 
+// The usual spacing, widened to hold them. `leftward` is how far the right view's dimension and
+// tags may stick out to its left.
+pub fn Overhangs.spacing(self, leftward: F64) -> Spacing {
   Spacing {
-    across: margins_across.widened(0.0, between, beside[1]),
-    down: margins_down.widened(
-      above[0],
-      max(below[0], caption_depth + @lowering) + max(above[1], reach_outside_view),
-      below[1],
-    ),
+    across: margins_across.widened(0.0, @right[0] + leftward, @right[1]),
+    down: margins_down.widened(@above[0], @below[0] + @above[1], @below[1]),
   }
 }
 
@@ -187,6 +154,11 @@ fn Margins.widened(self, before: F64, between: F64, after: F64) -> Margins {
     after: max(@after, room_for(after)),
   }
 }
+
+// The same margins, with room for this much between the views.
+pub fn Margins.parted(self, between: F64) -> Margins { @widened(0.0, between, 0.0) }
+
+const figure_clearance = 2.0
 
 fn room_for(mm: F64) -> Int {
   (mm + figure_clearance).ceil().to_int() else panic("a row has a length")

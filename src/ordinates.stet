@@ -4,6 +4,8 @@ import ./canvas { Canvas, Lettering }
 import ./layout { Placement }
 import ./part { Interval }
 import ./plane { Direction, Point, Range, Rect }
+import ./section_marks { marks_reach }
+import ./view_captions { caption_reach }
 
 // On paper. The leader starts beside the view, and the lettering reads along its other end.
 pub data Figure { distance: Int, direction: Direction, leader: List<Point>, area: Rect }
@@ -24,17 +26,26 @@ const figure_gap = 1.0
 
 // How far a leader runs before it jogs. The longer run takes it past a section mark or a caption.
 const short_run = 6.0
-const long_run = 15.0
+pub const long_run = max(marks_reach, caption_reach)
 
-// The distances rise from the view's left or bottom. No figure is nearer to it than `clearance`.
-// `cut_line` is the area of the line under a section, which the long run may not get past.
+// How far a row of this many figures runs on past the side of its view.
+fn excess_of(count: Int, side: Range) -> Int {
+  max((count - 1) * pitch - microns(side.length()), 0)
+}
+
+// How far down the paper a vertical row of this many figures may reach.
+pub fn row_bottom(view: Rect, count: Int) -> F64 {
+  view.v.high + F64(excess_of(count, view.v) + pitch / 2) / microns_per_mm
+}
+
+// The distances rise from the view's left or bottom. No leader jogs nearer to the view than
+// `least_run`, and no figure is nearer than `clearance`.
 pub fn place_row(
   placement: Placement,
   direction: Direction,
   distances: [Int],
-  has_marks: Bool,
+  least_run: F64,
   clearance: F64,
-  cut_line: Rect? = none,
 ) -> List<Figure> {
   claim result.size == distances.size
   claim every i, figure in result { figure.distance == distances[i] }
@@ -44,7 +55,7 @@ pub fn place_row(
   side = microns(placement.paper.along(direction).length())
 
   // A row that's too long runs on to the right or downward, so two rows never share a corner.
-  excess = max((distances.size - 1) * pitch - side, 0)
+  excess = excess_of(distances.size, placement.paper.along(direction))
   slots = spread(places, match direction {
     :horizontal => Interval { low: 0, high: side + excess }
     :vertical => Interval { low: -excess, high: side }
@@ -52,12 +63,7 @@ pub fn place_row(
 
   // All the leaders jog between the same two lines, so none can cross another.
   widest = List.filled_by(slots.size, i => (slots[i] - places[i]).abs()).max() else 0
-  var bend = if has_marks or excess > 0 { long_run } else { short_run }
-  lowest = placement.paper.v.high + F64(excess + pitch / 2) / microns_per_mm
-  if direction == :vertical and cut_line is some(area) and lowest > area.v.low {
-    bend = max(bend, area.u.high - placement.paper.u.high)
-  }
-
+  bend = max(if excess > 0 { long_run } else { short_run }, least_run)
   straight = bend + max(F64(widest) / microns_per_mm / 3.0, shortest_jog)
   end = max(straight + landing, clearance)
   List.filled_by(distances.size, i => {

@@ -14,7 +14,7 @@ fn row(direction: Direction, distances: [Int]) -> List<Figure> {
     mm_per_unit: 2.0,
   }
 
-  place_row(placement, direction, distances, false, 0.0)
+  place_row(placement, direction, distances, 0.0, 0.0)
 }
 
 test "a leader starts in line with its level, and jogs only if it has to" {

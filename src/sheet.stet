@@ -7,9 +7,9 @@ import ./drawing { Drawing, is_drawing_of }
 import ./edges { Stroke }
 import ./hole_notes { draw_note_column, note_columns }
 import ./hole_tags { draw_tag, place_tags }
-import ./layout { Layout, Paper, Placement, border, strip_width }
+import ./layout { Paper, Placement, border, strip_width }
 import ./level_notes { draw_level_note, level_notes }
-import ./ordinates { Figure, draw_figure }
+import ./ordinates { draw_figure }
 import ./reader { read_part }
 import ./scale { Scale }
 import ./section_caption { draw_section_caption }
@@ -45,11 +45,12 @@ pub fn draw_sheet(description: Str, paper: Paper, scale: Scale?) -> Text {
     draw_strokes(edit canvas, placement, drawing.views[view])
     holes = drawing.holes.map(hole => view.hole_shape(hole))
     draw_center_lines(edit canvas, placement, holes, drawing.views[view])
-    for tag in place_tags(drawing, layout, view, figures) { draw_tag(edit canvas, tag) }
+    tags = place_tags(drawing, layout, view, figures, arrangement.caption)
+    for tag in tags { draw_tag(edit canvas, tag) }
     draw_view_caption(edit canvas, view, placement.paper)
   }
 
-  draw_section(edit canvas, drawing, layout, figures)
+  draw_section(edit canvas, drawing, arrangement)
   draw_dimensions(edit canvas, drawing, layout)
   for figure in figures { draw_figure(edit canvas, figure) }
 
@@ -73,16 +74,16 @@ fn column_left(paper: Paper, column: Int) -> F64 {
   F64(paper.width - border + (column - 1) * strip_width)
 }
 
-fn draw_section(edit canvas: Canvas, drawing: Drawing, layout: Layout, figures: [Figure]) {
-  (slice, section) = (drawing.slice, drawing.section)
+fn draw_section(edit canvas: Canvas, drawing: Drawing, arrangement: Arrangement) {
+  (slice, section, layout) = (drawing.slice, drawing.section, arrangement.layout)
   draw_strokes(edit canvas, layout.section, section.strokes)
   draw_hatching(edit canvas, layout.section, section)
   holes = drawing.holes
     .map(hole => slice.view.hole_shape(hole))
     .filter(hole => hole.depths.surrounds(slice.depth()))
   draw_center_lines(edit canvas, layout.section, holes, section.strokes)
-  draw_section_caption(edit canvas, drawing, layout)
-  leaders = figures.flat_map(figure => figure.leader_pieces())
+  draw_section_caption(edit canvas, drawing, arrangement.caption)
+  leaders = arrangement.figures().flat_map(figure => figure.leader_pieces())
   numbers = dimension_areas(drawing, layout)
   for end in plane_ends(layout, slice) { draw_plane_end(edit canvas, end, leaders, numbers) }
 }
