@@ -182,30 +182,24 @@ fn Drilling.bites(self, depths: Range) -> List<Bite> {
     .map(hole => Bite { area: hole.outline, bore: none })
   for bore, holes in @bores {
     for hole in holes {
-      if narrowest_trench(hole, depths) is some(area) { bites.push(Bite { area, bore }) }
+      if narrowest_groove(hole, depths) is some(area) { bites.push(Bite { area, bore }) }
     }
   }
 
   bites
 }
 
-fn narrowest_trench(hole: Shape, depths: Range) -> Rect? {
-  trench(hole, (depths.middle() - hole.depths.middle()).abs() + depths.length() / 2.0)
+fn narrowest_groove(hole: Shape, depths: Range) -> Rect? {
+  open_groove(hole, (depths.middle() - hole.depths.middle()).abs() + depths.length() / 2.0)
 }
 
-fn widest_trench(hole: Shape, depths: Range) -> Rect? {
-  trench(hole, depths.distance(hole.depths.middle()))
+fn widest_groove(hole: Shape, depths: Range) -> Rect? {
+  open_groove(hole, depths.distance(hole.depths.middle()))
 }
 
-// The rectangle that a slice opens in a lying hole, this far from its axis.
-fn trench(hole: Shape, offset: F64) -> Rect? {
-  if offset >= hole.depths.length() / 2.0 { return none }
-
-  direction = direction_of(hole)
-  circle = hole.lying_circle(direction)
-  width = Range.around(circle.center.u, try circle.half_chord(offset))
-  length = hole.outline.along(direction)
-  Rect.between(direction.point(length.low, width.low), direction.point(length.high, width.high))
+// A slice that only touches a hole's wall opens nothing.
+fn open_groove(hole: Shape, offset: F64) -> Rect? {
+  if offset < hole.depths.length() / 2.0 { hole.groove(offset) } else { none }
 }
 
 fn direction_of(hole: Shape) -> Direction {
@@ -213,12 +207,12 @@ fn direction_of(hole: Shape) -> Direction {
   direction
 }
 
-// The two ends and two walls of a hole's trench, if it's ever wide enough for a square.
-fn trench_sides(hole: Shape, depths: Range) -> List<Side> {
-  (direction, widest) = (direction_of(hole), widest_trench(hole, depths) else return [])
+// The two ends and two walls of a hole's groove, if it's ever wide enough for a square.
+fn groove_sides(hole: Shape, depths: Range) -> List<Side> {
+  (direction, widest) = (direction_of(hole), widest_groove(hole, depths) else return [])
   if widest.along(direction.other()).length() < square_width { return [] }
 
-  narrowest = narrowest_trench(hole, depths) else Rect.between(widest.middle(), widest.middle())
+  narrowest = narrowest_groove(hole, depths) else Rect.between(widest.middle(), widest.middle())
   [1.0, -1.0].flat_map(outward => {
     wall = side_of(widest, direction, outward)
     places = wall.places.joined(side_of(narrowest, direction, outward).places)
@@ -246,13 +240,8 @@ fn Side.bare_stretches(self, bites: [Bite], own: Int?) -> List<Range> {
     bite.chord(@direction, if own is not none and bite.bore == own { behind } else { around })
   })
 
-  var bare = List<Range>(), low = @extent.low
-  for range in merge_ranges(lost) + [Range.around(@extent.high, 0.0)] {
-    stretch = Range { low, high: min(range.low, @extent.high) }
-    if stretch.length() >= square_width { bare.push(stretch) }
-    low = max(low, range.high)
-  }
-
+  var bare = @extent.without(lost)
+  bare.retain(stretch => stretch.length() >= square_width)
   bare
 }
 
@@ -336,12 +325,12 @@ pub fn Layer.exposure(self, drilling: Drilling, depths: Range) -> Exposure {
 
   for bore, holes in drilling.bores {
     if not holes.any(hole => hole.depths.overlaps(depths)) { continue }
-    sides = merge_sides(holes.flat_map(hole => trench_sides(hole, depths)))
+    sides = merge_sides(holes.flat_map(hole => groove_sides(hole, depths)))
     if not sides.any(side => @shows_wall(side, bites, bore)) { continue }
 
-    trenches = holes.filter_map(hole => widest_trench(hole, depths))
+    grooves = holes.filter_map(hole => widest_groove(hole, depths))
     exposure.cavities += 1
-    exposure.area += trenches.map(area => area.u.length() * area.v.length()).sum()
+    exposure.area += grooves.map(area => area.u.length() * area.v.length()).sum()
     if depths.distance(holes[0].depths.middle()) == 0.0 { exposure.centered_holes += 1 }
   }
 

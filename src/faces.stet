@@ -1,6 +1,6 @@
 // The flat faces that the blocks made, and what the holes have left of them.
 import ./part { Axis, Block }
-import ./plane { Circle, Direction, Range, Rect, merge_ranges, ranges_between }
+import ./plane { Circle, Direction, Range, Rect, ranges_between }
 import ./scene { Shape, View }
 import ./solid { Cube, Solid, covers, is_full, moved_to }
 import ./track { tolerance }
@@ -39,7 +39,7 @@ pub fn patches_at(solid: Solid, holes: [Shape], axis: Axis, at: Int) -> List<Pat
         discs: near
           .filter(hole => hole.form == :facing_hole and hole.depths.surrounds(inside))
           .map(hole => hole.facing_circle()),
-        grooves: near.filter_map(hole => groove(hole, F64(at * view.sign))),
+        grooves: near.filter_map(hole => hole.groove(F64(at * view.sign) - hole.depths.middle())),
       })
     }
   }
@@ -52,14 +52,6 @@ pub spec fn has_face(blocks: [Block], axis: Axis, at: Int) -> Bool {
   any cube: Cube {
     is_full(blocks, moved_to(cube, axis, at - 1)) != is_full(blocks, moved_to(cube, axis, at))
   }
-}
-
-// What a lying hole takes out of the plane at this depth.
-fn groove(hole: Shape, depth: F64) -> Rect? {
-  :lying_hole(direction) = hole.form else return none
-  [a, b] = hole.lying_circle(direction).meet_line(:horizontal, depth) else return none
-  ends = hole.outline.along(direction)
-  Rect.between(direction.point(ends.low, a.u), direction.point(ends.high, b.u))
 }
 
 pub fn Patch.is_left(self) -> Bool {
@@ -83,7 +75,6 @@ pub fn Patch.probes(self, sight: Direction, others: [F64] = []) -> List<F64> {
 
 // What's left along the line that runs in this direction, in order.
 pub fn Patch.stretches(self, sight: Direction, at: F64) -> List<Range> {
-  whole = @area.along(sight)
   chords = @discs.filter_map(disc => {
     Range.around(
       disc.center.along(sight),
@@ -92,14 +83,7 @@ pub fn Patch.stretches(self, sight: Direction, at: F64) -> List<Range> {
   })
 
   crossed = @grooves.filter(each => each.along(sight.other()).surrounds(at))
-  var left = List<Range>(), low = whole.low
-  for lost in merge_ranges(chords + crossed.map(each => each.along(sight))) {
-    left.push(Range { low, high: min(lost.low, whole.high) })
-    low = max(low, lost.high)
-  }
-
-  left.push(Range { low, high: whole.high })
-  left.filter(range => range.low < range.high)
+  @area.along(sight).without(chords + crossed.map(each => each.along(sight)))
 }
 
 // The places across the line of sight at which a stretch could appear or vanish.

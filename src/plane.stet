@@ -67,6 +67,19 @@ pub fn merge_ranges(ranges: [Range]) -> List<Range> {
   merged
 }
 
+// What's left of it once these are taken away, in order.
+pub fn Range.without(self, lost: [Range]) -> List<Range> {
+  var left = List<Range>(), low = @low
+  for range in merge_ranges(lost) {
+    high = min(range.low, @high)
+    if low < high { left.push(Range { low, high }) }
+    low = max(low, range.high)
+  }
+
+  if low < @high { left.push(Range { low, high: @high }) }
+  left
+}
+
 // The ranges from each of these values to the next larger one.
 pub fn ranges_between(values: [F64]) -> List<Range> {
   in_order = values.sorted_by(value => value)
@@ -153,4 +166,11 @@ test "ranges that touch or nest are merged" {
     Range.around(5.0, 1.0),
   ]
   expect merge_ranges(ranges) == [Range { low: 0.0, high: 6.0 }, Range { low: 8.0, high: 10.0 }]
+}
+
+test "taking ranges away leaves what's between them, and nothing that's empty" {
+  whole = Range { low: 0.0, high: 10.0 }
+  lost = [Range.around(12.0, 1.0), Range.around(5.0, 1.0), Range.around(0.0, 2.0)]
+  expect whole.without(lost) == [Range { low: 2.0, high: 4.0 }, Range { low: 6.0, high: 10.0 }]
+  expect whole.without([]) == [whole] and whole.without([whole]).is_empty()
 }

@@ -68,6 +68,16 @@ pub fn Shape.lying_circle(self, direction: Direction) -> Circle {
   Circle { center, radius: @depths.length() / 2.0 }
 }
 
+// The rectangle that a lying hole takes out of a plane that's this far in depth from its axis. It
+// has no width if the plane only touches the hole.
+pub fn Shape.groove(self, offset: F64) -> Rect? {
+  :lying_hole(direction) = @form else return none
+  circle = @lying_circle(direction)
+  width = Range.around(circle.center.u, try circle.half_chord(offset))
+  length = @outline.along(direction)
+  Rect.between(direction.point(length.low, width.low), direction.point(length.high, width.high))
+}
+
 pub fn View.block_shape(self, block: Block) -> Shape {
   Shape {
     form: if block.action == :add { :added } else { :removed },
