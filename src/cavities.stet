@@ -70,12 +70,26 @@ fn Side.line(self) -> (Int, F64, F64, F64) {
   (Int(@direction), @outward, @places.low, @places.high)
 }
 
-// The strip from this far inside the side to the back of the thinnest material that's hatched.
-// Whatever overlaps it does so wherever the side is. If the side moves further than the strip is
-// wide, its ends come in reverse order, and only what spans them both overlaps it.
-fn Side.strip(self, inside: F64) -> Range {
+// A strip along a side, when the side is at its lowest place and at its highest. The two are the
+// same unless it moves.
+data Sweep { lowest: Range, highest: Range }
+
+// The strip runs from this far inside the side to the back of the thinnest material that's hatched.
+fn Side.sweep(self, inside: F64) -> Sweep {
   (below, above) = if @outward > 0.0 { (inside, shortest_run) } else { (shortest_run, inside) }
-  Range { low: @places.high - below, high: @places.low + above }
+  Sweep {
+    lowest: Range { low: @places.low - below, high: @places.low + above },
+    highest: Range { low: @places.high - below, high: @places.high + above },
+  }
+}
+
+fn Sweep.always_overlaps(self, range: Range) -> Bool {
+  @lowest.overlaps(range) and @highest.overlaps(range)
+}
+
+// The farthest that the strip gets from this place.
+fn Sweep.farthest(self, place: F64) -> F64 {
+  max(@lowest.distance(place), @highest.distance(place))
 }
 
 // A group of cavity cells that are joined side to side or along one straight edge, and its sides
@@ -172,17 +186,17 @@ pub fn Drilling.new(holes: [Shape]) -> Drilling {
   Drilling { bores, facing: holes.filter(hole => hole.form == :facing_hole) }
 }
 
-// What one hole takes out of a slice: a rectangle if it belongs to a bore, and otherwise a circle.
-data Bite { area: Rect, bore: Int? }
+// What one hole takes out of a slice. A groove has the number of its bore.
+type Bite = disc(Circle) | groove(area: Rect, bore: Int)
 
 // What the holes take out of every slice in the range.
 fn Drilling.bites(self, depths: Range) -> List<Bite> {
   var bites = @facing
     .filter(hole => hole.depths.low <= depths.low and depths.high <= hole.depths.high)
-    .map(hole => Bite { area: hole.outline, bore: none })
+    .map(hole => Bite.disc(hole.facing_circle()))
   for bore, holes in @bores {
     for hole in holes {
-      if narrowest_groove(hole, depths) is some(area) { bites.push(Bite { area, bore }) }
+      if narrowest_groove(hole, depths) is some(area) { bites.push(:groove(area, bore)) }
     }
   }
 
@@ -220,24 +234,28 @@ fn groove_sides(hole: Shape, depths: Range) -> List<Side> {
   })
 }
 
-fn Bite.circle(self) -> Circle {
-  Circle { center: @area.middle(), radius: @area.u.length() / 2.0 }
-}
-
-// The stretch of a strip that it reaches into. The strip runs in this direction.
-fn Bite.chord(self, direction: Direction, strip: Range) -> Range? {
-  (along, across) = (@area.along(direction), @area.along(direction.other()))
-  if not across.overlaps(strip) { return none }
-  if @bore is not none { return along }
-  Range.around(along.middle(), try @circle().half_chord(strip.distance(across.middle())))
+// The stretch along which it reaches into the strip, wherever that is. The strip runs in this
+// direction.
+fn Bite.chord(self, direction: Direction, strip: Sweep) -> Range? {
+  match self {
+    :groove(area, _) => {
+      if not strip.always_overlaps(area.along(direction.other())) { return none }
+      area.along(direction)
+    }
+    :disc(circle) => {
+      across = circle.center.along(direction.other())
+      if not strip.always_overlaps(Range.around(across, circle.radius)) { return none }
+      Range.around(circle.center.along(direction), try circle.half_chord(strip.farthest(across)))
+    }
+  }
 }
 
 // The stretches of a side that are as long as a square, and have no hole behind them, and none but
 // their own bore within a square's width in front.
 fn Side.bare_stretches(self, bites: [Bite], own: Int?) -> List<Range> {
-  (behind, around) = (@strip(0.0), @strip(square_width))
+  (behind, around) = (@sweep(0.0), @sweep(square_width))
   lost = bites.filter_map(bite => {
-    bite.chord(@direction, if own is not none and bite.bore == own { behind } else { around })
+    bite.chord(@direction, if bite is :groove(_, bore) and own == bore { behind } else { around })
   })
 
   var bare = @extent.without(lost)
@@ -252,7 +270,7 @@ fn Layer.shows_wall(self, side: Side, bites: [Bite], own: Int) -> Bool {
     var room = 0.0
     for i in along.partition_point(band => band.high <= stretch.low)..along.size {
       if along[i].low >= stretch.high { break }
-      is_cut = @is_cut_across(side.direction, i, side.strip(square_width))
+      is_cut = @could_be_cut(side.direction, i, side.sweep(square_width))
       room = if is_cut { room + along[i].common(stretch).length() } else { 0.0 }
       if room >= square_width { return true }
     }
@@ -265,39 +283,58 @@ fn Layer.bands(self, direction: Direction) -> [Range] {
   if direction == :horizontal { @columns[..] } else { @rows[..] }
 }
 
-// Whether a strip that runs in this direction has only cut cells in one column or row. If its ends
-// are in reverse order, it's enough that there's a cut cell between them.
-fn Layer.is_cut_across(self, direction: Direction, band: Int, strip: Range) -> Bool {
+// Whether the strip could have only cut cells in one column or row, at some place in its sweep.
+// It's exact for a strip that doesn't move, and is never false if there is such a place.
+fn Layer.could_be_cut(self, direction: Direction, band: Int, strip: Sweep) -> Bool {
+  (lowest, highest, across) = (strip.lowest, strip.highest, @bands(direction.other()))
+  if highest.low < across[0].low or lowest.high > across[across.size - 1].high { return false }
+
+  // What it covers at both ends of its sweep, it covers all the way.
+  if lowest.overlaps(highest) {
+    return not @any_across(direction, band, lowest.common(highest), cell => cell != :cut)
+  }
+
+  // Otherwise it always touches the gap between them.
+  gap = Range { low: lowest.high, high: highest.low }
+  @any_across(direction, band, gap.grown(shortest_run), cell => cell == :cut)
+}
+
+// Tests the cells of one of this direction's bands that overlap a range of the other direction.
+fn Layer.any_across(
+  self,
+  direction: Direction,
+  band: Int,
+  range: Range,
+  is_wanted: fn(Cell) -> Bool,
+) -> Bool {
   across = @bands(direction.other())
-  if strip.low < across[0].low or strip.high > across[across.size - 1].high { return false }
-
-  is_reversed = strip.low >= strip.high
-  reach = if is_reversed {
-    Range { low: strip.high, high: strip.low }.grown(shortest_run)
-  } else {
-    strip
+  for i in across.partition_point(each => each.high <= range.low)..across.size {
+    if across[i].low >= range.high { break }
+    if is_wanted(if direction == :horizontal { @cell(band, i) } else { @cell(i, band) }) {
+      return true
+    }
   }
 
-  for i in across.partition_point(each => each.high <= reach.low)..across.size {
-    if across[i].low >= reach.high { break }
-    is_cut = (if direction == :horizontal { @cell(band, i) } else { @cell(i, band) }) == :cut
-    if is_cut == is_reversed { return is_cut }
-  }
-
-  not is_reversed
+  false
 }
 
 // Whether the holes leave anything of the cut cells that's thick enough to hatch.
 fn Layer.has_material(self, bites: [Bite]) -> Bool {
-  wider = bites.map(bite => Bite { ..bite, area: bite.area.grown(shortest_run) })
+  var disc_bounds = List<Rect>(), grooves = List<Rect>()
+  for bite in bites {
+    match bite {
+      :disc(circle) => disc_bounds.push(circle.bounds().grown(shortest_run))
+      :groove(area, _) => grooves.push(area.grown(shortest_run))
+    }
+  }
+
   for at, cell in @cells {
     if cell != :cut { continue }
     area = Rect { u: @columns[at % @columns.size], v: @rows[at / @columns.size] }
-    near = wider.filter(bite => bite.area.touches(area))
     patch = Patch {
       area,
-      discs: near.filter(bite => bite.bore is none).map(bite => bite.circle()),
-      grooves: near.filter(bite => bite.bore is not none).map(bite => bite.area),
+      discs: disc_bounds.filter(bounds => bounds.touches(area)).map(Circle.inside),
+      grooves: grooves.filter(groove => groove.touches(area)),
     }
 
     if patch.is_left() { return true }

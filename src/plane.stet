@@ -128,6 +128,10 @@ pub fn Rect.middle(self) -> Point { Point { u: @u.middle(), v: @v.middle() } }
 
 pub data Circle { center: Point, radius: F64 }
 
+pub fn Circle.inside(square: Rect) -> Circle {
+  Circle { center: square.middle(), radius: square.u.length() / 2.0 }
+}
+
 pub fn Circle.bounds(self) -> Rect { Rect.between(@center, @center).grown(@radius) }
 
 pub fn Circle.surrounds(self, point: Point) -> Bool { @center.distance(point) < @radius }

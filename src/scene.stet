@@ -58,9 +58,7 @@ pub type Form =
 // A hole is the cylinder that just fits in its outline and depths.
 pub data Shape { form: Form, outline: Rect, depths: Range }
 
-pub fn Shape.facing_circle(self) -> Circle {
-  Circle { center: @outline.middle(), radius: @outline.u.length() / 2.0 }
-}
+pub fn Shape.facing_circle(self) -> Circle { Circle.inside(@outline) }
 
 // The cross section of a hole that lies in this direction, with `u` across it and `v` in depth.
 pub fn Shape.lying_circle(self, direction: Direction) -> Circle {
