@@ -1,7 +1,9 @@
 // Chooses where to cut the part for its section. A slice is parallel to one of the views, and is at
 // a whole number of quarters of a unit.
-import ./cavities { Drilling, Grid, Layer }
+import ./bores { Drilling }
+import ./cavities { Layer }
 import ./faces { patches_at }
+import ./grid { Grid }
 import ./part { Cuboid, Hole, Interval }
 import ./plane { Range, ranges_between }
 import ./scene { Scene, Shape, View }
@@ -43,7 +45,7 @@ pub fn choose_section(solid: Solid, holes: [Hole], bounds: Cuboid) -> (Slice, Se
   for view in views {
     survey = Survey(view, solid, holes, bounds)
     for depths in survey.layers {
-      layer = survey.grid.layer(depth_of(depths.low)) else continue
+      layer = Layer.at(survey.grid, depth_of(depths.low)) else continue
       if survey.best_in(layer, depths, slices.last()) is some(slice) { slices.push(slice) }
     }
   }

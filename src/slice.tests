@@ -69,7 +69,7 @@ test "a hole that's counterbored at both ends is one cavity, and is cut along it
 fn cavities_at(text: Str, view: View, position: F64) -> Int {
   part = read_part(text)
   depth = position * F64(view.sign)
-  layer = Grid(Scene(view, part.blocks)).layer(depth) else panic("it cuts a block")
+  layer = Layer.at(Grid(Scene(view, part.blocks)), depth) else panic("it cuts a block")
   drilling = Drilling(drill_holes(part).map(hole => view.hole_shape(hole)))
   layer.exposure(drilling, Range.around(depth, 0.0)).cavities
 }
@@ -105,7 +105,7 @@ fn every_slice(part: Part, view: View) -> List<Slice> {
   survey = Survey(view, Solid(part.blocks), drill_holes(part), bounds)
   whole = bounds.along(view.away).signed(view.sign)
   List.filled_by(4 * whole.length() - 1, i => 4 * whole.low + 1 + i).filter_map(quarters => {
-    layer = try survey.grid.layer(depth_of(quarters))
+    layer = try Layer.at(survey.grid, depth_of(quarters))
     survey.best_possible(layer, Interval { low: quarters, high: quarters + 1 })
   })
 }
@@ -339,7 +339,7 @@ test "no slice is better than what's hoped of the depths around it" (
   part = drawable(enlarged(part_from(seed), factor, 0)) else return
   survey = Survey(view, Solid(part.blocks), drill_holes(part), finished_size(part))
   for whole in survey.layers {
-    layer = survey.grid.layer(depth_of(whole.low)) else continue
+    layer = Layer.at(survey.grid, depth_of(whole.low)) else continue
     for at in whole.low..whole.high {
       reach = 1 << rng.below(7)
       around = Interval {
@@ -379,7 +379,7 @@ test "an opening is counted once in every slice, whatever windows look into it" 
   blocks = windowed_part(edit rng).blocks
   for half in 1..20 {
     depth = F64(half * view.sign) / 2.0
-    layer = Grid(Scene(view, blocks)).layer(depth)
+    layer = Layer.at(Grid(Scene(view, blocks)), depth)
     counted = layer?.exposure(Drilling([]), Range.around(depth, 0.0)).cavities else 0
     expect counted == model_cavities(blocks, [], view, depth).size
   }
