@@ -1,14 +1,8 @@
 // A slow model of a slice through a random part: points on both sides of all that could border it.
-import ./drilled_parts { is_material }
-import ./part { Axis, Block, Hole }
+import ./material { center, is_material }
+import ./part { Block, Hole }
 import ./plane { Circle, Direction, Point, Range, Rect }
 import ./scene { View }
-
-// Where the hole's axis is, on one of the other two.
-pub fn center(hole: Hole, axis: Axis) -> F64 {
-  is_first = Axis.all.first_where(other => other != hole.drill.face.axis) == axis
-  F64(if is_first { hole.drill.at.0 } else { hole.drill.at.1 })
-}
 
 fn rims(holes: [Hole], view: View) -> List<Circle> {
   holes.filter(hole => hole.drill.face.axis == view.away).map(hole => Circle {

@@ -1,9 +1,9 @@
 import random
-import ./cubes { SmallBlock, blocks_of, grid_size, without_idle_cuts }
 import ./cross_sections { has_material_at }
-import ./drilled_parts { enlarged, nibbled_part }
+import ./cubes { SmallBlock, blocks_of, grid_size, without_idle_cuts }
 import ./measure { drawn_extent }
 import ./part { Axis, Block, Interval }
+import ./random_parts { enlarged, nibbled_part }
 import ./reader { read_part }
 import ./trimmed_parts { drawable, finished_size, is_outside }
 

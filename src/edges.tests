@@ -1,8 +1,8 @@
 import ./cubes { SmallBlock, blocks_of, grid_size, is_full_from }
-import ./drilled_parts { passes_within }
-import ./reader { read_part }
 import ./holes { drill_holes }
 import ./plane { Rect }
+import ./probes { passes_within }
+import ./reader { read_part }
 import ./scene { View }
 
 fn scene_of(text: Str, view: View) -> Scene {

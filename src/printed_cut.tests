@@ -1,12 +1,12 @@
 // Reads the line that says where the section is cut off the SVG file, as the shop would.
 import random
-import ./drilled_parts { describe, enlarged, part_from }
 import ./layout { Paper }
 import ./part { Axis }
 import ./plane { Point, Rect }
-import ./printed_levels { crowded_part, expect_levels, runs_into }
+import ./printed_levels { expect_levels, runs_into }
 import ./printed_lines { Sample, enclosure, fitting, random_sample }
 import ./printout { Label }
+import ./random_parts { crowded_part, describe, enlarged, part_from }
 import ./scale { Scale }
 import ./trimmed_parts { drawable }
 

@@ -1,12 +1,12 @@
 // Reads the figures off the SVG file as the shop would, and holds them against the part.
 import random
-import ./cross_sections { center }
-import ./drilled_parts { describe, nibbled_part }
 import ./layout { Paper }
-import ./part { Axis, Drill, Face, Hole, Interval }
+import ./material { center }
+import ./part { Axis, Face, Hole }
 import ./plane { Direction, Point }
 import ./printed_lines { Sample, fitting, random_sample }
 import ./printout { Label, Printout }
+import ./random_parts { describe, nibbled_part }
 import ./scene { View }
 import ./sheet { draw_sheet }
 

@@ -1,11 +1,11 @@
 // Reads the levels off the SVG file as the shop would, and holds them against the part.
 import random
-import ./drilled_parts { describe, enlarged, part_from }
 import ./layout { Paper }
 import ./part { Axis }
 import ./plane { Direction, Point, Rect }
 import ./printed_lines { Picture, Sample, enclosure, random_sample }
 import ./printout { Ink, Label, Printout }
+import ./random_parts { crowded_part, describe, enlarged, part_from }
 import ./scale { Scale }
 import ./sights { Panel }
 import ./trimmed_parts { drawable }
@@ -215,23 +215,6 @@ test "so are a huge part's, even when it's tiny on the paper" (seed: Int, is_tin
   expect_levels(
     Sample(describe(part), :a4, if is_tiny { Scale { paper: 1, model: 400_000 } } else { none })
   )
-}
-
-// A block of any proportions, with small cuts and holes that crowd toward its far corner.
-pub fn crowded_part(edit rng: random.Rng) -> Text {
-  sizes = List.filled_by(3, _ => 30 + rng.below(10.pow(rng.between(1, 5))))
-  var text = "add {sizes[0]} {sizes[1]} {sizes[2]} at 0 0 0\n"
-  for _ in 0..rng.between(1, 12) {
-    [x, y, z] = sizes.map(size => size - rng.between(1, 20)) else panic("there are three")
-    text.add("cut {rng.between(1, 12)} {rng.between(1, 12)} {rng.between(1, 12)} at {x} {y} {z}\n")
-  }
-
-  for i in 0..rng.below(9) {
-    (side, a, b) = [("top", 0, 1), ("front", 0, 2), ("right", 1, 2)][rng.below(3)]
-    text.add("drill 1 from {side} at {sizes[a] - 1 - i} {sizes[b] - rng.between(1, 29)} through\n")
-  }
-
-  text
 }
 
 test "crowded figures stay clear of each other and of crowded tags" (seed: Int, paper: Paper) {

@@ -1,12 +1,13 @@
 // Checks the lines of the SVG file itself, which is all that the shop gets.
 import ./arrangement { Arrangement }
 import ./drawing { Drawing }
-import ./drilled_parts { describe, part_from, passes_within }
 import ./edges { Stroke }
 import ./layout { Paper }
 import ./part { Part }
 import ./plane { Point, Rect }
 import ./printout { Ink, Printout }
+import ./probes { passes_within }
+import ./random_parts { describe, part_from }
 import ./ray { Visibility }
 import ./reader { read_part }
 import ./scale { Scale }

@@ -1,7 +1,6 @@
 // Checks what the SVG file has besides edges and figures: hatching, marks, captions and the frame.
-import ./cross_sections { center }
-import ./drilled_parts { is_material }
 import ./layout { Paper }
+import ./material { center, is_material }
 import ./part { Axis, Hole }
 import ./plane { Point, Range, Rect }
 import ./printed_lines { Picture, Sample, fitting, random_sample }

@@ -1,10 +1,9 @@
 import random
 import ./drawing { Drawing }
-import ./drilled_parts {
-  Gap, find_change, is_material, is_on_crest, passes_within, places_with, random_frame, random_part,
-  random_point,
-}
+import ./material { is_material }
 import ./plane { ranges_between }
+import ./probes { find_change, is_on_crest, passes_within }
+import ./random_parts { Gap, places_with, random_frame, random_part, random_point }
 import ./reader { read_part }
 import ./trimmed_parts { drawable }
 

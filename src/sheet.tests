@@ -1,6 +1,6 @@
 import ./cubes { SmallBlock, blocks_of, without_idle_cuts }
-import ./drilled_parts { describe }
 import ./part { Part }
+import ./random_parts { describe }
 
 // The words of each piece of lettering in this style.
 fn lettering(svg: Str, style: Str) -> List<Text> {

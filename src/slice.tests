@@ -1,13 +1,13 @@
 import random
+import ./cross_sections { Square, reaches, squares }
 import ./cubes { without_idle_cuts }
 import ./drawing { Drawing }
-import ./cross_sections { Square, reaches, squares }
-import ./drilled_parts {
-  Gap, cube_at, enlarged, is_material, part_from, passes_within, places_with, random_frame,
-}
 import ./holes { drill_holes }
+import ./material { cube_at, is_material }
 import ./part { Block, Part }
 import ./plane { Point, Range, Rect }
+import ./probes { passes_within }
+import ./random_parts { Gap, enlarged, part_from, places_with, random_frame }
 import ./reader { read_part }
 import ./trimmed_parts { drawable, finished_size }
 
