@@ -1,11 +1,10 @@
 import random
-import ./cross_sections { Square, reaches, squares }
+import ./cavity_model { model_cavities }
 import ./cubes { without_idle_cuts }
 import ./drawing { Drawing }
 import ./holes { drill_holes }
-import ./material { cube_at, is_material }
-import ./part { Block, Part }
-import ./plane { Point, Range, Rect }
+import ./part { Part }
+import ./plane { Range }
 import ./probes { passes_within }
 import ./random_parts { Gap, enlarged, part_from, places_with, random_frame }
 import ./reader { read_part }
@@ -152,122 +151,6 @@ fn ladder(length: Int, bar: Int, rungs: [Int]) -> Text {
 
 test "a slice isn't passed over because what it cuts is thin" {
   expect chosen(ladder(600, 2, [100, 232, 365, 498])) == (:front, 151.0, 5)
-}
-
-// Gives each hole the lowest number of any that it's joined to along its axis.
-fn bores_of(holes: [Hole]) -> List<Int> {
-  var bores = List.filled_by(holes.size, i => Int(i))
-  for _ in holes {
-    for i, a in holes {
-      for j, b in holes {
-        is_in_line = a.drill.face.axis == b.drill.face.axis and a.drill.at == b.drill.at
-        if is_in_line and a.extent.low <= b.extent.high and b.extent.low <= a.extent.high {
-          bores[i] = min(bores[i], bores[j])
-        }
-      }
-    }
-  }
-
-  bores
-}
-
-// Whether one straight edge of the cut squares runs along both squares, and all between them.
-fn share_an_edge(cut: Set<(Int, Int)>, a: (Int, Int), b: (Int, Int)) -> Bool {
-  (du, dv) = ((b.0 - a.0).sign(), (b.1 - a.1).sign())
-  if du != 0 and dv != 0 { return false }
-  path = List.filled_by((b.0 - a.0 + b.1 - a.1).abs() + 1, i => (a.0 + i * du, a.1 + i * dv))
-  [1, -1].any(
-    side => path.all(((u, v)) => not cut.has((u, v)) and cut.has((u + side * dv, v + side * du)))
-  )
-}
-
-fn flood(edit openings: Map<(Int, Int), Int?>, cut: Set<(Int, Int)>, at: (Int, Int), number: Int) {
-  some(none) = openings.get(at) else return
-  openings[at] = number
-  for i in 0..10 {
-    for other in [(i, at.1), (at.0, i)] {
-      some(none) = openings.get(other) else continue
-      is_next = (other.0 - at.0 + other.1 - at.1).abs() == 1
-      if is_next or share_an_edge(cut, at, other) { flood(edit openings, cut, other, number) }
-    }
-  }
-}
-
-// The unit squares where the slice cuts the blocks. A flat face that lies in it isn't cut.
-fn cut_squares(blocks: [Block], view: View, depth: F64) -> Set<(Int, Int)> {
-  var cut = Set<(Int, Int)>()
-  for u in 0..10 {
-    for v in 0..10 {
-      middle = Point { u: F64(u) + 0.5, v: F64(v) + 0.5 }
-      if [-1e-9, 1e-9].all(nudge => is_material(blocks, [], view, middle, depth + nudge)) {
-        cut.add((u, v))
-      }
-    }
-  }
-
-  cut
-}
-
-// Numbers the unit squares that are empty, but have blocks in front of them and behind them.
-fn openings_of(blocks: [Block], view: View, depth: F64) -> Map<(Int, Int), Int?> {
-  var openings = Map<(Int, Int), Int?>()
-  layers = List.filled_by(10, layer => (F64(layer) + 0.5) * F64(view.sign))
-  for u in 0..10 {
-    for v in 0..10 {
-      middle = Point { u: F64(u) + 0.5, v: F64(v) + 0.5 }
-      if is_material(blocks, [], view, middle, depth + 1e-9) { continue }
-      full = layers.filter(layer => is_material(blocks, [], view, middle, layer))
-      if full.any(layer => layer < depth) and full.any(layer => layer > depth) {
-        openings[(u, v)] = none
-      }
-    }
-  }
-
-  cut = cut_squares(blocks, view, depth)
-  for number, at in openings.keys() { flood(edit openings, cut, at, number) }
-  openings
-}
-
-type Cavity = bore(Int) | opening(Int)
-
-// The unit squares that a smaller area is in.
-fn squares_under(area: Rect) -> [(Int, Int); 4] {
-  (left, right) = (cube_at(area.u.low), cube_at(area.u.high))
-  (bottom, top) = (cube_at(area.v.low), cube_at(area.v.high))
-  [(left, bottom), (right, bottom), (left, top), (right, top)]
-}
-
-// Tries a square beside every line of the slice. If it has cut material behind it, and is in just
-// one cavity, that cavity shows, and a place on the line is kept.
-fn model_cavities(blocks: [Block], holes: [Hole], view: View, depth: F64) -> Map<Cavity, Point> {
-  (bores, openings) = (bores_of(holes), openings_of(blocks, view, depth))
-  cut = cut_squares(blocks, view, depth)
-  var shown = Map<Cavity, Point>()
-  for Square { area, side, backing } in squares(holes, view, depth) {
-    if not squares_under(backing).all(at => cut.has(at)) { continue }
-    if holes.any(hole => reaches(hole, view, depth, backing)) { continue }
-
-    under = squares_under(area)
-    inside =
-      List.filled_by(holes.size, i => Int(i)).filter(i => reaches(holes[i], view, depth, area))
-    if inside.is_empty() {
-      if under.all(at => openings.has(at)) and openings[under[0]] is some(number) {
-        shown[:opening(number)] = side
-      }
-    } else if under.all(at => cut.has(at))
-        and inside.all(i => bores[i] == bores[inside[0]] and holes[i].drill.face.axis != view.away)
-        and corners(area).all(corner => inside.any(i => reaches(holes[i], view, depth, corner))) {
-      shown[:bore(bores[inside[0]])] = side
-    }
-  }
-
-  shown
-}
-
-fn corners(area: Rect) -> List<Rect> {
-  [area.u.low, area.u.high].flat_map(u => [area.v.low, area.v.high].map(v => {
-    Rect { u: Range.around(u, 0.0), v: Range.around(v, 0.0) }
-  }))
 }
 
 test "each cavity that's counted has a square beside a line and cut material in the section" (
