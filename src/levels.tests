@@ -1,10 +1,10 @@
 import ./cross_sections { crossings }
 import ./cubes { SmallBlock, blocks_of, grid_size, is_full_from, without_idle_cuts }
 import ./drawing { Drawing }
+import ./example_parts { enclosure }
 import ./material { cube_at, is_material }
 import ./part { Block, Interval, Part }
 import ./plane { Point }
-import ./printed_lines { enclosure }
 import ./random_parts { enlarged, part_from }
 import ./reader { read_part }
 import ./trimmed_parts { drawable }

@@ -1,6 +1,6 @@
 // These tests run the real main on a simulated machine.
 import server/scenarios { CommandResult, read_file, run_command, write_file }
-import ./printed_lines { enclosure }
+import ./example_parts { enclosure }
 
 const plate = "add 60 40 10 at 0 0 0\ncut 20 20 5 at 20 10 5\n"
 

@@ -1,12 +1,13 @@
 // Reads the line that says where the section is cut off the SVG file, as the shop would.
 import random
+import ./example_parts { enclosure, fitting }
+import ./figure_checks { expect_levels }
 import ./layout { Paper }
 import ./part { Axis }
 import ./plane { Point, Rect }
-import ./printed_levels { expect_levels, runs_into }
-import ./printed_lines { Sample, enclosure, fitting, random_sample }
-import ./printout { Label }
+import ./printout { Label, runs_into }
 import ./random_parts { crowded_part, describe, enlarged, part_from }
+import ./samples { Sample, random_sample }
 import ./scale { Scale }
 import ./trimmed_parts { drawable }
 

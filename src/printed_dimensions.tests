@@ -1,9 +1,10 @@
 // Checks on the SVG file that the overall dimensions' numbers can be read.
 import random
+import ./figure_checks { expect_levels }
 import ./layout { Paper }
 import ./plane { Range, Rect }
-import ./printed_levels { expect_levels, runs_into }
-import ./printed_lines { Sample, random_sample }
+import ./printout { runs_into }
+import ./samples { Sample, random_sample }
 import ./scale { Scale }
 
 fn expect_legible(sample: Sample) {

@@ -1,12 +1,13 @@
 // Reads the figures off the SVG file as the shop would, and holds them against the part.
 import random
+import ./example_parts { fitting }
 import ./layout { Paper }
 import ./material { center }
 import ./part { Axis, Face, Hole }
 import ./plane { Direction, Point }
-import ./printed_lines { Sample, fitting, random_sample }
 import ./printout { Label, Printout }
 import ./random_parts { describe, nibbled_part }
+import ./samples { Sample, random_sample }
 import ./scene { View }
 import ./sheet { draw_sheet }
 

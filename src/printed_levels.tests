@@ -1,172 +1,14 @@
-// Reads the levels off the SVG file as the shop would, and holds them against the part.
+// Checks the levels' figures and lists on the sheets of plain, crowded and huge parts.
 import random
+import ./example_parts { enclosure }
+import ./figure_checks { expect_levels, listed, readings }
 import ./layout { Paper }
-import ./part { Axis }
-import ./plane { Direction, Point, Rect }
-import ./printed_lines { Picture, Sample, enclosure, random_sample }
-import ./printout { Ink, Label, Printout }
+import ./printout { runs_into }
 import ./random_parts { crowded_part, describe, enlarged, part_from }
+import ./samples { Sample, random_sample }
 import ./scale { Scale }
 import ./sights { Panel }
 import ./trimmed_parts { drawable }
-
-// The figures in the boxes that are headed for this axis, as they're read.
-fn listed(printout: Printout, axis: Axis) -> List<Int> {
-  heading = ["FACES, X FROM LEFT", "FACES, Y FROM FRONT", "FACES, Z FROM BOTTOM"][Int(axis)]
-  boxes = printout.layer("frame").map(ink => Rect.between(ink.points[0], ink.points[2]))
-  var found = List<Int>()
-  for label in printout.lettering("note").filter(each => each.text.starts_with(heading)) {
-    expect label.text == if found.is_empty() { "{heading}" } else { "{heading} (CONT.)" }
-    box = boxes.first_where(each => each.surrounds(label.at)) else panic("a list has a box")
-    figures = printout.lettering("listed").filter(figure => box.surrounds(figure.at))
-    expect not figures.is_empty()
-      and figures.all(figure => box.common(figure.area()) == figure.area())
-    expect boxes.count(other => other.grown(-0.01).touches(box)) == 2  // Itself and the frame.
-    found.append(figures.map(figure => figure.text.to_int() else panic("a figure is whole")))
-  }
-
-  found
-}
-
-// A figure, the leader that ends at it, and the picture that the leader starts from.
-data Reading { label: Label, distance: Int, leader: Ink, panel: Panel, axis: Axis }
-
-fn Sample.picture(self, panel: Panel) -> Picture {
-  if panel is :view(view) { @views[Int(view)] } else { @section }
-}
-
-// The way that its row runs.
-fn Reading.direction(self) -> Direction {
-  if @label.is_upright { :horizontal } else { :vertical }
-}
-
-fn readings(sample: Sample) -> List<Reading> {
-  panels: List<Panel> = [:view(:front), :view(:top), :view(:right), :section]
-  tips = sample.printout.layer("arrows").map(arrow => arrow.points[0])
-  sample.printout.lettering("ordinate").map(label => {
-    // A tag's leader may end as near, but it starts at an arrow.
-    [leader] = sample.printout.layer("thin")
-        .filter(ink => ink.points[ink.points.size - 1].distance(label.at) < 2.0)
-        .filter(ink => not tips.has(ink.points[0]))
-      else panic("{label.text} doesn't have one leader")
-    [panel] = panels.filter(
-      each => sample.picture(each).paper.grown(2.0).surrounds(leader.points[0])
-    ) else panic("the leader of {label.text} doesn't start at a view")
-    view = sample.picture(panel).view
-    distance = label.text.to_int() else panic("a figure is whole")
-    Reading {
-      label,
-      distance,
-      leader,
-      panel,
-      axis: if label.is_upright { view.across } else { view.up },
-    }
-  })
-}
-
-// A ruler from the picture's left or bottom to the leader would agree with the figure.
-fn expect_true(sample: Sample, reading: Reading) {
-  (picture, direction) = (sample.picture(reading.panel), reading.direction())
-  offset = F64(reading.distance) * picture.mm_per_unit
-  place = if direction == :horizontal {
-    picture.paper.u.low + offset
-  } else {
-    picture.paper.v.high - offset
-  }
-
-  expect reading.leader.points[..2].all(point => point.along(direction).is_near(place, 0.001))
-  expect reading.label.size == 3.2
-}
-
-fn expect_in_order(row: [Reading]) {
-  expect row.size > 1 and row[0].distance == 0
-  for i in 1..row.size {
-    (a, b) = (row[i - 1], row[i])
-    expect a.distance < b.distance
-    expect if a.label.is_upright {
-      a.label.at.u < b.label.at.u
-    } else {
-      a.label.at.v > b.label.at.v
-    }
-  }
-}
-
-fn expect_each_level_once(sample: Sample, found: [Reading]) {
-  for axis in Axis.all {
-    (levels, list) = (sample.drawing.levels[axis], listed(sample.printout, axis))
-    figured = found.filter(each => each.axis == axis and each.distance != 0)
-    expect list.is_empty() or figured.is_empty()
-    expect list + figured.map(each => each.distance).sorted() == levels.map(level => level.distance)
-    for reading in figured {
-      expect levels.any(
-        level => level.distance == reading.distance and level.panels.has(reading.panel)
-      )
-    }
-  }
-}
-
-fn segments(ink: Ink) -> List<(Point, Point)> {
-  List.filled_by(ink.points.size - 1, i => (ink.points[i], ink.points[i + 1]))
-}
-
-// How far the point is to the left of the segment's line.
-fn offset_from(segment: (Point, Point), point: Point) -> F64 {
-  (a, b) = segment
-  ((b.u - a.u) * (point.v - a.v) - (b.v - a.v) * (point.u - a.u)) / a.distance(b)
-}
-
-// The file rounds each point, so leaders that nearly coincide may seem to cross by that much.
-fn straddles(a: (Point, Point), b: (Point, Point)) -> Bool {
-  (from, to) = (offset_from(a, b.0), offset_from(a, b.1))
-  min(from, to) < -0.002 and max(from, to) > 0.002
-}
-
-fn crosses(a: Ink, b: Ink) -> Bool {
-  segments(a).any(one => segments(b).any(other => straddles(one, other) and straddles(other, one)))
-}
-
-pub fn runs_into(ink: Ink, area: Rect) -> Bool {
-  segments(ink).any(segment => {
-    corners =
-      [area.u.low, area.u.high].flat_map(u => [area.v.low, area.v.high].map(v => Point { u, v }))
-    sides = corners.map(corner => offset_from(segment, corner))
-    Rect.between(segment.0, segment.1).touches(area)
-      and sides.any(side => side <= 0.0)
-      and sides.any(side => side >= 0.0)
-  })
-}
-
-fn expect_clear(sample: Sample, found: [Reading]) {
-  printout = sample.printout
-  room = Rect.between(
-    Point { u: 11.0, v: 11.0 },
-    Point { u: printout.width - 101.0, v: printout.height - 11.0 },
-  )
-  pictures = sample.views + [sample.section]
-  for i, reading in found {
-    area = reading.label.area()
-    expect room.touches(area) and room.common(area) == area
-    expect printout.labels.count(other => other.area().touches(area)) == 1
-    expect not printout.inks.any(ink => runs_into(ink, area))
-    expect not pictures.any(
-      picture => picture.paper.touches(area) or runs_into(reading.leader, picture.paper)
-    )
-    expect not found[..i].any(other => crosses(other.leader, reading.leader))
-
-    captions = printout.lettering("caption").filter(label => label.text != "A")
-    expect not (captions + printout.lettering("cut") + printout.lettering("dimension")).any(
-      label => runs_into(reading.leader, label.area())
-    )
-  }
-}
-
-pub fn expect_levels(sample: Sample) {
-  found = readings(sample)
-  for reading in found { expect_true(sample, reading) }
-  for _, row in found.group_by(each => (each.panel, each.axis)) { expect_in_order(row) }
-  expect_each_level_once(sample, found)
-  expect_clear(sample, found)
-}
 
 fn rows_of(sample: Sample) -> List<Text> {
   readings(sample).group_by(each => (each.panel, each.axis)).map(((panel, axis), row) => {

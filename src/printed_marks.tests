@@ -1,9 +1,10 @@
 // Checks what the SVG file has besides edges and figures: hatching, marks, captions and the frame.
+import ./example_parts { fitting }
 import ./layout { Paper }
 import ./material { center, is_material }
 import ./part { Axis, Hole }
 import ./plane { Point, Range, Rect }
-import ./printed_lines { Picture, Sample, fitting, random_sample }
+import ./samples { Picture, Sample, random_sample }
 import ./scene { View }
 
 fn Sample.is_cut(self, on_paper: Point) -> Bool {

@@ -69,6 +69,37 @@ fn distance_to_segment(point: Point, from: Point, to: Point) -> F64 {
   point.distance(from.moved(step, share.clamp(0.0, 1.0)))
 }
 
+fn segments(ink: Ink) -> List<(Point, Point)> {
+  List.filled_by(ink.points.size - 1, i => (ink.points[i], ink.points[i + 1]))
+}
+
+// How far the point is to the left of the segment's line.
+fn offset_from(segment: (Point, Point), point: Point) -> F64 {
+  (a, b) = segment
+  ((b.u - a.u) * (point.v - a.v) - (b.v - a.v) * (point.u - a.u)) / a.distance(b)
+}
+
+// The file rounds each point, so leaders that nearly coincide may seem to cross by that much.
+fn straddles(a: (Point, Point), b: (Point, Point)) -> Bool {
+  (from, to) = (offset_from(a, b.0), offset_from(a, b.1))
+  min(from, to) < -0.002 and max(from, to) > 0.002
+}
+
+pub fn crosses(a: Ink, b: Ink) -> Bool {
+  segments(a).any(one => segments(b).any(other => straddles(one, other) and straddles(other, one)))
+}
+
+pub fn runs_into(ink: Ink, area: Rect) -> Bool {
+  segments(ink).any(segment => {
+    corners =
+      [area.u.low, area.u.high].flat_map(u => [area.v.low, area.v.high].map(v => Point { u, v }))
+    sides = corners.map(corner => offset_from(segment, corner))
+    Rect.between(segment.0, segment.1).touches(area)
+      and sides.any(side => side <= 0.0)
+      and sides.any(side => side >= 0.0)
+  })
+}
+
 // This is empty if the element doesn't have it.
 fn attribute(element: Str, name: Str) -> Text {
   rest = element.cut_text(" {name}=").1 else return ""
