@@ -1,7 +1,7 @@
 // Reads the levels off the SVG file as the shop would, and holds them against the part.
 import ./part { Axis }
-import ./plane { Direction, Point, Rect }
-import ./printout { Ink, Label, Printout, crosses, runs_into }
+import ./plane { Direction, Rect }
+import ./printout { Ink, Label, Printout, crosses, runs_into, whole }
 import ./samples { Sample }
 import ./sights { Panel }
 
@@ -17,7 +17,7 @@ pub fn listed(printout: Printout, axis: Axis) -> List<Int> {
     expect not figures.is_empty()
       and figures.all(figure => box.common(figure.area()) == figure.area())
     expect boxes.count(other => other.grown(-0.01).touches(box)) == 2  // Itself and the frame.
-    found.append(figures.map(figure => figure.text.to_int() else panic("a figure is whole")))
+    found.append(figures.map(figure => whole(figure.text)))
   }
 
   found
@@ -44,10 +44,9 @@ pub fn readings(sample: Sample) -> List<Reading> {
       each => sample.picture(each).paper.grown(2.0).surrounds(leader.points[0])
     ) else panic("the leader of {label.text} doesn't start at a view")
     view = sample.picture(panel).view
-    distance = label.text.to_int() else panic("a figure is whole")
     Reading {
       label,
-      distance,
+      distance: whole(label.text),
       leader,
       panel,
       axis: if label.is_upright { view.across } else { view.up },
@@ -96,21 +95,12 @@ fn expect_each_level_once(sample: Sample, found: [Reading]) {
   }
 }
 
-fn expect_clear(sample: Sample, found: [Reading]) {
+// A leader may cross a section mark, but no other leader, picture, caption or dimension's number.
+fn expect_leaders_clear(sample: Sample, found: [Reading]) {
   printout = sample.printout
-  room = Rect.between(
-    Point { u: 11.0, v: 11.0 },
-    Point { u: printout.width - 101.0, v: printout.height - 11.0 },
-  )
   pictures = sample.views + [sample.section]
   for i, reading in found {
-    area = reading.label.area()
-    expect room.touches(area) and room.common(area) == area
-    expect printout.labels.count(other => other.area().touches(area)) == 1
-    expect not printout.inks.any(ink => runs_into(ink, area))
-    expect not pictures.any(
-      picture => picture.paper.touches(area) or runs_into(reading.leader, picture.paper)
-    )
+    expect not pictures.any(picture => runs_into(reading.leader, picture.paper))
     expect not found[..i].any(other => crosses(other.leader, reading.leader))
 
     captions = printout.lettering("caption").filter(label => label.text != "A")
@@ -125,5 +115,6 @@ pub fn expect_levels(sample: Sample) {
   for reading in found { expect_true(sample, reading) }
   for _, row in found.group_by(each => (each.panel, each.axis)) { expect_in_order(row) }
   expect_each_level_once(sample, found)
-  expect_clear(sample, found)
+  for reading in found { sample.expect_clear(reading.label, pen_share: 0.0) }
+  expect_leaders_clear(sample, found)
 }

@@ -4,8 +4,7 @@ import ./example_parts { enclosure, fitting }
 import ./figure_checks { expect_levels }
 import ./layout { Paper }
 import ./part { Axis }
-import ./plane { Point, Rect }
-import ./printout { Label, runs_into }
+import ./printout { Label, whole }
 import ./random_parts { crowded_part, describe, enlarged, part_from }
 import ./samples { Sample, random_sample }
 import ./scale { Scale }
@@ -22,8 +21,6 @@ fn read_line(sample: Sample) -> Label {
     and sample.printout.lettering("ordinate").all(each => each.size <= line.size)
   line
 }
-
-fn whole(text: Str) -> Int { text.to_int() else panic("'{text}' isn't a whole number") }
 
 // A ruler from the side that the line names to the cutting plane's marks would agree with it.
 fn expect_true(sample: Sample) {
@@ -43,13 +40,8 @@ fn expect_true(sample: Sample) {
   expect 0.0 < distance < F64(extent.length())
   expect if low == high { distance == F64(low) } else { F64(low) < distance < F64(high) }
 
-  marks = sample.printout.layer("cutting_plane")
-  expect marks.size == 2
-  [host] = sample.views.filter(picture => {
-    marks.all(mark => picture.paper.grown(5.0).surrounds(mark.points[0]))
-  }) else panic("the marks aren't beside one view")
-
-  for mark in marks {
+  host = sample.marked_view()
+  for mark in sample.printout.layer("cutting_plane") {
     at = mark.points[0]
     mm = if axis == host.view.across { at.u - host.paper.u.low } else { host.paper.v.high - at.v }
     expect mm.is_near(distance * host.mm_per_unit, 0.001)
@@ -102,36 +94,24 @@ test "the line of a huge part that's far from the origin is true" (seed: Int, pa
   )
 }
 
-// Nothing else is on its paper or its caption's, which is inside the frame and to the left of the
-// notes. Making room for them hasn't pushed the section into the top view.
-fn expect_clear(sample: Sample) {
-  printout = sample.printout
-  [title] = printout.labels.filter(label => label.text == "TITLE") else panic("it has one title")
-  room = Rect.between(
-    Point { u: 11.0, v: 11.0 },
-    Point { u: title.at.u - 2.0, v: printout.height - 11.0 },
-  )
-  captions = printout.labels.filter(label => label.text == "SECTION A–A")
-  for area in (captions + [read_line(sample)]).map(label => label.area()) {
-    expect room.touches(area) and room.common(area) == area
-    expect printout.labels.count(other => other.area().touches(area)) == 1
-    expect not printout.inks.any(ink => runs_into(ink, area.grown(ink.width / 2.0)))
-    expect not (sample.views + [sample.section]).any(picture => picture.paper.touches(area))
-  }
-
+// The line and its caption are clear, and making room for them hasn't pushed the section into the
+// top view.
+fn expect_caption_clear(sample: Sample) {
+  captions = sample.printout.labels.filter(label => label.text == "SECTION A–A")
+  for label in captions + [read_line(sample)] { sample.expect_clear(label, pen_share: 0.5) }
   expect not sample.views.any(picture => picture.paper.grown(8.99).touches(sample.section.paper))
 }
 
 fn expect_all(sample: Sample) {
   expect_true(sample)
-  expect_clear(sample)
+  expect_caption_clear(sample)
   expect_levels(sample)
 }
 
 test "any part's line is clear of all else" (seed: Int, paper: Paper) {
   var rng = random.new(seed)
-  if random_sample(seed, paper) is some(sample) { expect_clear(sample) }
-  expect_clear(Sample(crowded_part(edit rng), paper) catch _ { return })
+  if random_sample(seed, paper) is some(sample) { expect_caption_clear(sample) }
+  expect_caption_clear(Sample(crowded_part(edit rng), paper) catch _ { return })
 }
 
 test "a thin part that fills the sheet still fits, and its line stops short of the notes" {
@@ -161,8 +141,7 @@ test "sixteen crowded holes keep their tags, and none is on the caption or the l
   holes = places.map(at => "drill 1 from right at {at} depth 3\n").join("")
   sample = Sample("add 29 10 63 at 0 0 0\n" + holes + "drill 1 from top at 27 5 depth 1\n", :a4)
   expect read_line(sample).text == "CUT 59 FROM BOTTOM"
-  expect sample.printout.lettering("tag").map(tag => tag.text).sorted()
-    == List.filled_by(16, i => "H{i + 1}").sorted()
+  expect sample.printout.texts("tag").sorted() == List.filled_by(16, i => "H{i + 1}").sorted()
   expect_all(sample)
 }
 

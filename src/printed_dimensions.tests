@@ -3,15 +3,13 @@ import random
 import ./figure_checks { expect_levels }
 import ./layout { Paper }
 import ./plane { Range, Rect }
-import ./printout { runs_into }
 import ./samples { Sample, random_sample }
 import ./scale { Scale }
 
-fn expect_legible(sample: Sample) {
+fn expect_numbers_legible(sample: Sample) {
   printout = sample.printout
   for number in printout.lettering("dimension") {
     area = number.area()
-    expect printout.labels.filter(label => label.area().touches(area)) == [number]
 
     // Digits don't reach below their baseline, where the number's own arrows are.
     digits = if number.is_upright {
@@ -20,14 +18,14 @@ fn expect_legible(sample: Sample) {
       Rect { ..area, v: Range { ..area.v, high: number.at.v } }
     }
 
-    expect printout.inks.filter(ink => runs_into(ink, digits.grown(ink.width / 2.0))) == []
+    printout.expect_legible(number, digits, pen_share: 0.5)
   }
 }
 
 test "twenty tags along a plate's edge leave its width clear" {
   holes = List.filled_by(20, i => "drill 3 from front at {5 * i + 2} 10 through\n")
   sample = Sample("add 100 400 20 at 0 0 0\n" + holes.join(""), each(Paper.all))
-  expect_legible(sample)
+  expect_numbers_legible(sample)
   expect_levels(sample)
   expect sample.printout.lettering("tag").size == 20
 }
@@ -62,10 +60,10 @@ test "nothing is printed over any part's dimensions, and no hole loses its tag" 
   var rng = random.new(seed)
   (text, holes) = fringed_part(edit rng)
   sample = Sample(text, paper, Scale.read(if rng.chance(0.2) { "1:100000" } else { "" }))
-  expect_legible(sample)
+  expect_numbers_legible(sample)
   expect_levels(sample)
   expect sample.printout.lettering("tag").size == holes
-  if random_sample(seed, paper) is some(other) { expect_legible(other) }
+  if random_sample(seed, paper) is some(other) { expect_numbers_legible(other) }
 }
 
 test "a section mark's letter keeps off a number that's outside its arrows" {
@@ -75,5 +73,5 @@ test "a section mark's letter keeps off a number that's outside its arrows" {
   walls = "add {width} {depth} 3 at 0 0 0\nadd 5 5 3 at 0 0 0\ncut 1 1 1 at 3 3 1\n"
   sample = Sample(walls + voids, each(Paper.all))
   expect sample.section.view == :top
-  expect_legible(sample)
+  expect_numbers_legible(sample)
 }

@@ -5,7 +5,7 @@ import ./layout { Paper }
 import ./material { center }
 import ./part { Axis, Face, Hole }
 import ./plane { Direction, Point }
-import ./printout { Label, Printout }
+import ./printout { Label, Printout, whole }
 import ./random_parts { describe, nibbled_part }
 import ./samples { Sample, random_sample }
 import ./scene { View }
@@ -45,8 +45,6 @@ fn expect_dimensions(sample: Sample) {
 
 // One row of the hole notes, with the note that it's under.
 data Order { tag: Text, diameter: Int, depth: Int?, face: Face, mouth: List<Int> }
-
-fn whole(text: Str) -> Int { text.to_int() else panic("'{text}' isn't a whole number") }
 
 fn read_orders(printout: Printout) -> List<Order> {
   cells = printout.lettering("position")
@@ -133,7 +131,7 @@ test "no sheet has the shop start or stop a drill beyond the printed size" (seed
   for _ in 0..10 {
     svg = draw_sheet(describe(nibbled_part(edit rng)), :a3, none) catch _ { continue }
     printout = Printout(svg)
-    [width, height, depth] = printout.lettering("dimension").map(figure => whole(figure.text))
+    [width, height, depth] = printout.texts("dimension").map(text => whole(text))
       else panic("a sheet has three dimensions")
     for order in read_orders(printout) {
       (size, from_face) = match order.face {

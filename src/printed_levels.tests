@@ -102,8 +102,7 @@ test "a row that runs on downward stays clear of the line that says where the cu
     :a3,
   )
   expect_levels(sample)
-  expect sample.printout.lettering("cut").map(label => label.text)
-    == ["CUT BETWEEN 100000 AND 100001 FROM LEFT"]
+  expect sample.printout.texts("cut") == ["CUT BETWEEN 100000 AND 100001 FROM LEFT"]
   for panel in [Panel.section, Panel.view(:top)] {
     expect readings(sample)
       .any(each => each.panel == panel and each.label.at.v > sample.section.paper.v.high + 20.0)

@@ -83,14 +83,9 @@ fn Picture.position(self, axis: Axis, on_paper: Point) -> F64 {
 test "the cutting plane's marks are level with the slice, and look its way" (seed: Int) {
   sample = random_sample(seed, :a3) else return
   slice = sample.drawing.slice
-  marks = sample.printout.layer("cutting_plane")
-  expect marks.size == 2
-  host = sample.views.first_where(picture => {
-    marks.all(mark => picture.paper.grown(5.0).surrounds(mark.points[0]))
-  }) else panic("the marks aren't beside one view")
-
+  host = sample.marked_view()
   expect host.view != slice.view
-  for mark in marks {
+  for mark in sample.printout.layer("cutting_plane") {
     depths = mark.points.map(point => host.position(slice.view.away, point) * F64(slice.view.sign))
     expect depths[..2].all(depth => depth.is_near(slice.depth(), 0.001)) and depths[2] > depths[1]
     expect sample.printout.layer("arrows").any(arrow => {

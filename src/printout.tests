@@ -34,6 +34,18 @@ pub fn Printout.lettering(self, style: Str) -> List<Label> {
   @labels.filter(label => label.style == style)
 }
 
+// The words of each piece of lettering in this style.
+pub fn Printout.texts(self, style: Str) -> List<Text> { @lettering(style).map(label => label.text) }
+
+// No other lettering touches the label, and no line runs into the part of it that has to be bare. A
+// line is taken to reach this share of its pen's width to each side.
+pub fn Printout.expect_legible(self, label: Label, bare: Rect, pen_share: F64) {
+  expect @labels.filter(other => other.area().touches(label.area())) == [label]
+  expect @inks.filter(ink => runs_into(ink, bare.grown(pen_share * ink.width))) == []
+}
+
+pub fn whole(text: Str) -> Int { text.to_int() else panic("'{text}' isn't a whole number") }
+
 // The paper that it may cover, in a font that's wider than Helvetica.
 pub fn Label.area(self) -> Rect {
   width = 0.68 * @size * F64(@text.char_count())

@@ -5,7 +5,7 @@ import ./edges { Stroke }
 import ./layout { Paper }
 import ./part { Part }
 import ./plane { Point, Rect }
-import ./printout { Ink, Printout }
+import ./printout { Ink, Label, Printout }
 import ./random_parts { describe, part_from }
 import ./reader { read_part }
 import ./scale { Scale }
@@ -95,4 +95,29 @@ pub fn random_sample(seed: Int, paper: Paper) -> Sample? {
 
 pub fn Sample.picture(self, panel: Panel) -> Picture {
   if panel is :view(view) { @views[Int(view)] } else { @section }
+}
+
+// The one view that has the cutting plane's two marks beside it.
+pub fn Sample.marked_view(self) -> Picture {
+  marks = @printout.layer("cutting_plane")
+  expect marks.size == 2
+  [host] = @views.filter(picture => {
+    marks.all(mark => picture.paper.grown(5.0).surrounds(mark.points[0]))
+  }) else panic("the marks aren't beside one view")
+
+  host
+}
+
+// The label is legible, and is inside the frame, to the left of the notes and off every picture.
+pub fn Sample.expect_clear(self, label: Label, pen_share: F64) {
+  [title] = @printout.labels.filter(each => each.text == "TITLE") else panic("it has one title")
+  room = Rect.between(
+    Point { u: 11.0, v: 11.0 },
+    Point { u: min(@printout.width - 101.0, title.at.u - 2.0), v: @printout.height - 11.0 },
+  )
+
+  area = label.area()
+  expect room.touches(area) and room.common(area) == area
+  expect not (@views + [@section]).any(picture => picture.paper.touches(area))
+  @printout.expect_legible(label, area, pen_share)
 }
