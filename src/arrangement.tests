@@ -31,7 +31,7 @@ fn some_drawing(edit rng: random.Rng, box: Drawing) -> Drawing {
     Axis.all.map(_ => Interval { low: 0, high: some_size(edit rng) }) else panic("there are three")
   (bounds, cut) = (Cuboid { x, y, z }, View.all[rng.below(3)])
   quarters = cut.sign * rng.between(1, 4 * bounds.along(cut.away).length() - 1)
-  slice = Slice { ..box.slice, view: cut, quarters }
+  slice = Slice { view: cut, quarters }
   levels = Map.of(Axis.all, axis => {
     var panels = View.all.filter(view => view.away != axis).map(view => Panel.view(view))
     if slice.view.away != axis { panels.push(:section) }

@@ -24,20 +24,20 @@ pub fn Layer.at(grid: Grid, depth: F64) -> Layer? {
 }
 
 pub data Exposure {
-  cavities: Int = 0,
-  cuts_material: Bool = true,
-  centered_holes: Int = 0,  // It runs along these holes' axes, and so shows their true diameters.
-  area: F64 = 0.0,
+  cavities: Int,
+  cuts_material: Bool,
+  centered_holes: Int,  // It runs along these holes' axes, and so shows their true diameters.
+  area: Int,            // What the cavities open, to the nearest square unit.
 }
 
 // The depths have to be in this layer.
 pub fn Layer.exposure(self, drilling: Drilling, depths: Range) -> Exposure {
   bites = drilling.bites(depths)
-  var exposure = Exposure {}
+  var cavities = 0, centered_holes = 0, area = 0.0
   for opening in @openings {
     if not opening_has_square(opening, bites) { continue }
-    exposure.cavities += 1
-    exposure.area += opening.area
+    cavities += 1
+    area += opening.area
   }
 
   for bore, holes in drilling.bores {
@@ -45,12 +45,17 @@ pub fn Layer.exposure(self, drilling: Drilling, depths: Range) -> Exposure {
     if not bore_has_square(@cells, bites, bore, holes, depths) { continue }
 
     grooves = holes.filter_map(hole => widest_groove(hole, depths))
-    exposure.cavities += 1
-    exposure.area += grooves.map(area => area.u.length() * area.v.length()).sum()
-    if depths.distance(holes[0].depths.middle()) == 0.0 { exposure.centered_holes += 1 }
+    cavities += 1
+    area += grooves.map(groove => groove.u.length() * groove.v.length()).sum()
+    if depths.distance(holes[0].depths.middle()) == 0.0 { centered_holes += 1 }
   }
 
-  Exposure { ..exposure, cuts_material: exposure.cavities > 0 or leaves_material(@cells, bites) }
+  Exposure {
+    cavities,
+    cuts_material: cavities > 0 or leaves_material(@cells, bites),
+    centered_holes,
+    area: area.round().to_int() else panic("the reader bounds every size"),
+  }
 }
 
 // Whether the holes leave anything of the cut cells that's thick enough to hatch.

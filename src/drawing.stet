@@ -9,7 +9,8 @@ import ./reader { Mistake }
 import ./scene { Scene, View }
 import ./section { Section }
 import ./sights { sights_of }
-import ./slice { Slice, choose_section }
+import ./slice { Slice }
+import ./slice_search { choose_slice }
 import ./solid { Cube, Solid, has_idle_cut, is_first_idle_cut, is_full }
 
 pub data Drawing {
@@ -49,7 +50,9 @@ pub fn Drawing.new(part: Part) -> Drawing {
   }
 
   refuse_outside_holes(holes, bounds)
-  (slice, section) = choose_section(solid, holes, bounds)
+  slice = choose_slice(solid, holes, bounds).slice
+  section =
+    Section(Scene(slice.view, part.blocks, holes), slice.view.outline(bounds), slice.depth())
   sights = sights_of(part.blocks, holes, bounds, views, slice, section)
   levels = Map.of(Axis.all, axis => (axis, inner_levels(solid, holes, bounds, sights, axis)))
   Drawing { bounds, holes, views, slice, section, levels }
@@ -70,7 +73,7 @@ pub fn Drawing.list_levels(self) -> Text {
 pub type CutPlace = at(Int) | between(Int, Int)
 
 pub fn Drawing.cut_place(self) -> CutPlace {
-  quarters = @slice.quarters * @slice.view.sign - 4 * @bounds.along(@slice.view.away).low
+  quarters = @slice.position_in_quarters() - 4 * @bounds.along(@slice.view.away).low
   below = quarters.floor_div(4)
   if quarters == 4 * below { :at(below) } else { :between(below, below + 1) }
 }

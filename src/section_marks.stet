@@ -40,8 +40,7 @@ pub fn plane_ends(layout: Layout, slice: Slice) -> List<PlaneEnd> {
   }
 
   placement = layout.views[marked_view(slice)]
-  position = slice.depth() * F64(slice.view.sign)
-  level = placement.place(direction.point(0.0, position)).along(direction.other())
+  level = placement.place(direction.point(0.0, slice.position())).along(direction.other())
   sides = placement.paper.along(direction)
   (near, far) = (sides.grown(inner_gap), sides.grown(outer_gap))
   [(near.low, far.low), (near.high, far.high)].map(((inner, outer)) => {

@@ -6,18 +6,7 @@ test "the marks are level with the slice, and point the way that it's seen" {
   view = each(View.all)
   layout =
     Layout(Cuboid { x: side, y: side, z: side }, view, :mm, :a3, Scale { paper: 1, model: 1 })
-  slice = Slice {
-    view,
-    quarters: 80 * view.sign,
-    cavities: 0,
-    cuts_material: true,
-    centered_holes: 0,
-    is_whole: true,
-    open_area: 0,
-    is_midway: false,
-    quarters_from_middle: 0,
-  }
-
+  slice = Slice { view, quarters: 80 * view.sign }
   (top, front) = (layout.views[:top].paper, layout.views[:front].paper)
   for end in plane_ends(layout, slice) {
     expect match view {

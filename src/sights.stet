@@ -30,20 +30,13 @@ pub fn sights_of(
     kept: range_of(bounds.along(view.away)),
   })
 
-  side = range_of(bounds.along(slice.view.away))
-  kept = if slice.view.sign > 0 {
-    Range { ..side, low: slice.depth() }
-  } else {
-    Range { ..side, high: -slice.depth() }
-  }
-
   whole + [
     Sight {
       panel: :section,
       view: slice.view,
       scene: section.scene,
       strokes: section.strokes,
-      kept,
+      kept: slice.behind(range_of(bounds.along(slice.view.away))),
     },
   ]
 }

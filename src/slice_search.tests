@@ -10,9 +10,17 @@ import ./random_parts { Gap, enlarged, part_from, places_with, random_frame }
 import ./reader { read_part }
 import ./trimmed_parts { drawable, finished_size }
 
+// What the search made of the slice that's drawn.
+fn exposure_of(part: Part, drawing: Drawing) -> Exposure {
+  best = choose_slice(Solid(part.blocks), drawing.holes, drawing.bounds)
+  expect best.slice == drawing.slice
+  best.merit.exposure
+}
+
 fn chosen(text: Str) -> (View, F64, Int) {
-  slice = Drawing(read_part(text)).slice
-  (slice.view, slice.depth() * F64(slice.view.sign), slice.cavities)
+  part = read_part(text)
+  drawing = Drawing(part)
+  (drawing.slice.view, drawing.slice.position(), exposure_of(part, drawing).cavities)
 }
 
 const plate = "add 100 60 20 at 0 0 0\n"
@@ -99,21 +107,22 @@ test "a hole isn't counted for a bottom that it shares with a wider one" {
 }
 
 // Judges each quarter by itself.
-fn every_slice(part: Part, view: View) -> List<Slice> {
+fn every_slice(part: Part, view: View) -> List<RatedSlice> {
   bounds = finished_size(part)
   survey = Survey(view, Solid(part.blocks), drill_holes(part), bounds)
   whole = bounds.along(view.away).signed(view.sign)
   List.filled_by(4 * whole.length() - 1, i => 4 * whole.low + 1 + i).filter_map(quarters => {
-    layer = try Layer.at(survey.grid, depth_of(quarters))
-    survey.best_possible(layer, Interval { low: quarters, high: quarters + 1 })
+    layer = try Layer.at(survey.grid, from_quarters(quarters))
+    merit = survey.prospect(layer, Interval { low: quarters, high: quarters + 1 }).ceiling
+    RatedSlice { slice: Slice { view, quarters }, merit }
   })
 }
 
 test "a void is found beyond the end of a hole that swallows most of it" {
   part = read_part(plate + "cut 2 10 2 at 49 10 9\ndrill 8 from front at 50 10 depth 19")
-  slices = every_slice(part, :front).filter(slice => slice.cavities == 1)
-  expect slices.map(slice => slice.depth()) == [19.25, 19.5, 19.75]
-  expect slices.filter(slice => slice.is_midway).map(slice => slice.depth()) == [19.5]
+  slices = every_slice(part, :front).filter(rated => rated.merit.exposure.cavities == 1)
+  expect slices.map(rated => rated.slice.depth()) == [19.25, 19.5, 19.75]
+  expect slices.filter(rated => rated.merit.is_midway).map(rated => rated.slice.depth()) == [19.5]
 }
 
 test "of slices with as many cavities, one along a hole's axis beats one that opens more" {
@@ -159,7 +168,7 @@ test "each cavity that's counted has a square beside a line and cut material in 
   part = drawable(part_from(seed)) else return
   drawing = Drawing(part)
   shown = model_cavities(part.blocks, drawing.holes, drawing.slice.view, drawing.slice.depth())
-  expect shown.size == drawing.slice.cavities
+  expect shown.size == exposure_of(part, drawing).cavities
   for _, place in shown {
     expect drawing.section.strokes.any(stroke => passes_within(stroke, place, 0.00001))
   }
@@ -169,11 +178,12 @@ test "the slice is at a quarter, and no other quarter shows more cavities" (seed
   part = drawable(part_from(seed)) else return
   drawing = Drawing(part)
   expect 4.0 * drawing.slice.depth() == (4.0 * drawing.slice.depth()).round()
+  most = exposure_of(part, drawing).cavities
   for view in View.all {
     extent = drawing.bounds.along(view.away)
     for quarter in 4 * extent.low..=4 * extent.high {
       depth = F64(quarter * view.sign) / 4.0
-      expect model_cavities(part.blocks, drawing.holes, view, depth).size <= drawing.slice.cavities
+      expect model_cavities(part.blocks, drawing.holes, view, depth).size <= most
     }
   }
 }
@@ -181,19 +191,20 @@ test "the slice is at a quarter, and no other quarter shows more cavities" (seed
 test "every slice's count is the model's" (seed: Int, view: View) {
   part = drawable(part_from(seed)) else return
   holes = drill_holes(part)
-  for slice in every_slice(part, view) {
-    expect slice.cavities == model_cavities(part.blocks, holes, view, slice.depth()).size
+  for RatedSlice { slice, merit } in every_slice(part, view) {
+    expect merit.exposure.cavities == model_cavities(part.blocks, holes, view, slice.depth()).size
   }
 }
 
 test "the cut is at a whole number that's no level, unless each of those shows less" (seed: Int) {
   part = drawable(part_from(seed)) else return
   drawing = Drawing(part)
-  best = drawing.slice
-  if is_between_levels(drawing, best) { return }
-  for slice in View.all.flat_map(view => every_slice(part, view)) {
-    if not (slice.cuts_material and is_between_levels(drawing, slice)) { continue }
-    expect (slice.cavities, slice.centered_holes) < (best.cavities, best.centered_holes)
+  if is_between_levels(drawing, drawing.slice) { return }
+  best = exposure_of(part, drawing)
+  for RatedSlice { slice, merit } in View.all.flat_map(view => every_slice(part, view)) {
+    shown = merit.exposure
+    if not (shown.cuts_material and is_between_levels(drawing, slice)) { continue }
+    expect (shown.cavities, shown.centered_holes) < (best.cavities, best.centered_holes)
   }
 }
 
@@ -210,7 +221,9 @@ type Factor = Int where 1 <= it <= 12
 test "the search finds the slice that judging every quarter would" (seed: Int, factor: Factor) {
   part = drawable(enlarged(part_from(seed), factor, -17)) else return
   slices = [View.front, View.right, View.top].flat_map(view => every_slice(part, view))
-  expect Drawing(part).slice == best_slice(slices)
+  (best, drawing) = (best_slice(slices), Drawing(part))
+  expect drawing.slice == best.slice
+  expect choose_slice(Solid(part.blocks), drawing.holes, drawing.bounds) == best
 }
 
 test "no slice is better than what's hoped of the depths around it" (
@@ -222,7 +235,7 @@ test "no slice is better than what's hoped of the depths around it" (
   part = drawable(enlarged(part_from(seed), factor, 0)) else return
   survey = Survey(view, Solid(part.blocks), drill_holes(part), finished_size(part))
   for whole in survey.layers {
-    layer = Layer.at(survey.grid, depth_of(whole.low)) else continue
+    layer = Layer.at(survey.grid, from_quarters(whole.low)) else continue
     for at in whole.low..whole.high {
       reach = 1 << rng.below(7)
       around = Interval {
@@ -230,8 +243,8 @@ test "no slice is better than what's hoped of the depths around it" (
         high: min(at + 1 + rng.below(reach), whole.high),
       }
 
-      expect survey.best_possible(layer, Interval { low: at, high: at + 1 }).merit()
-        <= survey.best_possible(layer, around).merit()
+      expect survey.prospect(layer, Interval { low: at, high: at + 1 }).ceiling.rank()
+        <= survey.prospect(layer, around).ceiling.rank()
     }
   }
 }
@@ -272,8 +285,9 @@ test "a frame's slice shows as many cavities, however far apart its bars are" (
   seed: Int,
   gaps: [Gap; 4],
 ) {
-  expect Drawing(random_frame(seed, places_with(gaps))).slice.cavities
-    == Drawing(random_frame(seed, places_with([1, 1, 1, 1]))).slice.cavities
+  (wide, tight) =
+    (random_frame(seed, places_with(gaps)), random_frame(seed, places_with([1, 1, 1, 1])))
+  expect exposure_of(wide, Drawing(wide)).cavities == exposure_of(tight, Drawing(tight)).cavities
 }
 
 test "two pockets in the floor of an open channel are two cavities" {
