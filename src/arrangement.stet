@@ -15,12 +15,12 @@ import ./sights { Panel }
 const most_scale_steps = 2
 
 // The levels of one axis that are figured beside one panel, after its 0.
-pub data Row { axis: Axis, panel: Panel, figures: List<Figure> }
+pub data FigureRow { axis: Axis, panel: Panel, figures: List<Figure> }
 
 pub data Arrangement {
   layout: Layout,
   caption: Rect,  // The paper that the section's caption and its line take.
-  rows: List<Row>,
+  rows: List<FigureRow>,
   listed: List<Axis>,  // These have their levels in the notes, and no rows.
 }
 
@@ -78,11 +78,16 @@ fn spacing_for(drawing: Drawing, layout: Layout, plan: CaptionPlan, axes: [Axis]
   plan.make_room(overhangs.spacing(leftward), layout, overhangs, top_figures)
 }
 
-fn place_rows(drawing: Drawing, layout: Layout, plan: CaptionPlan, axes: [Axis]) -> List<Row> {
-  var rows = List<Row>()
+fn place_rows(
+  drawing: Drawing,
+  layout: Layout,
+  plan: CaptionPlan,
+  axes: [Axis],
+) -> List<FigureRow> {
+  var rows = List<FigureRow>()
   for axis in axes {
     for panel, distances in share_out(drawing.levels[axis]) {
-      rows.push(Row {
+      rows.push(FigureRow {
         axis,
         panel,
         figures: figures_beside(drawing, layout, plan, panel, axis, [0] + distances),

@@ -31,7 +31,7 @@ pub fn model_cavities(
         shown[:opening(number)] = side
       }
     } else if under.all(at => cut.has(at))
-        and inside.all(i => bores[i] == bores[inside[0]] and holes[i].drill.face.axis != view.away)
+        and inside.all(i => bores[i] == bores[inside[0]] and holes[i].drill.side.axis != view.away)
         and corners(area).all(corner => inside.any(i => reaches(holes[i], view, depth, corner))) {
       shown[:bore(bores[inside[0]])] = side
     }
@@ -46,7 +46,7 @@ fn bores_of(holes: [Hole]) -> List<Int> {
   for _ in holes {
     for i, a in holes {
       for j, b in holes {
-        is_in_line = a.drill.face.axis == b.drill.face.axis and a.drill.at == b.drill.at
+        is_in_line = a.drill.side.axis == b.drill.side.axis and a.drill.at == b.drill.at
         if is_in_line and a.extent.low <= b.extent.high and b.extent.low <= a.extent.high {
           bores[i] = min(bores[i], bores[j])
         }
@@ -166,7 +166,7 @@ fn reaches(hole: Hole, view: View, depth: F64, area: Rect) -> Bool {
     (view.up, area.v),
     (view.away, Range.around(depth * F64(view.sign), 0.0)),
   ] {
-    if axis != hole.drill.face.axis {
+    if axis != hole.drill.side.axis {
       squared += (center(hole, axis).clamp(side.low, side.high) - center(hole, axis)).powi(2)
     } else if side.high < F64(hole.extent.low) or side.low > F64(hole.extent.high) {
       return false

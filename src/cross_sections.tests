@@ -6,7 +6,7 @@ import ./scene { View }
 
 // The holes that the slice cuts across.
 pub fn rims(holes: [Hole], view: View) -> List<Circle> {
-  holes.filter(hole => hole.drill.face.axis == view.away).map(hole => Circle {
+  holes.filter(hole => hole.drill.side.axis == view.away).map(hole => Circle {
     center: Point { u: center(hole, view.across), v: center(hole, view.up) },
     radius: F64(hole.drill.diameter) / 2.0,
   })
@@ -17,7 +17,7 @@ pub fn sides(holes: [Hole], view: View, depth: F64, direction: Direction) -> Lis
   axis = if direction == :horizontal { view.across } else { view.up }
   var found = List.filled_by(11, i => F64(i))
   for hole in holes {
-    if hole.drill.face.axis == view.away or hole.drill.face.axis == axis { continue }
+    if hole.drill.side.axis == view.away or hole.drill.side.axis == axis { continue }
     offset = depth * F64(view.sign) - center(hole, view.away)
     squared = (F64(hole.drill.diameter) / 2.0).powi(2) - offset.powi(2)
     if squared > 0.0 {

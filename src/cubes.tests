@@ -1,5 +1,5 @@
 // A slow model of a part made of blocks: a small grid of unit cubes, each of them full or empty.
-import ./part { Block, Cuboid, Drill, Face, Interval }
+import ./part { Block, Cuboid, Drill, DrillSide, Interval }
 import ./scene { View }
 
 pub const grid_size = 6
@@ -65,13 +65,13 @@ pub fn is_full_from(view: View, blocks: [Block], u: Int, v: Int, step: Int) -> B
 
 pub type Place = Int where 0 <= it <= grid_size
 pub type Bore = Int where 1 <= it <= 5
-pub data SmallDrill { diameter: Bore, face: Face, at: (Place, Place), depth: Bore? }
+pub data SmallDrill { diameter: Bore, side: DrillSide, at: (Place, Place), depth: Bore? }
 
 pub fn drill_of(small: SmallDrill) -> Drill {
   Drill {
     line: 1,
     diameter: small.diameter,
-    face: small.face,
+    side: small.side,
     at: (small.at.0, small.at.1),
     depth: small.depth,
   }

@@ -4,7 +4,7 @@ import ./candidates { candidate_tracks }
 import ./edges { Stroke, find_strokes }
 import ./holes { drill_holes }
 import ./material { cube_at, is_material }
-import ./part { Drill, Face, Part }
+import ./part { Drill, DrillSide, Part }
 import ./plane { Point }
 import ./probes { find_change, is_on_crest, passes_within }
 import ./random_parts {
@@ -91,10 +91,10 @@ fn cross_drilled_part(edit rng: random.Rng) -> Part {
   var part = plain_cube(30)
   for line in 0..3 {
     (x, y, z) = (rng.between(12, 16), 10 * line + 5, rng.between(12, 16))
-    drills: List<(Face, (Int, Int))> = [(:top, (x, y)), (:left, (y, z))]
-    for (face, (a, b)) in drills {
+    drills: List<(DrillSide, (Int, Int))> = [(:top, (x, y)), (:left, (y, z))]
+    for (side, (a, b)) in drills {
       diameter = if rng.chance(0.7) { 6 } else { 4 }
-      part.drills.push(Drill { line, diameter, face, at: (a, b), depth: none })
+      part.drills.push(Drill { line, diameter, side, at: (a, b), depth: none })
     }
   }
 
@@ -129,8 +129,8 @@ fn bored_part(edit rng: random.Rng) -> Part {
   (upright, level) = (rng.between(100, 300), rng.between(100, 300))
   offset = if rng.chance(0.3) { 0 } else { rng.between(-60, 60) }
   part.drills = [
-    Drill { line: 0, diameter: upright, face: :top, at: (200, 200), depth: none },
-    Drill { line: 0, diameter: level, face: :left, at: (200 + offset, 200), depth: none },
+    Drill { line: 0, diameter: upright, side: :top, at: (200, 200), depth: none },
+    Drill { line: 0, diameter: level, side: :left, at: (200 + offset, 200), depth: none },
   ]
 
   seams = candidate_tracks(Scene(:front, part.blocks, drill_holes(part)).shapes)
@@ -140,15 +140,15 @@ fn bored_part(edit rng: random.Rng) -> Part {
     aim = seam.point(seam.extent().low + rng.float() * seam.extent().length())
     (x, y, z) = (cube_at(aim.u), rng.between(10, 390), cube_at(aim.v))
     diameter = rng.between(1, 6)
-    drills: List<(Face, (Int, Int))> = if rng.chance(0.6) {
+    drills: List<(DrillSide, (Int, Int))> = if rng.chance(0.6) {
       [(:front, (x, z))]
     } else {
       [(:top, (x, y)), (:left, (y + rng.below(2), z))]
     }
 
-    for (face, (a, b)) in drills {
+    for (side, (a, b)) in drills {
       depth = if rng.chance(0.5) { none } else { rng.between(100, 300) }
-      add_if_accepted(edit part, Drill { line, diameter, face, at: (a, b), depth })
+      add_if_accepted(edit part, Drill { line, diameter, side, at: (a, b), depth })
     }
   }
 

@@ -9,7 +9,7 @@ import ./title_block { title_block_height }
 pub data Site { axis: Axis, at: (Int, Int) }
 
 pub fn site_of(drill: Drill) -> Site {
-  Site { axis: drill.face.axis, at: (drill.at.0, drill.at.1) }
+  Site { axis: drill.side.axis, at: (drill.at.0, drill.at.1) }
 }
 
 pub fn tag_sites(holes: [Hole]) -> Map<Site, Text> {
@@ -26,8 +26,8 @@ fn mouth(hole: Hole, bounds: Cuboid) -> (Int, Int, Int) {
   claim is_mouth(hole, bounds, result)
 
   (a, b) = hole.drill.at
-  entry = if hole.drill.face.heading > 0 { hole.extent.low } else { hole.extent.high }
-  (x, y, z): (Int, Int, Int) = match hole.drill.face.axis {
+  entry = if hole.drill.side.heading > 0 { hole.extent.low } else { hole.extent.high }
+  (x, y, z): (Int, Int, Int) = match hole.drill.side.axis {
     :x => (entry, a, b)
     :y => (a, entry, b)
     :z => (a, b, entry)
@@ -40,7 +40,7 @@ fn mouth(hole: Hole, bounds: Cuboid) -> (Int, Int, Int) {
 spec fn is_mouth(hole: Hole, bounds: Cuboid, figures: (Int, Int, Int)) -> Bool {
   (x, y, z) = (bounds.x.low + figures.0, bounds.y.low + figures.1, bounds.z.low + figures.2)
   (a, b) = hole.drill.at
-  match hole.drill.face {
+  match hole.drill.side {
     :top => x == a and y == b and z == hole.extent.high
     :bottom => x == a and y == b and z == hole.extent.low
     :front => x == a and z == b and y == hole.extent.low
@@ -60,10 +60,10 @@ fn instruction(hole: Hole) -> Text {
   )
 
   depth = if hole.is_through { "THRU" } else { "DEEP {hole.extent.length()}" }
-  "Ø{hole.drill.diameter} {depth}, FROM {hole.drill.face.name.upper_ascii()}"
+  "Ø{hole.drill.diameter} {depth}, FROM {hole.drill.side.name.upper_ascii()}"
 }
 
-pub type Row = note(Text) | position(tag: Text, mouth: (Int, Int, Int))
+pub type NoteRow = note(Text) | position(tag: Text, mouth: (Int, Int, Int))
 
 pub const row_height = 5.6
 const header_height = 20.0
@@ -71,18 +71,18 @@ const header_height = 20.0
 // No column reaches below this, so that any of them can have the title block under it.
 pub fn lowest_note(paper: Paper) -> F64 { F64(paper.height - border) - title_block_height - 2.0 }
 
-pub fn column_bottom(rows: [Row]) -> F64 {
+pub fn column_bottom(rows: [NoteRow]) -> F64 {
   F64(border) + header_height + row_height * F64(rows.size)
 }
 
 // One note for each kind of hole, with the positions below it. A long list has several columns.
-pub fn note_columns(holes: [Hole], bounds: Cuboid, paper: Paper) -> List<List<Row>> {
+pub fn note_columns(holes: [Hole], bounds: Cuboid, paper: Paper) -> List<List<NoteRow>> {
   claim every column in result { are_mouths(holes, bounds, column) }
 
   room = lowest_note(paper) - column_bottom([])
   capacity = (room / row_height).floor().to_int() else panic("paper has a size")
   tags = tag_sites(holes)
-  var columns = List<List<Row>>(), column = List<Row>()
+  var columns = List<List<NoteRow>>(), column = List<NoteRow>()
   for text, group in holes.group_by(instruction) {
     invariant are_mouths(holes, bounds, column)
 
@@ -107,7 +107,7 @@ pub fn note_columns(holes: [Hole], bounds: Cuboid, paper: Paper) -> List<List<Ro
   columns
 }
 
-spec fn are_mouths(holes: [Hole], bounds: Cuboid, rows: [Row]) -> Bool {
+spec fn are_mouths(holes: [Hole], bounds: Cuboid, rows: [NoteRow]) -> Bool {
   every row in rows {
     if row is :position(_, figures) {
       any hole in holes { is_mouth(hole, bounds, figures) }
@@ -115,7 +115,7 @@ spec fn are_mouths(holes: [Hole], bounds: Cuboid, rows: [Row]) -> Bool {
   }
 }
 
-pub fn draw_note_column(edit canvas: Canvas, rows: [Row], left: F64) {
+pub fn draw_note_column(edit canvas: Canvas, rows: [NoteRow], left: F64) {
   (top, width) = (F64(border), F64(strip_width))
   bottom = column_bottom(rows)
   canvas.rect(:frame, Rect.between(Point { u: left, v: top }, Point { u: left + width, v: bottom }))
@@ -146,7 +146,7 @@ pub fn draw_note_column(edit canvas: Canvas, rows: [Row], left: F64) {
   }
 }
 
-fn draw_row(edit canvas: Canvas, row: Row, corner: Point) {
+fn draw_row(edit canvas: Canvas, row: NoteRow, corner: Point) {
   // A position is lettered as its tag, and then X, Y and Z.
   claim if row is :position(_, _) { Canvas.label.calls.size == 4 }
   claim before Canvas.label(text: lettered) {

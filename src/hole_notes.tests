@@ -6,7 +6,7 @@ fn notes(text: Str) -> List<List<Text>> {
   note_columns(drawing.holes, drawing.bounds, :a4).map(rows => rows.map(spell))
 }
 
-fn spell(row: Row) -> Text {
+fn spell(row: NoteRow) -> Text {
   match row {
     :note(text) => text
     :position(tag, (x, y, z)) => "{tag} {x} {y} {z}"

@@ -25,7 +25,7 @@ pub spec fn are_drilled(part: Part, holes: [Hole]) -> Bool {
 // The hole runs from the first layer of cubes that its drill cuts to the last one within the depth
 // that was asked for, and it goes through just if the drill would cut nothing more.
 spec fn is_true_to(blocks: [Block], hole: Hole) -> Bool {
-  is_forward = hole.drill.face.heading > 0
+  is_forward = hole.drill.side.heading > 0
   first = if is_forward { hole.extent.low } else { -hole.extent.high }
   end = first + hole.extent.high - hole.extent.low
   cuts_layer(blocks, hole.drill, first)
@@ -48,13 +48,13 @@ spec fn cuts_layer(blocks: [Block], drill: Drill, layer: Int) -> Bool {
 }
 
 spec fn meets(drill: Drill, cube: Cube, layer: Int) -> Bool {
-  (a, b, along) = match drill.face {
+  (a, b, along) = match drill.side {
     :left | :right => (cube.y, cube.z, cube.x)
     :front | :back => (cube.x, cube.z, cube.y)
     :top | :bottom => (cube.x, cube.y, cube.z)
   }
 
-  layer == (if drill.face is :left | :front | :bottom { along } else { -along - 1 })
+  layer == (if drill.side is :left | :front | :bottom { along } else { -along - 1 })
     and is_within(cube_gap(drill.at.0, a), cube_gap(drill.at.1, b), drill.diameter)
 }
 
@@ -68,7 +68,7 @@ spec fn is_within(a: Int, b: Int, diameter: Int) -> Bool {
 
 // Along its own direction, the hole's mouth is within the bounds, and so is a blind hole's bottom.
 pub spec fn stays_within(hole: Hole, bounds: Cuboid) -> Bool {
-  (side, mouth, bottom) = match hole.drill.face {
+  (side, mouth, bottom) = match hole.drill.side {
     :left => (bounds.x, hole.extent.low, hole.extent.high)
     :right => (bounds.x, hole.extent.high, hole.extent.low)
     :front => (bounds.y, hole.extent.low, hole.extent.high)
@@ -90,14 +90,14 @@ pub fn refuse_outside_holes(holes: [Hole], bounds: Cuboid) {
   }
 
   for hole in holes {
-    face = hole.drill.face
-    side = bounds.along(face.axis)
-    (travel, room) = (hole.extent.signed(face.heading), side.signed(face.heading))
+    (axis, heading) = (hole.drill.side.axis, hole.drill.side.heading)
+    whole = bounds.along(axis)
+    (travel, room) = (hole.extent.signed(heading), whole.signed(heading))
     starts_inside = room.low <= travel.low <= room.high
     if starts_inside and (hole.is_through or room.low <= travel.high <= room.high) { continue }
 
     verb = if starts_inside { "ends" } else { "starts" }
-    message = "this hole {verb} outside the finished part, which runs from {side.low} to {side.high} in {face.axis.name.upper_ascii()}, so the blocks should be trimmed to the finished size"
+    message = "this hole {verb} outside the finished part, which runs from {whole.low} to {whole.high} in {axis.name.upper_ascii()}, so the blocks should be trimmed to the finished size"
     fail Mistake { line: hole.drill.line, message }
   }
 }
@@ -134,7 +134,7 @@ fn drill_hole(solid: Solid, drill: Drill) -> Hole {
   prove cuts_layer(solid.blocks, drill, first)
   prove cuts_layer(solid.blocks, drill, travel.high - 1)
   prove cuts_layer(solid.blocks, drill, exit - 1)
-  Hole { drill, extent: travel.signed(drill.face.heading), is_through: travel.high == exit }
+  Hole { drill, extent: travel.signed(drill.side.heading), is_through: travel.high == exit }
 }
 
 // The stretches where any part of the drill would be cutting. They may overlap.
@@ -157,7 +157,7 @@ fn stretch_in(piece: Cuboid, drill: Drill) -> Interval? {
   }
 
   if not is_in_path(piece, drill) { return none }
-  stretch = piece.along(drill.face.axis).signed(drill.face.heading)
+  stretch = piece.along(drill.side.axis).signed(drill.side.heading)
   prove every layer in stretch.low..stretch.high {
     any cube: Cube { contains(piece, cube) and meets(drill, cube, layer) }
   } by {
@@ -171,17 +171,17 @@ fn stretch_in(piece: Cuboid, drill: Drill) -> Interval? {
 proof fn nearest_cube_is_met(piece: Cuboid, drill: Drill, layer: Int) {
   require has_volume(piece), is_in_path(piece, drill)
 
-  spec stretch = piece.along(drill.face.axis).signed(drill.face.heading)
+  spec stretch = piece.along(drill.side.axis).signed(drill.side.heading)
 
   require stretch.low <= layer < stretch.high
 
   claim any cube: Cube { contains(piece, cube) and meets(drill, cube, layer) }
 
-  (first, second) = drill.face.axis.others()
+  (first, second) = drill.side.axis.others()
   a = max(piece.along(first).low, min(drill.at.0, piece.along(first).high - 1))
   b = max(piece.along(second).low, min(drill.at.1, piece.along(second).high - 1))
-  along = if drill.face.heading > 0 { layer } else { -layer - 1 }
-  cube = match drill.face.axis {
+  along = if drill.side.heading > 0 { layer } else { -layer - 1 }
+  cube = match drill.side.axis {
     :x => Cube { x: along, y: a, z: b }
     :y => Cube { x: a, y: along, z: b }
     :z => Cube { x: a, y: b, z: along }
@@ -192,7 +192,7 @@ proof fn nearest_cube_is_met(piece: Cuboid, drill: Drill, layer: Int) {
 
 // A piece that only touches the drill's side isn't cut.
 fn is_in_path(piece: Cuboid, drill: Drill) -> Bool {
-  (first, second) = drill.face.axis.others()
+  (first, second) = drill.side.axis.others()
   (a, b) = (gap(drill.at.0, piece.along(first)), gap(drill.at.1, piece.along(second)))
   4 * (a * a + b * b) < drill.diameter * drill.diameter
 }
@@ -200,7 +200,7 @@ fn is_in_path(piece: Cuboid, drill: Drill) -> Bool {
 fn gap(center: Int, side: Interval) -> Int { max(max(side.low - center, center - side.high), 0) }
 
 fn is_inside(inner: Hole, outer: Hole) -> Bool {
-  if inner.drill.face.axis == outer.drill.face.axis {
+  if inner.drill.side.axis == outer.drill.side.axis {
     is_inside_parallel(inner, outer)
   } else {
     is_inside_crossing(inner, outer)
@@ -218,11 +218,11 @@ fn is_inside_parallel(inner: Hole, outer: Hole) -> Bool {
 // Seen from the outer hole's end, the inner one is a rectangle, whose farthest corner has to be
 // within the rim. Distances are doubled, so that a radius is whole.
 fn is_inside_crossing(inner: Hole, outer: Hole) -> Bool {
-  (axis, width) = (inner.drill.face.axis, inner.drill.diameter)
-  place = center(inner.drill, outer.drill.face.axis)
+  (axis, width) = (inner.drill.side.axis, inner.drill.diameter)
+  place = center(inner.drill, outer.drill.side.axis)
   if 2 * min(place - outer.extent.low, outer.extent.high - place) < width { return false }
 
-  (first, second) = outer.drill.face.axis.others()
+  (first, second) = outer.drill.side.axis.others()
   sideways = if first == axis { second } else { first }
   middle = center(outer.drill, axis)
   a = 2 * max(middle - inner.extent.low, inner.extent.high - middle)
@@ -232,5 +232,5 @@ fn is_inside_crossing(inner: Hole, outer: Hole) -> Bool {
 
 // Where the drill's axis is, on one of the other two.
 fn center(drill: Drill, axis: Axis) -> Int {
-  if axis == drill.face.axis.others().0 { drill.at.0 } else { drill.at.1 }
+  if axis == drill.side.axis.others().0 { drill.at.0 } else { drill.at.1 }
 }

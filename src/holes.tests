@@ -1,6 +1,6 @@
 import random
 import ./cubes { SmallBlock, SmallDrill, blocks_of, drill_of, grid_size, without_idle_cuts }
-import ./part { Face }
+import ./part { DrillSide }
 import ./reader { read_part }
 
 // Two ears, at x = 0 to 10 and 30 to 40, on a base that's 10 high.
@@ -61,7 +61,7 @@ fn cuts_cubes(blocks: [Block], drill: Drill, layer: Int) -> Bool {
     for b in 0..grid_size {
       is_met =
         twice_gap(drill.at.0, a).pow(2) + twice_gap(drill.at.1, b).pow(2) < drill.diameter.pow(2)
-      (x, y, z) = match drill.face {
+      (x, y, z) = match drill.side {
         :left | :right => (layer, a, b)
         :front | :back => (a, layer, b)
         :top | :bottom => (a, b, layer)
@@ -81,7 +81,7 @@ test "a hole spans the layers of cubes that its drill cuts" (
   (blocks, drill) = (without_idle_cuts(blocks_of(small)), drill_of(small_drill))
   var layers =
     List.filled_by(grid_size, layer => Int(layer)).filter(layer => cuts_cubes(blocks, drill, layer))
-  if drill.face is :right | :back | :top { layers.reverse() }
+  if drill.side is :right | :back | :top { layers.reverse() }
   if layers.is_empty() {
     expect drill_hole(Solid(blocks), drill) fails Mistake { .. }
     return
@@ -96,7 +96,7 @@ test "a hole spans the layers of cubes that its drill cuts" (
 // Splits a point into its two coordinates across the hole, and the one along it.
 fn across_and_along(hole: Hole, point: (F64, F64, F64)) -> (F64, F64, F64) {
   (x, y, z) = point
-  match hole.drill.face.axis {
+  match hole.drill.side.axis {
     :x => (y, z, x)
     :y => (x, z, y)
     :z => (x, y, z)
@@ -117,7 +117,7 @@ fn holds_rims(outer: Hole, inner: Hole) -> Bool {
     a = F64(inner.drill.at.0) + radius * angle.cos()
     b = F64(inner.drill.at.1) + radius * angle.sin()
     [F64(inner.extent.low), F64(inner.extent.high)].all(end => {
-      holds_point(outer, match inner.drill.face.axis {
+      holds_point(outer, match inner.drill.side.axis {
         :x => (end, a, b)
         :y => (a, end, b)
         :z => (a, b, end)
@@ -130,7 +130,7 @@ fn random_drill(edit rng: random.Rng, widest: Int) -> Drill {
   Drill {
     line: 1,
     diameter: rng.between(1, widest),
-    face: Face.all[rng.below(6)],
+    side: DrillSide.all[rng.below(6)],
     at: (rng.between(0, 6), rng.between(0, 6)),
     depth: rng.between(1, 7),
   }

@@ -99,8 +99,8 @@ pub fn Page.demands(self, spacing: Spacing = Spacing {}) -> List<Demand> {
 // The scale has to fit the demands.
 pub fn Page.layout(self, scale: Scale, spacing: Spacing = Spacing {}) -> Layout {
   (bounds, demands, mm_per_unit) = (@bounds, @demands(spacing), scale.mm_per_unit(@unit))
-  (left, right) = spread(spacing.across, demands[0].room_mm, @columns(), mm_per_unit)
-  (upper, lower) = spread(spacing.down, demands[1].room_mm, @rows(), mm_per_unit)
+  (left, right) = middles_along(spacing.across, demands[0].room_mm, @columns(), mm_per_unit)
+  (upper, lower) = middles_along(spacing.down, demands[1].room_mm, @rows(), mm_per_unit)
   views = Map.of_pairs([
     (View.front, centered(View.front.outline(bounds), left, lower, mm_per_unit)),
     (View.top, centered(View.top.outline(bounds), left, upper, mm_per_unit)),
@@ -165,7 +165,7 @@ fn room_for(mm: F64) -> Int {
 }
 
 // The middles of two columns or rows, with the spare room shared evenly among the margins.
-fn spread(margins: Margins, room: Int, lengths: (Int, Int), mm_per_unit: F64) -> (F64, F64) {
+fn middles_along(margins: Margins, room: Int, lengths: (Int, Int), mm_per_unit: F64) -> (F64, F64) {
   (first, second) = (F64(lengths.0) * mm_per_unit, F64(lengths.1) * mm_per_unit)
   spare = (F64(room) - first - second) / 3.0
   start = F64(border + margins.before) + spare

@@ -1,6 +1,6 @@
 // Lists the inner levels of a direction whose figures have no room beside the views.
 import ./canvas { Canvas }
-import ./hole_notes { Row, column_bottom, lowest_note, row_height }
+import ./hole_notes { NoteRow, column_bottom, lowest_note, row_height }
 import ./layout { Paper, border, strip_width }
 import ./levels { Level }
 import ./part { Axis }
@@ -19,7 +19,7 @@ fn LevelNote.bottom(self) -> F64 {
 pub fn level_notes(
   levels: Map<Axis, List<Level>>,
   listed: [Axis],
-  hole_columns: [List<Row>],
+  hole_columns: [List<NoteRow>],
   paper: Paper,
 ) -> List<LevelNote> {
   var notes = List<LevelNote>(), column = max(hole_columns.size - 1, 0)

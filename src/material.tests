@@ -13,7 +13,7 @@ pub fn is_material(blocks: [Block], holes: [Hole], view: View, point: Point, dep
   }
 
   is_drilled = holes.any(hole => {
-    (a, b, along) = match hole.drill.face {
+    (a, b, along) = match hole.drill.side {
       :left | :right => (y, z, x)
       :front | :back => (x, z, y)
       :top | :bottom => (x, y, z)
@@ -33,6 +33,6 @@ pub fn cube_at(position: F64) -> Int {
 
 // Where the hole's axis is, on one of the other two.
 pub fn center(hole: Hole, axis: Axis) -> F64 {
-  is_first = Axis.all.first_where(other => other != hole.drill.face.axis) == axis
+  is_first = Axis.all.first_where(other => other != hole.drill.side.axis) == axis
   F64(if is_first { hole.drill.at.0 } else { hole.drill.at.1 })
 }

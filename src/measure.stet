@@ -59,7 +59,7 @@ spec fn is_intact(blocks: [Block], holes: [Hole], cube: Cube) -> Bool {
 
 // Whether the cube reaches into the square bar that the hole just fits in.
 spec fn is_near(hole: Hole, cube: Cube) -> Bool {
-  (a, b, along) = match hole.drill.face {
+  (a, b, along) = match hole.drill.side {
     :left | :right => (cube.y, cube.z, cube.x)
     :front | :back => (cube.x, cube.z, cube.y)
     :top | :bottom => (cube.x, cube.y, cube.z)
@@ -85,7 +85,7 @@ fn cuboid_around(hole: Hole) -> Cuboid {
   (center, reach) = (hole.drill.at, (hole.drill.diameter + 1) / 2)
   a = Interval { low: center.0 - reach, high: center.0 + reach }
   b = Interval { low: center.1 - reach, high: center.1 + reach }
-  match hole.drill.face.axis {
+  match hole.drill.side.axis {
     :x => Cuboid { x: hole.extent, y: a, z: b }
     :y => Cuboid { x: a, y: hole.extent, z: b }
     :z => Cuboid { x: a, y: b, z: hole.extent }

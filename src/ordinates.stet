@@ -56,7 +56,7 @@ pub fn place_row(
 
   // A row that's too long runs on to the right or downward, so two rows never share a corner.
   excess = excess_of(distances.size, placement.paper.along(direction))
-  slots = spread(places, match direction {
+  slots = space_apart(places, match direction {
     :horizontal => Interval { low: 0, high: side + excess }
     :vertical => Interval { low: -excess, high: side }
   })
@@ -101,7 +101,7 @@ fn beside(view: Rect, direction: Direction, along: F64, out: F64) -> Point {
 }
 
 // Moves places apart where they're crowded, evenly to both sides as far as the room allows.
-fn spread(places: [Int], room: Interval) -> List<Int> {
+fn space_apart(places: [Int], room: Interval) -> List<Int> {
   claim result.size == places.size
   claim every i in 1..result.size { result[i - 1] + pitch <= result[i] }
   claim if (places.size - 1) * pitch <= room.high - room.low {

@@ -1,8 +1,8 @@
 test "only crowded places move, and they stay in their room" {
   room = Interval { low: 0, high: 50_000 }
-  expect spread([0, 9000, 20_000], room) == [0, 9000, 20_000]
-  expect spread([0, 20_000, 21_000, 40_000], room) == [0, 18_500, 22_500, 40_000]
-  expect spread([0, 1000, 49_000, 49_500], room) == [0, 4000, 46_000, 50_000]
+  expect space_apart([0, 9000, 20_000], room) == [0, 9000, 20_000]
+  expect space_apart([0, 20_000, 21_000, 40_000], room) == [0, 18_500, 22_500, 40_000]
+  expect space_apart([0, 1000, 49_000, 49_500], room) == [0, 4000, 46_000, 50_000]
 }
 
 // A view of 20 by 10 units at 2:1.

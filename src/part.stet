@@ -64,19 +64,19 @@ pub type Action = add | cut
 pub data Block { line: Int, action: Action, cuboid: Cuboid }
 
 // The side that a drill comes from. `heading` is 1 if it then travels up its axis, and -1 if down.
-pub table Face | axis: Axis | heading: Int {
-  top          | :z         | -1
-  bottom       | :z         | 1
-  front        | :y         | 1
-  back         | :y         | -1
-  right        | :x         | -1
-  left         | :x         | 1
+pub table DrillSide | axis: Axis | heading: Int {
+  top               | :z         | -1
+  bottom            | :z         | 1
+  front             | :y         | 1
+  back              | :y         | -1
+  right             | :x         | -1
+  left              | :x         | 1
 }
 
 pub data Drill {
   line: Int,
   diameter: Length,
-  face: Face,
+  side: DrillSide,
   at: (Coordinate, Coordinate),  // The center on the other two axes, in the order X, Y, Z.
   depth: Length?,                // This is none for a hole that goes all the way through.
 }

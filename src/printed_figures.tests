@@ -3,7 +3,7 @@ import random
 import ./example_parts { fitting }
 import ./layout { Paper }
 import ./material { center }
-import ./part { Axis, Face, Hole }
+import ./part { Axis, DrillSide, Hole }
 import ./plane { Direction, Point }
 import ./printout { Label, Printout, whole }
 import ./random_parts { describe, nibbled_part }
@@ -44,7 +44,7 @@ fn expect_dimensions(sample: Sample) {
 }
 
 // One row of the hole notes, with the note that it's under.
-data Order { tag: Text, diameter: Int, depth: Int?, face: Face, mouth: List<Int> }
+data Order { tag: Text, diameter: Int, depth: Int?, side: DrillSide, mouth: List<Int> }
 
 fn read_orders(printout: Printout) -> List<Order> {
   cells = printout.lettering("position")
@@ -55,7 +55,7 @@ fn read_orders(printout: Printout) -> List<Order> {
         .filter(label => label.at.v < tag.at.v and label.at.u.is_near(tag.at.u, 10.0))
         .max_by(label => label.at.v)
       else panic("a position has no note above it")
-    (what, side) =
+    (what, ending) =
       (note.text.cut_text("Ø").1 else panic("a note has a diameter")).cut_text(", FROM ")
     words = what.words().list()
     expect words[1..] == ["THRU"] or words[1] == "DEEP"
@@ -63,7 +63,8 @@ fn read_orders(printout: Printout) -> List<Order> {
       tag: tag.text,
       diameter: whole(words[0]),
       depth: words.get(2).map(word => whole(word)),
-      face: Face.from_name((side else "").cut(' ').0.lower_ascii()) else panic("a note has a side"),
+      side: DrillSide.from_name((ending else "").cut(' ').0.lower_ascii())
+        else panic("a note has a side"),
       mouth: row.sorted_by(cell => cell.at.u).map(cell => whole(cell.text)),
     })
   }
@@ -72,18 +73,18 @@ fn read_orders(printout: Printout) -> List<Order> {
 }
 
 fn Sample.is_order_for(self, order: Order, hole: Hole) -> Bool {
-  entry = if order.face is :left | :front | :bottom { hole.extent.low } else { hole.extent.high }
-  (order.diameter, order.face) == (hole.drill.diameter, hole.drill.face)
+  entry = if order.side is :left | :front | :bottom { hole.extent.low } else { hole.extent.high }
+  (order.diameter, order.side) == (hole.drill.diameter, hole.drill.side)
     and order.depth == (if hole.is_through { none } else { hole.extent.high - hole.extent.low })
     and Axis.all.all(axis => {
       F64(@drawing.bounds.along(axis).low + order.mouth[Int(axis)])
-        == if axis == order.face.axis { F64(entry) } else { center(hole, axis) }
+        == if axis == order.side.axis { F64(entry) } else { center(hole, axis) }
     })
 }
 
 // Whether a leader runs from the tag to the rim of this hole.
 fn Sample.points_at(self, tag: Label, hole: Hole) -> Bool {
-  picture = @views[Int(View.looking_along(hole.drill.face.axis))]
+  picture = @views[Int(View.looking_along(hole.drill.side.axis))]
   middle = picture.to_paper(Point { u: F64(hole.drill.at.0), v: F64(hole.drill.at.1) })
   radius = F64(hole.drill.diameter) / 2.0 * picture.mm_per_unit
   edges = @printout.layer("visible") + @printout.layer("hidden")
@@ -108,7 +109,7 @@ fn expect_hole_notes(sample: Sample) {
 
     expect named.any(hole => sample.points_at(tag, hole))
     expect named.all(hole => {
-      hole.drill.at == named[0].drill.at and hole.drill.face.axis == named[0].drill.face.axis
+      hole.drill.at == named[0].drill.at and hole.drill.side.axis == named[0].drill.side.axis
     })
   }
 }
@@ -134,7 +135,7 @@ test "no sheet has the shop start or stop a drill beyond the printed size" (seed
     [width, height, depth] = printout.texts("dimension").map(text => whole(text))
       else panic("a sheet has three dimensions")
     for order in read_orders(printout) {
-      (size, from_face) = match order.face {
+      (size, from_side) = match order.side {
         :left => (width, order.mouth[0])
         :right => (width, width - order.mouth[0])
         :front => (depth, order.mouth[1])
@@ -143,7 +144,7 @@ test "no sheet has the shop start or stop a drill beyond the printed size" (seed
         :top => (height, height - order.mouth[2])
       }
 
-      expect 0 <= from_face and from_face + (order.depth else 0) <= size
+      expect 0 <= from_side and from_side + (order.depth else 0) <= size
     }
   }
 }

@@ -98,7 +98,7 @@ test "the cutting plane's marks are level with the slice, and look its way" (see
 
 // A point on the hole's axis, partway along it.
 fn axis_point(hole: Hole, axis: Axis) -> F64 {
-  if axis == hole.drill.face.axis { return F64(hole.extent.low) + 0.4142 }
+  if axis == hole.drill.side.axis { return F64(hole.extent.low) + 0.4142 }
   center(hole, axis)
 }
 

@@ -2,7 +2,7 @@
 import random
 import ./cubes { without_idle_cuts }
 import ./holes { drill_holes }
-import ./part { Axis, Block, Cuboid, Drill, Face, Interval, Part }
+import ./part { Axis, Block, Cuboid, Drill, DrillSide, Interval, Part }
 import ./plane { Point }
 
 // The blocks of a small part lie between 0 and this on each axis.
@@ -36,7 +36,7 @@ pub fn random_part(edit rng: random.Rng) -> Part {
     add_if_accepted(edit part, Drill {
       line,
       diameter: rng.between(1, 6),
-      face: Face.all[rng.below(6)],
+      side: DrillSide.all[rng.below(6)],
       at: (rng.between(1, 7), rng.between(1, 7)),
       depth: if rng.chance(0.5) { none } else { rng.between(1, 7) },
     })
@@ -63,7 +63,7 @@ pub fn nibbled_part(edit rng: random.Rng) -> Part {
     add_if_accepted(edit part, Drill {
       line,
       diameter: rng.between(1, 12),
-      face: Face.all[rng.below(6)],
+      side: DrillSide.all[rng.below(6)],
       at: (rng.between(-1, part_size + 1), rng.between(-1, part_size + 1)),
       depth: if rng.chance(0.5) { none } else { rng.between(1, 7) },
     })
@@ -145,7 +145,7 @@ pub fn describe(part: Part) -> Text {
 
   for drill in part.drills {
     depth = if drill.depth is some(given) { "depth {given}" } else { "through" }
-    text.add("drill {drill.diameter} from {drill.face.name} at {drill.at.0} {drill.at.1} {depth}\n")
+    text.add("drill {drill.diameter} from {drill.side.name} at {drill.at.0} {drill.at.1} {depth}\n")
   }
 
   text

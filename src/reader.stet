@@ -1,6 +1,7 @@
 // Reads a part's description, which has one statement on each line.
 import ./part {
-  Action, Block, Coordinate, Cuboid, Drill, Face, Field, Interval, Length, Part, Unit, max_number,
+  Action, Block, Coordinate, Cuboid, Drill, DrillSide, Field, Interval, Length, Part, Unit,
+  max_number,
 }
 
 // Something that the inventor has to put right. `line` is none if no one line is to blame.
@@ -82,10 +83,10 @@ fn Statement.drill(self, words: [Str]) -> Drill {
     else => fail @mistake("expected 'drill DIAMETER from SIDE at A B', then 'through' or 'depth N'")
   }
 
-  face = Face.from_name(words[3])
+  side = DrillSide.from_name(words[3])
     else fail @mistake("'{words[3]}' isn't top, bottom, front, back, right or left")
   at = (@coordinate(words[5]), @coordinate(words[6]))
-  Drill { line: @line, diameter: @length(words[1]), face, at, depth }
+  Drill { line: @line, diameter: @length(words[1]), side, at, depth }
 }
 
 fn Statement.interval(self, start: Str, length: Str) -> Interval {

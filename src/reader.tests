@@ -40,8 +40,8 @@ test "a position is a whole number" {
 
 test "a hole is blind or goes through" {
   expect read_part("drill 8 from top at 1 -2 through\ndrill 5 from left at 3 4 depth 6").drills == [
-    Drill { line: 1, diameter: 8, face: :top, at: (1, -2), depth: none },
-    Drill { line: 2, diameter: 5, face: :left, at: (3, 4), depth: 6 },
+    Drill { line: 1, diameter: 8, side: :top, at: (1, -2), depth: none },
+    Drill { line: 2, diameter: 5, side: :left, at: (3, 4), depth: 6 },
   ]
 
   expect complaint("drill 8 from top at 1 2").starts_with("1: expected 'drill DIAMETER")

@@ -16,7 +16,7 @@ fn index_of(take entries: List<Entry>) -> RectIndex {
   if entries.size <= most_in_leaf { return :leaf(entries) }
 
   // Dividing them by a side, and not by their middles, also parts the long ones from the short.
-  side = [0, 1, 2, 3].max_by(each => spread(entries, rect => sides(rect)[each]).length())
+  side = [0, 1, 2, 3].max_by(each => range_of_values(entries, rect => sides(rect)[each]).length())
     else panic("there are four")
   var lower = entries
   lower.sort_by(entry => sides(entry.rect)[side])
@@ -26,7 +26,7 @@ fn index_of(take entries: List<Entry>) -> RectIndex {
 
 fn sides(rect: Rect) -> [F64; 4] { [rect.u.low, rect.u.high, rect.v.low, rect.v.high] }
 
-fn spread(entries: [Entry], measure: fn(Rect) -> F64) -> Range {
+fn range_of_values(entries: [Entry], measure: fn(Rect) -> F64) -> Range {
   var range = Range.around(measure(entries[0].rect), 0.0)
   for entry in entries { range = range.joined(Range.around(measure(entry.rect), 0.0)) }
   range

@@ -85,7 +85,7 @@ pub fn View.block_shape(self, block: Block) -> Shape {
 }
 
 pub fn View.hole_shape(self, hole: Hole) -> Shape {
-  axis = hole.drill.face.axis
+  axis = hole.drill.side.axis
   form: Form = if axis == @away {
     :facing_hole
   } else if axis == @across {
@@ -100,7 +100,7 @@ pub fn View.hole_shape(self, hole: Hole) -> Shape {
 }
 
 fn hole_range(hole: Hole, axis: Axis) -> Range {
-  end_view = View.looking_along(hole.drill.face.axis)
+  end_view = View.looking_along(hole.drill.side.axis)
   if axis == end_view.away { return range_of(hole.extent) }
   circle_of(hole.drill)
     .bounds()

@@ -150,9 +150,9 @@ fn Seam.dips(self, samples: [F64], side: fn(Point) -> F64) -> List<F64> {
 // The depths at which `side` changes sign, for a track that lies in this area. Those at which the
 // curve ends, turns back or dips are included, since it can touch the track without crossing it.
 pub fn Seam.meetings(self, area: Rect, side: fn(Point) -> F64) -> List<F64> {
-  (extent, spread) = (@extent(), @samples(area))
-  dips = @dips(spread, side)
-  samples = (spread + dips).sorted_by(depth => depth)
+  (extent, coarse) = (@extent(), @samples(area))
+  dips = @dips(coarse, side)
+  samples = (coarse + dips).sorted_by(depth => depth)
   is_below = samples.map(depth => side(@point(depth)) < 0.0)
 
   // A dip at an end or a turn is only found roughly, and would leave a speck beside it.

@@ -25,7 +25,7 @@ pub fn Section.new(whole: Scene, outline: Rect, depth: F64) -> Section {
   }
 }
 
-// Lines at 45 degrees across the cut material, about `spacing` above one another. A face that's
+// Lines at 45 degrees across the cut material, about `spacing` above one another. A region that's
 // small enough to slip between them gets one of its own.
 pub fn Section.hatching(self, spacing: F64) -> List<(Point, Point)> {
   (first, last) = (@outline.v.low - @outline.u.high, @outline.v.high - @outline.u.low)
@@ -38,18 +38,18 @@ pub fn Section.hatching(self, spacing: F64) -> List<(Point, Point)> {
     lines.append(@hatch(index, first + (last - first) * (F64(i) + 0.5) / F64(count), @outline.u))
   }
 
-  faces = join_sides(@cut_sides())
-    .map(face_around)
-    .filter(face => face.rises.length() <= 2.0 * (last - first) / F64(count))
-  face_index = RectIndex(faces.map(face => face.area))
-  var hatched = Set.of(lines.flat_map(line => faces_hatched_by(line, faces, face_index)))
-  for i, face in faces {
+  regions = join_sides(@cut_sides())
+    .map(region_around)
+    .filter(region => region.rises.length() <= 2.0 * (last - first) / F64(count))
+  region_index = RectIndex(regions.map(region => region.area))
+  var hatched = Set.of(lines.flat_map(line => regions_hatched_by(line, regions, region_index)))
+  for i, region in regions {
     if hatched.has(i) { continue }
 
-    // It's off the middle, where two faces may meet at a point.
-    added = @hatch(index, face.rises.low + 0.45 * face.rises.length(), face.area.u.grown(1.0))
-    for line in added.filter(each => is_within(face.area, each)) {
-      hatched.extend(faces_hatched_by(line, faces, face_index))
+    // It's off the middle, where two regions may meet at a point.
+    added = @hatch(index, region.rises.low + 0.45 * region.rises.length(), region.area.u.grown(1.0))
+    for line in added.filter(each => is_within(region.area, each)) {
+      hatched.extend(regions_hatched_by(line, regions, region_index))
       lines.push(line)
     }
   }
@@ -57,21 +57,21 @@ pub fn Section.hatching(self, spacing: F64) -> List<(Point, Point)> {
   lines
 }
 
-// A cut face, or a gap in one, and the diagonals that cross it.
-data Face { area: Rect, rises: Range }
+// A separate piece of cut material, or a gap in one, and the diagonals that cross it.
+data CutRegion { area: Rect, rises: Range }
 
-fn face_around(corners: [Point]) -> Face {
-  Face {
+fn region_around(corners: [Point]) -> CutRegion {
+  CutRegion {
     area: Rect { u: range_over(corners, each => each.u), v: range_over(corners, each => each.v) },
     rises: range_over(corners, rise_of),
   }
 }
 
-// A line that only clips a corner would be lost under the face's outline.
-fn faces_hatched_by(line: (Point, Point), faces: [Face], index: RectIndex) -> List<Int> {
+// A line that only clips a corner would be lost under the region's outline.
+fn regions_hatched_by(line: (Point, Point), regions: [CutRegion], index: RectIndex) -> List<Int> {
   index.touching(Rect.between(line.0, line.0).grown(tolerance)).filter(i => {
-    central = Range.around(faces[i].rises.middle(), faces[i].rises.length() / 4.0)
-    is_within(faces[i].area, line) and central.surrounds(rise_of(line.0))
+    central = Range.around(regions[i].rises.middle(), regions[i].rises.length() / 4.0)
+    is_within(regions[i].area, line) and central.surrounds(rise_of(line.0))
   })
 }
 
@@ -81,7 +81,7 @@ fn Section.hatch(self, index: RectIndex, rise: F64, extent: Range) -> List<(Poin
   area = Rect.between(on_diagonal(extent.low, rise), on_diagonal(extent.high, rise))
   nearby = @scene.within(area)
 
-  // A cut face is always outlined, so hatching can only start or stop at a stroke.
+  // Cut material is always outlined, so hatching can only start or stop at a stroke.
   breaks = index.touching(area).flat_map(i => diagonal_crossings(@strokes[i].track, rise))
   cut = runs(
     extent,
@@ -124,7 +124,7 @@ fn Section.cut_sides(self) -> List<(Point, Point)> {
   sides
 }
 
-// The corners of each group of sides that meet end to end, around a face or a gap in one.
+// The corners of each group of sides that meet end to end, around a region or a gap in one.
 fn join_sides(sides: [(Point, Point)]) -> List<List<Point>> {
   index = RectIndex(sides.map(((from, to)) => Rect.between(from, to)))
   var groups = List<List<Point>>(), is_loose = List.filled(sides.size, true)

@@ -110,11 +110,11 @@ fn Survey.new(view: View, solid: Solid, holes: [Hole], bounds: Cuboid) -> Survey
 // with and without the ends of the holes that face us.
 fn middles_of(blocks: [Shape], holes: [Shape], whole: Range) -> List<Int> {
   lying = holes.filter(hole => hole.form is :lying_hole(_))
-  faces = ends_of(blocks) + ends_of(lying) + [whole.low, whole.high]
+  ends = ends_of(blocks) + ends_of(lying) + [whole.low, whole.high]
   stretches = [whole]
     + lying.map(hole => hole.depths)
-    + ranges_between(faces)
-    + ranges_between(faces + ends_of(holes))
+    + ranges_between(ends)
+    + ranges_between(ends + ends_of(holes))
   stretches.map(stretch => quarters_in(stretch.middle()))
 }
 

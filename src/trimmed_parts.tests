@@ -26,9 +26,9 @@ pub fn finished_size(part: Part) -> Cuboid {
 // A note gives both ends of a blind hole, and only the mouth of one that goes through.
 pub fn is_outside(hole: Hole, bounds: Cuboid) -> Bool {
   var ends: List<Int> = [hole.extent.low, hole.extent.high]
-  if hole.drill.face is :right | :back | :top { ends.reverse() }
+  if hole.drill.side is :right | :back | :top { ends.reverse() }
   if hole.is_through { ends.truncate(1) }
-  side = bounds.along(hole.drill.face.axis)
+  side = bounds.along(hole.drill.side.axis)
   ends.any(end => end < side.low or end > side.high)
 }
 
@@ -69,7 +69,7 @@ fn within(side: Interval, limit: Interval) -> Interval {
 fn redrilled(hole: Hole, blocks: [Block]) -> Drill? {
   drill = Drill { ..hole.drill, depth: none }
   through = drill_holes(Part { blocks, drills: [drill] })[0] catch _ { return none }
-  heading = drill.face.heading
+  heading = drill.side.heading
   depth = hole.extent.signed(heading).high - through.extent.signed(heading).low
   if depth > 0 { Drill { ..drill, depth } } else { none }
 }
