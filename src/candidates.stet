@@ -64,13 +64,13 @@ fn Seams.tracks(self) -> List<Track> {
   @by_diagonal.values().join([]).sorted_by(known => known.0).map(known => Track.seam(known.1))
 }
 
-fn Seams.add(edit self, upright: Shape, level: Shape) {
+fn Seams.add(edit self, vertical: Shape, horizontal: Shape) {
   for (u, v) in [(1.0, 1.0), (-1.0, 1.0), (-1.0, -1.0), (1.0, -1.0)] {
     var seam = Seam {
-      center: Point { u: upright.outline.u.middle(), v: level.outline.v.middle() },
-      upright_radius: upright.depths.length() / 2.0,
-      level_radius: level.depths.length() / 2.0,
-      offset: (level.depths.middle() - upright.depths.middle()).abs(),
+      center: Point { u: vertical.outline.u.middle(), v: horizontal.outline.v.middle() },
+      vertical_radius: vertical.depths.length() / 2.0,
+      horizontal_radius: horizontal.depths.length() / 2.0,
+      offset: (horizontal.depths.middle() - vertical.depths.middle()).abs(),
       quarter: Point { u, v },
     }
 

@@ -1,5 +1,5 @@
-// The overall width, height and depth. Each figure is the model's whole number, and the scale only
-// decides where it's put.
+// The overall width, height and depth. Each number is the model's own, and the scale only decides
+// where it's put.
 import ./canvas { Canvas, Lettering }
 import ./drawing { Drawing }
 import ./layout { Layout }
@@ -12,13 +12,13 @@ const extension_gap = 1.2
 const extension_overshoot = 2.0
 const room_for_arrows = 9.0
 const outside_arrow = 6.0
-const figure_lift = 1.3  // From the dimension line to its figure's baseline.
+const number_lift = 1.3  // From the dimension line to its number's baseline.
 
 pub fn draw_dimensions(edit canvas: Canvas, drawing: Drawing, layout: Layout) {
-  // The figures are the width, the height and the depth, whatever the layout.
+  // The numbers are the width, the height and the depth, whatever the layout.
   claim Canvas.label.calls.size == 3
-  claim before Canvas.label(text: figure) {
-    figure == match Canvas.label.calls.size {
+  claim before Canvas.label(text: number) {
+    number == match Canvas.label.calls.size {
       0 => "{drawing.bounds.x.high - drawing.bounds.x.low}"
       1 => "{drawing.bounds.z.high - drawing.bounds.z.low}"
       else => "{drawing.bounds.y.high - drawing.bounds.y.low}"
@@ -30,27 +30,27 @@ pub fn draw_dimensions(edit canvas: Canvas, drawing: Drawing, layout: Layout) {
   draw_dimension(edit canvas, drawing, layout, :right, :horizontal)
 }
 
-// The paper that the three figures take, which nothing else may be printed on.
+// The paper that the three numbers take, which nothing else may be printed on.
 pub fn dimension_areas(drawing: Drawing, layout: Layout) -> List<Rect> {
   (front, right, bounds) = (layout.views[:front].paper, layout.views[:right].paper, drawing.bounds)
   [
-    figure_area(front, :horizontal, "{bounds.x.length()}"),
-    figure_area(front, :vertical, "{bounds.z.length()}"),
-    figure_area(right, :horizontal, "{bounds.y.length()}"),
+    number_area(front, :horizontal, "{bounds.x.length()}"),
+    number_area(front, :vertical, "{bounds.z.length()}"),
+    number_area(right, :horizontal, "{bounds.y.length()}"),
   ]
 }
 
-fn figure_area(view: Rect, direction: Direction, figure: Str) -> Rect {
-  (level, width) = (line_level(view, direction), Lettering.dimension.width(figure))
-  along = Range.around(figure_middle(view.along(direction), width), width / 2.0)
+fn number_area(view: Rect, direction: Direction, number: Str) -> Rect {
+  (position, width) = (line_position(view, direction), Lettering.dimension.width(number))
+  along = Range.around(number_middle(view.along(direction), width), width / 2.0)
   Rect.between(
-    direction.point(along.low, level - figure_lift - Lettering.dimension.size),
-    direction.point(along.high, level),
+    direction.point(along.low, position - number_lift - Lettering.dimension.size),
+    direction.point(along.high, position),
   )
 }
 
 // A horizontal dimension goes below its view, and a vertical one to the left.
-fn line_level(view: Rect, direction: Direction) -> F64 {
+fn line_position(view: Rect, direction: Direction) -> F64 {
   if direction == :horizontal { view.v.high + line_offset } else { view.u.low - line_offset }
 }
 
@@ -63,7 +63,7 @@ fn draw_dimension(
 ) {
   placement = layout.views[view]
   (axis, outward) = if direction == :horizontal { (view.across, 1.0) } else { (view.up, -1.0) }
-  level = line_level(placement.paper, direction)
+  position = line_position(placement.paper, direction)
   corners = drawing.views[view].flat_map(stroke => stroke.ends())
   measured = placement.model.along(direction)
   for end in [measured.low, measured.high] {
@@ -78,23 +78,23 @@ fn draw_dimension(
     canvas.line(
       :thin,
       start.moved(direction.point(0.0, outward), extension_gap),
-      direction.point(start.along(direction), level + outward * extension_overshoot),
+      direction.point(start.along(direction), position + outward * extension_overshoot),
     )
   }
 
-  figure = "{drawing.bounds.along(axis).length()}"
-  draw_dimension_line(edit canvas, direction, placement.paper.along(direction), level, figure)
+  number = "{drawing.bounds.along(axis).length()}"
+  draw_dimension_line(edit canvas, direction, placement.paper.along(direction), position, number)
 }
 
 // How far a dimension of this size may reach beyond its view's end.
 pub fn longest_overhang(size: Int) -> F64 { outside_arrow + Lettering.dimension.width("{size}") }
 
-// Where the ends are too close together, the arrows and the figure go outside them.
-fn is_cramped(ends: Range, figure_width: F64) -> Bool {
-  ends.length() < max(room_for_arrows, figure_width + 2.0)
+// Where the ends are too close together, the arrows and the number go outside them.
+fn is_cramped(ends: Range, number_width: F64) -> Bool {
+  ends.length() < max(room_for_arrows, number_width + 2.0)
 }
 
-fn figure_middle(ends: Range, width: F64) -> F64 {
+fn number_middle(ends: Range, width: F64) -> F64 {
   if is_cramped(ends, width) { ends.low - outside_arrow - width / 2.0 + 1.0 } else { ends.middle() }
 }
 
@@ -102,13 +102,13 @@ fn draw_dimension_line(
   edit canvas: Canvas,
   direction: Direction,
   ends: Range,
-  level: F64,
-  figure: Str,
+  position: F64,
+  number: Str,
 ) {
-  width = Lettering.dimension.width(figure)
+  width = Lettering.dimension.width(number)
   inward = if is_cramped(ends, width) { -1.0 } else { 1.0 }
-  canvas.arrow(direction.point(ends.low, level), direction.point(-inward, 0.0))
-  canvas.arrow(direction.point(ends.high, level), direction.point(inward, 0.0))
+  canvas.arrow(direction.point(ends.low, position), direction.point(-inward, 0.0))
+  canvas.arrow(direction.point(ends.high, position), direction.point(inward, 0.0))
 
   line = if is_cramped(ends, width) {
     Range { low: ends.low - outside_arrow - width, high: ends.high + outside_arrow }
@@ -116,7 +116,7 @@ fn draw_dimension_line(
     ends
   }
 
-  canvas.line(:thin, direction.point(line.low, level), direction.point(line.high, level))
-  at = direction.point(figure_middle(ends, width), level - figure_lift)
-  canvas.label(:dimension, at, :middle, figure, direction)
+  canvas.line(:thin, direction.point(line.low, position), direction.point(line.high, position))
+  at = direction.point(number_middle(ends, width), position - number_lift)
+  canvas.label(:dimension, at, :middle, number, direction)
 }

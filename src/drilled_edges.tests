@@ -126,11 +126,11 @@ test "no two lines share a stretch, and no seam is lost by that" (seed: Int) {
 // Two wide bores that cross, and small holes in every direction that are aimed at their seam.
 fn bored_part(edit rng: random.Rng) -> Part {
   var part = plain_cube(400)
-  (upright, level) = (rng.between(100, 300), rng.between(100, 300))
+  (vertical, horizontal) = (rng.between(100, 300), rng.between(100, 300))
   offset = if rng.chance(0.3) { 0 } else { rng.between(-60, 60) }
   part.drills = [
-    Drill { line: 0, diameter: upright, side: :top, at: (200, 200), depth: none },
-    Drill { line: 0, diameter: level, side: :left, at: (200 + offset, 200), depth: none },
+    Drill { line: 0, diameter: vertical, side: :top, at: (200, 200), depth: none },
+    Drill { line: 0, diameter: horizontal, side: :left, at: (200 + offset, 200), depth: none },
   ]
 
   seams = candidate_tracks(Scene(:front, part.blocks, drill_holes(part)).shapes)

@@ -176,22 +176,22 @@ test "each unit of line is drawn once, just as a grid of cubes shows it" (
   var length = 0
   for u in 0..=grid_size {
     for v in 0..=grid_size {
-      upright = as_list(
+      vertical = as_list(
         model_edge(
           step => is_full_from(view, blocks, u - 1, v, step),
           step => is_full_from(view, blocks, u, v, step),
         )
       )
-      level = as_list(
+      horizontal = as_list(
         model_edge(
           step => is_full_from(view, blocks, u, v - 1, step),
           step => is_full_from(view, blocks, u, v, step),
         )
       )
 
-      expect styles_at(strokes, Point { u: F64(u), v: F64(v) + 0.5 }) == upright
-      expect styles_at(strokes, Point { u: F64(u) + 0.5, v: F64(v) }) == level
-      length += upright.size + level.size
+      expect styles_at(strokes, Point { u: F64(u), v: F64(v) + 0.5 }) == vertical
+      expect styles_at(strokes, Point { u: F64(u) + 0.5, v: F64(v) }) == horizontal
+      length += vertical.size + horizontal.size
     }
   }
 

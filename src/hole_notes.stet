@@ -37,8 +37,9 @@ fn mouth(hole: Hole, bounds: Cuboid) -> (Int, Int, Int) {
 }
 
 // Measuring these from the part's corner leads to the end of the hole where the drill went in.
-spec fn is_mouth(hole: Hole, bounds: Cuboid, figures: (Int, Int, Int)) -> Bool {
-  (x, y, z) = (bounds.x.low + figures.0, bounds.y.low + figures.1, bounds.z.low + figures.2)
+spec fn is_mouth(hole: Hole, bounds: Cuboid, coordinates: (Int, Int, Int)) -> Bool {
+  (x, y, z) =
+    (bounds.x.low + coordinates.0, bounds.y.low + coordinates.1, bounds.z.low + coordinates.2)
   (a, b) = hole.drill.at
   match hole.drill.side {
     :top => x == a and y == b and z == hole.extent.high
@@ -109,8 +110,8 @@ pub fn note_columns(holes: [Hole], bounds: Cuboid, paper: Paper) -> List<List<No
 
 spec fn are_mouths(holes: [Hole], bounds: Cuboid, rows: [NoteRow]) -> Bool {
   every row in rows {
-    if row is :position(_, figures) {
-      any hole in holes { is_mouth(hole, bounds, figures) }
+    if row is :position(_, coordinates) {
+      any hole in holes { is_mouth(hole, bounds, coordinates) }
     }
   }
 }
@@ -135,7 +136,7 @@ pub fn draw_note_column(edit canvas: Canvas, rows: [NoteRow], left: F64) {
   for i, axis in Axis.all {
     canvas.label(
       :heading,
-      Point { u: left + figure_end(i), v: top + header_height - 1.6 },
+      Point { u: left + coordinate_end(i), v: top + header_height - 1.6 },
       :end,
       axis.measured_from(),
     )
@@ -169,16 +170,16 @@ fn draw_row(edit canvas: Canvas, row: NoteRow, corner: Point) {
     }
     :position(tag, (x, y, z)) => {
       canvas.label(:position, Point { u: corner.u + 5.0, v: baseline }, :start, tag)
-      for i, figure in [x, y, z] {
+      for i, coordinate in [x, y, z] {
         canvas.label(
           :position,
-          Point { u: corner.u + figure_end(i), v: baseline },
+          Point { u: corner.u + coordinate_end(i), v: baseline },
           :end,
-          "{figure}",
+          "{coordinate}",
         )
       }
     }
   }
 }
 
-fn figure_end(column: Int) -> F64 { 41.0 + 23.0 * F64(column) }
+fn coordinate_end(column: Int) -> F64 { 41.0 + 23.0 * F64(column) }

@@ -37,7 +37,7 @@ test "a hole that took off a whole piece has no rim to tag" {
 }
 
 test "a long tag that can only point at a dimension is drawn in from it" {
-  // All that's left of the rim is at the view's left, level with the height's number.
+  // All that's left of the rim is at the view's left, in line with the height's number.
   number = Rect { u: Range { low: -20.5, high: -15.0 }, v: Range.around(0.0, 30.0) }
   around = Surroundings {
     room: number.grown(99.0),

@@ -41,7 +41,7 @@ pub fn Placement.place(self, point: Point) -> Point {
   }
 }
 
-// How far outside a view its own marks may go. The dimensions' figures begin beyond this.
+// How far outside a view its own marks may go. The dimensions' numbers begin beyond this.
 pub const reach_outside_view = 9.0
 
 pub data Layout { paper: Paper, scale: Scale, views: Map<View, Placement>, section: Placement }

@@ -38,12 +38,12 @@ fn fringed_part(edit rng: random.Rng) -> (Text, Int) {
   if rng.chance(0.3) { text.add("cut 1 1 1 at 0 0 {sizes[2] - 1}\n") }
   for (side, a, b) in [("top", 0, 1), ("front", 0, 2), ("right", 1, 2)] {
     if rng.chance(0.4) { continue }
-    is_level = rng.chance(0.6)
-    (length, breadth) = if is_level { (sizes[a], sizes[b]) } else { (sizes[b], sizes[a]) }
+    is_horizontal = rng.chance(0.6)
+    (length, breadth) = if is_horizontal { (sizes[a], sizes[b]) } else { (sizes[b], sizes[a]) }
     count = min(rng.between(1, 24), length / 2 - 1)
     (pitch, across) = (rng.between(2, length / (count + 1)), [2, breadth - 2][rng.below(2)])
     for i in 1..=count {
-      place = if is_level { "{i * pitch} {across}" } else { "{across} {i * pitch}" }
+      place = if is_horizontal { "{i * pitch} {across}" } else { "{across} {i * pitch}" }
       text.add("drill 1 from {side} at {place} depth 1\n")
     }
 

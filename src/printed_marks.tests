@@ -1,4 +1,4 @@
-// Checks what the SVG file has besides edges and figures: hatching, marks, captions and the frame.
+// Checks what the SVG file has besides edges and numbers: hatching, marks, captions and the frame.
 import ./example_parts { fitting }
 import ./layout { Paper }
 import ./material { center, is_material }
@@ -80,7 +80,7 @@ fn Picture.position(self, axis: Axis, on_paper: Point) -> F64 {
   if axis == @view.across { point.u } else { point.v }
 }
 
-test "the cutting plane's marks are level with the slice, and look its way" (seed: Int) {
+test "the cutting plane's marks are in line with the slice, and look its way" (seed: Int) {
   sample = random_sample(seed, :a3) else return
   slice = sample.drawing.slice
   host = sample.marked_view()

@@ -36,8 +36,8 @@ pub fn View.depths(self, interval: Interval) -> Range { range_of(interval.signed
 // How far to each side of a possible edge its two rays are cast, in the model's units.
 pub const probe_offset = 0.000001
 
-// Along its middle, or crest, a lying hole's wall is level, and runs into a flat face at that depth
-// with no edge. So it counts as flat this far to each side.
+// Along its middle, or crest, a lying hole's wall is square to the view, and runs into a flat face
+// at that depth with no edge. So it counts as flat this far to each side.
 const crest_reach = 2.0 * probe_offset
 
 // The hole as it's seen from its end.

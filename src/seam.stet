@@ -1,28 +1,28 @@
-// The curve where a level hole and an upright hole cut into each other, seen square to both.
+// The curve where a horizontal hole and a vertical hole cut into each other, seen square to both.
 import math { pi }
 import ./plane { Circle, Point, Range, Rect, ranges_between }
 
-// One quarter of that curve. Its parameter is the depth from the upright hole's axis.
+// One quarter of that curve. Its parameter is the depth from the vertical hole's axis.
 pub data Seam {
   center: Point,  // Where the two axes seem to cross.
-  upright_radius: F64,
-  level_radius: F64,
+  vertical_radius: F64,
+  horizontal_radius: F64,
   offset: F64,     // The depth between the axes. Its sign makes no difference to what's seen.
   quarter: Point,  // Each coordinate is 1 or -1.
 }
 
 // If the axes meet, the far half of the curve is just behind the near half, and is left out.
 pub fn Seam.extent(self) -> Range {
-  both = Range.around(0.0, @upright_radius).common(Range.around(@offset, @level_radius))
+  both = Range.around(0.0, @vertical_radius).common(Range.around(@offset, @horizontal_radius))
   if @offset == 0.0 { Range { ..both, low: 0.0 } } else { both }
 }
 
 // The squares of how far each hole's wall is from its axis on the paper, at this depth.
 fn Seam.squared_reach(self, depth: F64) -> Point {
-  level_depth = depth - @offset
+  horizontal_depth = depth - @offset
   Point {
-    u: (@upright_radius - depth) * (@upright_radius + depth),
-    v: (@level_radius - level_depth) * (@level_radius + level_depth),
+    u: (@vertical_radius - depth) * (@vertical_radius + depth),
+    v: (@horizontal_radius - horizontal_depth) * (@horizontal_radius + horizontal_depth),
   }
 }
 
@@ -43,8 +43,8 @@ pub fn Seam.normal(self, depth: F64) -> Point {
 
 pub fn Seam.bounds(self) -> Rect {
   corner = Point {
-    u: @center.u + @quarter.u * @upright_radius,
-    v: @center.v + @quarter.v * @level_radius,
+    u: @center.u + @quarter.u * @vertical_radius,
+    v: @center.v + @quarter.v * @horizontal_radius,
   }
 
   Rect.between(@center, corner)
@@ -76,22 +76,22 @@ pub fn Seam.joined(self, other: Seam) -> Seam? {
   (low, high) = (min(a.low, b.low), max(a.high, b.high))
   Seam {
     center: Point { u: low, v: @center.v + slope * (low - @center.u) },
-    upright_radius: high - low,
-    level_radius: high - low,
+    vertical_radius: high - low,
+    horizontal_radius: high - low,
     offset: 0.0,
     quarter: Point { u: 1.0, v: slope },
   }
 }
 
 // Equal holes whose axes meet have a seam that's a diagonal from its center.
-fn Seam.is_straight(self) -> Bool { @offset == 0.0 and @upright_radius == @level_radius }
+fn Seam.is_straight(self) -> Bool { @offset == 0.0 and @vertical_radius == @horizontal_radius }
 
 // This is zero where the point is on the curve, and changes sign across it.
 pub fn Seam.side(self, point: Point) -> F64 {
-  upright = @upright_radius.powi(2) - (point.u - @center.u).powi(2)
-  level = @level_radius.powi(2) - (point.v - @center.v).powi(2)
-  if @offset == 0.0 { return upright - level }
-  (upright + level - @offset.powi(2)).powi(2) - 4.0 * upright * level
+  vertical = @vertical_radius.powi(2) - (point.u - @center.u).powi(2)
+  horizontal = @horizontal_radius.powi(2) - (point.v - @center.v).powi(2)
+  if @offset == 0.0 { return vertical - horizontal }
+  (vertical + horizontal - @offset.powi(2)).powi(2) - 4.0 * vertical * horizontal
 }
 
 // Depths that crowd toward the ends of the range, where the point moves fastest.
@@ -108,10 +108,10 @@ fn Seam.turns(self) -> List<F64> { [0.0, @offset].filter(depth => @extent().surr
 // Depths in order, which are close together wherever the curve is in the area, however small it is.
 fn Seam.samples(self, area: Rect) -> List<F64> {
   extent = @extent()
-  upright = Circle { center: Point { u: @center.u, v: 0.0 }, radius: @upright_radius }
-  level = Circle { center: Point { u: @center.v, v: @offset }, radius: @level_radius }
-  borders = [area.u.low, area.u.high].flat_map(u => upright.meet_line(:vertical, u))
-    + [area.v.low, area.v.high].flat_map(v => level.meet_line(:vertical, v))
+  vertical = Circle { center: Point { u: @center.u, v: 0.0 }, radius: @vertical_radius }
+  horizontal = Circle { center: Point { u: @center.v, v: @offset }, radius: @horizontal_radius }
+  borders = [area.u.low, area.u.high].flat_map(u => vertical.meet_line(:vertical, u))
+    + [area.v.low, area.v.high].flat_map(v => horizontal.meet_line(:vertical, v))
   cuts = borders.map(point => point.v).filter(depth => extent.surrounds(depth))
 
   var depths: List<F64> = [extent.low]
@@ -161,7 +161,7 @@ pub fn Seam.meetings(self, area: Rect, side: fn(Point) -> F64) -> List<F64> {
     exact + dips.filter(dip => exact.all(at => (dip - at).abs() > extent.length() / 1000.0))
 
   // Near an end, the least change of depth moves the point too far for a piece to be examined.
-  blur = 64.0 * F64.epsilon() * (@offset + @upright_radius + @level_radius)
+  blur = 64.0 * F64.epsilon() * (@offset + @vertical_radius + @horizontal_radius)
   for i in 1..samples.size {
     if is_below[i - 1] == is_below[i] { continue }
     var range = Range { low: samples[i - 1], high: samples[i] }

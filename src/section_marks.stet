@@ -40,11 +40,15 @@ pub fn plane_ends(layout: Layout, slice: Slice) -> List<PlaneEnd> {
   }
 
   placement = layout.views[marked_view(slice)]
-  level = placement.place(direction.point(0.0, slice.position())).along(direction.other())
+  across = placement.place(direction.point(0.0, slice.position())).along(direction.other())
   sides = placement.paper.along(direction)
   (near, far) = (sides.grown(inner_gap), sides.grown(outer_gap))
   [(near.low, far.low), (near.high, far.high)].map(((inner, outer)) => {
-    PlaneEnd { inner: direction.point(inner, level), outer: direction.point(outer, level), heading }
+    PlaneEnd {
+      inner: direction.point(inner, across),
+      outer: direction.point(outer, across),
+      heading,
+    }
   })
 }
 

@@ -1,7 +1,7 @@
 import ./part { Cuboid, Interval }
 import ./scale { Scale }
 
-test "the marks are level with the slice, and point the way that it's seen" {
+test "the marks are in line with the slice, and point the way that it's seen" {
   side = Interval { low: 10, high: 50 }
   view = each(View.all)
   layout =

@@ -1,4 +1,5 @@
-// Reads the figures off the SVG file as the shop would, and holds them against the part.
+// Reads the overall dimensions and the hole notes off the SVG file as the shop would, and holds
+// them against the part.
 import random
 import ./example_parts { fitting }
 import ./layout { Paper }
@@ -12,28 +13,28 @@ import ./scene { View }
 import ./sheet { draw_sheet }
 
 fn expect_dimensions(sample: Sample) {
-  figures = sample.printout.lettering("dimension")
-  expect figures.size == 3
+  numbers = sample.printout.lettering("dimension")
+  expect numbers.size == 3
   places: List<(View, Direction, Axis)> = [
     (:front, :horizontal, :x),
     (:front, :vertical, :z),
     (:right, :horizontal, :y),
   ]
   for i, (view, direction, axis) in places {
-    (figure, picture, size) =
-      (figures[i], sample.views[Int(view)], sample.drawing.bounds.along(axis).length())
-    expect figure.text == "{size}" and figure.is_upright == (direction == :vertical)
+    (number, picture, size) =
+      (numbers[i], sample.views[Int(view)], sample.drawing.bounds.along(axis).length())
+    expect number.text == "{size}" and number.is_upright == (direction == :vertical)
 
-    expect figure.anchor == "middle"
+    expect number.anchor == "middle"
 
-    // Its arrows are at the two ends of the view, and a ruler would agree with the figure.
-    level = figure.at.along(direction.other()) + 1.3
+    // Its arrows are at the two ends of the view, and a ruler would agree with the number.
+    position = number.at.along(direction.other()) + 1.3
     ends = picture.paper.along(direction)
     expect ends.length().is_near(F64(size) * picture.mm_per_unit, 1e-9)
-    expect ends.grown(25.0).surrounds(figure.at.along(direction))
-    expect picture.paper.along(direction.other()).grown(16.0).surrounds(level)
+    expect ends.grown(25.0).surrounds(number.at.along(direction))
+    expect picture.paper.along(direction.other()).grown(16.0).surrounds(position)
     for end in [ends.low, ends.high] {
-      tip = direction.point(end, level)
+      tip = direction.point(end, position)
       lines = sample.printout.layer("thin").filter(ink => ink.distance(tip) < 0.002)
       expect sample.printout.layer("arrows").any(arrow => arrow.points[0].distance(tip) < 0.002)
       for way in Direction.all {
@@ -114,14 +115,14 @@ fn expect_hole_notes(sample: Sample) {
   }
 }
 
-test "the figures are the part's, and each tag points at its hole" {
+test "the numbers are the part's, and each tag points at its hole" {
   sample = Sample(fitting, each(Paper.a4, Paper.a0))
   expect_dimensions(sample)
   expect_hole_notes(sample)
   expect sample.printout.lettering("tag").size == 5
 }
 
-test "any drilled part's figures are its own" (seed: Int, paper: Paper) {
+test "any drilled part's numbers are its own" (seed: Int, paper: Paper) {
   sample = random_sample(seed, paper) else return
   expect_dimensions(sample)
   expect_hole_notes(sample)
@@ -163,7 +164,7 @@ test "notes that run to several columns still give each hole" {
 
 test "the positions are under the headings that name them" {
   printout = Sample("add 50 30 20 at 5 5 5\ndrill 7 from top at 15 16 depth 11", :a3).printout
-  for (heading, figure) in [
+  for (heading, number) in [
     ("X FROM LEFT", "10"),
     ("Y FROM FRONT", "11"),
     ("Z FROM BOTTOM", "20"),
@@ -171,7 +172,7 @@ test "the positions are under the headings that name them" {
     expect printout.labels.any(
       above => above.text == heading
         and printout.lettering("position")
-          .any(below => below.text == figure and below.at.u == above.at.u)
+          .any(below => below.text == number and below.at.u == above.at.u)
     )
   }
 }
